@@ -1,0 +1,43 @@
+# Notes
+
+## Open questions
+The brief doesn't settle these. Each says what the app does for now.
+
+- **May a manager accept leave on a day that's short anyway?** No, even if that person couldn't have helped. There's no override, so sickness that breaks cover can't be recorded here.
+- **What if cover breaks after leave was accepted,** because someone leaves, loses a tick or changes their days, a post is added, or a closed day is reopened? The change is saved, since it's a fact. The leave stands, and managers are shown each day that's now short.
+- **May a manager accept their own leave?** Yes, since there may be only one. Cover is checked in the same way, and the request shows who accepted it.
+- **Who is "the manager" if there are several?** All of them. Each sees every reason, and can decide any request.
+
+## Rules that always hold
+### Cover
+1. A day is covered only if each post that's needed that day can have a different person, who is ticked for it and is at work.
+2. A day is called short only if no arrangement exists. The posts that are named then have too few people between them.
+3. Leave is accepted only if every working day in it is still covered, counting all the leave that's been accepted. So two requests that break cover together are never both accepted.
+
+### Requests
+4. Only a manager accepts or returns a request, and only as they saw it.
+5. Nobody asks for, changes or withdraws leave in someone else's name.
+6. Nobody has two requests, waiting or accepted, for the same day.
+7. A request is never erased, and its history is never rewritten.
+
+### Who sees and does what
+8. Only the requester and the managers see a request's reason, or a note that it was returned with. Neither is ever mailed.
+9. Only a manager changes the posts, the ticks, the people, the closed days or the time zone.
+
+| | Sees | Does |
+|-|-|-|
+| A visitor, or someone who has left | The sign-in form | Nothing |
+| An employee | The posts and ticks, each day's cover, who is on accepted leave, and their own requests | Asks for leave, and changes, withdraws or ends their own |
+| A manager | That, every request, and people's email addresses | That, and everything in rules 4 and 9 |
+
+## Other rules that a user would notice
+- People join only by a manager's invitation, and count toward cover from when they're invited.
+- A post takes one person for a whole day. For two people on reception, list two posts.
+- A post may be needed on just some weekdays, and a person may work just some. Weekends and closed days need no cover.
+- Leave is a run of whole days, at most 366, with at least one of the person's working days in it. It starts between today and two years from now. A reason is optional.
+- "Today" is the date in the workplace's time zone, which is UTC until a manager sets it.
+- A waiting request holds no place, and colleagues can't see it.
+- Returning a request takes a note. The requester can change it and send it again.
+- Accepted leave can be withdrawn or returned until its first day is over. After that the requester can end it early, which keeps the days that have passed.
+- A waiting request lapses when its last day has passed, or its requester has left.
+- Cover and counts of working days come from the posts, ticks and working days as they are now. So the calendar shows who was away on a past day, but not its cover.
