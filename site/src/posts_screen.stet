@@ -1,0 +1,28 @@
+// The posts that have to be filled.
+import editing { Draft }
+import ../../src/posts
+import ./layout { Field, Layout }
+
+view PostsScreen() at "/" in Layout {
+  live listed = await Server.posts.list()
+  var draft = Draft<posts.PostDetails>.blank()
+
+  <header>
+    <h1>"Posts"</h1>
+    <button on.click={Server.sign_out("/")}>"Sign out"</button>
+  </header>
+  <ul class="list">
+    for entry in @listed { <li>{entry.details.name}</li> }
+  </ul>
+  <form
+    edits={edit @draft}
+    key={1}
+    on.submit={
+      await Server.posts.add(form)
+      form.reset()
+    }
+  >
+    <Field label="Name" value={edit @draft.name} required/>
+    <button class="primary">"Add post"</button>
+  </form>
+}
