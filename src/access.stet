@@ -2,4 +2,4 @@
 import server/backend { User }
 import ./roles { Role }
 
-pub fn is_manager(user: User) -> Bool { user.role >= Role.staff.rank() }
+pub fn is_manager(user: User) -> Bool { user.role >= Role.manager.rank }

@@ -1,13 +1,13 @@
 import test_tabs { css }
 import server/scenarios
-import ./account { signed_in }
+import ./account { as_manager }
 import ./main { play }
 
 with scenarios
 
 test "a manager lists posts, but not the same one twice" with test_tabs {
   play(() => {
-    tab = signed_in("admin").open_tab("/")
+    tab = as_manager().open_tab("/")
     for name in ["Reception", "Dispatch", " reception"] {
       tab.type("Name", name)
       tab.click("Add post")

@@ -1,16 +1,13 @@
 // The posts that have to be filled.
 import editing { Draft }
 import ../../src/posts
-import ./layout { Field, Layout }
+import ./layout { Field, Shell }
 
-view PostsScreen() at "/" in Layout {
+view PostsScreen() at "/" in Shell {
   live listed = await Server.posts.list()
   var draft = Draft<posts.PostDetails>.blank()
 
-  <header>
-    <h1>"Posts"</h1>
-    <button on.click={Server.sign_out("/")}>"Sign out"</button>
-  </header>
+  <h1>"Posts"</h1>
   <ul class="list">
     for entry in @listed { <li>{entry.details.name}</li> }
   </ul>
