@@ -1,0 +1,138 @@
+// Gives each post a different person, or shows why that can't be done.
+//
+// Posts and people are numbers here, and `candidates[post]` lists the people who could take that
+// post, with the best first.
+
+// Posts that have fewer people between them than there are posts.
+pub data Shortage { posts: List<Int>, people: List<Int> }
+
+// An arrangement has the person for each post, in the posts' order.
+pub type Outcome = filled(arrangement: List<Int>) | short(shortages: List<Shortage>)
+
+// The search only proposes an answer. Each one is checked here, and the claims rest on that check.
+pub fn fill(candidates: [List<Int>]) -> Outcome {
+  claim if result is :filled(chosen) { is_arrangement(candidates, chosen) }
+  claim if result is :short(found) {
+    found.size > 0 and every shortage in found { is_shortage(candidates, shortage) }
+  }
+
+  match search(candidates) {
+    :filled(arrangement) if fills_every_post(candidates, arrangement) => :filled(arrangement)
+    :short(shortages) if shortages.size > 0 and shortages.all(it => it.is_real(candidates)) =>
+      :short(shortages)
+    else => panic("the search for cover gave a wrong answer")
+  }
+}
+
+// ## What an answer means
+
+// Each post has someone who can do it, and nobody does two jobs.
+pub spec fn is_arrangement(candidates: [List<Int>], chosen: [Int]) -> Bool {
+  chosen.size == candidates.size and every post in 0..chosen.size {
+    candidates[post].has(chosen[post]) and every other in 0..post { chosen[other] != chosen[post] }
+  }
+}
+
+// Everyone who could take one of its posts is among its people, and they're too few.
+pub spec fn is_shortage(candidates: [List<Int>], shortage: Shortage) -> Bool {
+  shortage.people.size < shortage.posts.size
+    and shortage.posts.all_distinct(post => post)
+    and every post in shortage.posts {
+      0 <= post < candidates.size
+        and every person in candidates[post] { shortage.people.has(person) }
+    }
+}
+
+// Nobody is refused leave for want of a cleverer arrangement.
+pub proof fn shortage_rules_out_cover(candidates: [List<Int>], shortage: Shortage, chosen: [Int]) {
+  require is_shortage(candidates, shortage)
+  claim not is_arrangement(candidates, chosen)
+
+  if is_arrangement(candidates, chosen) {
+    pigeonhole(shortage.posts, post => chosen.get(post) else 0, shortage.people)
+  }
+}
+
+// ## Checking an answer
+
+fn fills_every_post(candidates: [List<Int>], arrangement: [Int]) -> Bool {
+  if arrangement.size != candidates.size { return false }
+  for post, person in arrangement {
+    if not candidates[post].has(person) { return false }
+  }
+
+  has_no_repeats(arrangement)
+}
+
+fn Shortage.is_real(self, candidates: [List<Int>]) -> Bool {
+  @people.size < @posts.size
+    and has_no_repeats(@posts)
+    and @posts.all(post => candidates.get(post) is some(able) and able.all(it => @people.has(it)))
+}
+
+fn has_no_repeats(numbers: [Int]) -> Bool {
+  claim result == numbers.all_distinct(number => number)
+
+  for i, number in numbers {
+    if numbers[..i].has(number) { return false }
+  }
+
+  true
+}
+
+// ## The search
+
+// This is Kuhn's algorithm, which fills the posts one at a time.
+fn search(candidates: [List<Int>]) -> Outcome {
+  var post_of = Map<Int, Int>(), shortages = List<Shortage>()
+  for post in 0..candidates.size {
+    var asked = Set<Int>()
+    if find_someone(candidates, post, edit post_of, edit asked) { continue }
+
+    // Everyone who was asked is stuck in a post, so with this one they have a post too many.
+    posts = asked.map(person => post_of[person]) + [post]
+    add_shortage(edit shortages, Shortage { posts, people: asked.keys() })
+  }
+
+  if not shortages.is_empty() { return :short(shortages) }
+  :filled(post_of.keys().sorted_by(person => post_of[person]))
+}
+
+// Fills a post with someone who is free, or else with someone whose own post can be filled in turn.
+// Nothing is moved if it returns false.
+fn find_someone(
+  candidates: [List<Int>],
+  post: Int,
+  edit post_of: Map<Int, Int>,
+  edit asked: Set<Int>,
+) -> Bool {
+  if candidates[post].first_where(person => not post_of.has(person)) is some(free) {
+    post_of[free] = post
+    return true
+  }
+
+  for person in candidates[post] {
+    if not asked.add(person) { continue }
+    their_post = post_of[person]
+    if find_someone(candidates, their_post, edit post_of, edit asked) {
+      post_of[person] = post
+      return true
+    }
+  }
+
+  false
+}
+
+// Shortages that have a person in common are one problem, so they're joined.
+fn add_shortage(edit shortages: List<Shortage>, found: Shortage) {
+  var posts = Set.of(found.posts), people = Set.of(found.people)
+  for other in shortages {
+    if other.people.any(person => found.people.has(person)) {
+      posts.extend(other.posts)
+      people.extend(other.people)
+    }
+  }
+
+  shortages.retain(other => not other.posts.any(post => posts.has(post)))
+  shortages.push(Shortage { posts: posts.keys().sorted(), people: people.keys().sorted() })
+}
