@@ -12,3 +12,8 @@
 .sign-in-again[open] { display: grid; gap: 1rem }
 .sign-in-again > .row { order: -1 }
 .sign-in-again::backdrop { background: var(--background) }
+
+/* A name beside its avatar, with a line of detail under it. */
+.person { display: flex; align-items: center; gap: 0.625rem; min-width: 0 }
+.person strong { font-weight: 550 }
+.person small { display: block; color: var(--muted-foreground); font-weight: 400 }

@@ -11,7 +11,7 @@ test "each route keeps users apart" with scenarios {
   set_time_limit(5m)
   access_test.run(play, set_up_users, [
     :shared("/_calls/reset/*"),
-    :shared("/_calls/posts/list"),
+    :shared("/_calls/staffing/*"),
   ])
 }
 
@@ -38,8 +38,8 @@ fn set_up_users(name: Str) -> Customer {
   Customer {
     people: [employee],
     staff: [copy manager],
-    staff_only: ["/_calls/people/*", "/_calls/posts/add"],
+    staff_only: ["/_calls/people/*", "/_calls/posts/*"],
     refused: [(signed_out, "/_calls/account/me")],
-    leavers: [(leaver, manager.new_call(Server.people.set_disabled(leaver_id, true)))],
+    leavers: [(leaver, manager.new_call(Server.people.set_left(leaver_id, true)))],
   }
 }

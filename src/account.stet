@@ -3,18 +3,14 @@ import server/backend { Password, Session, User }
 import ./access
 import ./state { database, State }
 
-pub type UserName = state.UserName
-
-pub fn name_of(db: State, user_id: Str) -> Text { db.names.get(user_id) else "" }
-
 pub data Me { name: Text, is_manager: Bool }
 
 export query me(user: User, db: State) -> Me {
-  Me { name: name_of(db, user.id), is_manager: access.is_manager(user) }
+  Me { name: db.name_of(user.id), is_manager: access.is_manager(user) }
 }
 
 // A server that's started with no settings has nobody to sign in as, so its page says what to do.
-export query is_set_up(_: User?, db: State) -> Bool by anyone { db.names.size() > 0 }
+export query is_set_up(_: User?, db: State) -> Bool by anyone { db.people.size() > 0 }
 
 export mutation sign_in(edit session: Session, email: Text, password: Password) by anyone {
   safe to repeat

@@ -1,17 +1,17 @@
-// What managers do to other people's accounts. Nobody can change their own, so a manager is always
-// left.
+// The people who work here, and their accounts. No manager can demote or remove themselves, so one
+// is always left.
 //
 // Nothing here sets a password or an address, since whoever can do that can sign in as anyone, and
 // read what's private to them. People choose their own passwords, by a link that's mailed to them.
+import calls { Edit }
+import fields
 import server/backend { After, Staff, Tx }
 import server/members
 import server/password_reset
-import ./account
-import ./account { UserName }
+import ../share/week { Weekdays }
 import ./account_mail
-import ./roles
 import ./roles { Role }
-import ./state { database, State }
+import ./state { database, Name, Person, State }
 
 // If the role went to whoever joined first, a stranger could take over a new server. If no manager
 // can sign in, a new ADMIN_EMAIL adds another, who can then disable the old ones.
@@ -21,71 +21,102 @@ pub fn add_first_manager() {
     "ADMIN_PASSWORD",
     database,
     Role.manager.rank,
-    (draft, manager) => { draft.state.names.insert(manager.id, "Manager") },
+    (draft, manager) => {
+      draft.state.people.insert(manager.id, Person { name: "Manager" })
+    },
   )
 }
 
-pub data Person {
+pub data PersonDetails { name: Name, workdays: Weekdays }
+
+pub data Account {
   key id: Text,
-  name: Text,
+  details: PersonDetails,
   email: Text,
   role: Role,
   is_invited: Bool,
-  is_disabled: Bool,
-  may_change: Bool,
+  has_left: Bool,
+  is_mine: Bool,
 }
 
-export query list(staff: Staff) -> List<Person> {
-  database.members().list().items.map(member => Person {
-    id: member.id,
-    name: account.name_of(database.state(), member.id),
-    email: member.name,
-    role: roles.with_rank(member.role),
-    is_invited: member.invited,
-    is_disabled: member.disabled,
-    may_change: member.id != staff.id,
+pub PersonDetails is fields.Fields
+pub Account is fields.Fields
+
+pub fn find(db: State, id: Str) -> Person {
+  db.people.get(id) else fail calls.not_found("That person's invitation has been withdrawn.")
+}
+
+fn details_of(person: Person) -> PersonDetails {
+  PersonDetails { name: person.name, workdays: person.workdays }
+}
+
+export query list(manager: Staff) -> List<Account> {
+  database.members().list().items.filter_map(member => {
+    // The accounts and the people are read at different moments, so one may have just gone.
+    person = try database.state().people.get(member.id)
+    Account {
+      id: member.id,
+      details: details_of(person),
+      email: member.name,
+      role: roles.with_rank(member.role),
+      is_invited: member.invited,
+      has_left: person.has_left,
+      is_mine: member.id == manager.id,
+    }
   })
+}
+
+export mutation update(
+  _: Staff,
+  edit db: State,
+  id: Text,
+  change: Edit<PersonDetails>,
+) -> PersonDetails {
+  person = find(db, id)
+  details = change.over(details_of(person))
+  db.people.put(id, Person { ..person, name: details.name, workdays: details.workdays })
+  details
 }
 
 // Adds a member, and mails them a link. Until they've used it, inviting them again sends a new one.
 // Checking the mail settings needs a port, which a transaction can't use. So this returns `After`,
 // and Invitation's `save` is the transaction.
-export mutation invite(_: Staff, name: UserName, email: Text, role: Role) -> After<Invitation, ()> {
+export mutation invite(_: Staff, name: Name, email: Text, role: Role) -> After<Invitation, ()> {
   account_mail.check_can_send()
   After(Invitation { name, email, role })
 }
 
-data Invitation { name: UserName, email: Text, role: Role }
+data Invitation { name: Name, email: Text, role: Role }
 
 Invitation is backend.Change {
-  fn save(self, staff: Staff, edit db: State, edit tx: Tx) {
-    member = password_reset.invite(edit tx, @email, members.as_staff(staff), database)
-    members.set_role(edit tx, member.id, @role.rank, members.as_staff(staff), database)
-    db.names.put(member.id, @name)
+  fn save(self, manager: Staff, edit db: State, edit tx: Tx) {
+    member = password_reset.invite(edit tx, @email, members.as_staff(manager), database)
+    members.set_role(edit tx, member.id, @role.rank, members.as_staff(manager), database)
+
+    // Someone who is invited again keeps their ticks and their working days.
+    person = db.people.get(member.id) else Person { name: @name }
+    db.people.put(member.id, Person { ..person, name: @name })
   }
 }
 
 // Removes someone who hasn't accepted, which ends their link and frees their address.
-export mutation withdraw(staff: Staff, edit db: State, edit tx: Tx, id: Text) {
-  members.withdraw_invitation(edit tx, id, members.as_staff(staff), database)
-  db.names.remove(id)
+export mutation withdraw(manager: Staff, edit db: State, edit tx: Tx, id: Text) {
+  members.withdraw_invitation(edit tx, id, members.as_staff(manager), database)
+  db.people.remove(id)
 }
 
-export mutation set_role(staff: Staff, edit _db: State, edit tx: Tx, id: Text, role: Role) {
-  members.set_role(edit tx, id, role.rank, members.as_staff(staff), database)
+export mutation set_role(manager: Staff, edit _db: State, edit tx: Tx, id: Text, role: Role) {
+  members.set_role(edit tx, id, role.rank, members.as_staff(manager), database)
 }
 
-// For someone who has left. They're signed out and can't sign in, and their rows stay.
-export mutation set_disabled(
-  staff: Staff,
-  edit _db: State,
-  edit tx: Tx,
-  id: Text,
-  is_disabled: Bool,
-) {
-  if is_disabled {
-    members.disable(edit tx, id, members.as_staff(staff), database)
+// Someone who has left can't sign in, and gives no cover. Their requests stay in the book.
+export mutation set_left(manager: Staff, edit db: State, edit tx: Tx, id: Text, has_left: Bool) {
+  person = find(db, id)
+  if has_left {
+    members.disable(edit tx, id, members.as_staff(manager), database)
   } else {
-    members.enable(edit tx, id, members.as_staff(staff), database)
+    members.enable(edit tx, id, members.as_staff(manager), database)
   }
+
+  db.people.put(id, Person { ..person, has_left })
 }

@@ -1,4 +1,4 @@
-import test_tabs { open_tab }
+import test_tabs { css }
 import server/scenarios { TestClient, anonymous, checkpoint }
 import ./account { as_manager, mailed_code, signed_in }
 import ./main { play }
@@ -14,36 +14,58 @@ pub fn invited(name: Str, role: Role = :employee) -> (TestClient, Text) {
   (signed_in(name), id_of(manager, name))
 }
 
-fn id_of(manager: TestClient, name: Str) -> Text {
+pub fn id_of(manager: TestClient, name: Str) -> Text {
   everyone = manager.send(Server.people.list())
   copy (everyone.first_where(it => it.email == "{name}@example.com") else panic("not listed")).id
 }
 
-test "a manager invites someone as a manager, demotes them, and disables them"
+test "a manager invites another, demotes them, and marks them as having left"
     with scenarios, test_tabs {
   play(() => {
     (office, since) = (as_manager().open_tab("/"), checkpoint())
     office.click("People")
+    office.click("Invite someone")
     office.type("Their name", "ann")
     office.type("Their email", "ann@example.com")
-    office.type("Their role", "manager")
-    office.click("Invite")
+    office.type("Their role", "Manager")
+    office.click("Send invitation")
     anonymous().send(Server.reset.set_password(mailed_code("ann", since), "a-password"))
 
     ann = signed_in("ann")
     expect ann.send(Server.people.list()).size == 2
-    office.click("Make ann@example.com employee")
+    office.click("Change ann")
+    office.click("Make an employee")
     expect ann.send(Server.people.list()) fails e and e.kind is :forbidden
-    office.click("Disable ann@example.com")
+    office.click("Change ann")
+    office.click("Mark as left")
+    office.click("They have left")
     expect ann.send(Server.people.list()) fails e and e.kind is :signed_out
   })
 }
 
-test "a manager can disable another, even the first, but not themselves" with scenarios {
+test "a manager can remove another, even the first, but not themselves" with scenarios {
   play(() => {
     ((ann, ann_id), first) = (invited("ann", :manager), as_manager())
-    ann.send(Server.people.set_disabled(id_of(ann, "manager"), true))
+    ann.send(Server.people.set_left(id_of(ann, "manager"), true))
     expect first.send(Server.people.list()) fails e and e.kind is :signed_out
-    expect ann.send(Server.people.set_disabled(ann_id, true)) fails e and e.kind is :forbidden
+    expect ann.send(Server.people.set_left(ann_id, true)) fails e and e.kind is :forbidden
+  })
+}
+
+test "a manager changes someone's name and working days" with scenarios, test_tabs {
+  play(() => {
+    _ = invited("ann")
+    tab = as_manager().open_tab("/people")
+    tab.click("Change ann")
+    tab.click("Edit name and days")
+    tab.type("Name", "Ann Lee")
+    for day in ["Mon", "Tue", "Wed", "Thu", "Fri"] { tab.click(day) }
+    tab.click("Save")
+    expect tab.is_visible("Tick at least one day.")
+
+    for day in ["Thu", "Tue"] { tab.click(day) }
+    tab.click("Save")
+    expect tab.texts(css(".person strong")) == ["Ann Lee", "Manager"]
+    expect tab.texts(css("td.workdays")) == ["Tue, Thu", "Every weekday"]
   })
 }

@@ -7,19 +7,23 @@ import ../share/week { Weekdays, every_weekday }
 import ./roles { Role }
 
 // A form shows the message that follows each `where`.
-pub type UserName = Text
-  where not it.is_blank() and it.char_count() <= 100, "Enter a name of up to 100 characters."
-
-pub type Title = Text
+pub type Name = Text
   where not it.is_blank() and it.char_count() <= 60, "Enter a name of up to 60 characters."
 
+// `post_ids` are the posts that they're ticked for.
+pub data Person {
+  name: Name,
+  workdays: Weekdays = every_weekday,
+  post_ids: Set<Text> = Set(),
+  has_left: Bool = false,
+}
+
 // A job that needs one person all day, on each of these weekdays.
-pub data Post { name: Title, weekdays: Weekdays = every_weekday }
+pub data Post { name: Name, weekdays: Weekdays = every_weekday }
 
 pub type State {
-  // By user id. Show these to others, and not email addresses.
-  pub names: store.Table<Text, UserName> = store.Table(),
-  pub posts: store.Table<Text, Post> = store.Table(),  // by id, so the oldest comes first
+  pub people: store.Table<Text, Person> = store.Table(),  // by account id
+  pub posts: store.Table<Text, Post> = store.Table(),     // by id, so the oldest comes first
 }
 
 pub State is store.Tables
@@ -41,19 +45,21 @@ pub State is saved_state.Stored {
   keeps_jobs = true
   staff_role = Role.manager.rank  // The lowest rank for an export that takes `Staff`.
 
-  // This runs after every change, whichever mutation, job or sign-up made it. If a rule is broken,
-  // nothing is saved. To add a rule, copy one of these, and test it in state.tests.
+  // This runs after every change, whatever made it. If a rule is broken, nothing is saved.
   fn rules(before: State, after: State, edit tx: saved_state.Tx) {
-    // A new table won't compile until it's listed here. Give it a rule, or write `name: _`.
-    State { names, posts } = after
+    State { people, posts } = after
+    is_manager = tx.role >= Role.manager.rank
 
-    only_own_name = names.all_changes(before.names, (member_id, _, _) => member_id == tx.user_id)
-    tx.guard_rule(
-      "only a manager can set someone else's name",
-      only_own_name or tx.role >= Role.manager.rank,
-    )
+    // The server adds the first manager itself, before it takes any requests.
+    same_people = people.all_changes(before.people, (id, old_person, _) => {
+      old_person is none and id == tx.user_id
+    })
 
-    same_posts = posts.all_changes(before.posts, (_, _, _) => false)
-    tx.guard_rule("only a manager changes the posts", same_posts or tx.role >= Role.manager.rank)
+    same_setup = same_people and posts.all_changes(before.posts, (_, _, _) => false)
+    tx.guard_rule("only a manager changes how the workplace is set up", is_manager or same_setup)
   }
+}
+
+pub fn State.name_of(self, person_id: Str) -> Text {
+  @people.get(person_id)?.name else panic("every account has a person")
 }

@@ -1,23 +1,32 @@
 // These tests break each rule in `State.rules` on purpose. The mutations never do, so nothing else
-// would notice if a rule were weakened or removed. The same works for a rule that you add.
+// would notice if a rule were weakened or removed.
 
-// Returns whether the rules let `user_id` make this edit.
-fn is_allowed(user_id: Str, role: Int = 0, make_edit: fn(edit State)) -> Bool {
-  before = State {}
-  var after = copy before, tx = saved_state.fake_tx(user_id, Moment.epoch(), role)
+// Returns whether the rules let someone make this edit. Mo is a manager, and Ann and Bo aren't.
+fn is_allowed(user_id: Str, make_edit: fn(edit State)) -> Bool {
+  before = sample_state()
+  role: Role = if user_id == "mo" { :manager } else { :employee }
+  var after = copy before, tx = saved_state.fake_tx(user_id, Moment.epoch(), role.rank)
   make_edit(edit after)
   saved_state.run_rules(before, after, edit tx)
-  tx.broken_rule is none  // It's an Error, whose text() is the rule's message, or else its name.
+  tx.broken_rule is none
 }
 
-test "only a manager can set someone else's name" {
-  expect is_allowed("ann", current => current.names.put("ann", "Ann"))
-  expect not is_allowed("bo", current => current.names.put("ann", "Ann"))
-  expect is_allowed("bo", Role.manager.rank, current => current.names.put("ann", "Ann"))
+// Either Ann or Bo has to be on reception.
+fn sample_state() -> State {
+  var db = State {}
+  db.posts.insert("reception", Post { name: "Reception" })
+  db.people.insert("ann", Person { name: "Ann", post_ids: Set<Text>.of(["reception"]) })
+  db.people.insert("bo", Person { name: "Bo", post_ids: Set<Text>.of(["reception"]) })
+  db
 }
 
-test "only a manager changes the posts" {
-  post = Post { name: "Reception" }
-  expect is_allowed("ann", Role.manager.rank, current => current.posts.put("1", post))
-  expect not is_allowed("ann", current => current.posts.put("1", post))
+fn is_only_for_managers(make_edit: fn(edit State)) -> Bool {
+  is_allowed("mo", make_edit) and not is_allowed("ann", make_edit)
+}
+
+test "only a manager changes how the workplace is set up" {
+  expect is_only_for_managers(db => db.posts.put("dispatch", Post { name: "Dispatch" }))
+  expect is_only_for_managers(db => db.posts.remove("reception"))
+  expect is_only_for_managers(db => db.people.put("ann", Person { name: "Ann" }))
+  expect is_only_for_managers(db => db.people.put("cy", Person { name: "Cy" }))
 }

@@ -1,15 +1,17 @@
 // The posts that have to be filled.
 import editing { Draft }
 import ../../src/posts
-import ./layout { Field, Shell }
+import ../../src/staffing
+import ./form_parts { Field }
+import ./layout { Shell }
 
 view PostsScreen() at "/" in Shell {
-  live listed = await Server.posts.list()
+  live listed = await Server.staffing.overview()
   var draft = Draft<posts.PostDetails>.blank()
 
   <h1>"Posts"</h1>
   <ul class="list">
-    for entry in @listed { <li>{entry.details.name}</li> }
+    for entry in @listed.posts { <li>{entry.details.name}</li> }
   </ul>
   <form
     edits={edit @draft}
