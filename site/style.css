@@ -17,3 +17,13 @@
 .person { display: flex; align-items: center; gap: 0.625rem; min-width: 0 }
 .person strong { font-weight: 550 }
 .person small { display: block; color: var(--muted-foreground); font-weight: 400 }
+
+.tiles {
+  display: grid;
+  grid-template-columns: repeat(auto-fill, minmax(13rem, 1fr));
+  gap: 0.75rem;
+  padding: 0;
+  list-style: none;
+}
+
+.ticks { max-height: 75vh }

@@ -1,24 +1,41 @@
-// Who can do what, which everyone may see.
+// Who can do what, and how that works out in a week when nobody is on leave. Everyone may see it.
 import fields
 import server/backend { User }
-import ../share/week { Weekdays }
+import ../share/week { Weekday, Weekdays }
 import ./posts { ListedPost }
-import ./state { State }
+import ./state { Person, State }
+import ./team { Cover, Team }
 
-pub data Colleague { key id: Text, name: Text, workdays: Weekdays, post_ids: List<Text> }
+// On the weekdays that they're `needed_on`, cover would break if they alone were away.
+pub data Colleague {
+  key id: Text,
+  name: Text,
+  workdays: Weekdays,
+  post_ids: List<Text>,
+  needed_on: List<Weekday>,
+}
 
 pub Colleague is fields.Fields
 
-pub data Staffing { posts: List<ListedPost>, people: List<Colleague> }
+pub data OrdinaryDay { key weekday: Weekday, cover: Cover }
+pub data Staffing { posts: List<ListedPost>, people: List<Colleague>, week: List<OrdinaryDay> }
 
 export query overview(_: User, db: State) -> Staffing {
-  var people = List<Colleague>()
-  for row in db.people.all() {
-    state.Person { name, workdays, post_ids, has_left } = row.value()
-    if not has_left {
-      people.push(Colleague { id: row.key(), name, workdays, post_ids: post_ids.keys() })
-    }
+  everyone = Team(db)
+  people = db.people.all().to_list().filter(((_, person)) => not person.has_left)
+  Staffing {
+    posts: posts.list(db),
+    people: people.map(((id, person)) => describe(everyone, id, person)),
+    week: Weekday.all.map(weekday => OrdinaryDay { weekday, cover: everyone.cover(weekday, []) }),
   }
+}
 
-  Staffing { posts: posts.list(db), people }
+fn describe(everyone: Team, id: Text, person: Person) -> Colleague {
+  Colleague {
+    id,
+    name: person.name,
+    workdays: person.workdays,
+    post_ids: person.post_ids.keys(),
+    needed_on: Weekday.all.filter(weekday => everyone.depends_on(id, weekday, [])),
+  }
 }

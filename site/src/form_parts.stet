@@ -17,8 +17,9 @@ pub view WeekdayBoxes(label: Str, edit days: Draft<Weekdays>) {
   </fieldset>
 }
 
-pub view FormButtons(submit: Str, on.cancel) {
+pub view FormButtons(submit: Str, on.cancel, children: view()) {
   <footer>
+    children()
     <button type="button" on.click={on.cancel()}>"Cancel"</button>
     <button class="primary">{submit}</button>
   </footer>

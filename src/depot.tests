@@ -1,0 +1,41 @@
+// The small workplace that most scenes use. Ann can do reception, Bo can do dispatch, and Cy can do
+// either. So any one of them can be away, but no two.
+import server/scenarios { TestClient }
+import ./account { as_manager }
+import ./people { invited }
+import ./posts { ListedPost, PostDetails, Tick }
+import ./staffing
+import ./state { Name }
+
+pub data Depot { manager: TestClient, ann: TestClient, bo: TestClient, cy: TestClient }
+
+pub fn open_depot() -> Depot {
+  depot = Depot {
+    manager: as_manager(),
+    ann: invited("ann").0,
+    bo: invited("bo").0,
+    cy: invited("cy").0,
+  }
+
+  add_post(depot.manager, "Reception", ["ann", "cy"])
+  add_post(depot.manager, "Dispatch", ["bo", "cy"])
+  depot
+}
+
+pub fn add_post(manager: TestClient, name: Name, ticked: [Str]) {
+  manager.send(Server.posts.add(PostDetails { name }))
+  for person in ticked {
+    manager.send(Server.posts.set_tick(tick_for(manager, person, name), true))
+  }
+}
+
+pub fn post_named(client: TestClient, name: Str) -> ListedPost {
+  listed = client.send(Server.staffing.overview()).posts
+  listed.first_where(post => post.details.name == name) else panic("there's no such post")
+}
+
+pub fn tick_for(client: TestClient, name: Str, post: Str) -> Tick {
+  everyone = client.send(Server.staffing.overview()).people
+  person = everyone.first_where(it => it.name == name) else panic("there's no such person")
+  Tick { person_id: person.id, post_id: post_named(client, post).id }
+}

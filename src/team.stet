@@ -1,0 +1,87 @@
+// Works out a day's cover from the posts, the ticks and who is away.
+import ../share/week { Weekday }
+import ./matching { Outcome, Shortage }
+import ./state { Person, Post, State }
+
+pub data Placement { post: Text, person: Text }
+
+// Posts that have too few `people` between them. The other two lists are those who could have
+// helped, had they been at work.
+pub data Gap {
+  posts: List<Text>,
+  people: List<Text>,
+  on_leave: List<Text>,
+  not_working: List<Text>,
+}
+
+pub type Cover = covered(List<Placement>) | short(List<Gap>)
+
+data Worker { id: Text, person: Person }
+
+// `ticked` has the positions, among a Team's workers, of those who can do the post.
+data Job { post: Post, ticked: List<Int> }
+
+// The posts and the people, read once so that many days can be worked out.
+pub type Team { workers: List<Worker>, jobs: List<Job> }
+
+pub fn Team.new(db: State) -> Team {
+  var workers = db.people.all().map(row => Worker { id: row.key(), person: row.value() })
+  workers.retain(worker => not worker.person.has_left)
+
+  // The search tries people in order, so this gives a post to its specialist before an all-rounder.
+  workers.sort_by(worker => worker.person.post_ids.size)
+
+  positions = List.filled_by(workers.size, at => at)
+  jobs = db.posts.all().to_list().map(((id, post)) => Job {
+    post,
+    ticked: positions.filter(at => workers[at].person.post_ids.has(id)),
+  })
+
+  Team { workers, jobs }
+}
+
+// In these methods, `away` has the ids of the people who are on leave.
+pub fn Team.is_covered(self, weekday: Weekday, away: [Text]) -> Bool {
+  @fill(weekday, away) is :filled(_)
+}
+
+// Whether a day that's covered would be short without this person too.
+pub fn Team.depends_on(self, person_id: Text, weekday: Weekday, away: [Text]) -> Bool {
+  @is_covered(weekday, away) and not @is_covered(weekday, away + [person_id])
+}
+
+pub fn Team.cover(self, weekday: Weekday, away: [Text]) -> Cover {
+  jobs = @jobs_on(weekday)
+  match @fill(weekday, away) {
+    :filled(arrangement) => :covered(List.filled_by(jobs.size, i => Placement {
+      post: jobs[i].post.name,
+      person: @workers[arrangement[i]].person.name,
+    }))
+    :short(shortages) => :short(shortages.map(shortage => @explain(shortage, jobs, weekday)))
+  }
+}
+
+fn Team.jobs_on(self, weekday: Weekday) -> List<Job> {
+  @jobs.filter(job => job.post.weekdays.has(weekday))
+}
+
+fn Team.fill(self, weekday: Weekday, away: [Text]) -> Outcome {
+  is_at_work =
+    @workers.map(worker => worker.person.workdays.has(weekday) and not away.has(worker.id))
+  matching.fill(@jobs_on(weekday).map(job => job.ticked.filter(at => is_at_work[at])))
+}
+
+fn Team.explain(self, shortage: Shortage, jobs: [Job], weekday: Weekday) -> Gap {
+  ticked = Set.of(shortage.posts.flat_map(post => copy jobs[post].ticked))
+  absent = ticked.keys().filter(at => not shortage.people.has(at))
+  Gap {
+    posts: shortage.posts.map(post => Text(jobs[post].post.name)),
+    people: @names(shortage.people),
+    on_leave: @names(absent.filter(at => @workers[at].person.workdays.has(weekday))),
+    not_working: @names(absent.filter(at => not @workers[at].person.workdays.has(weekday))),
+  }
+}
+
+fn Team.names(self, positions: [Int]) -> List<Text> {
+  positions.map(at => Text(@workers[at].person.name)).sorted()
+}
