@@ -27,3 +27,6 @@
 }
 
 .ticks { max-height: 75vh }
+
+/* Two fields side by side. */
+.pair { display: grid; grid-template-columns: repeat(auto-fit, minmax(9rem, 1fr)); gap: 0.75rem }

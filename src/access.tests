@@ -38,7 +38,7 @@ fn set_up_users(name: Str) -> Customer {
   Customer {
     people: [employee],
     staff: [copy manager],
-    staff_only: ["/_calls/people/*", "/_calls/posts/*"],
+    staff_only: ["/_calls/people/*", "/_calls/posts/*", "/_calls/workplace/*"],
     refused: [(signed_out, "/_calls/account/me")],
     leavers: [(leaver, manager.new_call(Server.people.set_left(leaver_id, true)))],
   }

@@ -1,6 +1,8 @@
 // The small workplace that most scenes use. Ann can do reception, Bo can do dispatch, and Cy can do
 // either. So any one of them can be away, but no two.
+import time { Date }
 import server/scenarios { TestClient }
+import ../share/period { Period }
 import ./account { as_manager }
 import ./people { invited }
 import ./posts { ListedPost, PostDetails, Tick }
@@ -38,4 +40,11 @@ pub fn tick_for(client: TestClient, name: Str, post: Str) -> Tick {
   everyone = client.send(Server.staffing.overview()).people
   person = everyone.first_where(it => it.name == name) else panic("there's no such person")
   Tick { person_id: person.id, post_id: post_named(client, post).id }
+}
+
+// A scene starts on Monday, March 1, 2027.
+pub fn march(day: Int) -> Date { Date.of(2027, 3, day) else panic("March has 31 days") }
+
+pub fn march_days(first: Int, last: Int) -> Period {
+  Period { first: march(first), last: march(last) }
 }

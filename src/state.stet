@@ -1,9 +1,11 @@
 // What the server saves, and the rules that it follows. Rows are held in memory, and each change is
 // synced to a log on disk before the reply is sent.
+import time { Date }
+import tzdata
 import server/members
 import server/saved_state
 import server/store
-import ../share/week { Weekdays, every_weekday }
+import ../share/week { Weekday, Weekdays, every_weekday }
 import ./roles { Role }
 
 // A form shows the message that follows each `where`.
@@ -24,6 +26,8 @@ pub data Post { name: Name, weekdays: Weekdays = every_weekday }
 pub type State {
   pub people: store.Table<Text, Person> = store.Table(),  // by account id
   pub posts: store.Table<Text, Post> = store.Table(),     // by id, so the oldest comes first
+  pub closed_days: store.Table<Date, Name> = store.Table(),
+  pub time_zone: Text = "UTC",
 }
 
 pub State is store.Tables
@@ -47,7 +51,7 @@ pub State is saved_state.Stored {
 
   // This runs after every change, whatever made it. If a rule is broken, nothing is saved.
   fn rules(before: State, after: State, edit tx: saved_state.Tx) {
-    State { people, posts } = after
+    State { people, posts, closed_days, time_zone } = after
     is_manager = tx.role >= Role.manager.rank
 
     // The server adds the first manager itself, before it takes any requests.
@@ -55,11 +59,24 @@ pub State is saved_state.Stored {
       old_person is none and id == tx.user_id
     })
 
-    same_setup = same_people and posts.all_changes(before.posts, (_, _, _) => false)
+    same_setup = same_people
+      and posts.all_changes(before.posts, (_, _, _) => false)
+      and closed_days.all_changes(before.closed_days, (_, _, _) => false)
+      and time_zone == before.time_zone
     tx.guard_rule("only a manager changes how the workplace is set up", is_manager or same_setup)
   }
 }
 
 pub fn State.name_of(self, person_id: Str) -> Text {
   @people.get(person_id)?.name else panic("every account has a person")
+}
+
+pub fn State.today(self, now: Moment) -> Date {
+  zone = tzdata.load(@time_zone) else panic("only a known time zone is saved")
+  zone.to_local(now).date
+}
+
+// Returns none if the workplace is closed on that date, or it's a weekend.
+pub fn State.open_weekday(self, date: Date) -> Weekday? {
+  if @closed_days.has(date) { none } else { week.weekday_of(date) }
 }

@@ -1,5 +1,6 @@
 // These tests break each rule in `State.rules` on purpose. The mutations never do, so nothing else
 // would notice if a rule were weakened or removed.
+import ./depot { march }
 
 // Returns whether the rules let someone make this edit. Mo is a manager, and Ann and Bo aren't.
 fn is_allowed(user_id: Str, make_edit: fn(edit State)) -> Bool {
@@ -29,4 +30,6 @@ test "only a manager changes how the workplace is set up" {
   expect is_only_for_managers(db => db.posts.remove("reception"))
   expect is_only_for_managers(db => db.people.put("ann", Person { name: "Ann" }))
   expect is_only_for_managers(db => db.people.put("cy", Person { name: "Cy" }))
+  expect is_only_for_managers(db => db.closed_days.put(march(8), "Fair"))
+  expect is_only_for_managers(db => { db.time_zone = "Asia/Tokyo" })
 }

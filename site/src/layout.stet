@@ -39,6 +39,9 @@ pub view Shell(children: view()) in Layout {
         <a href="/" aria-current={current("")}><Icon name={icons.list_checks}/>"Posts"</a>
         if @me.is_manager {
           <a href="/people" aria-current={current("people")}><Icon name={icons.users}/>"People"</a>
+          <a href="/settings" aria-current={current("settings")}>
+            <Icon name={icons.settings}/>"Settings"
+          </a>
         }
       </nav>
       <AccountMenu me={@me}/>
