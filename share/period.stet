@@ -10,6 +10,8 @@ pub data Period { first: Date, last: Date }
 
 pub fn Period.has(self, date: Date) -> Bool { @first <= date <= @last }
 
+pub fn Period.contains(self, other: Period) -> Bool { @has(other.first) and @has(other.last) }
+
 pub fn Period.overlaps(self, other: Period) -> Bool {
   @first <= other.last and other.first <= @last
 }

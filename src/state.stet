@@ -1,12 +1,15 @@
-// What the server saves, and the rules that it follows. Rows are held in memory, and each change is
-// synced to a log on disk before the reply is sent.
+// What the server saves. Rows are held in memory, and each change is synced to a log on disk before
+// the reply is sent.
 import time { Date }
 import tzdata
 import server/members
+import server/private_rows { Private }
 import server/saved_state
 import server/store
 import ../share/week { Weekday, Weekdays, every_weekday }
+import ./request { Event, Reason, Request, RequestIndexes }
 import ./roles { Role }
+import ./rules { guard_cover, guard_records, guard_requests, guard_setup }
 
 // A form shows the message that follows each `where`.
 pub type Name = Text
@@ -28,6 +31,11 @@ pub type State {
   pub posts: store.Table<Text, Post> = store.Table(),     // by id, so the oldest comes first
   pub closed_days: store.Table<Date, Name> = store.Table(),
   pub time_zone: Text = "UTC",
+  pub requests: store.Table<Text, Request, store.InMemory, RequestIndexes> = store.Table(),
+
+  // These two belong to the requester, and can be read only through access.stet.
+  pub reasons: store.Table<Text, Private<Reason>> = store.Table(),        // by request id
+  pub history: store.Table<(Text, Int), Private<Event>> = store.Table(),  // by that and revision
 }
 
 pub State is store.Tables
@@ -49,21 +57,23 @@ pub State is saved_state.Stored {
   keeps_jobs = true
   staff_role = Role.manager.rank  // The lowest rank for an export that takes `Staff`.
 
-  // This runs after every change, whatever made it. If a rule is broken, nothing is saved.
+  // This runs after every change, whatever made it.
   fn rules(before: State, after: State, edit tx: saved_state.Tx) {
-    State { people, posts, closed_days, time_zone } = after
-    is_manager = tx.role >= Role.manager.rank
+    // A new table won't compile until it's listed here, as a reminder to give it a rule.
+    State {
+      people: _,
+      posts: _,
+      closed_days: _,
+      time_zone: _,
+      requests: _,
+      reasons: _,
+      history: _,
+    } = after
 
-    // The server adds the first manager itself, before it takes any requests.
-    same_people = people.all_changes(before.people, (id, old_person, _) => {
-      old_person is none and id == tx.user_id
-    })
-
-    same_setup = same_people
-      and posts.all_changes(before.posts, (_, _, _) => false)
-      and closed_days.all_changes(before.closed_days, (_, _, _) => false)
-      and time_zone == before.time_zone
-    tx.guard_rule("only a manager changes how the workplace is set up", is_manager or same_setup)
+    guard_setup(before, after, edit tx)
+    guard_cover(before, after, edit tx)
+    guard_requests(before, after, edit tx)
+    guard_records(before, after, edit tx)
   }
 }
 

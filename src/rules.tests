@@ -1,0 +1,117 @@
+// These tests break each rule on purpose. The mutations never do, so nothing else
+// would notice if a rule were weakened or removed.
+import server/private_rows { Private }
+import ./depot { march, march_days }
+import ./request { Event, Reason, Status }
+import ./state { Person, Post }
+
+// Returns whether the rules let someone make this edit. Mo is a manager, and Ann and Bo aren't.
+fn is_allowed(user_id: Str, make_edit: fn(edit State)) -> Bool {
+  before = sample_state()
+  role: Role = if user_id == "mo" { :manager } else { :employee }
+  var after = copy before, tx = saved_state.fake_tx(user_id, Moment.epoch(), role.rank)
+  make_edit(edit after)
+  saved_state.run_rules(before, after, edit tx)
+  tx.broken_rule is none
+}
+
+// Either Ann or Bo has to be on reception. Ann has March 8 to 10 off, and Bo is waiting to hear
+// about March 11 and 12.
+fn sample_state() -> State {
+  var db = State {}
+  db.posts.insert("reception", Post { name: "Reception" })
+  db.people.insert("ann", Person { name: "Ann", post_ids: Set<Text>.of(["reception"]) })
+  db.people.insert("bo", Person { name: "Bo", post_ids: Set<Text>.of(["reception"]) })
+  db.requests.insert("anns", leave("ann", 8, 10, :accepted))
+  db.requests.insert("bos", leave("bo", 11, 12, :waiting))
+  db.reasons.insert("anns", Private<Reason>("ann", "A wedding"))
+  event = Event {
+    step: :asked,
+    by_id: "ann",
+    at: Moment.epoch(),
+    days: march_days(8, 10),
+    note: "",
+  }
+
+  db.history.insert(("anns", 1), Private("ann", event))
+  db
+}
+
+fn leave(person_id: Str, first: Int, last: Int, status: Status) -> Request {
+  Request { person_id, days: march_days(first, last), status }
+}
+
+fn may_save(user_id: Str, id: Str, request: Request) -> Bool {
+  is_allowed(user_id, db => db.requests.put(id, request))
+}
+
+fn is_only_for_managers(make_edit: fn(edit State)) -> Bool {
+  is_allowed("mo", make_edit) and not is_allowed("ann", make_edit)
+}
+
+test "only a manager changes how the workplace is set up" {
+  expect is_only_for_managers(db => db.posts.put("dispatch", Post { name: "Dispatch" }))
+  expect is_only_for_managers(db => db.posts.remove("reception"))
+  expect is_only_for_managers(db => db.people.put("ann", Person { name: "Ann" }))
+  expect is_only_for_managers(db => db.people.put("cy", Person { name: "Cy" }))
+  expect is_only_for_managers(db => db.closed_days.put(march(8), "Fair"))
+  expect is_only_for_managers(db => { db.time_zone = "Asia/Tokyo" })
+}
+
+test "leave is accepted only if its days stay covered" {
+  expect may_save("mo", "bos", leave("bo", 11, 12, :accepted))
+
+  var before = sample_state()
+  (first, last) = each((10, 12), (3, 8), (9, 9))
+  before.requests.put("bos", leave("bo", first, last, :waiting))
+  var after = copy before, tx = saved_state.fake_tx("mo", Moment.epoch(), Role.manager.rank)
+  after.requests.put("bos", leave("bo", first, last, :accepted))
+  saved_state.run_rules(before, after, edit tx)
+  expect tx.broken_rule is some(rule) and "{rule}".contains("stay covered")
+}
+
+test "only a manager accepts or returns a request" {
+  decided = leave("bo", 11, 12, each(Status.accepted, Status.returned))
+  expect may_save("mo", "bos", decided)
+  expect not may_save(each("ann", "bo"), "bos", decided)
+}
+
+test "an employee can shorten their accepted leave, but not lengthen it" {
+  expect may_save("ann", "anns", leave("ann", 8, 9, :accepted))
+  expect not may_save("ann", "anns", leave("ann", 8, 11, :accepted))
+  expect not may_save("ann", "anns", leave("ann", 5, 10, :accepted))
+}
+
+test "nobody asks for, changes or withdraws someone else's leave" {
+  other = each("ann", "mo")
+  for (id, request) in [
+    ("new", leave("bo", 22, 23, :waiting)),
+    ("bos", leave("bo", 22, 23, :waiting)),
+    ("bos", leave("bo", 11, 12, :withdrawn)),
+  ] {
+    expect may_save("bo", id, request) and not may_save(other, id, request)
+  }
+
+  expect not may_save("mo", "bos", leave("bo", 22, 23, :accepted))
+  expect not may_save("ann", "bos", leave("ann", 11, 12, :waiting))
+}
+
+test "nobody has two requests for the same day" {
+  expect may_save("ann", "new", leave("ann", 11, 12, :waiting))
+  expect not may_save("ann", "new", leave("ann", 10, 12, :waiting))
+  expect not may_save("bo", "new", leave("bo", 2, 11, :waiting))
+}
+
+test "no request is erased, and no history is rewritten" {
+  user_id = each("ann", "mo")
+  expect not is_allowed(user_id, db => db.requests.remove("anns"))
+  expect not is_allowed(user_id, db => db.history.remove(("anns", 1)))
+}
+
+test "only the requester writes a reason" {
+  expect is_allowed("ann", db => db.reasons.put("anns", Private<Reason>("ann", "A trip")))
+  expect not is_allowed(
+    "mo",
+    db => db.reasons.put("anns", Private<Reason>(each("ann", "mo"), "A trip")),
+  )
+}
