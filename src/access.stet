@@ -1,5 +1,49 @@
-// Who may see and do what. An export that takes `Staff` is only for managers.
+// Who may see and do what. An export that takes `Staff` is only for managers, and the rest get
+// their requests from here.
+import calls
 import server/backend { User }
+import server/private_rows { Private }
+import ./request { Request }
 import ./roles { Role }
+import ./standing { Action }
+import ./state { State }
 
 pub fn is_manager(user: User) -> Bool { user.role >= Role.manager.rank }
+
+// Opens a reason, or a step in a request's history. No other code can.
+pub fn confidential<T>(user: User, stored: Private<T>) -> read T? {
+  from stored
+
+  claim (result is not none) == (stored.owner == user.id or user.role >= Role.manager.rank)
+
+  stored.read(private_rows.read_as(if is_manager(user) { stored.owner } else { user.id }))
+}
+
+// A colleague gets the same answer as for a request that doesn't exist.
+pub fn visible_request(db: State, user: User, id: Str) -> Request {
+  claim if succeeds {
+    result.person_id == user.id or user.role >= Role.manager.rank
+  }
+
+  if db.requests.get(id) is some(saved) and (saved.person_id == user.id or is_manager(user)) {
+    return saved
+  }
+
+  fail calls.not_found("There's no such request, or it isn't yours.")
+}
+
+pub fn own_requests(db: State, user: User) -> List<(Text, Request)> {
+  db.requests.all_with_key(it => it.person, user.id).to_list()
+}
+
+// Returns why this isn't the user's to do, or none if it is.
+pub fn refusal(user: User, request: Request, action: Action) -> Str? {
+  refusal_for(action, is_manager(user), is_requester: request.person_id == user.id)
+}
+
+table refusal_for(action: Action, manages: Bool, is_requester: Bool) -> Str? {
+  :accept or :send_back            | true  | _     => none
+  :accept or :send_back            | false | _     => "Only a manager can accept or return a request."
+  :change or :shorten or :withdraw | _     | true  => none
+  :change or :shorten or :withdraw | _     | false => "Only the person who asked can do that."
+}

@@ -30,11 +30,11 @@ pub fn working_dates(db: State, person_id: Str, days: Period) -> List<Date> {
     .filter(date => db.open_weekday(date) is some(weekday) and person.workdays.has(weekday))
 }
 
-// The first of a request's working days that isn't covered, counting only accepted leave.
-pub fn first_short_day(db: State, request: Request) -> Date? {
+// The first of someone's working days in a period that isn't covered, counting only accepted leave.
+pub fn first_short_day(db: State, person_id: Str, days: Period) -> Date? {
   team = Team(db)
-  days = open_days(db, working_dates(db, request.person_id, request.days))
-  days.first_where(day => not team.is_covered(day.weekday, day.away))?.date
+  working_days = open_days(db, working_dates(db, person_id, days))
+  working_days.first_where(day => not team.is_covered(day.weekday, day.away))?.date
 }
 
 // Whether the person has a waiting or accepted request for any of these days, other than

@@ -1,11 +1,15 @@
 // The small workplace that most scenes use. Ann can do reception, Bo can do dispatch, and Cy can do
 // either. So any one of them can be away, but no two.
+import calls { Seen }
 import time { Date }
 import server/scenarios { TestClient }
 import ../share/period { Period }
 import ./account { as_manager }
+import ./leave { Asking, Version }
 import ./people { invited }
 import ./posts { ListedPost, PostDetails, Tick }
+import ./request { Reason }
+import ./requests { Summary }
 import ./staffing
 import ./state { Name }
 
@@ -47,4 +51,21 @@ pub fn march(day: Int) -> Date { Date.of(2027, 3, day) else panic("March has 31 
 
 pub fn march_days(first: Int, last: Int) -> Period {
   Period { first: march(first), last: march(last) }
+}
+
+// Asks for some days in March, and returns the request's id.
+pub fn ask_for(person: TestClient, first: Int, last: Int, reason: Reason = "") -> Text {
+  person.send(Server.leave.ask(Asking { days: march_days(first, last), reason }))
+}
+
+pub fn own_request(person: TestClient, id: Str) -> Summary {
+  person.send(Server.requests.mine()).first_where(it => it.id == id) else panic("it isn't theirs")
+}
+
+pub fn version_of(person: TestClient, id: Str) -> Seen<Version> {
+  Seen.of(Version { id, revision: own_request(person, id).revision })
+}
+
+pub fn grant(manager: TestClient, person: TestClient, id: Str) {
+  manager.send(Server.leave.accept(version_of(person, id)))
 }

@@ -7,7 +7,7 @@ import ../share/period { Period }
 pub type Status = waiting | accepted | returned | withdrawn
 
 // `revision` goes up with every step, so a decision can say just what it was about.
-pub data Request { person_id: Text, days: Period, status: Status, revision: Int = 1 }
+pub data Request { person_id: Text, days: Period, status: Status, revision: Int = 0 }
 
 pub fn Request.is_live(self) -> Bool { @status is :waiting | :accepted }
 

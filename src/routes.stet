@@ -3,8 +3,10 @@ import server/backend
 import server/http
 import ./account
 import ./account_mail
+import ./leave
 import ./people
 import ./posts
+import ./requests
 import ./reset
 import ./staffing
 import ./state { database }
@@ -20,8 +22,10 @@ pub fn config() -> http.Config {
 // A file's add_routes serves its queries and mutations.
 pub fn add(edit router: backend.Router) {
   account.add_routes(edit router)
+  leave.add_routes(edit router)
   people.add_routes(edit router)
   posts.add_routes(edit router)
+  requests.add_routes(edit router)
   reset.add_routes(edit router)
   staffing.add_routes(edit router)
   workplace.add_routes(edit router)

@@ -22,7 +22,8 @@ pub fn guard_setup(before: State, after: State, edit tx: Tx) {
 pub fn guard_cover(before: State, after: State, edit tx: Tx) {
   stays_covered = after.requests.all_changes(before.requests, (_, was, saved) => {
     request = saved else return true
-    not grants_leave(was, request) or book.first_short_day(after, request) is none
+    not grants_leave(was, request)
+      or book.first_short_day(after, request.person_id, request.days) is none
   })
 
   tx.guard_rule("leave is accepted only if its days stay covered", stays_covered)

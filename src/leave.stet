@@ -1,0 +1,153 @@
+// The steps that a request goes through, from asking to a decision.
+import calls { Edit, Seen }
+import time { Date }
+import zone
+import server/backend { Tx, User }
+import server/private_rows { Private }
+import ../share/period { Period }
+import ./access
+import ./book
+import ./request { Event, Reason, Request, Step }
+import ./standing { Action, standing_of }
+import ./state { State }
+
+pub data Asking { days: Period, reason: Reason }
+
+// A request as someone saw it. If it has taken a step since, what they chose is refused.
+pub data Version { id: Text, revision: Int }
+
+pub type Note = Text
+  where not it.is_blank() and it.char_count() <= 1_000, "Say why, in up to 1,000 characters."
+
+const max_months_ahead = 24
+
+// ## The requester's steps
+
+export mutation ask(user: User, edit db: State, edit tx: Tx, asking: Asking) -> Text {
+  id = tx.new_id()
+  check_days(db, user.id, asking.days, id, db.today(tx.now))
+  db.reasons.insert(id, Private(user.id, asking.reason))
+  record(
+    edit db,
+    tx,
+    id,
+    Request { person_id: user.id, days: asking.days, status: :waiting },
+    :asked,
+  )
+  id
+}
+
+// This also sends a returned request back to the managers.
+export mutation change(
+  user: User,
+  edit db: State,
+  edit tx: Tx,
+  id: Text,
+  edited: Edit<Asking>,
+) -> Asking {
+  today = db.today(tx.now)
+  saved = request_to(:change, db, user, id, today)
+  asking = edited.over(Asking { days: saved.days, reason: reason_for(db, user, id) })
+  check_days(db, user.id, asking.days, id, today)
+  db.reasons.put(id, Private(user.id, asking.reason))
+  record(edit db, tx, id, Request { ..saved, days: asking.days, status: :waiting }, :changed)
+  asking
+}
+
+export mutation withdraw(user: User, edit db: State, edit tx: Tx, seen: Seen<Version>) {
+  saved = request_as_seen(:withdraw, db, user, seen, db.today(tx.now))
+  record(edit db, tx, seen.value.id, Request { ..saved, status: :withdrawn }, :withdrawn)
+}
+
+// Coming back early can't break cover, so it needs no decision.
+export mutation shorten(user: User, edit db: State, edit tx: Tx, seen: Seen<Version>, last: Date) {
+  today = db.today(tx.now)
+  saved = request_as_seen(:shorten, db, user, seen, today)
+  if not (saved.days.first <= last < saved.days.last) {
+    fail calls.invalid("Choose one of this leave's earlier days.", field: "last")
+  }
+
+  if time.days_between(last, today) > 1 {
+    fail calls.invalid("You can't give back days that have passed.", field: "last")
+  }
+
+  days = Period { first: saved.days.first, last }
+  record(edit db, tx, seen.value.id, Request { ..saved, days }, :shortened)
+}
+
+// Fails unless this person may ask for these days. `id` is the request that they're for.
+pub fn check_days(db: State, person_id: Str, days: Period, id: Str, today: Date) {
+  if days.first < today { fail calls.invalid("The first day has already passed.") }
+  if today.plus_months(max_months_ahead) is some(latest) and days.first > latest {
+    fail calls.invalid("Leave can be asked for up to two years ahead.")
+  }
+
+  if book.working_dates(db, person_id, days).is_empty() {
+    fail calls.invalid("You don't work on any of those days, so you don't need leave.")
+  }
+
+  if book.has_asked_for(db, person_id, days, id) {
+    fail calls.invalid("You've already asked for some of those days.")
+  }
+}
+
+// ## A manager's steps
+
+// Cover is worked out in the same transaction that saves the answer, so of two requests that clash,
+// the second is refused however close together they're accepted.
+export mutation accept(user: User, edit db: State, edit tx: Tx, seen: Seen<Version>) {
+  saved = request_as_seen(:accept, db, user, seen, db.today(tx.now))
+  record(edit db, tx, seen.value.id, Request { ..saved, status: :accepted }, :accepted)
+  if book.first_short_day(db, saved.person_id, saved.days) is some(date) {
+    day = zone.format("%A, %B %-d", date.start_of_day())
+    fail calls.invalid("This can't be accepted, since {day} wouldn't be covered.")
+  }
+}
+
+export mutation send_back(
+  user: User,
+  edit db: State,
+  edit tx: Tx,
+  seen: Seen<Version>,
+  note: Note,
+) {
+  saved = request_as_seen(:send_back, db, user, seen, db.today(tx.now))
+  record(edit db, tx, seen.value.id, Request { ..saved, status: :returned }, :returned, note)
+}
+
+// ## What the steps share
+
+pub fn reason_for(db: State, user: User, id: Str) -> Reason {
+  stored = db.reasons.get(id) else fail calls.not_found()
+  access.confidential(user, stored) else fail calls.not_found()
+}
+
+// Returns the request if the user may do this to it today, and otherwise says why they can't.
+fn request_to(action: Action, db: State, user: User, id: Str, today: Date) -> Request {
+  saved = access.visible_request(db, user, id)
+  if access.refusal(user, saved, action) is some(why) { fail calls.forbidden(why) }
+  current = standing_of(db, saved, today)
+  if not current.allows(action) { fail calls.invalid(current.refusal()) }
+  saved
+}
+
+fn request_as_seen(
+  action: Action,
+  db: State,
+  user: User,
+  seen: Seen<Version>,
+  today: Date,
+) -> Request {
+  id = seen.value.id
+  saved = request_to(action, db, user, id, today)
+  seen.check_unchanged(Version { id, revision: saved.revision })
+  saved
+}
+
+// Saves a request as its next revision, and adds the step to its history.
+fn record(edit db: State, tx: Tx, id: Str, request: Request, step: Step, note: Str = "") {
+  revision = request.revision + 1
+  event = Event { step, by_id: tx.user_id, at: tx.now, days: request.days, note }
+  db.requests.put(id, Request { ..request, revision })
+  db.history.insert((id, revision), Private(request.person_id, event))
+}

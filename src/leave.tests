@@ -1,0 +1,177 @@
+// These call the server directly, as anyone could.
+import calls { ExportCall }
+import tasks
+import server/scenarios { TestClient, anonymous, kill, start, wait }
+import ./depot { Depot, ask_for, grant, march, march_days, open_depot, own_request, version_of }
+import ./main { play }
+import ./people { id_of, invited }
+import ./workplace
+
+with scenarios
+
+fn refusal_of<T: Owned>(client: TestClient, call: ExportCall<T>) -> Text {
+  _ = client.send(call) catch e { return e.message }
+  "It wasn't refused."
+}
+
+fn asking(days: Period) -> Asking { Asking { days, reason: "" } }
+
+test "two requests that are safe separately can't both be accepted, until one is given up" {
+  play(() => {
+    Depot { manager, ann, bo, .. } = open_depot()
+    (anns, bos) = (ask_for(ann, 8, 10), ask_for(bo, 10, 12))
+    grant(manager, ann, anns)
+    kill()
+    start([])
+    expect refusal_of(manager, Server.leave.accept(version_of(bo, bos)))
+      == "This can't be accepted, since Wednesday, March 10 wouldn't be covered."
+    expect own_request(bo, bos).standing is :waiting
+
+    seen = version_of(ann, anns)
+    match each(Action.withdraw, Action.shorten, Action.send_back) {
+      :withdraw => ann.send(Server.leave.withdraw(seen))
+      :shorten => ann.send(Server.leave.shorten(seen, march(9)))
+      else => manager.send(Server.leave.send_back(seen, "Bo needs it more."))
+    }
+
+    grant(manager, bo, bos)
+    expect own_request(bo, bos).standing is :accepted
+  })
+}
+
+test "when managers accept three clashing requests at once, exactly one goes through" {
+  play(() => {
+    Depot { manager, ann, bo, cy } = open_depot()
+    managers = [manager, invited("mo", :manager).0, invited("nat", :manager).0]
+    seen = [ann, bo, cy].map(person => version_of(person, ask_for(person, 8, 9)))
+    simulate(only: [], () => {
+      replies = tasks.map_index(3, i => managers[i].post_call(Server.leave.accept(seen[i])))
+      expect replies.count(reply => reply.status() == 200) == 1
+      expect replies.count(reply => reply.contains("wouldn't be covered")) == 2
+    })
+  })
+}
+
+test "an acceptance is saved once and still counts, whatever fails meanwhile" {
+  play(() => {
+    Depot { manager, ann, bo, .. } = open_depot()
+    (anns, bos) = (ask_for(ann, 8, 8), ask_for(bo, 8, 8))
+    (same_call, accepting) =
+      (manager.with_header("idempotency-key", "k"), Server.leave.accept(version_of(ann, anns)))
+    _ = simulate(() => same_call.post_call(accepting))
+    same_call.send(accepting)
+    expect own_request(ann, anns).revision == 2
+    expect refusal_of(manager, Server.leave.accept(version_of(bo, bos)))
+      .contains("wouldn't be covered")
+  })
+}
+
+test "requests that share only a weekend and a closed day don't clash" {
+  play(() => {
+    Depot { manager, ann, bo, .. } = open_depot()
+    manager.send(Server.workplace.close("Fair", march_days(8, 8)))
+    (anns, bos) = (ask_for(ann, 4, 8), ask_for(bo, 6, 9))
+    grant(manager, ann, anns)
+    grant(manager, bo, bos)
+    expect own_request(ann, anns).working_days == 2 and own_request(bo, bos).working_days == 1
+  })
+}
+
+test "days that can't be asked for are refused, with the reason" {
+  play(() => {
+    ann = open_depot().ann
+    _ = ask_for(ann, 10, 12)
+    wait(24h)
+    far_off = Date { year: 2029, month: 3, day: 5 }
+    for (days, why) in [
+      (march_days(1, 3), "The first day has already passed."),
+      (march_days(6, 7), "You don't work on any of those days, so you don't need leave."),
+      (march_days(12, 15), "You've already asked for some of those days."),
+      (Period { first: far_off, last: far_off }, "Leave can be asked for up to two years ahead."),
+    ] {
+      expect refusal_of(ann, Server.leave.ask(asking(days))) == why
+    }
+
+    _ = ask_for(ann, 2, 2)
+    backward = `{"asking": {"days": {"first": "2027-03-19", "last": "2027-03-18"}, "reason": ""}}`
+    expect ann.post("/_calls/leave/ask", backward).contains("The last day has to be on or after")
+  })
+}
+
+test "a request that has changed since the manager saw it isn't decided" {
+  play(() => {
+    Depot { manager, ann, .. } = open_depot()
+    id = ask_for(ann, 8, 8)
+    seen = version_of(ann, id)
+    _ = ann.send(
+      Server.leave.change(id, Edit.of(asking(march_days(8, 8)), asking(march_days(8, 26))))
+    )
+    expect refusal_of(manager, Server.leave.accept(seen)).contains("changed since you saw it")
+    expect refusal_of(manager, Server.leave.send_back(seen, "No."))
+      .contains("changed since you saw it")
+
+    ann.send(Server.leave.withdraw(version_of(ann, id)))
+    expect refusal_of(manager, Server.leave.accept(version_of(ann, id)))
+      == "This request has been withdrawn."
+  })
+}
+
+test "each step is only for its own people" {
+  play(() => {
+    Depot { manager, ann, bo, .. } = open_depot()
+    id = ask_for(ann, 8, 9)
+    (seen, edited) =
+      (version_of(ann, id), Edit.of(asking(march_days(8, 9)), asking(march_days(8, 8))))
+    for call in [Server.leave.accept(seen), Server.leave.send_back(seen, "No.")] {
+      expect refusal_of(ann, call) == "Only a manager can accept or return a request."
+      expect bo.send(call) fails e and e.kind is :not_found
+      expect anonymous().send(call) fails e and e.kind is :signed_out
+    }
+
+    for call in [Server.leave.withdraw(seen), Server.leave.shorten(seen, march(8))] {
+      expect refusal_of(manager, call) == "Only the person who asked can do that."
+      expect bo.send(call) fails e and e.kind is :not_found
+    }
+
+    expect manager.send(Server.leave.change(id, edited)) fails e and e.kind is :forbidden
+    grant(manager, ann, id)
+    expect refusal_of(ann, Server.leave.change(id, edited))
+      == "This request has already been accepted."
+  })
+}
+
+test "leave that has begun can be ended early, but its past days stay" {
+  play(() => {
+    Depot { manager, ann, .. } = open_depot()
+    id = ask_for(ann, 1, 5)
+    grant(manager, ann, id)
+    expect own_request(ann, id).standing is :accepted
+    wait(48h)
+    seen = version_of(ann, id)
+    expect refusal_of(ann, Server.leave.withdraw(seen)) == "This leave has already begun."
+    expect refusal_of(manager, Server.leave.send_back(seen, "No."))
+      == "This leave has already begun."
+    expect refusal_of(ann, Server.leave.shorten(seen, march(1)))
+      == "You can't give back days that have passed."
+    expect refusal_of(ann, Server.leave.shorten(seen, march(8)))
+      == "Choose one of this leave's earlier days."
+
+    ann.send(Server.leave.shorten(seen, march(2)))
+    expect own_request(ann, id).standing is :taken and own_request(ann, id).working_days == 2
+  })
+}
+
+test "a request lapses when its days have passed, or its requester has left" {
+  play(() => {
+    Depot { manager, ann, bo, .. } = open_depot()
+    (anns, bos) = (ask_for(ann, 1, 2), ask_for(bo, 22, 23))
+    wait(24h)
+    expect own_request(ann, anns).standing is :waiting
+    wait(24h)
+    manager.send(Server.people.set_left(id_of(manager, "bo"), true))
+    for id in [anns, bos] {
+      expect refusal_of(manager, Server.leave.accept(Seen.of(Version { id, revision: 1 })))
+        .contains("has lapsed")
+    }
+  })
+}

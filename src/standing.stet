@@ -1,0 +1,39 @@
+// Where a request stands today, and what can still be done to it.
+import time { Date }
+import ./request { Request }
+import ./state { State }
+
+pub type Standing = waiting | returned | accepted | under_way | taken | lapsed | withdrawn
+pub type Action = accept | send_back | change | shorten | withdraw
+
+pub fn standing_of(db: State, request: Request, today: Date) -> Standing {
+  is_over = request.days.last < today
+  match request.status {
+    :waiting if is_over or db.people.get(request.person_id)?.has_left == true => :lapsed
+    :waiting => :waiting
+    :accepted if is_over => :taken
+    :accepted if request.days.first < today => :under_way
+    :accepted => :accepted
+    :returned => :returned
+    :withdrawn => :withdrawn
+  }
+}
+
+pub table Standing.allows(self, action: Action) -> Bool {
+  :waiting             | :accept or :send_back or :change or :withdraw => true
+  :returned or :lapsed | :change or :withdraw                => true
+  :accepted            | :send_back or :shorten or :withdraw => true
+  :under_way           | :shorten                            => true
+  _                    | _                                   => false
+}
+
+// What to tell someone who tries an action that it doesn't allow.
+pub table Standing.refusal(self) -> Str {
+  :waiting   => "This request hasn't been accepted yet."
+  :returned  => "This request has been returned."
+  :accepted  => "This request has already been accepted."
+  :under_way => "This leave has already begun."
+  :taken     => "This leave has already been taken."
+  :lapsed    => "This request has lapsed, since its days have passed or its requester has left."
+  :withdrawn => "This request has been withdrawn."
+}
