@@ -1,11 +1,12 @@
 // Who may see and do what. An export that takes `Staff` is only for managers, and the rest get
 // their requests from here.
 import calls
+import time { Date }
 import server/backend { User }
 import server/private_rows { Private }
 import ./request { Request }
 import ./roles { Role }
-import ./standing { Action }
+import ./standing { Action, standing_of }
 import ./state { State }
 
 pub fn is_manager(user: User) -> Bool { user.role >= Role.manager.rank }
@@ -34,6 +35,14 @@ pub fn visible_request(db: State, user: User, id: Str) -> Request {
 
 pub fn own_requests(db: State, user: User) -> List<(Text, Request)> {
   db.requests.all_with_key(it => it.person, user.id).to_list()
+}
+
+// The requests that the user can decide, with the one that starts soonest first.
+pub fn waiting_requests(db: State, user: User, today: Date) -> List<(Text, Request)> {
+  if not is_manager(user) { return [] }
+  var waiting = db.requests.all_by(it => it.waiting_until).from(today).to_list()
+  waiting.retain(((_, request)) => standing_of(db, request, today) is :waiting)
+  waiting.sorted_by(((id, request)) => (request.days.first, id))
 }
 
 // Returns why this isn't the user's to do, or none if it is.

@@ -59,11 +59,12 @@ pub fn ask_for(person: TestClient, first: Int, last: Int, reason: Reason = "") -
 }
 
 pub fn own_request(person: TestClient, id: Str) -> Summary {
-  person.send(Server.requests.mine()).first_where(it => it.id == id) else panic("it isn't theirs")
+  person.send(Server.requests.mine()).first_where(it => it.version.id == id)
+    else panic("it isn't theirs")
 }
 
 pub fn version_of(person: TestClient, id: Str) -> Seen<Version> {
-  Seen.of(Version { id, revision: own_request(person, id).revision })
+  Seen.of(own_request(person, id).version)
 }
 
 pub fn grant(manager: TestClient, person: TestClient, id: Str) {

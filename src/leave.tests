@@ -60,7 +60,7 @@ test "an acceptance is saved once and still counts, whatever fails meanwhile" {
       (manager.with_header("idempotency-key", "k"), Server.leave.accept(version_of(ann, anns)))
     _ = simulate(() => same_call.post_call(accepting))
     same_call.send(accepting)
-    expect own_request(ann, anns).revision == 2
+    expect own_request(ann, anns).version.revision == 2
     expect refusal_of(manager, Server.leave.accept(version_of(bo, bos)))
       .contains("wouldn't be covered")
   })

@@ -4,14 +4,15 @@ import server/backend { Now, User }
 import ../share/period { Period }
 import ./access
 import ./book
-import ./leave
-import ./request { Reason, Request }
-import ./standing { Standing, standing_of }
+import ./leave { Version }
+import ./outlook { DayCover, Outlook }
+import ./request { Reason, Request, Step }
+import ./standing { Action, Standing, standing_of }
 import ./state { State }
+import ./team { Team }
 
 pub data Summary {
-  key id: Text,
-  revision: Int,
+  version: Version,
   name: Text,
   days: Period,
   working_days: Int,
@@ -19,10 +20,56 @@ pub data Summary {
   standing: Standing,
 }
 
+// Another waiting request, which couldn't be accepted as well because of these dates.
+pub data Clash { key id: Text, name: Text, dates: List<Date> }
+
+pub data HistoryLine { step: Step, by_name: Text, at: Moment, days: Period, note: Text }
+
+pub data Detail {
+  summary: Summary,
+  is_mine: Bool,
+  actions: List<Action>,
+  cover: List<DayCover>,
+  clashes: List<Clash>,
+  history: List<HistoryLine>,
+}
+
+export query mine(user: User, db: State, now: Now) -> List<Summary> {
+  today = db.today(now)
+  listed = access.own_requests(db, user).map(((id, saved)) => summarize(db, user, id, saved, today))
+  listed.sorted_by(summary => summary.days.first)
+}
+
+export query detail(user: User, db: State, now: Now, id: Text) -> Detail {
+  (today, team) = (db.today(now), Team(db))
+  saved = access.visible_request(db, user, id)
+  summary = summarize(db, user, id, saved, today)
+  rivals = if summary.standing is :waiting { access.waiting_requests(db, user, today) } else { [] }
+  Detail {
+    summary,
+    is_mine: saved.person_id == user.id,
+    actions: Action.all.filter(
+      it => summary.standing.allows(it) and access.refusal(user, saved, it) is none
+    ),
+    cover: days_in_question(saved.days, summary.standing, today)
+        .map(days => Outlook(db, saved.person_id, days).cover(team))
+      else [],
+    clashes: clashes_with(db, team, Outlook(db, saved.person_id, saved.days), rivals),
+    history: history_of(db, user, id),
+  }
+}
+
+// What cover would be if the user took these days. `id` is the request that they're changing, if
+// any.
+export query preview(user: User, db: State, now: Now, days: Period, id: Text?) -> List<DayCover> {
+  if id is some(changed) { _ = access.visible_request(db, user, changed) }
+  leave.check_days(db, user.id, days, id else "", db.today(now))
+  Outlook(db, user.id, days).cover(Team(db))
+}
+
 pub fn summarize(db: State, user: User, id: Str, saved: Request, today: Date) -> Summary {
   Summary {
-    id,
-    revision: saved.revision,
+    version: Version { id, revision: saved.revision },
     name: db.name_of(saved.person_id),
     days: saved.days,
     working_days: book.working_dates(db, saved.person_id, saved.days).size,
@@ -31,8 +78,33 @@ pub fn summarize(db: State, user: User, id: Str, saved: Request, today: Date) ->
   }
 }
 
-export query mine(user: User, db: State, now: Now) -> List<Summary> {
-  today = db.today(now)
-  listed = access.own_requests(db, user).map(((id, saved)) => summarize(db, user, id, saved, today))
-  listed.sorted_by(summary => summary.days.first)
+pub fn clashes_with(
+  db: State,
+  team: Team,
+  asked: Outlook,
+  rivals: [(Text, Request)],
+) -> List<Clash> {
+  rivals.filter_map(((id, rival)) => {
+    dates = asked.clashing_dates(team, rival)
+    if dates.is_empty() { none } else { Clash { id, name: db.name_of(rival.person_id), dates } }
+  })
+}
+
+// The days of a request whose cover still matters.
+fn days_in_question(days: Period, current: Standing, today: Date) -> Period? {
+  match current {
+    :waiting | :accepted => days
+    :returned | :under_way if today <= days.last => Period {
+      first: max(today, days.first),
+      last: days.last,
+    }
+    else => none
+  }
+}
+
+fn history_of(db: State, user: User, id: Str) -> List<HistoryLine> {
+  db.history.all().under(id).values().filter_map(stored => {
+    request.Event { step, by_id, at, days, note } = try access.confidential(user, stored)
+    HistoryLine { step, by_name: db.name_of(by_id), at, days, note }
+  })
 }

@@ -8,6 +8,7 @@ import ./people
 import ./posts
 import ./requests
 import ./reset
+import ./review
 import ./staffing
 import ./state { database }
 import ./workplace
@@ -27,6 +28,7 @@ pub fn add(edit router: backend.Router) {
   posts.add_routes(edit router)
   requests.add_routes(edit router)
   reset.add_routes(edit router)
+  review.add_routes(edit router)
   staffing.add_routes(edit router)
   workplace.add_routes(edit router)
   backend.add_sign_out(edit router, database)

@@ -1,0 +1,42 @@
+// Everyone's requests, which only managers can call for.
+import time { Date }
+import server/backend { Now, Staff, User }
+import ./access
+import ./outlook { Outlook }
+import ./requests { Clash, Summary, clashes_with, summarize }
+import ./state { State }
+import ./team { Team }
+
+pub data Queued { summary: Summary, short_dates: List<Date>, clashes: List<Clash> }
+
+export query waiting_count(manager: Staff, db: State, now: Now) -> Int {
+  access.waiting_requests(db, User.of_staff(manager), db.today(now)).size
+}
+
+// The requests that need a decision, with the one that starts soonest first.
+export query queue(manager: Staff, db: State, now: Now) -> List<Queued> {
+  (user, today, team) = (User.of_staff(manager), db.today(now), Team(db))
+  waiting = access.waiting_requests(db, user, today)
+  waiting.map(((id, saved)) => {
+    asked = Outlook(db, saved.person_id, saved.days)
+    Queued {
+      summary: summarize(db, user, id, saved, today),
+      short_dates: asked.short_dates(team),
+      clashes: clashes_with(db, team, asked, waiting),
+    }
+  })
+}
+
+pub data YearOfRequests { year: Int, requests: List<Summary> }
+
+// The requests that have a day in a year, which by default is this one.
+export query in_year(manager: Staff, db: State, now: Now, chosen: time.Year?) -> YearOfRequests {
+  (user, today) = (User.of_staff(manager), db.today(now))
+  year = chosen else today.year
+  found =
+    db.requests.all().to_list().filter(((_, it)) => it.days.first.year <= year <= it.days.last.year)
+  YearOfRequests {
+    year,
+    requests: found.map(((id, saved)) => summarize(db, user, id, saved, today)),
+  }
+}
