@@ -30,3 +30,20 @@
 
 /* Two fields side by side. */
 .pair { display: grid; grid-template-columns: repeat(auto-fit, minmax(9rem, 1fr)); gap: 0.75rem }
+
+/* A narrow column and then a wide one, which stack on a phone. */
+.beside { display: grid; gap: 1.5rem 2rem; align-items: start; grid-template-columns: minmax(0, 1fr) }
+@media (width >= 56rem) {
+  .beside { grid-template-columns: 23rem minmax(0, 1fr) }
+}
+
+.private { display: flex; align-items: center; gap: 0.375rem; color: var(--muted-foreground) }
+
+/* A list of cards, each of which is covered by its link. */
+.requests { display: grid; grid-template-columns: minmax(0, 1fr); gap: 0.5rem; padding: 0; list-style: none }
+.request { position: relative; display: flex; align-items: center; gap: 0.75rem; margin: 0; padding: 0.875rem 1rem }
+.request:hover { border-color: var(--ring) }
+.request > div { flex: 1; min-width: 0 }
+.request a { color: inherit; font-weight: 550; text-decoration: none }
+.request a::after { content: ""; position: absolute; inset: 0 }
+.request small.muted { display: block; overflow: hidden; text-overflow: ellipsis; white-space: nowrap }

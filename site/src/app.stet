@@ -4,6 +4,8 @@ import calls { CallError }
 import site
 import ./layout { Doorway }
 import ./account_screen
+import ./ask_screens
+import ./my_leave_screen
 import ./people_screen
 import ./posts_screen
 import ./reset_screens

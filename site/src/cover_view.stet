@@ -1,6 +1,32 @@
 // A day's arrangement, or the posts that have too few people between them.
 import locale
+import ../../src/outlook { DayCover }
 import ../../src/team { Cover, Gap }
+import ./dates { day_text, some_dates_text }
+
+const days_shown_at_first = 10
+
+// A long run of days is folded, but a day that's short always shows.
+pub view CoverByDay(days: List<DayCover>, if_short: Str) {
+  live short_dates = days.filter(day => day.cover is :short(_)).map(day => day.date)
+  var shows_all = false
+
+  if not @short_dates.is_empty() {
+    <p class="alert danger">"Cover is short on {some_dates_text(@short_dates)}. {if_short}"</p>
+  } else if days.size == 1 {
+    <p class="alert success">"This day is covered."</p>
+  } else {
+    <p class="alert success">"Each of these {days.size} days is covered."</p>
+  }
+  <ul class="tiles">
+    for i, day in days if @shows_all or i < days_shown_at_first or day.cover is :short(_) {
+      <CoverCard title={day_text(day.date)} cover={day.cover}/>
+    }
+  </ul>
+  if days.size > days_shown_at_first and not @shows_all {
+    <button on.click={@shows_all = true}>"Show all {days.size} days"</button>
+  }
+}
 
 pub view CoverCard(title: Str, cover: Cover) {
   <li class="card cover" class.short={cover is :short(_)}>

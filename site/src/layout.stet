@@ -36,6 +36,9 @@ pub view Shell(children: view()) in Layout {
     <header>
       <a class="brand" href="/"><Icon name={icons.umbrella}/>"Leave With Cover"</a>
       <nav>
+        <a href="/leave" aria-current={current("leave")}>
+          <Icon name={icons.tree_palm}/>"My leave"
+        </a>
         <a href="/" aria-current={current("")}><Icon name={icons.list_checks}/>"Posts"</a>
         if @me.is_manager {
           <a href="/people" aria-current={current("people")}><Icon name={icons.users}/>"People"</a>
