@@ -100,6 +100,7 @@ fn search(candidates: [List<Int>]) -> Outcome {
 
 // Fills a post with someone who is free, or else with someone whose own post can be filled in turn.
 // Nothing is moved if it returns false.
+// allow(may-not-terminate): each deeper call has asked one more person, who has a post already.
 fn find_someone(
   candidates: [List<Int>],
   post: Int,

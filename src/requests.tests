@@ -1,6 +1,6 @@
-// An employee's screens.
+// The screens that ask for leave, list it, and show one request.
 import test_tabs { css }
-import server/scenarios { wait }
+import server/scenarios { becomes_true, wait }
 import ./depot { Depot, ask_for, grant, open_depot, version_of }
 import ./main { play }
 
@@ -66,5 +66,83 @@ test "a person's own requests are grouped by where they stand" {
       "Booked", "Mon, Mar 15, 2027",
       "Past and withdrawn", "Mon, Mar 1, 2027",
     ]
+  })
+}
+
+test "a request is returned with a note, changed, accepted, shortened and withdrawn" {
+  play(() => {
+    Depot { manager, ann, .. } = open_depot()
+    address = "/requests/{ask_for(ann, 8, 12, "A wedding")}"
+    (office, home) = (manager.open_tab(address), ann.open_tab(address))
+    expect office.texts(css(".actions > *")) == ["Return", "Accept"]
+      and office.is_visible("A wedding")
+    expect home.texts(css(".actions > *")) == ["Withdraw", "Change"]
+
+    office.click("Return")
+    office.type("Note", "Friday is stocktaking.")
+    office.click("Return it")
+    expect becomes_true(15s, () => home.is_visible("Friday is stocktaking."))
+    home.click("Change")
+    home.type("Last day", "2027-03-11")
+    home.click("Send again")
+    expect becomes_true(
+      15s,
+      () => office.is_visible("Mon, Mar 8 – Thu, Mar 11, 2027 · 4 working days"),
+    )
+    office.reload()
+    office.click("Accept")
+
+    home.reload()
+    home.click("End early")
+    home.type("New last day", "2027-03-09")
+    home.click("Save")
+    expect home.texts(css(".cover h3")) == ["Mon, Mar 8", "Tue, Mar 9"]
+    home.click("Withdraw")
+    home.click("Withdraw it")
+    expect home.count(css(".actions > *")) == 0
+    expect home.texts(css(".history strong")) == [
+      "ann asked",
+      "Manager returned it",
+      "ann sent it again",
+      "Manager accepted it",
+      "ann ended it early",
+      "ann withdrew it",
+    ]
+  })
+}
+
+test "a manager whose screen is out of date is told that the day is no longer covered" {
+  play(() => {
+    Depot { manager, ann, bo, .. } = open_depot()
+    (anns, bos) = (ask_for(ann, 8, 9), ask_for(bo, 9, 10))
+    tab = manager.open_tab("/requests/{anns}")
+    expect tab.is_visible("bo's request is waiting too. Only one of them can be away on Mar 9.")
+
+    tab.set_network(:late_request(2s))
+    tab.click("Accept")
+    grant(manager, bo, bos)
+    wait(6s)
+    expect tab.is_visible("This can't be accepted, since Tuesday, March 9 wouldn't be covered.")
+    expect tab.texts(css(".cover .badge")) == ["Covered", "Short"] and tab.is_disabled("Accept")
+  })
+}
+
+test "a long request is folded, but its short days show" {
+  play(() => {
+    Depot { manager, ann, bo, .. } = open_depot()
+    grant(manager, bo, ask_for(bo, 30, 30))
+    tab = ann.open_tab("/requests/{ask_for(ann, 1, 31)}")
+    expect tab.count(css(".cover")) == 11 and tab.texts(css(".short h3")) == ["Tue, Mar 30"]
+    tab.click("Show all 23 days")
+    expect tab.count(css(".cover")) == 23
+  })
+}
+
+test "a colleague who has a request's address can't open it" {
+  play(() => {
+    Depot { ann, bo, .. } = open_depot()
+    tab = bo.open_tab("/requests/{ask_for(ann, 8, 9, "An operation")}")
+    expect tab.is_visible("There's no such request, or it isn't yours.")
+    expect not tab.received_text().contains("An operation")
   })
 }

@@ -8,6 +8,7 @@ import ./ask_screens
 import ./my_leave_screen
 import ./people_screen
 import ./posts_screen
+import ./request_screen
 import ./reset_screens
 import ./settings_screen
 import ./sign_in { SignInForm }

@@ -37,7 +37,7 @@ view AskScreen(day: Date? = none) at "/ask" in Shell {
   </main>
 }
 
-view ChangeScreen(id: Text) at "/leave/{id}/change" in Shell {
+view ChangeScreen(id: Text) at "/leave/{id}" in Shell {
   live detail = await Server.requests.detail(id)
   live saved = Asking { days: @detail.summary.days, reason: @detail.summary.reason }
   var draft = Draft.of(@saved)
@@ -52,11 +52,11 @@ view ChangeScreen(id: Text) at "/leave/{id}/change" in Shell {
         key={id}
         on.submit={
           await Server.leave.change(id, form)
-          router.push("/leave")
+          router.push("/requests/{id}")
         }
       >
         <AskingFields asking={edit @draft}/>
-        <FormButtons submit="Send again" on.cancel={router.push("/leave/{id}")}/>
+        <FormButtons submit="Send again" on.cancel={router.push("/requests/{id}")}/>
       </form>
       <Preview days={@draft.days.value()} id={id}/>
     </div>

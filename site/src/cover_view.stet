@@ -7,7 +7,7 @@ import ./dates { day_text, some_dates_text }
 const days_shown_at_first = 10
 
 // A long run of days is folded, but a day that's short always shows.
-pub view CoverByDay(days: List<DayCover>, if_short: Str) {
+pub view CoverByDay(days: List<DayCover>, if_short: Str, children: view()) {
   live short_dates = days.filter(day => day.cover is :short(_)).map(day => day.date)
   var shows_all = false
 
@@ -18,6 +18,7 @@ pub view CoverByDay(days: List<DayCover>, if_short: Str) {
   } else {
     <p class="alert success">"Each of these {days.size} days is covered."</p>
   }
+  children()
   <ul class="tiles">
     for i, day in days if @shows_all or i < days_shown_at_first or day.cover is :short(_) {
       <CoverCard title={day_text(day.date)} cover={day.cover}/>

@@ -33,7 +33,7 @@ view Group(title: Str, listed: List<Summary>) {
         for request in listed key request.version.id {
           <li class="card request">
             <div>
-              <a href="/leave/{request.version.id}">{period_text(request.days)}</a>
+              <a href="/requests/{request.version.id}">{period_text(request.days)}</a>
               <small class="muted">
                 {working_days_text(request.working_days)}
                 if not request.reason.is_blank() { " · {request.reason}" }

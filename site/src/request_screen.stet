@@ -1,0 +1,84 @@
+// One request, with its cover and its history, as its requester or a manager sees it.
+import icons { Icon }
+import locale
+import ../../src/request { Step }
+import ../../src/requests { Detail, HistoryLine }
+import ./cover_view { CoverByDay }
+import ./dates { period_text, some_dates_text, working_days_text }
+import ./layout { Shell }
+import ./request_actions { RequestActions }
+import ./standing_badge { StandingBadge }
+
+view RequestScreen(id: Text) at "/requests/{id}" in Shell {
+  live detail = await Server.requests.detail(id)
+  live summary = @detail.summary
+  live title = if @detail.is_mine { "Your leave" } else { "Leave for {@summary.name}" }
+
+  <title>{@title}</title>
+  <main class="flow">
+    <header>
+      <hgroup>
+        <h1 class="row">{@title}<StandingBadge standing={@summary.standing}/></h1>
+        <p>"{period_text(@summary.days)} · {working_days_text(@summary.working_days)}"</p>
+      </hgroup>
+      <RequestActions detail={@detail}/>
+    </header>
+    <div class="beside">
+      <div class="card stack">
+        <h2>"Reason"</h2>
+        if @summary.reason.is_blank() {
+          <p class="muted">"No reason was given."</p>
+        } else {
+          <p class="reason">{@summary.reason}</p>
+        }
+        <ol class="history">
+          for i, line in @detail.history key i { <HistoryItem line={line}/> }
+        </ol>
+        <small class="private">
+          <Icon name={icons.lock}/>
+          "Only {if @detail.is_mine { "you" } else { @summary.name }} and the managers see this."
+        </small>
+      </div>
+      if not @detail.cover.is_empty() { <RequestCover detail={@detail}/> }
+    </div>
+  </main>
+}
+
+view RequestCover(detail: Detail) {
+  live if_short = if detail.summary.standing is :accepted | :under_way {
+    "Something has changed since it was accepted."
+  } else {
+    "It can't be accepted until that changes."
+  }
+
+  <div class="stack">
+    <CoverByDay days={detail.cover} if_short={@if_short}>
+      for clash in detail.clashes {
+        <p class="alert warning">
+          <span>
+            <a href="/requests/{clash.id}">"{clash.name}'s request"</a>
+            " is waiting too. Only one of them can be away on {some_dates_text(clash.dates)}."
+          </span>
+        </p>
+      }
+    </CoverByDay>
+  </div>
+}
+
+table deed(step: Step) -> Str {
+  :asked     => "asked"
+  :changed   => "sent it again"
+  :accepted  => "accepted it"
+  :returned  => "returned it"
+  :shortened => "ended it early"
+  :withdrawn => "withdrew it"
+}
+
+view HistoryItem(line: HistoryLine) {
+  <li>
+    <strong>"{line.by_name} {deed(line.step)}"</strong>
+    if line.step is :asked | :changed | :shortened { <span>{period_text(line.days)}</span> }
+    if not line.note.is_empty() { <q>{line.note}</q> }
+    <small class="muted">{locale.date_time(line.at)}</small>
+  </li>
+}
