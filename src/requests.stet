@@ -1,4 +1,5 @@
 // Requests as they're shown to their requesters and to managers.
+import fields
 import time { Date }
 import server/backend { Now, User }
 import ../share/period { Period }
@@ -19,6 +20,8 @@ pub data Summary {
   reason: Reason,
   standing: Standing,
 }
+
+pub Summary is fields.Fields
 
 // Another waiting request, which couldn't be accepted as well because of these dates.
 pub data Clash { key id: Text, name: Text, dates: List<Date> }

@@ -10,6 +10,7 @@ import ./people_screen
 import ./posts_screen
 import ./request_screen
 import ./reset_screens
+import ./review_screen
 import ./settings_screen
 import ./sign_in { SignInForm }
 

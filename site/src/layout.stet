@@ -6,6 +6,7 @@ import widgets/dialog
 import widgets/menus
 import widgets/toasts
 import ../../src/account
+import ../../src/review
 import ./sign_in { SignInAgain }
 
 // Goes around every screen.
@@ -41,6 +42,7 @@ pub view Shell(children: view()) in Layout {
         </a>
         <a href="/" aria-current={current("")}><Icon name={icons.list_checks}/>"Posts"</a>
         if @me.is_manager {
+          <ReviewLink/>
           <a href="/people" aria-current={current("people")}><Icon name={icons.users}/>"People"</a>
           <a href="/settings" aria-current={current("settings")}>
             <Icon name={icons.settings}/>"Settings"
@@ -55,6 +57,15 @@ pub view Shell(children: view()) in Layout {
 
 fn current(section: Str) -> Literal? {
   if (router.segments().first() else "") == section { "page" } else { none }
+}
+
+view ReviewLink() {
+  live waiting = Server.review.waiting_count()
+
+  <a href="/review" aria-current={current("review")}>
+    <Icon name={icons.inbox}/>"Requests"
+    if @waiting is some(count) and count > 0 { <span class="badge primary">"{count}"</span> }
+  </a>
 }
 
 view AccountMenu(me: account.Me) {

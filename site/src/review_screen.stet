@@ -1,0 +1,74 @@
+// The managers' queue of waiting requests, and the whole book.
+import avatar { Avatar }
+import icons { Icon }
+import widgets/tabs
+import ../../src/review { Queued }
+import ./book_table { BookTable }
+import ./dates { period_text, some_dates_text, working_days_text }
+import ./layout { Shell }
+
+table Part | title: Str {
+  waiting  | "Waiting"
+  book     | "All requests"
+}
+
+view ReviewScreen(edit show: Part = :waiting) at "/review" in Shell {
+  live queue = await Server.review.queue()
+
+  <title>"Requests"</title>
+  <main class="flow">
+    <h1>"Requests"</h1>
+    <tabs.Tabs
+      id="parts"
+      aria-label="Which requests"
+      items={Part.all}
+      selected={@show}
+      on.select={@show = value}
+    >
+      view label(part) { {part.title} }
+    </tabs.Tabs>
+    <tabs.Panel id="parts">
+      if @show is :book {
+        <BookTable/>
+      } else if @queue.is_empty() {
+        <p class="empty">"Nobody is waiting for a decision."</p>
+      } else {
+        <ul class="requests">
+          for queued in @queue key queued.summary.version.id { <QueueRow queued={queued}/> }
+        </ul>
+      }
+    </tabs.Panel>
+  </main>
+}
+
+view QueueRow(queued: Queued) {
+  live request = queued.summary
+
+  <li class="card request">
+    <Avatar name={@request.name}/>
+    <div class="queued">
+      <div>
+        <a href="/requests/{@request.version.id}">
+          "{@request.name}: {period_text(@request.days)}"
+        </a>
+        <small class="muted">
+          {working_days_text(@request.working_days)}
+          if not @request.reason.is_blank() { " · {@request.reason}" }
+        </small>
+      </div>
+      <div class="verdict">
+        if queued.short_dates.is_empty() {
+          <span class="status success">"Every day is covered"</span>
+        } else {
+          <span class="status danger">"Short on {some_dates_text(queued.short_dates)}"</span>
+        }
+        for clash in queued.clashes {
+          <span class="status warning">
+            "Clashes with {clash.name} on {some_dates_text(clash.dates)}"
+          </span>
+        }
+      </div>
+    </div>
+    <Icon name={icons.chevron_right}/>
+  </li>
+}
