@@ -20,15 +20,17 @@ pub fn confidential<T>(user: User, stored: Private<T>) -> read T? {
   stored.read(private_rows.read_as(if is_manager(user) { stored.owner } else { user.id }))
 }
 
+pub fn may_open(user: User, request: Request) -> Bool {
+  request.person_id == user.id or is_manager(user)
+}
+
 // A colleague gets the same answer as for a request that doesn't exist.
 pub fn visible_request(db: State, user: User, id: Str) -> Request {
   claim if succeeds {
     result.person_id == user.id or user.role >= Role.manager.rank
   }
 
-  if db.requests.get(id) is some(saved) and (saved.person_id == user.id or is_manager(user)) {
-    return saved
-  }
+  if db.requests.get(id) is some(saved) and may_open(user, saved) { return saved }
 
   fail calls.not_found("There's no such request, or it isn't yours.")
 }
@@ -37,11 +39,12 @@ pub fn own_requests(db: State, user: User) -> List<(Text, Request)> {
   db.requests.all_with_key(it => it.person, user.id).to_list()
 }
 
-// The requests that the user can decide, with the one that starts soonest first.
+// The waiting requests that the user may see, with the one that starts soonest first.
 pub fn waiting_requests(db: State, user: User, today: Date) -> List<(Text, Request)> {
-  if not is_manager(user) { return [] }
   var waiting = db.requests.all_by(it => it.waiting_until).from(today).to_list()
-  waiting.retain(((_, request)) => standing_of(db, request, today) is :waiting)
+  waiting.retain(
+    ((_, request)) => may_open(user, request) and standing_of(db, request, today) is :waiting
+  )
   waiting.sorted_by(((id, request)) => (request.days.first, id))
 }
 

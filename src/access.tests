@@ -3,6 +3,7 @@ import server/access_test { Customer }
 import server/scenarios { TestClient, anonymous }
 import server/two_worlds
 import ./account { as_manager }
+import ./calendar
 import ./depot { Depot, ask_for, grant, march, march_days, open_depot, version_of }
 import ./leave { Asking }
 import ./main { play }
@@ -18,6 +19,7 @@ test "each route keeps users apart" with scenarios {
   access_test.run(play, set_up_users, [
     :shared("/_calls/reset/*"),
     :shared("/_calls/staffing/*"),
+    :shared_reply("/_calls/calendar/month"),
   ])
 }
 
@@ -100,6 +102,7 @@ fn set_up_users(name: Str) -> Customer {
   tick_everyone(manager)
   grant(manager, employee, granted)
   employee.send(Server.leave.shorten(version_of(employee, granted), march(18)))
+  _ = employee.send(Server.calendar.month(march(1).year_month()))
   Customer {
     people: [employee],
     staff: [copy manager],

@@ -9,13 +9,13 @@ import ./team { Team }
 // A day when the workplace is open. `away` has the ids of the people on accepted leave.
 pub data OpenDay { date: Date, weekday: Weekday, away: List<Text> }
 
-pub fn accepted_from(db: State, date: Date) -> List<Request> {
-  db.requests.all_by(it => it.accepted_until).from(date).values()
+pub fn accepted_from(db: State, date: Date) -> List<(Text, Request)> {
+  db.requests.all_by(it => it.accepted_until).from(date).to_list()
 }
 
 pub fn open_days(db: State, dates: [Date]) -> List<OpenDay> {
   earliest = dates.min() else return []
-  accepted = accepted_from(db, earliest)
+  accepted = accepted_from(db, earliest).map(((_, request)) => request)
   dates.filter_map(date => OpenDay {
     date,
     weekday: try db.open_weekday(date),
@@ -23,11 +23,14 @@ pub fn open_days(db: State, dates: [Date]) -> List<OpenDay> {
   })
 }
 
-// The dates in a period on which this person would be at work.
+// Whether this person would be at work on a date, if they had no leave.
+pub fn works_on(db: State, person_id: Str, date: Date) -> Bool {
+  weekday = db.open_weekday(date) else return false
+  db.people.read(person_id, person => person.workdays.has(weekday)) == true
+}
+
 pub fn working_dates(db: State, person_id: Str, days: Period) -> List<Date> {
-  person = db.people.get(person_id) else return []
-  days.dates()
-    .filter(date => db.open_weekday(date) is some(weekday) and person.workdays.has(weekday))
+  days.dates().filter(date => works_on(db, person_id, date))
 }
 
 // The first of someone's working days in a period that isn't covered, counting only accepted leave.

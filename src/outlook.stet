@@ -17,7 +17,10 @@ pub fn Outlook.new(db: State, person_id: Str, period: Period) -> Outlook {
 
 // Each day's cover, with this person away.
 pub fn Outlook.cover(self, team: Team) -> List<DayCover> {
-  @days.map(day => DayCover { date: day.date, cover: team.cover(day.weekday, day.away + [@person_id]) })
+  @days.map(day => DayCover {
+    date: day.date,
+    cover: team.cover(day.weekday, day.away + [@person_id]),
+  })
 }
 
 pub fn Outlook.short_dates(self, team: Team) -> List<Date> {

@@ -8,7 +8,7 @@ with scenarios
 
 test "a manager lists posts, but not the same one twice" with test_tabs {
   play(() => {
-    tab = as_manager().open_tab("/")
+    tab = as_manager().open_tab("/posts")
     expect tab.is_visible("No posts are listed yet, so every day counts as covered.")
     for name in ["Reception", "Dispatch", " reception"] {
       tab.click("Add a post")
@@ -24,7 +24,7 @@ test "a manager lists posts, but not the same one twice" with test_tabs {
 
 test "each tick changes the week's cover, and who can't be spared" with test_tabs {
   play(() => {
-    tab = open_depot().manager.open_tab("/")
+    tab = open_depot().manager.open_tab("/posts")
     expect tab.texts(css(".cover:first-child dt")) == ["Reception", "Dispatch"]
     expect tab.texts(css(".cover:first-child dd")) == ["ann", "bo"]
     expect tab.count(css("td.needed .badge")) == 0
@@ -44,7 +44,7 @@ test "each tick changes the week's cover, and who can't be spared" with test_tab
 
 test "a manager changes a post's days, and then removes it" with test_tabs {
   play(() => {
-    tab = open_depot().manager.open_tab("/")
+    tab = open_depot().manager.open_tab("/posts")
     tab.click("Edit Reception")
     tab.click("Mon")
     tab.click("Save")
@@ -72,7 +72,7 @@ test "a post that has been removed can't be ticked" {
 test "an employee sees the posts and ticks, but can't change them" with test_tabs {
   play(() => {
     Depot { ann, .. } = open_depot()
-    tab = ann.open_tab("/")
+    tab = ann.open_tab("/posts")
     expect tab.is_checked("ann can do Reception") and tab.is_disabled("bo can do Reception")
     expect not tab.is_visible("Add a post") and not tab.is_visible("Edit Reception")
 

@@ -5,6 +5,7 @@ import site
 import ./layout { Doorway }
 import ./account_screen
 import ./ask_screens
+import ./calendar_screen
 import ./my_leave_screen
 import ./people_screen
 import ./posts_screen
@@ -25,6 +26,6 @@ view ErrorPage(error: CallError) at else in Doorway {
     <SignInForm/>
   } else {
     <h1>{error.message}</h1>
-    <a href="/">"Go to the first screen"</a>
+    <a href="/">"Go to the calendar"</a>
   }
 }

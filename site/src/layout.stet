@@ -37,12 +37,13 @@ pub view Shell(children: view()) in Layout {
     <header>
       <a class="brand" href="/"><Icon name={icons.umbrella}/>"Leave With Cover"</a>
       <nav>
+        <a href="/" aria-current={current("")}><Icon name={icons.calendar_days}/>"Calendar"</a>
         <a href="/leave" aria-current={current("leave")}>
           <Icon name={icons.tree_palm}/>"My leave"
         </a>
-        <a href="/" aria-current={current("")}><Icon name={icons.list_checks}/>"Posts"</a>
+        if @me.is_manager { <ReviewLink/> }
+        <a href="/posts" aria-current={current("posts")}><Icon name={icons.list_checks}/>"Posts"</a>
         if @me.is_manager {
-          <ReviewLink/>
           <a href="/people" aria-current={current("people")}><Icon name={icons.users}/>"People"</a>
           <a href="/settings" aria-current={current("settings")}>
             <Icon name={icons.settings}/>"Settings"

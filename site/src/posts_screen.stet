@@ -9,7 +9,7 @@ import ./layout { Shell }
 import ./post_forms { NewPostDialog, PostDialog }
 import ./tick_table { TickTable }
 
-view PostsScreen() at "/" in Shell {
+view PostsScreen() at "/posts" in Shell {
   live me = await Server.account.me()
   live overview = await Server.staffing.overview()
   var is_adding = false

@@ -1,0 +1,49 @@
+// One day's cover, and who is away.
+import avatar { Avatar }
+import locale
+import ../../src/calendar { Absence, Day }
+import ./cover_view { CoverBadge, CoverDetail }
+
+pub view DayPanel(day: Day) {
+  live have_asked = (day.away + day.waiting).any(absence => absence.is_me)
+
+  <aside class="card stack" aria-label="The chosen day" aria-live="polite">
+    <div class="row">
+      <h2>"{locale.date(day.date, :weekday)}, {locale.date(day.date, :month_and_day)}"</h2>
+      if day.state is :open(cover, _) { <span class="end"><CoverBadge cover={cover}/></span> }
+    </div>
+    match day.state {
+      :closed(name) => <p class="muted">"Closed for {name}."</p>
+      :past => <p class="muted">"This day has passed."</p>
+      :open(cover, needs_me) => {
+        <CoverDetail cover={cover}/>
+        if needs_me {
+          <p class="alert warning">"Cover would be short without you."</p>
+        }
+      }
+    }
+    <Absences title="On leave" absences={day.away}/>
+    <Absences title="Waiting for a decision" absences={day.waiting}/>
+    if day.state is :open(_, _) and not @have_asked {
+      <a class="button" href="/ask?day={day.date}">"Ask for this day off"</a>
+    }
+  </aside>
+}
+
+view Absences(title: Str, absences: List<Absence>) {
+  if not absences.is_empty() {
+    <div class="stack" style.gap="0.5rem">
+      <h3>{title}</h3>
+      for i, absence in absences key i {
+        <p class="person">
+          <Avatar name={absence.name}/>
+          if absence.request_id is some(id) {
+            <a href="/requests/{id}"><strong>{absence.name}</strong></a>
+          } else {
+            <strong>{absence.name}</strong>
+          }
+        </p>
+      }
+    </div>
+  }
+}

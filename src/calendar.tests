@@ -1,0 +1,59 @@
+import test_tabs { css }
+import server/scenarios { wait }
+import ./account { as_manager }
+import ./depot { Depot, ask_for, grant, march_days, open_depot }
+import ./main { play }
+import ./workplace
+
+with scenarios, test_tabs
+
+test "an employee sees who is away, and the days when they're needed, but not who has asked" {
+  play(() => {
+    Depot { manager, ann, bo, cy } = open_depot()
+    grant(manager, ann, ask_for(ann, 5, 8, "A wedding"))
+    _ = (ask_for(bo, 9, 9), ask_for(cy, 16, 16))
+    tab = cy.open_tab("/")
+    expect tab.count(css(".day")) == 23
+    expect tab.texts(css(".day:has(.name) :is(.date, .name)"))
+      == ["5", "ann", "8", "ann", "16", "You"]
+    expect tab.texts(css(".day:has(.waiting) .date")) == ["16"]
+    expect tab.texts(css(".day:has(.warning) .date")) == ["5", "8"]
+    expect tab.texts(css("aside :is(h2, dd)")) == ["Monday, Mar 1", "ann", "bo"]
+
+    tab.click("Mon, Mar 8: needs you")
+    expect tab.texts(css("aside :is(dt, dd, h3, strong)"))
+      == ["Reception", "cy", "Dispatch", "bo", "On leave", "ann"]
+    expect tab.texts(css("aside a")) == ["Ask for this day off"]
+    tab.click("Ask for this day off")
+    expect tab.value("First day") == "2027-03-08"
+  })
+}
+
+test "a manager sees who has asked, and can open their request" {
+  play(() => {
+    Depot { manager, bo, .. } = open_depot()
+    id = ask_for(bo, 9, 9)
+    tab = manager.open_tab("/")
+    tab.click("Tue, Mar 9: covered")
+    tab.click(css("aside a", text: "bo"))
+    expect tab.address() == "/requests/{id}"
+  })
+}
+
+test "closed and past days have no cover, and each day is under its weekday" {
+  play(() => {
+    manager = as_manager()
+    manager.send(Server.workplace.close("Easter", march_days(26, 26)))
+    wait(24h)
+    tab = manager.open_tab("/")
+    expect tab.is_visible("Set up your leave book")
+    expect tab.texts(css(".quiet .date")) == ["1", "26"]
+    tab.click("Fri, Mar 26: closed")
+    expect tab.is_visible("Closed for Easter.")
+
+    tab.click("The month after")
+    expect tab.texts(css("h1, aside h2")) == ["April 2027", "Thursday, Apr 1"]
+    expect tab.bounding_box("Thu, Apr 1: covered").x
+      == tab.bounding_box(css(".weekday", text: "Thu")).x
+  })
+}
