@@ -1,7 +1,7 @@
 // Scenes run the real main on a simulated network, disk and clock.
 import test_tabs { css, open_tab }
 import server/scenarios
-import ./account { as_manager }  // so that stet eval has it
+import ./office { busy_office }
 
 // Starts the server and runs a scene.
 pub fn play(scene: fn()) {
@@ -18,4 +18,29 @@ pub fn play(scene: fn()) {
 
 test "a server with no settings starts, and says how to add a manager" with scenarios, test_tabs {
   scenarios.run(main, () => { expect open_tab("/").has_text(css(".alert"), "ADMIN_EMAIL") })
+}
+
+test "every screen fits a phone" with scenarios, test_tabs {
+  set_time_limit(2m)
+  play(() => {
+    office = busy_office()
+    tab = office.manager.open_tab("/")
+    tab.resize(360, 740)
+    addresses: List<Text> = [
+      "/",
+      "/leave",
+      "/ask?day=2027-03-25",
+      "/requests/{office.request_id}",
+      "/review",
+      "/review?show=book",
+      "/posts",
+      "/people",
+      "/settings",
+      "/account",
+    ]
+    for address in addresses {
+      tab.visit(address)
+      expect tab.is_visible("Account") and not tab.overflows_horizontally(css("html"))
+    }
+  })
 }

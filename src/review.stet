@@ -2,6 +2,7 @@
 import time { Date }
 import server/backend { Now, Staff, User }
 import ./access
+import ./book
 import ./outlook { Outlook }
 import ./requests { Clash, Summary, clashes_with, summarize }
 import ./state { State }
@@ -25,6 +26,19 @@ export query queue(manager: Staff, db: State, now: Now) -> List<Queued> {
       clashes: clashes_with(db, team, asked, waiting),
     }
   })
+}
+
+// The days of accepted leave, from today on, that are no longer covered. Accepting leave can't
+// cause that, but a change to the posts or the people can.
+export query broken_dates(_: Staff, db: State, now: Now) -> List<Date> {
+  (today, team) = (db.today(now), Team(db))
+  var dates = Set<Date>()
+  for (_, request) in book.accepted_from(db, today) {
+    dates.extend(book.working_dates(db, request.person_id, request.days))
+  }
+
+  days = book.open_days(db, dates.keys().filter(date => date >= today).sorted())
+  days.filter(day => not team.is_covered(day.weekday, day.away)).map(day => day.date)
 }
 
 pub data YearOfRequests { year: Int, requests: List<Summary> }

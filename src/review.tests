@@ -4,6 +4,7 @@ import ../share/period { Period }
 import ./depot { Depot, ask_for, grant, open_depot }
 import ./leave { Asking }
 import ./main { play }
+import ./people { id_of }
 
 with scenarios, test_tabs
 
@@ -62,5 +63,24 @@ test "an employee isn't offered the queue, and is refused it" {
     expect not ann.open_tab("/leave").texts(css("nav a")).has("Requests")
     expect ann.send(Server.review.queue()) fails e and e.kind is :forbidden
     expect ann.send(Server.review.in_year(none)) fails e and e.kind is :forbidden
+  })
+}
+
+test "a manager is told when someone's leaving breaks the cover for accepted leave" {
+  play(() => {
+    Depot { manager, ann, .. } = open_depot()
+    grant(manager, ann, ask_for(ann, 1, 3))
+    wait(24h)
+    expect manager.send(Server.review.broken_dates()).is_empty()
+
+    manager.send(Server.people.set_left(id_of(manager, "cy"), true))
+    tab = manager.open_tab("/leave")
+    expect tab.has_text(css(".broken"), "Cover has become short on Mar 2 and Mar 3,")
+    tab.click("See why")
+    expect tab.texts(css(".day.short .date")) == ["2", "3"]
+    expect tab.texts(css(".gap > *")) == ["Nobody at work can do Reception.", "Away: ann"]
+
+    manager.send(Server.people.set_left(id_of(manager, "cy"), false))
+    expect becomes_true(15s, () => tab.count(css(".broken, .short")) == 0)
   })
 }

@@ -7,6 +7,7 @@ import widgets/menus
 import widgets/toasts
 import ../../src/account
 import ../../src/review
+import ./broken_cover { BrokenCoverNotice }
 import ./sign_in { SignInAgain }
 
 // Goes around every screen.
@@ -52,7 +53,10 @@ pub view Shell(children: view()) in Layout {
       </nav>
       <AccountMenu me={@me}/>
     </header>
-    children()
+    <div>
+      if @me.is_manager { <BrokenCoverNotice/> }
+      children()
+    </div>
   </div>
 }
 

@@ -1,0 +1,18 @@
+// Tells a manager, on every screen, of days that have become short since leave was accepted.
+import icons { Icon }
+import ../../src/review
+import ./dates { some_dates_text }
+
+pub view BrokenCoverNotice() {
+  live dates = Server.review.broken_dates()
+
+  if @dates is some(short) and short.first() is some(first) {
+    <p class="broken" role="status">
+      <Icon name={icons.triangle_alert}/>
+      <span>
+        "Cover has become short on {some_dates_text(short)}, during accepted leave. "
+        <a href="/?month={first.year_month()}&day={first}">"See why"</a>
+      </span>
+    </p>
+  }
+}
