@@ -4,9 +4,18 @@
 
 :root { --radius: 0.625rem }
 
+main.flow > section { border-top: 1px solid var(--border); padding-top: 1.25rem }
+.alert, form.card { max-width: none }
+nav .badge { background: var(--primary); color: var(--primary-foreground); border-radius: 1rem }
+
+/* A manager's links leave no room for names in a tablet's top bar. */
+@media (40rem <= width < 66rem) {
+  .shell > header :is(.brand span, .wide-only) { display: none }
+}
+
 .doorway { max-width: 28rem; padding-top: 10vh }
 .welcome { text-align: center }
-.welcome svg { width: 2.75rem; height: 2.75rem; margin-inline: auto; color: var(--primary-text) }
+.welcome svg { width: 2.75rem; height: 2.75rem; margin: 0.5rem auto 0.75rem; color: var(--primary-text) }
 .signed-out { visibility: hidden }
 .sign-in-again { width: 26rem; border: 0; background: none; box-shadow: none }
 .sign-in-again[open] { display: grid; gap: 1rem }
@@ -27,6 +36,7 @@
 }
 
 .ticks { max-height: 75vh }
+.ticks .person { white-space: normal }
 
 /* Two fields side by side. */
 .pair { display: grid; grid-template-columns: repeat(auto-fit, minmax(9rem, 1fr)); gap: 0.75rem }
@@ -44,6 +54,7 @@
 .request { position: relative; display: flex; align-items: center; gap: 0.75rem; margin: 0; padding: 0.875rem 1rem }
 .request:hover { border-color: var(--ring) }
 .request > div { flex: 1; min-width: 0 }
+.request p { margin: 0 }
 .request a { color: inherit; font-weight: 550; text-decoration: none }
 .request a::after { content: ""; position: absolute; inset: 0 }
 .request small.muted { display: block; overflow: hidden; text-overflow: ellipsis; white-space: nowrap }

@@ -20,12 +20,12 @@ test "a server with no settings starts, and says how to add a manager" with scen
   scenarios.run(main, () => { expect open_tab("/").has_text(css(".alert"), "ADMIN_EMAIL") })
 }
 
-test "every screen fits a phone" with scenarios, test_tabs {
+test "every screen fits a phone and a tablet" with scenarios, test_tabs {
   set_time_limit(2m)
   play(() => {
     office = busy_office()
     tab = office.manager.open_tab("/")
-    tab.resize(360, 740)
+    tab.resize(each(360, 780), 740)
     addresses: List<Text> = [
       "/",
       "/leave",

@@ -17,13 +17,13 @@ test "the queue says which requests are covered, which clash, and which are shor
     _ = (ask_for(cy, 15, 15), ask_for(bo, 9, 12), ask_for(manager, 10, 10))
     anns = ask_for(ann, 8, 10, "A wedding")
     expect becomes_true(15s, () => tab.texts(css("nav .badge")) == ["4"])
-    expect tab.texts(css(".request :is(a, .status)")) == [
-      "ann: Mon, Mar 8 – Wed, Mar 10, 2027", "Every day is covered",
+    expect tab.texts(css(".request :is(a, p, .status)")) == [
+      "ann", "Mon, Mar 8 – Wed, Mar 10, 2027", "Every day is covered",
       "Clashes with bo on Mar 9 and Mar 10",
-      "bo: Tue, Mar 9 – Fri, Mar 12, 2027", "Every day is covered",
+      "bo", "Tue, Mar 9 – Fri, Mar 12, 2027", "Every day is covered",
       "Clashes with ann on Mar 9 and Mar 10",
-      "Manager: Wed, Mar 10, 2027", "Every day is covered",
-      "cy: Mon, Mar 15, 2027", "Every day is covered",
+      "Manager", "Wed, Mar 10, 2027", "Every day is covered",
+      "cy", "Mon, Mar 15, 2027", "Every day is covered",
     ]
 
     grant(manager, ann, anns)
@@ -47,7 +47,7 @@ test "the book lists each year's requests, including one that has lapsed from th
     wait(24h)
 
     tab = manager.open_tab("/review")
-    expect tab.texts(css(".request a")) == ["cy: Fri, Dec 31, 2027 – Mon, Jan 3, 2028"]
+    expect tab.texts(css(".request :is(a, p)")) == ["cy", "Fri, Dec 31, 2027 – Mon, Jan 3, 2028"]
     tab.click("All requests")
     expect tab.texts(css("tbody :is(a, .badge)"))
       == ["cy", "Waiting", "bo", "Accepted", "ann", "Lapsed"]

@@ -1,5 +1,5 @@
 .months { flex: 1; --gap: 0.25rem }
-.months h1 { min-width: 8.25em }
+.months h1 { margin-inline: 0.5rem }
 
 .calendar { display: grid; grid-template-columns: minmax(0, 1fr); gap: 1.25rem; align-items: start }
 

@@ -14,17 +14,23 @@ view CalendarScreen(month: YearMonth? = none, edit day: Date? = none) at "/" in 
   live chosen = day_to_show(@shown, @day)
   live title = locale.date(@shown.month.first_day(), :month_and_year)
 
+  // On a phone the day's panel is below the month, so it may be out of sight.
+  fn choose(date: Date) {
+    @day = date
+    Window.scroll_into_view("chosen-day")
+  }
+
   <title>{@title}</title>
   <main class="flow">
     <header>
       <div class="row months">
-        <h1>{@title}</h1>
         <MonthLink label="The month before" month={@shown.month.plus_months(-1)}>
           <Icon name={icons.chevron_left}/>
         </MonthLink>
         <MonthLink label="The month after" month={@shown.month.plus_months(1)}>
           <Icon name={icons.chevron_right}/>
         </MonthLink>
+        <h1>{@title}</h1>
         if @shown.month != @shown.today.year_month() {
           <a class="button ghost" href="/">"Today"</a>
         }
@@ -33,7 +39,7 @@ view CalendarScreen(month: YearMonth? = none, edit day: Date? = none) at "/" in 
     </header>
     if @me.is_manager and not @shown.has_posts { <FirstSteps/> }
     <div class="calendar">
-      <MonthGrid month={@shown} chosen={@chosen.date} on.choose={@day = value}/>
+      <MonthGrid month={@shown} chosen={@chosen.date} on.choose={choose(value)}/>
       <DayPanel day={@chosen}/>
     </div>
   </main>

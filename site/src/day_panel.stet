@@ -7,7 +7,7 @@ import ./cover_view { CoverBadge, CoverDetail }
 pub view DayPanel(day: Day) {
   live have_asked = (day.away + day.waiting).any(absence => absence.is_me)
 
-  <aside class="card stack" aria-label="The chosen day" aria-live="polite">
+  <aside id="chosen-day" class="card stack" aria-label="The chosen day" aria-live="polite">
     <div class="row">
       <h2>"{locale.date(day.date, :weekday)}, {locale.date(day.date, :month_and_day)}"</h2>
       if day.state is :open(cover, _) { <span class="end"><CoverBadge cover={cover}/></span> }

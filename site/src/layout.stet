@@ -24,7 +24,7 @@ pub view Layout(children: view()) {
   if Server.session_ended { <title>"Sign in again"</title> }
 }
 
-// Goes around the screens that a visitor can see.
+// Goes around the screens for choosing a password.
 pub view Doorway(children: view()) in Layout { <main class="flow doorway">children()</main> }
 
 // Goes around the screens that need an account.
@@ -36,7 +36,9 @@ pub view Shell(children: view()) in Layout {
 
   <div class="shell">
     <header>
-      <a class="brand" href="/"><Icon name={icons.umbrella}/>"Leave With Cover"</a>
+      <a class="brand" href="/" aria-label="Leave With Cover">
+        <Icon name={icons.umbrella}/><span>"Leave With Cover"</span>
+      </a>
       <nav>
         <a href="/" aria-current={current("")}><Icon name={icons.calendar_days}/>"Calendar"</a>
         <a href="/leave" aria-current={current("leave")}>

@@ -48,9 +48,8 @@ view QueueRow(queued: Queued) {
     <Avatar name={@request.name}/>
     <div class="queued">
       <div>
-        <a href="/requests/{@request.version.id}">
-          "{@request.name}: {period_text(@request.days)}"
-        </a>
+        <a href="/requests/{@request.version.id}">{@request.name}</a>
+        <p>{period_text(@request.days)}</p>
         <small class="muted">
           {working_days_text(@request.working_days)}
           if not @request.reason.is_blank() { " · {@request.reason}" }

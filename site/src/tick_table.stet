@@ -5,10 +5,10 @@ import ../../share/week
 import ../../src/posts { ListedPost, Tick }
 import ../../src/staffing { Colleague, Staffing }
 
-fn columns_for(listed: [ListedPost]) -> List<Column> {
-  var columns: List<Column> = [data_table.column("name", "Person")]
-  for post in listed {
-    columns.push(data_table.column(post.id, post.details.name, cell_class: "tick", has_data: false))
+fn columns_for(overview: Staffing) -> List<Column> {
+  var columns: List<Column> = [data_table.column("name", "Person", width: 176)]
+  for post in overview.posts {
+    columns.push(data_table.column(post.id, post.details.name, has_data: false))
   }
 
   columns.push(
@@ -18,7 +18,7 @@ fn columns_for(listed: [ListedPost]) -> List<Column> {
 }
 
 pub view TickTable(overview: Staffing, may_tick: Bool) {
-  live columns = columns_for(overview.posts)
+  live columns = columns_for(overview)
   live table = data_table.table(
     overview.people,
     person => person.id,
@@ -43,6 +43,8 @@ pub view TickTable(overview: Staffing, may_tick: Bool) {
         </div>
       } else if not person.needed_on.is_empty() {
         <span class="badge warning">{week.describe(person.needed_on)}</span>
+      } else {
+        <span class="muted">"–"</span>
       }
     }
   </data_table.Table>
