@@ -93,8 +93,10 @@ fn try_the_same_days(colleague: TestClient) {
 fn set_up_users(name: Str) -> Customer {
   (manager, (employee, _), (signed_out, _)) = (as_manager(), invited(name), invited("old-{name}"))
   expect signed_out.post("/_calls/sign_out", "").status() == 204
-  (leaver, leaver_id) = invited("left-{name}", :manager)
-  _ = ask_for(leaver, 8, 9, "left-{name} is moving house")
+
+  // A manager rightly gets mail about everyone, so this one isn't named after either employee.
+  (leaver, leaver_id) = invited("boss-{name.first_bytes(1)}", :manager)
+  _ = ask_for(leaver, 8, 9, "Moving house")
   asked = Asking { days: march_days(8, 9), reason: "" }
   explained = Edit.of(asked, Asking { ..asked, reason: "{name} has a wedding" })
   _ = employee.send(Server.leave.change(ask_for(employee, 8, 9), explained))

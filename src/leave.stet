@@ -1,12 +1,13 @@
 // The steps that a request goes through, from asking to a decision.
 import calls { Edit, Seen }
 import time { Date }
-import zone
 import server/backend { Tx, User }
 import server/private_rows { Private }
 import ../share/period { Period }
 import ./access
 import ./book
+import ./date_words { in_words }
+import ./leave_mail
 import ./request { Event, Reason, Request, Step }
 import ./standing { Action, standing_of }
 import ./state { State }
@@ -29,7 +30,7 @@ export mutation ask(user: User, edit db: State, edit tx: Tx, asking: Asking) -> 
   db.reasons.insert(id, Private(user.id, asking.reason))
   record(
     edit db,
-    tx,
+    edit tx,
     id,
     Request { person_id: user.id, days: asking.days, status: :waiting },
     :asked,
@@ -50,13 +51,13 @@ export mutation change(
   asking = edited.over(Asking { days: saved.days, reason: reason_for(db, user, id) })
   check_days(db, user.id, asking.days, id, today)
   db.reasons.put(id, Private(user.id, asking.reason))
-  record(edit db, tx, id, Request { ..saved, days: asking.days, status: :waiting }, :changed)
+  record(edit db, edit tx, id, Request { ..saved, days: asking.days, status: :waiting }, :changed)
   asking
 }
 
 export mutation withdraw(user: User, edit db: State, edit tx: Tx, seen: Seen<Version>) {
   saved = request_as_seen(:withdraw, db, user, seen, db.today(tx.now))
-  record(edit db, tx, seen.value.id, Request { ..saved, status: :withdrawn }, :withdrawn)
+  record(edit db, edit tx, seen.value.id, Request { ..saved, status: :withdrawn }, :withdrawn)
 }
 
 // Coming back early can't break cover, so it needs no decision.
@@ -72,7 +73,7 @@ export mutation shorten(user: User, edit db: State, edit tx: Tx, seen: Seen<Vers
   }
 
   days = Period { first: saved.days.first, last }
-  record(edit db, tx, seen.value.id, Request { ..saved, days }, :shortened)
+  record(edit db, edit tx, seen.value.id, Request { ..saved, days }, :shortened)
 }
 
 // Fails unless this person may ask for these days. `id` is the request that they're for.
@@ -97,10 +98,9 @@ pub fn check_days(db: State, person_id: Str, days: Period, id: Str, today: Date)
 // the second is refused however close together they're accepted.
 export mutation accept(user: User, edit db: State, edit tx: Tx, seen: Seen<Version>) {
   saved = request_as_seen(:accept, db, user, seen, db.today(tx.now))
-  record(edit db, tx, seen.value.id, Request { ..saved, status: :accepted }, :accepted)
+  record(edit db, edit tx, seen.value.id, Request { ..saved, status: :accepted }, :accepted)
   if book.first_short_day(db, saved.person_id, saved.days) is some(date) {
-    day = zone.format("%A, %B %-d", date.start_of_day())
-    fail calls.invalid("This can't be accepted, since {day} wouldn't be covered.")
+    fail calls.invalid("This can't be accepted, since {in_words(date)} wouldn't be covered.")
   }
 }
 
@@ -112,7 +112,7 @@ export mutation send_back(
   note: Note,
 ) {
   saved = request_as_seen(:send_back, db, user, seen, db.today(tx.now))
-  record(edit db, tx, seen.value.id, Request { ..saved, status: :returned }, :returned, note)
+  record(edit db, edit tx, seen.value.id, Request { ..saved, status: :returned }, :returned, note)
 }
 
 // ## What the steps share
@@ -144,10 +144,11 @@ fn request_as_seen(
   saved
 }
 
-// Saves a request as its next revision, and adds the step to its history.
-fn record(edit db: State, tx: Tx, id: Str, request: Request, step: Step, note: Str = "") {
+// Saves a request as its next revision, adds the step to its history, and tells the other side.
+fn record(edit db: State, edit tx: Tx, id: Str, request: Request, step: Step, note: Str = "") {
   revision = request.revision + 1
   event = Event { step, by_id: tx.user_id, at: tx.now, days: request.days, note }
   db.requests.put(id, Request { ..request, revision })
   db.history.insert((id, revision), Private(request.person_id, event))
+  leave_mail.announce(db, edit tx, id, request, step)
 }

@@ -5,6 +5,7 @@ import ./account
 import ./account_mail
 import ./calendar
 import ./leave
+import ./leave_mail
 import ./people
 import ./posts
 import ./requests
@@ -35,6 +36,7 @@ pub fn add(edit router: backend.Router) {
   workplace.add_routes(edit router)
   backend.add_sign_out(edit router, database)
   router.background(() => account_mail.send_links(database))
+  router.background(() => leave_mail.send_notices())
 }
 
 // Says who sent each request.

@@ -1,0 +1,77 @@
+// Mails the requester when their leave is decided, and the managers at any other step. A mail has
+// the dates and a link, and never the reason or a note.
+import error
+import json { Json }
+import smtp
+import server/jobs
+import server/mail
+import server/members { Member }
+import server/saved_state { Tx }
+import ./date_words { in_words }
+import ./mail_settings { Mailer }
+import ./request { Request, Step }
+import ./roles { Role }
+import ./state { database, State }
+
+data Notice { to_id: Text, request_id: Text, news: Text }
+
+Notice is Json { is_saved = true }
+
+data Notices {}
+
+Notices is jobs.Queue {
+  name = "leave_notices"
+  Value = Notice
+}
+
+// The mail is queued in the step's own transaction, so a crash can't lose it.
+pub fn announce(db: State, edit tx: Tx, request_id: Str, request: Request, step: Step) {
+  news = describe(step, db.name_of(request.person_id), request)
+  for member in tx.members.list().items {
+    if member.id != tx.user_id and should_hear(member, request, step) {
+      Notices {}.add(edit tx, member.id, Notice { to_id: member.id, request_id, news })
+    }
+  }
+}
+
+fn should_hear(member: Member, request: Request, step: Step) -> Bool {
+  if step is :accepted | :returned { return member.id == request.person_id }
+  member.role >= Role.manager.rank and not member.invited
+}
+
+fn describe(step: Step, name: Str, request: Request) -> Text {
+  (first, last) = (request.days.first, request.days.last)
+  days = if first == last { in_words(first) } else { "{in_words(first)} to {in_words(last)}" }
+  match step {
+    :asked => "{name} has asked for leave: {days}"
+    :changed => "{name} has sent a request again: {days}"
+    :shortened => "{name} has shortened their leave: {days}"
+    :withdrawn => "{name} has withdrawn a request: {days}"
+    :accepted => "Your leave has been accepted: {days}"
+    :returned => "Your request has been returned: {days}"
+  }
+}
+
+// Sends the queued mail until the server stops. account_mail logs what's wrong with the settings.
+pub fn send_notices() {
+  (mailer, site_url) = (mail_settings.mailer(), mail_settings.site_url()) catch _ { return }
+  Notices {}.run_calls(database, :one_peer, job => send(mailer, site_url, job))
+}
+
+fn send(mailer: Mailer, site_url: Href, job: jobs.Job<Notice>) {
+  notice = job.value
+  member = database.members().get(notice.to_id) else return
+  if member.disabled { return }
+
+  address =
+    smtp.Address.parse_international(member.name) else fail jobs.give_up(error.other("bad address"))
+  link: Href = "{site_url}/requests/{notice.request_id}"
+  message = smtp.Mail {
+    sender: smtp.Mailbox { name: "Leave With Cover", address: mailer.sender },
+    to: [smtp.Mailbox { name: "", address }],
+    subject: notice.news,
+    text: "{notice.news}\n\n{link}\n",
+  }
+
+  jobs.require_sent(mail.try_send_smtp(mailer.relay, job.idempotency_key, message))
+}
