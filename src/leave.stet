@@ -28,13 +28,9 @@ export mutation ask(user: User, edit db: State, edit tx: Tx, asking: Asking) -> 
   id = tx.new_id()
   check_days(db, user.id, asking.days, id, db.today(tx.now))
   db.reasons.insert(id, Private(user.id, asking.reason))
-  record(
-    edit db,
-    edit tx,
-    id,
-    Request { person_id: user.id, days: asking.days, status: :waiting },
-    :asked,
-  )
+  request = Request { person_id: user.id, days: asking.days, status: :waiting }
+  db.requests.insert(id, request)
+  record(edit db, edit tx, id, request, :asked)
   id
 }
 
@@ -50,6 +46,7 @@ export mutation change(
   saved = request_to(:change, db, user, id, today)
   asking = edited.over(Asking { days: saved.days, reason: reason_for(db, user, id) })
   check_days(db, user.id, asking.days, id, today)
+  if db.reasons.get(id)?.owner != user.id { panic("a reason belongs to its requester") }
   db.reasons.put(id, Private(user.id, asking.reason))
   record(edit db, edit tx, id, Request { ..saved, days: asking.days, status: :waiting }, :changed)
   asking

@@ -1,8 +1,10 @@
 // These tests break each rule on purpose. The mutations never do, so nothing else
 // would notice if a rule were weakened or removed.
 import server/private_rows { Private }
+import server/saved_state
 import ./depot { march, march_days }
 import ./request { Event, Reason, Status }
+import ./roles { Role }
 import ./state { Person, Post }
 
 // Returns whether the rules let someone make this edit. Mo is a manager, and Ann and Bo aren't.

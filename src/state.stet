@@ -9,7 +9,7 @@ import server/store
 import ../share/week { Weekday, Weekdays, every_weekday }
 import ./request { Event, Reason, Request, RequestIndexes }
 import ./roles { Role }
-import ./rules { guard_cover, guard_records, guard_requests, guard_setup }
+import ./rules
 
 // A form shows the message that follows each `where`.
 pub type Name = Text
@@ -57,7 +57,8 @@ pub State is saved_state.Stored {
   keeps_jobs = true
   staff_role = Role.manager.rank  // The lowest rank for an export that takes `Staff`.
 
-  // This runs after every change, whatever made it.
+  // This runs after every change, whatever made it. If a rule is broken, nothing is saved.
+  // Each `proved require` also shows that no mutation can break that rule.
   fn rules(before: State, after: State, edit tx: saved_state.Tx) {
     // A new table won't compile until it's listed here, as a reminder to give it a rule.
     State {
@@ -70,10 +71,48 @@ pub State is saved_state.Stored {
       history: _,
     } = after
 
-    guard_setup(before, after, edit tx)
-    guard_cover(before, after, edit tx)
-    guard_requests(before, after, edit tx)
-    guard_records(before, after, edit tx)
+    is_manager = tx.role >= Role.manager.rank
+
+    kept_cover = tx.keeps_rule(
+      "leave is accepted only if its days stay covered",
+      rules.stays_covered(before, after),
+    )
+    proved require kept_cover
+
+    kept_decisions = tx.keeps_rule(
+      "only a manager accepts or returns a request",
+      is_manager or rules.decides_nothing(before, after),
+    )
+    proved require kept_decisions
+
+    kept_setup = tx.keeps_rule(
+      "only a manager changes how the workplace is set up",
+      is_manager or rules.same_setup(before, after, tx.user_id),
+    )
+    proved require kept_setup
+
+    kept_names = tx.keeps_rule(
+      "nobody asks for, changes or withdraws someone else's leave",
+      rules.in_own_name(before, after, tx.user_id),
+    )
+    proved require kept_names
+
+    kept_reasons = tx.keeps_rule(
+      "only the requester writes a reason",
+      rules.only_own_reasons(before, after, tx.user_id),
+    )
+    proved require kept_reasons
+
+    kept_records = tx.keeps_rule(
+      "no request is erased, and no history is rewritten",
+      rules.nothing_erased(before, after),
+    )
+    proved require kept_records
+
+    tx.guard_rule(
+      "nobody has two requests for the same day",
+      rules.no_day_asked_twice(before, after),
+    )
   }
 }
 

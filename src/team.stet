@@ -19,10 +19,16 @@ pub type Cover = covered(List<Placement>) | short(List<Gap>)
 data Worker { id: Text, person: Person }
 
 // `ticked` has the positions, among a Team's workers, of those who can do the post.
-data Job { post: Post, ticked: List<Int> }
+data Job { id: Text, post: Post, ticked: List<Int> }
 
 // The posts and the people, read once so that many days can be worked out.
 pub type Team { workers: List<Worker>, jobs: List<Job> }
+  claim every worker in @workers { not worker.person.has_left }
+  claim every job in @jobs {
+    every at: Int {
+      job.ticked.has(at) == (0 <= at < @workers.size and @workers[at].person.post_ids.has(job.id))
+    }
+  }
 
 pub fn Team.new(db: State) -> Team {
   var workers = db.people.all().map(row => Worker { id: row.key(), person: row.value() })
@@ -33,6 +39,7 @@ pub fn Team.new(db: State) -> Team {
 
   positions = List.filled_by(workers.size, at => at)
   jobs = db.posts.all().to_list().map(((id, post)) => Job {
+    id,
     post,
     ticked: positions.filter(at => workers[at].person.post_ids.has(id)),
   })
@@ -66,6 +73,31 @@ fn Team.jobs_on(self, weekday: Weekday) -> List<Job> {
 }
 
 fn Team.fill(self, weekday: Weekday, away: [Text]) -> Outcome {
+  // Nobody is counted on for a post that they can't do, or on a day when they aren't there.
+  claim if result is :filled(chosen) {
+    chosen.size == @jobs_on(weekday).size and every i, job in @jobs_on(weekday) {
+      @workers.get(chosen[i]) is some(worker)
+        and worker.person.post_ids.has(job.id)
+        and worker.person.workdays.has(weekday)
+        and not worker.person.has_left
+        and not away.has(worker.id)
+    }
+  }
+
+  // Nobody who is at work and could take one of the short posts is overlooked.
+  claim if result is :short(found) {
+    every shortage in found {
+      every post in shortage.posts {
+        every at, worker in @workers {
+          shortage.people.has(at)
+            or not worker.person.post_ids.has(@jobs_on(weekday)[post].id)
+            or not worker.person.workdays.has(weekday)
+            or away.has(worker.id)
+        }
+      }
+    }
+  }
+
   is_at_work =
     @workers.map(worker => worker.person.workdays.has(weekday) and not away.has(worker.id))
   matching.fill(@jobs_on(weekday).map(job => job.ticked.filter(at => is_at_work[at])))
