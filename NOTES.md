@@ -39,6 +39,7 @@ The brief doesn't settle these. Each says what the app does for now.
 - A waiting request holds no place, and colleagues can't see it.
 - Returning a request takes a note. The requester can change it and send it again.
 - Accepted leave can be withdrawn or returned until its first day is over. After that the requester can end it early, which keeps the days that have passed.
+- Someone who has left is off the calendar, but their requests stay in the book.
 - A waiting request lapses when its last day has passed, or its requester has left.
 - Cover and counts of working days come from the posts, ticks and working days as they are now. So the calendar shows who was away on a past day, but not its cover.
 - The requester is mailed each decision, and the managers every other step. Nobody is mailed their own.

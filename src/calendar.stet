@@ -45,9 +45,12 @@ fn state_of(db: State, team: Team, user: User, date: Date, today: Date, away: [T
   :open(team.cover(weekday, away), team.depends_on(user.id, weekday, away))
 }
 
-// This leaves out anyone who wouldn't have been at work that day anyway.
+// This leaves out anyone who has left, or who wouldn't have been at work that day anyway.
 fn absences(db: State, user: User, date: Date, requests: [(Text, Request)]) -> List<Absence> {
-  missed = requests.filter(((_, request)) => book.works_on(db, request.person_id, date))
+  missed = requests.filter(((_, request)) => {
+    book.works_on(db, request.person_id, date) and not db.has_left(request.person_id)
+  })
+
   listed = missed.map(((id, request)) => Absence {
     name: db.name_of(request.person_id),
     is_me: request.person_id == user.id,

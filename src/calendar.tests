@@ -1,8 +1,10 @@
+import calls { Edit }
 import test_tabs { css }
 import server/scenarios { wait }
 import ./account { as_manager }
 import ./depot { Depot, ask_for, grant, march_days, open_depot }
 import ./main { play }
+import ./people { PersonDetails, id_of }
 import ./workplace
 
 with scenarios, test_tabs
@@ -55,5 +57,31 @@ test "closed and past days have no cover, and each day is under its weekday" {
     expect tab.texts(css("h1, aside h2")) == ["April 2027", "Thursday, Apr 1"]
     expect tab.bounding_box("Thu, Apr 1: covered").x
       == tab.bounding_box(css(".weekday", text: "Thu")).x
+  })
+}
+
+test "a part-timer is away only on their own days, and someone who has left isn't shown" {
+  play(() => {
+    Depot { manager, ann, .. } = open_depot()
+    full_time = PersonDetails { name: "ann", workdays: week.every_weekday }
+    change = Edit.of(full_time, PersonDetails { ..full_time, workdays: [:tuesday, :friday] })
+    _ = manager.send(Server.people.update(id_of(manager, "ann"), change))
+    grant(manager, ann, ask_for(ann, 8, 12))
+    tab = manager.open_tab("/")
+    expect tab.texts(css(".day:has(.name) .date")) == ["9", "12"]
+
+    manager.send(Server.people.set_left(id_of(manager, "ann"), true))
+    tab.reload()
+    expect tab.count(css(".day .name")) == 0
+  })
+}
+
+test "a busy day shows three names, and counts the rest" {
+  play(() => {
+    Depot { manager, ann, bo, cy } = open_depot()
+    for person in [ann, bo, cy, copy manager] { _ = ask_for(person, 9, 9) }
+    tab = manager.open_tab("/?day=2027-03-09")
+    expect tab.texts(css(".day :is(.name, small)")) == ["You", "ann", "bo", "+1 more"]
+    expect tab.texts(css("aside strong")) == ["Manager", "ann", "bo", "cy"]
   })
 }

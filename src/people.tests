@@ -1,10 +1,12 @@
 import test_tabs { css }
 import server/scenarios { TestClient, anonymous, checkpoint }
 import ./account { as_manager, mailed_code, signed_in }
+import ./depot { add_post }
 import ./main { play }
 import ./people
 import ./reset
 import ./roles { Role }
+import ./staffing
 
 // Returns someone whom the manager has invited, and their account's id.
 pub fn invited(name: Str, role: Role = :employee) -> (TestClient, Text) {
@@ -67,5 +69,24 @@ test "a manager changes someone's name and working days" with scenarios, test_ta
     tab.click("Save")
     expect tab.texts(css(".person strong")) == ["Ann Lee", "Manager"]
     expect tab.texts(css("td.workdays")) == ["Tue, Thu", "Every weekday"]
+  })
+}
+
+test "an invited person gives cover until their invitation is withdrawn" with scenarios, test_tabs {
+  play(() => {
+    manager = as_manager()
+    manager.send(Server.people.invite("ann", "ann@example.com", :employee))
+    add_post(manager, "Reception", ["ann"])
+    tab = manager.open_tab("/people")
+    tab.click("Change ann")
+    tab.click("Invite again")
+    expect tab.is_visible("A new invitation is on its way.")
+    expect manager.send(Server.staffing.overview()).week[0].cover is :covered(_)
+
+    tab.click("Change ann")
+    tab.click("Withdraw invitation")
+    tab.click("Withdraw it")
+    expect tab.texts(css(".person strong")) == ["Manager"]
+    expect manager.send(Server.staffing.overview()).week[0].cover is :short(_)
   })
 }

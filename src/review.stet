@@ -34,6 +34,7 @@ export query broken_dates(_: Staff, db: State, now: Now) -> List<Date> {
   (today, team) = (db.today(now), Team(db))
   var dates = Set<Date>()
   for (_, request) in book.accepted_from(db, today) {
+    if db.has_left(request.person_id) { continue }
     dates.extend(book.working_dates(db, request.person_id, request.days))
   }
 

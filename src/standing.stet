@@ -9,7 +9,7 @@ pub type Action = accept | send_back | change | shorten | withdraw
 pub fn standing_of(db: State, request: Request, today: Date) -> Standing {
   is_over = request.days.last < today
   match request.status {
-    :waiting if is_over or db.people.get(request.person_id)?.has_left == true => :lapsed
+    :waiting if is_over or db.has_left(request.person_id) => :lapsed
     :waiting => :waiting
     :accepted if is_over => :taken
     :accepted if request.days.first < today => :under_way

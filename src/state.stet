@@ -120,6 +120,8 @@ pub fn State.name_of(self, person_id: Str) -> Text {
   @people.get(person_id)?.name else panic("every account has a person")
 }
 
+pub fn State.has_left(self, person_id: Str) -> Bool { @people.get(person_id)?.has_left == true }
+
 pub fn State.today(self, now: Moment) -> Date {
   zone = tzdata.load(@time_zone) else panic("only a known time zone is saved")
   zone.to_local(now).date
