@@ -1,5 +1,5 @@
 import server/scenarios { Checkpoint, checkpoint, wait }
-import ./depot { Depot, ask_for, open_depot, version_of }
+import ./depot { Depot, ask_for, grant, open_depot, version_of }
 import ./leave
 import ./main { play }
 
@@ -20,5 +20,14 @@ test "each side is mailed the other's step, without the reason or the note" with
     expect mail_to("manager", since) == [["ann has asked for leave: {days}", "", link]]
     expect mail_to("ann", since) == [["Your request has been returned: {days}", "", link]]
     expect mail_to("bo", since).is_empty()
+  })
+}
+
+test "a manager who accepts their own leave isn't mailed about it" with scenarios {
+  play(() => {
+    (manager, since) = (open_depot().manager, checkpoint())
+    grant(manager, manager, ask_for(manager, 8, 9))
+    wait(1m)
+    expect mail_to("manager", since).is_empty()
   })
 }

@@ -146,3 +146,15 @@ test "a colleague who has a request's address can't open it" {
     expect not tab.received_text().contains("An operation")
   })
 }
+
+test "leave that's under way shows cover only for the days that are left" {
+  play(() => {
+    Depot { manager, ann, .. } = open_depot()
+    id = ask_for(ann, 1, 3)
+    grant(manager, ann, id)
+    wait(24h)
+    tab = ann.open_tab("/requests/{id}")
+    expect tab.texts(css(".cover h3")) == ["Tue, Mar 2", "Wed, Mar 3"]
+    expect tab.texts(css("h1 .badge, .actions > *")) == ["Under way", "End early"]
+  })
+}

@@ -44,6 +44,7 @@ test "the book lists each year's requests, including one that has lapsed from th
     }
 
     _ = cy.send(Server.leave.ask(Asking { days: new_year, reason: "" }))
+    expect manager.send(Server.review.waiting_count()) == 2
     wait(24h)
 
     tab = manager.open_tab("/review")
