@@ -15,7 +15,12 @@ nav .badge { background: var(--primary); color: var(--primary-foreground); borde
 
 .doorway { max-width: 28rem; padding-top: 10vh }
 .welcome { text-align: center }
-.welcome svg { width: 2.75rem; height: 2.75rem; margin: 0.5rem auto 0.75rem; color: var(--primary-text) }
+.welcome svg {
+  width: 2.75rem;
+  height: 2.75rem;
+  margin: 0.5rem auto 0.75rem;
+  color: var(--primary-text);
+}
 .signed-out { visibility: hidden }
 .sign-in-again { width: 26rem; border: 0; background: none; box-shadow: none }
 .sign-in-again[open] { display: grid; gap: 1rem }
@@ -42,7 +47,12 @@ nav .badge { background: var(--primary); color: var(--primary-foreground); borde
 .pair { display: grid; grid-template-columns: repeat(auto-fit, minmax(9rem, 1fr)); gap: 0.75rem }
 
 /* A narrow column and then a wide one, which stack on a phone. */
-.beside { display: grid; gap: 1.5rem 2rem; align-items: start; grid-template-columns: minmax(0, 1fr) }
+.beside {
+  display: grid;
+  gap: 1.5rem 2rem;
+  align-items: start;
+  grid-template-columns: minmax(0, 1fr);
+}
 @media (width >= 56rem) {
   .beside { grid-template-columns: 23rem minmax(0, 1fr) }
 }
@@ -50,11 +60,29 @@ nav .badge { background: var(--primary); color: var(--primary-foreground); borde
 .private { display: flex; align-items: center; gap: 0.375rem; color: var(--muted-foreground) }
 
 /* A list of cards, each of which is covered by its link. */
-.requests { display: grid; grid-template-columns: minmax(0, 1fr); gap: 0.5rem; padding: 0; list-style: none }
-.request { position: relative; display: flex; align-items: center; gap: 0.75rem; margin: 0; padding: 0.875rem 1rem }
+.requests {
+  display: grid;
+  grid-template-columns: minmax(0, 1fr);
+  gap: 0.5rem;
+  padding: 0;
+  list-style: none;
+}
+.request {
+  position: relative;
+  display: flex;
+  align-items: center;
+  gap: 0.75rem;
+  margin: 0;
+  padding: 0.875rem 1rem;
+}
 .request:hover { border-color: var(--ring) }
 .request > div { flex: 1; min-width: 0 }
 .request p { margin: 0 }
 .request a { color: inherit; font-weight: 550; text-decoration: none }
 .request a::after { content: ""; position: absolute; inset: 0 }
-.request small.muted { display: block; overflow: hidden; text-overflow: ellipsis; white-space: nowrap }
+.request small.muted {
+  display: block;
+  overflow: hidden;
+  text-overflow: ellipsis;
+  white-space: nowrap;
+}

@@ -47,6 +47,7 @@ export query detail(user: User, db: State, now: Now, id: Text) -> Detail {
   (today, team) = (db.today(now), Team(db))
   saved = access.visible_request(db, user, id)
   summary = summarize(db, user, id, saved, today)
+  in_question = days_in_question(saved.days, summary.standing, today)
   rivals = if summary.standing is :waiting { access.waiting_requests(db, user, today) } else { [] }
   Detail {
     summary,
@@ -54,9 +55,11 @@ export query detail(user: User, db: State, now: Now, id: Text) -> Detail {
     actions: Action.all.filter(
       it => summary.standing.allows(it) and access.refusal(user, saved, it) is none
     ),
-    cover: days_in_question(saved.days, summary.standing, today)
-        .map(days => Outlook(db, saved.person_id, days).cover(team))
-      else [],
+    cover: if in_question is some(days) {
+      Outlook(db, saved.person_id, days).cover(team)
+    } else {
+      []
+    },
     clashes: clashes_with(db, team, Outlook(db, saved.person_id, saved.days), rivals),
     history: history_of(db, user, id),
   }

@@ -4,7 +4,8 @@
 Each acceptance is compared with a separate matching that's written here, and the managers' screens
 have to answer while every request is waiting.
 """
-import datetime, http.cookiejar, json, os, random, re, subprocess, time, urllib.error, urllib.request
+import datetime, http.cookiejar, json, os, random, re, subprocess, time
+import urllib.error, urllib.request
 
 PEOPLE, POSTS, REQUESTS_EACH = 60, 30, 4
 URL, PASSWORD = os.environ["URL"], "a-long-password"
@@ -129,7 +130,7 @@ def run_summer():
     time_screens(manager)
 
 
-settings = {**os.environ, "ADMIN_EMAIL": "manager@example.com", "ADMIN_PASSWORD": PASSWORD, "SMTP": "log"}
+settings = dict(os.environ, ADMIN_EMAIL="manager@example.com", ADMIN_PASSWORD=PASSWORD, SMTP="log")
 with open("server.log", "w") as server_log:
     server = subprocess.Popen([os.environ["PROGRAM"]], env=settings, stderr=server_log)
     try:

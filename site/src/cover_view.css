@@ -15,6 +15,12 @@
 .arrangement dt { color: var(--muted-foreground); font-weight: 400; overflow-wrap: anywhere }
 .arrangement dd { margin: 0; font-weight: 500; text-align: end; overflow-wrap: anywhere }
 
-.gap { display: grid; gap: 0.25rem; padding: 0.625rem 0.75rem; border-radius: 0.5rem; background: var(--destructive-soft) }
+.gap {
+  display: grid;
+  gap: 0.25rem;
+  padding: 0.625rem 0.75rem;
+  border-radius: 0.5rem;
+  background: var(--destructive-soft);
+}
 .gap p { margin: 0; font-weight: 600; text-wrap: wrap }
 .gap small { color: var(--muted-foreground) }

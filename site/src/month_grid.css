@@ -16,13 +16,33 @@
   text-align: start;
 }
 .day:hover { border-color: var(--ring) }
-.day.quiet { background: var(--secondary); border-color: transparent; color: var(--muted-foreground) }
+.day.quiet {
+  background: var(--secondary);
+  border-color: transparent;
+  color: var(--muted-foreground);
+}
 .day.short { background: var(--destructive-soft); border-color: var(--destructive) }
 .day[aria-pressed=true] { border-color: var(--ring); box-shadow: 0 0 0 1px var(--ring) }
-.day small { padding-inline: 0.375rem; overflow: hidden; color: var(--muted-foreground); text-overflow: ellipsis }
+.day small {
+  padding-inline: 0.375rem;
+  overflow: hidden;
+  color: var(--muted-foreground);
+  text-overflow: ellipsis;
+}
 
-.top { display: flex; align-items: center; justify-content: space-between; padding-inline-end: 0.125rem }
-.date { width: 1.625rem; border-radius: 1rem; font-weight: 600; line-height: 1.625rem; text-align: center }
+.top {
+  display: flex;
+  align-items: center;
+  justify-content: space-between;
+  padding-inline-end: 0.125rem;
+}
+.date {
+  width: 1.625rem;
+  border-radius: 1rem;
+  font-weight: 600;
+  line-height: 1.625rem;
+  text-align: center;
+}
 [aria-current=date] .date { background: var(--primary); color: var(--primary-foreground) }
 
 .name {
@@ -39,7 +59,14 @@
 }
 .name.waiting { border: 1px dashed var(--input); background: none; color: var(--muted-foreground) }
 
-.key { display: flex; flex-wrap: wrap; gap: 0.375rem 1rem; margin-top: 0.75rem; color: var(--muted-foreground); font-size: 0.8rem }
+.key {
+  display: flex;
+  flex-wrap: wrap;
+  gap: 0.375rem 1rem;
+  margin-top: 0.75rem;
+  color: var(--muted-foreground);
+  font-size: 0.8rem;
+}
 .key span { display: inline-flex; align-items: center; gap: 0.25rem }
 
 @media (width < 40rem) {

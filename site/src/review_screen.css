@@ -1,4 +1,9 @@
-.queued { display: grid; grid-template-columns: minmax(0, 1fr); gap: 0.375rem 1.5rem; align-items: center }
+.queued {
+  display: grid;
+  grid-template-columns: minmax(0, 1fr);
+  gap: 0.375rem 1.5rem;
+  align-items: center;
+}
 .verdict { display: grid; gap: 0.125rem }
 .verdict .status { white-space: normal }
 
