@@ -28,8 +28,9 @@ class Client:
 def wait_for_log(pattern):
     for _ in range(3000):
         with open("server.log") as log:
-            if found := re.search(pattern, log.read(), re.S):
-                return found
+            whole_lines = log.read().rpartition("\n")[0]  # The last line may be half written.
+        if found := re.search(pattern, whole_lines, re.S):
+            return found
         time.sleep(0.01)
     raise SystemExit(f"the server never logged {pattern}")
 
