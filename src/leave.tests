@@ -39,6 +39,30 @@ test "two requests that are safe separately can't both be accepted, until one is
   })
 }
 
+test "the longest leave is refused if just one of its days is short, wherever that falls" {
+  play(() => {
+    Depot { manager, ann, bo, .. } = open_depot()
+    year = Period { first: march(1), last: Date { year: 2028, month: 2, day: 29 } }
+    anns = ann.send(Server.leave.ask(asking(year)))
+    for (date, named) in [
+      (year.first, "Monday, March 1"),
+      (Date { year: 2027, month: 12, day: 31 }, "Friday, December 31"),
+      (year.last, "Tuesday, February 29"),
+    ] {
+      bos = bo.send(Server.leave.ask(asking(Period { first: date, last: date })))
+      grant(manager, bo, bos)
+      expect refusal_of(manager, Server.leave.accept(version_of(ann, anns)))
+        == "This can't be accepted, since {named} wouldn't be covered."
+      bo.send(Server.leave.withdraw(version_of(bo, bos)))
+    }
+
+    grant(manager, ann, anns)
+    bos = bo.send(Server.leave.ask(asking(Period { first: year.last, last: year.last })))
+    expect refusal_of(manager, Server.leave.accept(version_of(bo, bos)))
+      == "This can't be accepted, since Tuesday, February 29 wouldn't be covered."
+  })
+}
+
 test "when managers accept three clashing requests at once, exactly one goes through" {
   play(() => {
     Depot { manager, ann, bo, cy } = open_depot()

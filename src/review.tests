@@ -1,7 +1,7 @@
 import test_tabs { css }
 import server/scenarios { becomes_true, wait }
 import ../share/period { Period }
-import ./depot { Depot, ask_for, grant, open_depot }
+import ./depot { Depot, ask_for, grant, march, open_depot }
 import ./leave { Asking }
 import ./main { play }
 import ./people { id_of }
@@ -83,5 +83,21 @@ test "a manager is told when someone's leaving breaks the cover for accepted lea
 
     manager.send(Server.people.set_left(id_of(manager, "cy"), false))
     expect becomes_true(15s, () => tab.count(css(".broken, .short")) == 0)
+  })
+}
+
+test "a short day isn't called broken if its only leave is a leaver's" {
+  play(() => {
+    Depot { manager, ann, bo, .. } = open_depot()
+    grant(manager, ann, ask_for(ann, 8, 9))
+    grant(manager, bo, ask_for(bo, 12, 15))
+    for name in ["ann", "cy"] {
+      manager.send(Server.people.set_left(id_of(manager, name), true))
+    }
+
+    expect manager.send(Server.review.broken_dates()) == [march(12), march(15)]
+
+    manager.send(Server.people.set_left(id_of(manager, "ann"), false))
+    expect manager.send(Server.review.broken_dates()) == [march(8), march(9), march(12), march(15)]
   })
 }
