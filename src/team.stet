@@ -30,8 +30,27 @@ pub type Team { workers: List<Worker>, jobs: List<Job> }
     }
   }
 
+// It has each saved person who hasn't left, once and as they're saved, and nobody else.
+pub spec fn Team.has_the_people(self, db: State) -> Bool {
+  @workers.all_distinct(worker => worker.id)
+    and (every worker in @workers { identical(db.people.row(worker.id), some(worker.person)) })
+    and every id: Text {
+      if db.people.row(id) is some(person) and not person.has_left {
+        any worker in @workers { worker.id == id }
+      }
+    }
+}
+
+// It has each saved post, in order and as it's saved, and no other.
+pub spec fn Team.has_the_posts(self, db: State) -> Bool {
+  @jobs.map(job => (job.id, job.post)) == db.posts.entries()
+}
+
 pub fn Team.new(db: State) -> Team {
-  var workers = db.people.all().map(row => Worker { id: row.key(), person: row.value() })
+  claim result.has_the_people(db)
+  claim result.has_the_posts(db)
+
+  var workers = db.people.all().to_list().map(((id, person)) => Worker { id, person })
   workers.retain(worker => not worker.person.has_left)
 
   // The search tries people in order, so this gives a post to its specialist before an all-rounder.
