@@ -1,5 +1,8 @@
 // Works out a day's cover from the posts, the ticks and who is away.
+part proofs/team
+
 import ../share/week { Weekday }
+import ./cover_spec { can_do_without, is_rota, posts_on }
 import ./matching { Outcome, Shortage }
 import ./state { Person, Post, State }
 
@@ -31,7 +34,7 @@ pub type Team { workers: List<Worker>, jobs: List<Job> }
   }
 
 // It has each saved person who hasn't left, once and as they're saved, and nobody else.
-pub spec fn Team.has_the_people(self, db: State) -> Bool {
+spec fn Team.has_the_people(self, db: State) -> Bool {
   @workers.all_distinct(worker => worker.id)
     and (every worker in @workers { identical(db.people.row(worker.id), some(worker.person)) })
     and every id: Text {
@@ -42,9 +45,11 @@ pub spec fn Team.has_the_people(self, db: State) -> Bool {
 }
 
 // It has each saved post, in order and as it's saved, and no other.
-pub spec fn Team.has_the_posts(self, db: State) -> Bool {
+spec fn Team.has_the_posts(self, db: State) -> Bool {
   @jobs.map(job => (job.id, job.post)) == db.posts.entries()
 }
+
+pub spec fn Team.is_from(self, db: State) -> Bool { @has_the_people(db) and @has_the_posts(db) }
 
 pub fn Team.new(db: State) -> Team {
   claim result.has_the_people(db)
@@ -68,6 +73,11 @@ pub fn Team.new(db: State) -> Team {
 
 // In these methods, `away` has the ids of the people who are on leave.
 pub fn Team.is_covered(self, weekday: Weekday, away: [Text]) -> Bool {
+  // It's true just when some arrangement of the saved people fills the saved posts.
+  claim every db: State {
+    if @is_from(db) { result == can_do_without(db, weekday, away) }
+  }
+
   @fill(weekday, away) is :filled(_)
 }
 
@@ -77,6 +87,23 @@ pub fn Team.depends_on(self, person_id: Text, weekday: Weekday, away: [Text]) ->
 }
 
 pub fn Team.cover(self, weekday: Weekday, away: [Text]) -> Cover {
+  // A day is shown as short just when no arrangement exists.
+  claim every db: State {
+    if @is_from(db) { (result is :covered(_)) == can_do_without(db, weekday, away) }
+  }
+
+  claim every db: State {
+    if @is_from(db) and result is :covered(shown) { names_a_rota(shown, db, weekday, away) }
+  } by {
+    if @fill(weekday, away) is :filled(chosen) and result is :covered(shown) {
+      placements_name_rota(self, db, weekday, away, chosen, shown)
+    }
+  }
+
+  claim if result is :short(gaps) {
+    gaps.size > 0 and every gap in gaps { gap.people.size < gap.posts.size }
+  }
+
   jobs = @jobs_on(weekday)
   match @fill(weekday, away) {
     :filled(arrangement) => :covered(List.filled_by(jobs.size, i => Placement {
@@ -84,6 +111,18 @@ pub fn Team.cover(self, weekday: Weekday, away: [Text]) -> Cover {
       person: @workers[arrangement[i]].person.name,
     }))
     :short(shortages) => :short(shortages.map(shortage => @explain(shortage, jobs, weekday)))
+  }
+}
+
+// These are the saved names of a rota's posts and people, and none of them is away.
+spec fn names_a_rota(shown: [Placement], db: State, weekday: Weekday, away: [Text]) -> Bool {
+  any rota: List<Text> {
+    is_rota(db, weekday, rota) and shown.size == rota.size and every i, person_id in rota {
+      not away.has(person_id)
+        and shown[i].post == posts_on(db, weekday)[i].1.name
+        and db.people.row(person_id) is some(person)
+        and shown[i].person == person.name
+    }
   }
 }
 
@@ -115,6 +154,14 @@ fn Team.fill(self, weekday: Weekday, away: [Text]) -> Outcome {
         }
       }
     }
+  }
+
+  // Besides that, nobody does two jobs, and a shortage really has fewer people than posts.
+  claim @is_answer(weekday, away, result)
+  claim every db: State {
+    if @is_from(db) { @holds_of_saved_rows(db, weekday, away, result) }
+  } by {
+    answer_holds_of_saved_rows(self, db, weekday, away, result)
   }
 
   is_at_work =
