@@ -16,4 +16,8 @@ pub fn Period.overlaps(self, other: Period) -> Bool {
   @first <= other.last and other.first <= @last
 }
 
-pub fn Period.dates(self) -> List<Date> { @first.through(@last) }
+pub fn Period.dates(self) -> List<Date> {
+  claim every date: Date { result.has(date) == (@first <= date <= @last) }
+
+  @first.through(@last)
+}

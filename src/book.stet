@@ -2,6 +2,7 @@
 import time { Date }
 import ../share/period { Period }
 import ../share/week { Weekday }
+import ./cover_spec { can_do_without, falls_on, is_covered, is_covered_throughout, is_on_leave, is_open, is_working_day }
 import ./request { Request }
 import ./state { State }
 import ./team { Team }
@@ -9,35 +10,94 @@ import ./team { Team }
 // A day when the workplace is open. `away` has the ids of the people on accepted leave.
 pub data OpenDay { date: Date, weekday: Weekday, away: List<Text> }
 
+// It has the date's own weekday, and just the people who are on accepted leave then.
+pub spec fn OpenDay.is_from(self, db: State) -> Bool {
+  falls_on(@date, @weekday) and every id: Text { @away.has(id) == is_on_leave(db, id, @date) }
+}
+
+// These are accepted requests, and include each one that isn't over before this date.
+spec fn is_accepted_from(requests: [(Text, Request)], db: State, date: Date) -> Bool {
+  (every (id, request) in requests { db.requests.row(id) == request and request.status is :accepted })
+    and every id: Text {
+      if db.requests.row(id) is some(request) and request.status is :accepted {
+        request.days.last < date or requests.has((id, request))
+      }
+    }
+}
+
 pub fn accepted_from(db: State, date: Date) -> List<(Text, Request)> {
-  db.requests.all_by(it => it.accepted_until).from(date).to_list()
+  claim is_accepted_from(result, db, date)
+
+  found = db.requests.all_by(it => it.accepted_until).from(Int(date.day_number())).to_list()
+  // The store says which keys a walk gives, and that each comes with its own row.
+  prove every id: Text {
+    if db.requests.row(id) is some(request) and request.status is :accepted {
+      request.days.last < date or found.map(row => row.0).has(id)
+    }
+  }
+
+  found
+}
+
+fn away_on(accepted: [(Text, Request)], date: Date) -> List<Text> {
+  claim every db: State {
+    if is_accepted_from(accepted, db, date) {
+      every id: Text { result.has(id) == is_on_leave(db, id, date) }
+    }
+  }
+
+  accepted.filter(((_, it)) => it.days.has(date)).map(((_, it)) => it.person_id)
 }
 
 pub fn open_days(db: State, dates: [Date]) -> List<OpenDay> {
+  claim every day in result { day.is_from(db) }
+  claim every day in result { dates.has(day.date) and is_open(db, day.date) }
+  claim every date in dates { if is_open(db, date) { any day in result { day.date == date } } }
+
   earliest = dates.min() else return []
-  accepted = accepted_from(db, earliest).map(((_, request)) => request)
+  accepted = accepted_from(db, earliest)
+  prove every date in dates { is_accepted_from(accepted, db, date) }
   dates.filter_map(date => OpenDay {
     date,
     weekday: try db.open_weekday(date),
-    away: accepted.filter(it => it.days.has(date)).map(it => it.person_id),
+    away: away_on(accepted, date),
   })
 }
 
 // Whether this person would be at work on a date, if they had no leave.
 pub fn works_on(db: State, person_id: Str, date: Date) -> Bool {
+  claim result == is_working_day(db, person_id, date)
+
   weekday = db.open_weekday(date) else return false
   db.people.read(person_id, person => person.workdays.has(weekday)) == true
 }
 
 pub fn working_dates(db: State, person_id: Str, days: Period) -> List<Date> {
+  claim every date: Date {
+    result.has(date) == (days.first <= date <= days.last and is_working_day(db, person_id, date))
+  }
+
   days.dates().filter(date => works_on(db, person_id, date))
 }
 
 // The first of someone's working days in a period that isn't covered, counting only accepted leave.
 pub fn first_short_day(db: State, person_id: Str, days: Period) -> Date? {
+  claim if result is none { is_covered_throughout(db, person_id, days) }
+  claim if result is some(date) {
+    days.first <= date <= days.last and is_working_day(db, person_id, date) and not is_covered(db, date)
+  }
+
   team = Team(db)
   working_days = open_days(db, working_dates(db, person_id, days))
+  prove every day in working_days {
+    is_covered(db, day.date) == can_do_without(db, day.weekday, day.away)
+  } by { open_day_decides_cover(db, day) }
   working_days.first_where(day => not team.is_covered(day.weekday, day.away))?.date
+}
+
+proof fn open_day_decides_cover(db: State, day: OpenDay) {
+  require day.is_from(db)
+  claim is_covered(db, day.date) == can_do_without(db, day.weekday, day.away)
 }
 
 // Whether the person has a waiting or accepted request for any of these days, other than

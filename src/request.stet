@@ -15,14 +15,14 @@ pub fn Request.is_live(self) -> Bool { @status is :waiting | :accepted }
 pub data RequestIndexes {
   person: store.Index<Text>,
   waiting_until: store.Index<Date>,
-  accepted_until: store.Index<Date>,
+  accepted_until: store.Index<Int>,  // a day's number, since a proof can't follow a range of Dates
 }
 
 pub RequestIndexes is store.Indexes<Text, Request> {
   fn add_keys(edit self, _id: Text, request: Request) {
     @person.add(request.person_id)
     if request.status is :waiting { @waiting_until.add(request.days.last) }
-    if request.status is :accepted { @accepted_until.add(request.days.last) }
+    if request.status is :accepted { @accepted_until.add(request.days.last.day_number()) }
   }
 }
 

@@ -7,6 +7,7 @@ import server/private_rows { Private }
 import server/saved_state
 import server/store
 import ../share/week { Weekday, Weekdays, every_weekday }
+import ./cover_spec
 import ./request { Event, Reason, Request, RequestIndexes }
 import ./roles { Role }
 import ./rules
@@ -129,5 +130,8 @@ pub fn State.today(self, now: Moment) -> Date {
 
 // Returns none if the workplace is closed on that date, or it's a weekend.
 pub fn State.open_weekday(self, date: Date) -> Weekday? {
+  claim (result is not none) == cover_spec.is_open(self, date)
+  claim if result is some(weekday) { cover_spec.falls_on(date, weekday) }
+
   if @closed_days.has(date) { none } else { week.weekday_of(date) }
 }
