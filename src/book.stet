@@ -2,7 +2,9 @@
 import time { Date }
 import ../share/period { Period }
 import ../share/week { Weekday }
-import ./cover_spec { can_do_without, falls_on, is_covered, is_covered_throughout, is_on_leave, is_open, is_working_day }
+import ./cover_spec {
+  can_do_without, falls_on, is_covered, is_covered_throughout, is_on_leave, is_open, is_working_day,
+}
 import ./request { Request }
 import ./state { State }
 import ./team { Team }
@@ -17,7 +19,9 @@ pub spec fn OpenDay.is_from(self, db: State) -> Bool {
 
 // These are accepted requests, and include each one that isn't over before this date.
 spec fn is_accepted_from(requests: [(Text, Request)], db: State, date: Date) -> Bool {
-  (every (id, request) in requests { db.requests.row(id) == request and request.status is :accepted })
+  (every (id, request) in requests {
+    db.requests.row(id) == request and request.status is :accepted
+  })
     and every id: Text {
       if db.requests.row(id) is some(request) and request.status is :accepted {
         request.days.last < date or requests.has((id, request))
@@ -29,6 +33,7 @@ pub fn accepted_from(db: State, date: Date) -> List<(Text, Request)> {
   claim is_accepted_from(result, db, date)
 
   found = db.requests.all_by(it => it.accepted_until).from(Int(date.day_number())).to_list()
+
   // The store says which keys a walk gives, and that each comes with its own row.
   prove every id: Text {
     if db.requests.row(id) is some(request) and request.status is :accepted {
@@ -52,7 +57,11 @@ fn away_on(accepted: [(Text, Request)], date: Date) -> List<Text> {
 pub fn open_days(db: State, dates: [Date]) -> List<OpenDay> {
   claim every day in result { day.is_from(db) }
   claim every day in result { dates.has(day.date) and is_open(db, day.date) }
-  claim every date in dates { if is_open(db, date) { any day in result { day.date == date } } }
+  claim every date in dates {
+    if is_open(db, date) {
+      any day in result { day.date == date }
+    }
+  }
 
   earliest = dates.min() else return []
   accepted = accepted_from(db, earliest)
@@ -84,14 +93,19 @@ pub fn working_dates(db: State, person_id: Str, days: Period) -> List<Date> {
 pub fn first_short_day(db: State, person_id: Str, days: Period) -> Date? {
   claim if result is none { is_covered_throughout(db, person_id, days) }
   claim if result is some(date) {
-    days.first <= date <= days.last and is_working_day(db, person_id, date) and not is_covered(db, date)
+    days.first <= date <= days.last
+      and is_working_day(db, person_id, date)
+      and not is_covered(db, date)
   }
 
   team = Team(db)
   working_days = open_days(db, working_dates(db, person_id, days))
   prove every day in working_days {
     is_covered(db, day.date) == can_do_without(db, day.weekday, day.away)
-  } by { open_day_decides_cover(db, day) }
+  } by {
+    open_day_decides_cover(db, day)
+  }
+
   working_days.first_where(day => not team.is_covered(day.weekday, day.away))?.date
 }
 

@@ -51,13 +51,15 @@ pub spec fn is_working_day(db: State, person_id: Str, date: Date) -> Bool {
     and any weekday in person.workdays { falls_on(date, weekday) }
 }
 
+pub spec fn gives_day_off(db: State, request_id: Text, person_id: Text, date: Date) -> Bool {
+  db.requests.row(request_id) is some(request)
+    and request.person_id == person_id
+    and request.status is :accepted
+    and request.days.first <= date <= request.days.last
+}
+
 pub spec fn is_on_leave(db: State, person_id: Text, date: Date) -> Bool {
-  any id: Text {
-    db.requests.row(id) is some(request)
-      and request.person_id == person_id
-      and request.status is :accepted
-      and request.days.first <= date <= request.days.last
-  }
+  any request_id: Text { gives_day_off(db, request_id, person_id, date) }
 }
 
 // There's a rota for that date with nobody in it who is on accepted leave.
@@ -70,9 +72,32 @@ pub spec fn is_covered(db: State, date: Date) -> Bool {
 }
 
 pub spec fn is_covered_throughout(db: State, person_id: Str, days: Period) -> Bool {
+  opaque
   every date: Date {
     if days.first <= date <= days.last and is_working_day(db, person_id, date) {
       is_covered(db, date)
     }
   }
+}
+
+// If a request gives someone a working day off that it didn't give them before, that day is
+// covered.
+pub spec fn new_leave_is_covered(before: State, after: State) -> Bool {
+  every id: Text {
+    if after.requests.row(id)?.person_id is some(person_id) {
+      every date: Date {
+        if gives_day_off(after, id, person_id, date) and is_working_day(after, person_id, date) {
+          gives_day_off(before, id, person_id, date) or is_covered(after, date)
+        }
+      }
+    }
+  }
+}
+
+// The harm that the rule is there to stop. Whatever is done to the requests, an open day that could
+// be covered still can, so only a change to the posts or the people can make it short.
+pub proof fn leave_makes_no_day_short(before: State, after: State, date: Date) {
+  require new_leave_is_covered(before, after)
+  require identical(after.people, before.people) and identical(after.posts, before.posts)
+  claim if is_open(after, date) and is_covered(before, date) { is_covered(after, date) }
 }

@@ -14,8 +14,10 @@ pub fn same_setup(before: State, after: State, user_id: Str) -> Bool {
 
 // Whether a change gives someone a day off that this request didn't give them before.
 fn grants_leave(was: Request?, request: Request) -> Bool {
-  had_it =
-    was is some(earlier) and earlier.status is :accepted and earlier.days.contains(request.days)
+  had_it = was is some(earlier)
+    and earlier.person_id == request.person_id
+    and earlier.status is :accepted
+    and earlier.days.contains(request.days)
   request.status is :accepted and not had_it
 }
 

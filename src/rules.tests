@@ -72,6 +72,14 @@ test "leave is accepted only if its days stay covered" {
   expect tx.broken_rule is some(rule) and "{rule}".contains("stay covered")
 }
 
+test "accepted leave that's handed to someone else needs cover again" {
+  var before = sample_state()
+  before.requests.put("spare", leave("mo", 8, 8, :accepted))
+  var after = copy before
+  after.requests.put("spare", leave("bo", 8, 8, :accepted))
+  expect not stays_covered(before, after)
+}
+
 test "only a manager accepts or returns a request" {
   decided = leave("bo", 11, 12, each(Status.accepted, Status.returned))
   expect may_save("mo", "bos", decided)

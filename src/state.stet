@@ -80,6 +80,11 @@ pub State is saved_state.Stored {
     )
     proved require kept_cover
 
+    // That rule and `leave.accept` share a check. This says what the check is for, without it.
+    if not tx.skips_proof {
+      proved require cover_spec.new_leave_is_covered(before, after)
+    }
+
     kept_decisions = tx.keeps_rule(
       "only a manager accepts or returns a request",
       is_manager or rules.decides_nothing(before, after),
