@@ -117,6 +117,15 @@ proof fn open_day_decides_cover(db: State, day: OpenDay) {
 // Whether the person has a waiting or accepted request for any of these days, other than
 // `except_id`.
 pub fn has_asked_for(db: State, person_id: Str, days: Period, except_id: Str) -> Bool {
+  claim result == any id: Text {
+    id != except_id
+      and db.requests.row(id) is some(other)
+      and other.person_id == person_id
+      and other.status is :waiting | :accepted
+      and other.days.first <= days.last
+      and days.first <= other.days.last
+  }
+
   theirs = db.requests.all_with_key(it => it.person, person_id).to_list()
   theirs.any(((id, other)) => id != except_id and other.is_live() and other.days.overlaps(days))
 }

@@ -122,6 +122,24 @@ test "days that can't be asked for are refused, with the reason" {
   })
 }
 
+test "a request can't be moved onto another's days, or sent again once they've been asked for" {
+  play(() => {
+    Depot { manager, ann, .. } = open_depot()
+    (id, days) = (ask_for(ann, 8, 9), asking(march_days(8, 9)))
+    _ = ask_for(ann, 12, 12)
+    expect refusal_of(ann, Server.leave.change(id, Edit.of(days, asking(march_days(8, 12)))))
+      == "You've already asked for some of those days."
+
+    manager.send(Server.leave.send_back(version_of(ann, id), "Not then."))
+    again = ask_for(ann, 9, 10)
+    expect refusal_of(ann, Server.leave.change(id, Edit.of(days, days)))
+      == "You've already asked for some of those days."
+
+    ann.send(Server.leave.withdraw(version_of(ann, again)))
+    expect ann.send(Server.leave.change(id, Edit.of(days, days))) == days
+  })
+}
+
 test "a request that has changed since the manager saw it isn't decided" {
   play(() => {
     Depot { manager, ann, .. } = open_depot()

@@ -52,6 +52,25 @@ pub fn no_day_asked_twice(before: State, after: State) -> Bool {
   })
 }
 
+// No two of a person's waiting or accepted requests have a day in common.
+pub spec fn has_no_day_twice(db: State) -> Bool {
+  every id: Text {
+    every other_id: Text {
+      if id != other_id
+          and db.requests.row(id) is some(one)
+          and db.requests.row(other_id) is some(other) {
+        one.person_id != other.person_id
+          or one.status is :returned | :withdrawn
+          or other.status is :returned | :withdrawn
+          or one.days.last < other.days.first
+          or other.days.last < one.days.first
+      }
+    }
+  }
+}
+
+pub proof fn new_book_has_no_day_twice() { claim has_no_day_twice(State {}) }
+
 pub fn nothing_erased(before: State, after: State) -> Bool {
   after.requests.all_changes(before.requests, (_, _, saved) => saved is not none)
     and after.history.all_old_rows(before.history, _ => false)

@@ -110,6 +110,7 @@ test "nobody has two requests for the same day" {
   expect may_save("ann", "new", leave("ann", 11, 12, :waiting))
   expect not may_save("ann", "new", leave("ann", 10, 12, :waiting))
   expect not may_save("bo", "new", leave("bo", 2, 11, :waiting))
+  expect may_save("bo", "new", leave("bo", 11, 12, :withdrawn))
 }
 
 test "no request is erased, and no history is rewritten" {

@@ -115,10 +115,17 @@ pub State is saved_state.Stored {
     )
     proved require kept_records
 
-    tx.guard_rule(
-      "nobody has two requests for the same day",
-      rules.no_day_asked_twice(before, after),
-    )
+    // No mutation can break what `invariants` guards.
+    if not tx.skips_proof {
+      proved require if rules.has_no_day_twice(before) { rules.has_no_day_twice(after) }
+    }
+  }
+
+  // This runs after every change too. A new release also runs it on the rows that it starts with,
+  // which the proofs in `rules` take for granted.
+  fn invariants(before: State, after: State, edit checks: saved_state.Checks) {
+    none_twice = rules.no_day_asked_twice(before, after)
+    checks.guard_rule("nobody has two requests for the same day", none_twice)
   }
 }
 
