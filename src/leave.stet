@@ -6,9 +6,11 @@ import server/private_rows { Private }
 import ../share/period { Period }
 import ./access
 import ./book
+import ./cover_spec
 import ./date_words { in_words }
 import ./leave_mail
-import ./request { Event, Reason, Request, Step }
+import ./request { Event, Reason, Request, Status, Step }
+import ./roles { Role }
 import ./standing { Action, standing_of }
 import ./state { State }
 
@@ -94,6 +96,18 @@ pub fn check_days(db: State, person_id: Str, days: Period, id: Str, today: Date)
 // Cover is worked out in the same transaction that saves the answer, so of two requests that clash,
 // the second is refused however close together they're accepted.
 export mutation accept(user: User, edit db: State, edit tx: Tx, seen: Seen<Version>) {
+  claim if succeeds { is_decided_as_seen(old db, db, seen.value, :accepted) }
+
+  // If a manager has seen a request that's still waiting, only its cover decides the answer.
+  claim if (old db).requests.row(seen.value.id) is some(asked)
+      and user.role >= Role.manager.rank
+      and asked.revision == seen.value.revision
+      and asked.status is :waiting
+      and asked.days.last >= (old db).today((old tx).now)
+      and (old db).people.row(asked.person_id)?.has_left == false {
+    succeeds == cover_spec.is_covered_throughout(db, asked.person_id, asked.days)
+  }
+
   saved = request_as_seen(:accept, db, user, seen, db.today(tx.now))
   record(edit db, edit tx, seen.value.id, Request { ..saved, status: :accepted }, :accepted)
   if book.first_short_day(db, saved.person_id, saved.days) is some(date) {
@@ -108,8 +122,20 @@ export mutation send_back(
   seen: Seen<Version>,
   note: Note,
 ) {
+  claim if succeeds { is_decided_as_seen(old db, db, seen.value, :returned) }
+
   saved = request_as_seen(:send_back, db, user, seen, db.today(tx.now))
   record(edit db, edit tx, seen.value.id, Request { ..saved, status: :returned }, :returned, note)
+}
+
+// The request was at the revision that was seen, and all that's changed is its status and revision.
+spec fn is_decided_as_seen(before: State, after: State, seen: Version, decision: Status) -> Bool {
+  before.requests.row(seen.id) is some(asked)
+    and asked.revision == seen.revision
+    and after.requests.row(seen.id) is some(decided)
+    and decided.status == decision
+    and decided.person_id == asked.person_id
+    and decided.days == asked.days
 }
 
 // ## What the steps share

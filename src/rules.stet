@@ -71,6 +71,19 @@ pub spec fn has_no_day_twice(db: State) -> Bool {
 
 pub proof fn new_book_has_no_day_twice() { claim has_no_day_twice(State {}) }
 
+// A decision names the revision that the manager saw, which only helps if every edit makes a new
+// one.
+pub fn edits_are_revisions(before: State, after: State) -> Bool {
+  after.requests.all_changes(before.requests, (id, _, _) => is_revised(before, after, id))
+    and after.reasons.all_changes(before.reasons, (id, _, _) => is_revised(before, after, id))
+}
+
+fn is_revised(before: State, after: State, id: Str) -> Bool {
+  request = after.requests.get(id) else return false
+  earlier = before.requests.get(id)?.revision else 0
+  request.revision > earlier and after.history.has((id, request.revision))
+}
+
 pub fn nothing_erased(before: State, after: State) -> Bool {
   after.requests.all_changes(before.requests, (_, _, saved) => saved is not none)
     and after.history.all_old_rows(before.history, _ => false)

@@ -7,14 +7,23 @@ import ./request { Event, Reason, Status }
 import ./roles { Role }
 import ./state { Person, Post }
 
-// Returns whether the rules let someone make this edit. Mo is a manager, and Ann and Bo aren't.
-fn is_allowed(user_id: Str, make_edit: fn(edit State)) -> Bool {
+// Returns the name of the first rule that an edit breaks. Mo is a manager, and Ann and Bo aren't.
+fn broken_rule(user_id: Str, make_edit: fn(edit State)) -> Text? {
   before = sample_state()
   role: Role = if user_id == "mo" { :manager } else { :employee }
   var after = copy before, tx = saved_state.fake_tx(user_id, Moment.epoch(), role.rank)
   make_edit(edit after)
   saved_state.run_rules(before, after, edit tx)
-  tx.broken_rule is none
+  tx.broken_rule.map(rule => "{rule}")
+}
+
+fn is_allowed(user_id: Str, make_edit: fn(edit State)) -> Bool {
+  broken_rule(user_id, make_edit) is none
+}
+
+// An edit may break several rules, so this takes some words from the one that's being tested.
+fn breaks(words: Str, user_id: Str, make_edit: fn(edit State)) -> Bool {
+  broken_rule(user_id, make_edit) is some(rule) and rule.contains(words)
 }
 
 // Either Ann or Bo has to be on reception. Ann has March 8 to 10 off, and Bo is waiting to hear
@@ -27,24 +36,27 @@ fn sample_state() -> State {
   db.requests.insert("anns", leave("ann", 8, 10, :accepted))
   db.requests.insert("bos", leave("bo", 11, 12, :waiting))
   db.reasons.insert("anns", Private<Reason>("ann", "A wedding"))
-  event = Event {
-    step: :asked,
-    by_id: "ann",
-    at: Moment.epoch(),
-    days: march_days(8, 10),
-    note: "",
-  }
-
-  db.history.insert(("anns", 1), Private("ann", event))
+  db.history.insert(("anns", 1), history_line("ann"))
   db
 }
 
+fn history_line(owner_id: Str, note: Str = "") -> Private<Event> {
+  days = march_days(8, 10)
+  Private(owner_id, Event { step: :asked, by_id: owner_id, at: Moment.epoch(), days, note })
+}
+
 fn leave(person_id: Str, first: Int, last: Int, status: Status) -> Request {
-  Request { person_id, days: march_days(first, last), status }
+  Request { person_id, days: march_days(first, last), status, revision: 1 }
+}
+
+// Saves a request as its next revision.
+fn revise(edit db: State, id: Str, request: Request) {
+  db.requests.put(id, Request { ..request, revision: 2 })
+  db.history.insert((id, 2), history_line(request.person_id))
 }
 
 fn may_save(user_id: Str, id: Str, request: Request) -> Bool {
-  is_allowed(user_id, db => db.requests.put(id, request))
+  is_allowed(user_id, db => revise(edit db, id, request))
 }
 
 fn is_only_for_managers(make_edit: fn(edit State)) -> Bool {
@@ -115,14 +127,37 @@ test "nobody has two requests for the same day" {
 
 test "no request is erased, and no history is rewritten" {
   user_id = each("ann", "mo")
-  expect not is_allowed(user_id, db => db.requests.remove("anns"))
-  expect not is_allowed(user_id, db => db.history.remove(("anns", 1)))
+  expect breaks("erased", user_id, db => db.requests.remove("anns"))
+  expect breaks("rewritten", user_id, db => db.history.remove(("anns", 1)))
+  expect breaks("rewritten", user_id, db => db.history.put(("anns", 1), history_line("ann", "No.")))
+}
+
+test "each edit of a request or its reason is a new revision, with a line in its history" {
+  moved = leave("bo", 22, 23, :waiting)
+  expect may_save("bo", "bos", moved)
+  expect breaks("new revision", "bo", db => {
+    db.requests.put("bos", moved)
+    db.history.insert(("bos", 1), history_line("bo"))
+  })
+
+  expect breaks("new revision", "bo", db => db.requests.put("bos", Request {
+    ..moved,
+    revision: 2,
+  }))
+
+  expect breaks(
+    "new revision",
+    "ann",
+    db => db.reasons.put("anns", Private<Reason>("ann", "A trip")),
+  )
+}
+
+fn rewrite_anns_reason(edit db: State, owner_id: Str) {
+  revise(edit db, "anns", leave("ann", 8, 10, :accepted))
+  db.reasons.put("anns", Private<Reason>(owner_id, "A trip"))
 }
 
 test "only the requester writes a reason" {
-  expect is_allowed("ann", db => db.reasons.put("anns", Private<Reason>("ann", "A trip")))
-  expect not is_allowed(
-    "mo",
-    db => db.reasons.put("anns", Private<Reason>(each("ann", "mo"), "A trip")),
-  )
+  expect is_allowed("ann", db => rewrite_anns_reason(edit db, "ann"))
+  expect breaks("writes a reason", "mo", db => rewrite_anns_reason(edit db, each("ann", "mo")))
 }

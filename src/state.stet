@@ -115,6 +115,12 @@ pub State is saved_state.Stored {
     )
     proved require kept_records
 
+    kept_revisions = tx.keeps_rule(
+      "each edit of a request or its reason is a new revision, with a line in its history",
+      rules.edits_are_revisions(before, after),
+    )
+    proved require kept_revisions
+
     // No mutation can break what `invariants` guards.
     if not tx.skips_proof {
       proved require if rules.has_no_day_twice(before) { rules.has_no_day_twice(after) }
