@@ -93,3 +93,16 @@ pub fn only_own_reasons(before: State, after: State, user_id: Str) -> Bool {
   after.reasons.all_old_rows(before.reasons, reason => reason.owner == user_id)
     and after.reasons.all_new_values(before.reasons, reason => reason.owner, id => id == user_id)
 }
+
+// Whoever owns a private row can open it. If a note belonged to the manager who wrote it, they
+// could still read it once they were demoted.
+pub fn secrets_are_requesters(before: State, after: State) -> Bool {
+  after.reasons.all_changes(
+    before.reasons,
+    (id, _, saved) => saved?.owner == after.requests.get(id)?.person_id,
+  )
+    and after.history.all_changes(
+      before.history,
+      ((id, _), _, saved) => saved?.owner == after.requests.get(id)?.person_id,
+    )
+}

@@ -161,3 +161,16 @@ test "only the requester writes a reason" {
   expect is_allowed("ann", db => rewrite_anns_reason(edit db, "ann"))
   expect breaks("writes a reason", "mo", db => rewrite_anns_reason(edit db, each("ann", "mo")))
 }
+
+test "a request's reason and history belong to its requester" {
+  expect breaks("belong", "mo", db => db.history.insert(("anns", 2), history_line("mo", "No.")))
+  expect breaks("belong", "ann", db => {
+    revise(edit db, "anns", leave("ann", 8, 10, :withdrawn))
+    db.reasons.remove("anns")
+  })
+
+  expect breaks("belong", "mo", db => {
+    revise(edit db, "bos", leave("bo", 11, 12, :returned))
+    db.reasons.insert("bos", Private<Reason>("mo", "A trip"))
+  })
+}

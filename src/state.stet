@@ -121,6 +121,12 @@ pub State is saved_state.Stored {
     )
     proved require kept_revisions
 
+    kept_secrets = tx.keeps_rule(
+      "a request's reason and history belong to its requester",
+      rules.secrets_are_requesters(before, after),
+    )
+    proved require kept_secrets
+
     // No mutation can break what `invariants` guards.
     if not tx.skips_proof {
       proved require if rules.has_no_day_twice(before) { rules.has_no_day_twice(after) }
