@@ -1,0 +1,150 @@
+// Proves that what a colleague is sent doesn't depend on a reason or a note. Each proof makes a
+// call twice, with the secret changed in between, and compares the replies or the refusals. Nothing
+// runs this code. Add a case for each new export that an employee can call.
+import calls { Edit, Seen }
+import time { Date, YearMonth }
+import server/backend { Now, Tx, User }
+import server/private_rows { Private }
+import ../share/period { Period }
+import ./account
+import ./calendar
+import ./leave { Asking, Note, Version }
+import ./request { Event, Reason, Request }
+import ./requests
+import ./roles { Role }
+import ./staffing
+import ./state { State }
+
+// Something else to put in place of a request's reason, or of a line in its history.
+pub type Secret =
+  | reason(id: Text, row: Private<Reason>)
+  | line(id: Text, revision: Int, row: Private<Event>)
+
+fn Secret.is_kept_from(self, db: State, user: User) -> Bool {
+  user.role < Role.manager.rank and match self {
+    :reason(id, row) => row.owner != user.id and db.reasons.get(id)?.owner == row.owner
+    :line(id, revision, row) =>
+      row.owner != user.id and db.history.get((id, revision))?.owner == row.owner
+  }
+}
+
+fn Secret.put_in(self, edit db: State) {
+  match self {
+    :reason(id, row) => db.reasons.put(id, row)
+    :line(id, revision, row) => db.history.put((id, revision), row)
+  }
+}
+
+// ## Queries
+
+pub type Query = me | overview | month(chosen: YearMonth?) | preview(days: Period, id: Text?)
+
+pub fn query_keeps_secret(
+  db: State,
+  user: User,
+  now: Now,
+  secret: Secret,
+  asked: Query,
+) -> ProofOnly<Bool> fails nothing {
+  claim result
+
+  match asked {
+    :me => reads_alike(db, user, secret, it => account.me(user, it))
+    :overview => reads_alike(db, user, secret, it => staffing.overview(user, it))
+    :month(chosen) => reads_alike(db, user, secret, it => calendar.month(user, it, now, chosen))
+    :preview(days, id) =>
+      reads_alike(db, user, secret, it => requests.preview(user, it, now, days, id))
+  }
+}
+
+// This leaves out the history, since a proof can't compare two walks of a table that has changed.
+pub fn detail_keeps_reason(
+  db: State,
+  user: User,
+  now: Now,
+  asked_id: Text,
+  id: Text,
+  reason: Private<Reason>,
+) -> ProofOnly<Bool> fails nothing {
+  claim result
+
+  reads_alike(db, user, :reason(id, reason), it => requests.detail(user, it, now, asked_id))
+}
+
+// This covers each item that `requests.mine` lists, and not the list as a whole.
+pub fn summary_keeps_secret(
+  db: State,
+  user: User,
+  secret: Secret,
+  id: Text,
+  saved: Request,
+  today: Date,
+) -> ProofOnly<Bool> fails nothing {
+  claim result
+
+  reads_alike(db, user, secret, it => requests.summarize(it, user, id, saved, today))
+}
+
+// allow(lost-edit): the other book is only there to be compared.
+inline fn reads_alike<T, E>(
+  db: State,
+  user: User,
+  secret: Secret,
+  call: fn(State) -> T fails E,
+) -> ProofOnly<Bool> fails nothing {
+  if not secret.is_kept_from(db, user) { return proof_only(true) }
+  var other_db = copy db
+  secret.put_in(edit other_db)
+  (one, other) = (outcome(() => call(db)), outcome(() => call(other_db)))
+  proof_only(identical(one, other))
+}
+
+// ## Mutations
+
+pub type Mutation =
+  | ask(asking: Asking)
+  | change(id: Text, edited: Edit<Asking>)
+  | withdraw(seen: Seen<Version>)
+  | shorten(seen: Seen<Version>, last: Date)
+  | accept(seen: Seen<Version>)
+  | send_back(seen: Seen<Version>, note: Note)
+
+// allow(lost-edit): both calls are dry runs.
+pub fn mutation_keeps_secret(
+  db: State,
+  user: User,
+  tx: Tx,
+  secret: Secret,
+  sent: Mutation,
+) -> ProofOnly<Bool> fails nothing {
+  claim result
+
+  if not secret.is_kept_from(db, user) { return proof_only(true) }
+  var one_db = copy db, other_db = copy db, one_tx = copy tx, other_tx = copy tx
+  secret.put_in(edit other_db)
+  one = outcome(() => sent.run(user, edit one_db, edit one_tx))
+  other = outcome(() => sent.run(user, edit other_db, edit other_tx))
+  proof_only(identical(one, other))
+}
+
+// Only `change` has a reply to compare, since all that `ask` sends back is a new id.
+inline fn Mutation.run(self, user: User, edit db: State, edit tx: Tx) -> Asking? {
+  match self {
+    :ask(asking) => _ = leave.ask(user, edit db, edit tx, asking)
+    :change(id, edited) => return leave.change(user, edit db, edit tx, id, edited)
+    :withdraw(seen) => leave.withdraw(user, edit db, edit tx, seen)
+    :shorten(seen, last) => leave.shorten(user, edit db, edit tx, seen, last)
+    :accept(seen) => leave.accept(user, edit db, edit tx, seen)
+    :send_back(seen, note) => leave.send_back(user, edit db, edit tx, seen, note)
+  }
+
+  none
+}
+
+// ## A refusal can give a secret away too
+
+type Outcome<T, E> = replied(T) | refused(E)
+
+fn outcome<T, E>(call: fn() -> T fails E) -> Outcome<T, E> {
+  :replied(call() catch refusal { return :refused(refusal) })
+}
