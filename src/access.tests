@@ -1,11 +1,12 @@
-import calls { Edit }
+import calls { Edit, Seen }
+import json
 import server/access_test { Customer }
 import server/scenarios { TestClient, anonymous }
 import server/two_worlds
 import ./account { as_manager }
 import ./calendar
 import ./depot { Depot, ask_for, grant, march, march_days, open_depot, version_of }
-import ./leave { Asking }
+import ./leave { Asking, Version }
 import ./main { play }
 import ./people { invited }
 import ./posts { Tick }
@@ -38,34 +39,38 @@ test "only a manager can tell what someone's email address is" with scenarios {
   })
 }
 
+// In the next three, Mo is a manager when the secret is made, and is then demoted.
 test "a colleague can't tell what the reason for leave is, even once it's accepted" with scenarios {
   set_time_limit(5m)
   two_worlds.run(play, worlds => {
-    Depot { manager, ann, bo, .. } = open_depot()
+    (Depot { manager, ann, bo, .. }, (mo, mo_id)) = (open_depot(), invited("mo", :manager))
     days = march_days(1, 3)
     _ = worlds.secretly_either(
       owner: ann,
-      outsiders: [bo, anonymous()],
+      outsiders: [bo, mo, anonymous()],
       () => ann.post_call(Server.leave.ask(Asking { days, reason: "An operation" })),
       () => ann.post_call(Server.leave.ask(Asking { days, reason: "" })),
     )
-    grant(manager, ann, ann.send(Server.requests.mine())[0].version.id)
-    try_the_same_days(bo)
+    id = ann.send(Server.requests.mine())[0].version.id
+    grant(mo, ann, id)
+    manager.send(Server.people.set_role(mo_id, :employee))
+    for colleague in [bo, mo] { pry(colleague, Version { id, revision: 2 }, manager) }
   })
 }
 
 test "a colleague can't tell what note a request was returned with" with scenarios {
   set_time_limit(5m)
   two_worlds.run(play, worlds => {
-    Depot { manager, ann, bo, .. } = open_depot()
+    (Depot { manager, ann, bo, .. }, (mo, mo_id)) = (open_depot(), invited("mo", :manager))
     seen = version_of(ann, ask_for(ann, 1, 3))
     _ = worlds.secretly_either(
       owner: manager,
-      outsiders: [bo, anonymous()],
-      () => manager.post_call(Server.leave.send_back(seen, "Can the operation wait?")),
-      () => manager.post_call(Server.leave.send_back(seen, "Not then.")),
+      outsiders: [bo, mo, anonymous()],
+      () => mo.post_call(Server.leave.send_back(seen, "Can the operation wait?")),
+      () => mo.post_call(Server.leave.send_back(seen, "Not then.")),
     )
-    try_the_same_days(bo)
+    manager.send(Server.people.set_role(mo_id, :employee))
+    for colleague in [bo, mo] { pry(colleague, seen.value, manager) }
   })
 }
 
@@ -73,20 +78,48 @@ test "a colleague can't tell that a request is waiting, even if it clashes with 
     with scenarios {
   set_time_limit(5m)
   two_worlds.run(play, worlds => {
-    Depot { ann, bo, .. } = open_depot()
+    (Depot { manager, ann, bo, .. }, (mo, mo_id)) = (open_depot(), invited("mo", :manager))
     asking = Server.leave.ask(Asking { days: march_days(1, 3), reason: "An interview" })
-    _ = worlds.secretly(owner: ann, outsiders: [bo, anonymous()], () => ann.post_call(asking))
-    try_the_same_days(bo)
+    reply =
+      worlds.secretly(owner: ann, outsiders: [bo, mo, anonymous()], () => ann.post_call(asking))
+    hidden = Version { id: json.decode<Text>(reply.body), revision: 1 }
+    manager.send(Server.people.set_role(mo_id, :employee))
+    for colleague in [bo, mo] { pry(colleague, hidden, manager) }
   })
 }
 
-// These are the calls whose arguments two_worlds can't make up.
-fn try_the_same_days(colleague: TestClient) {
-  asking = Asking { days: march_days(1, 3), reason: "" }
-  _ = colleague.send(Server.requests.preview(asking.days, none))
-  id = ask_for(colleague, 1, 3)
-  _ = colleague.send(Server.leave.change(id, Edit.of(asking, asking)))
-  _ = colleague.post_call(Server.leave.shorten(version_of(colleague, id), march(2)))
+// These are the calls whose arguments two_worlds can't make up. `hidden` is for March 1 to 3.
+fn pry(colleague: TestClient, hidden: Version, manager: TestClient) {
+  for first in 1..=4 {
+    for last in first..=4 {
+      days = march_days(first, last)
+      _ = colleague.send(Server.requests.preview(days, none))
+      _ = colleague.post_call(Server.requests.preview(days, hidden.id))
+    }
+  }
+
+  try_each_step(colleague, hidden)
+  book_and_shorten(colleague, manager)
+  try_each_step(colleague, version_of(colleague, ask_for(colleague, 1, 3)).value)
+}
+
+fn try_each_step(colleague: TestClient, version: Version) {
+  (seen, asking) = (Seen.of(version), Asking { days: march_days(1, 3), reason: "" })
+  _ = colleague.post_call(Server.leave.accept(seen))
+  _ = colleague.post_call(Server.leave.send_back(seen, "Not then."))
+  for last in 1..=4 {
+    _ = colleague.post_call(Server.leave.shorten(seen, march(last)))
+  }
+
+  _ = colleague.post_call(Server.leave.change(version.id, Edit.of(asking, asking)))
+  _ = colleague.post_call(Server.leave.withdraw(seen))
+}
+
+// They keep some accepted leave, so that two_worlds can shorten it again.
+fn book_and_shorten(colleague: TestClient, manager: TestClient) {
+  id = ask_for(colleague, 4, 12)
+  grant(manager, colleague, id)
+  colleague.send(Server.leave.shorten(version_of(colleague, id), march(11)))
 }
 
 // This is called for each of two employees, on one server.
