@@ -5,7 +5,7 @@ import server/scenarios { TestClient, anonymous }
 import server/two_worlds
 import ./account { as_manager }
 import ./calendar
-import ./depot { Depot, ask_for, grant, march, march_days, open_depot, version_of }
+import ./depot { Depot, ask_for, grant, march, march_days, open_depot, own_request, version_of }
 import ./leave { Asking, Version }
 import ./main { play }
 import ./people { invited }
@@ -100,7 +100,11 @@ fn pry(colleague: TestClient, hidden: Version, manager: TestClient) {
 
   try_each_step(colleague, hidden)
   book_and_shorten(colleague, manager)
-  try_each_step(colleague, version_of(colleague, ask_for(colleague, 1, 3)).value)
+
+  // The change makes the withdrawal out of date, so this is left waiting and its clashes are read.
+  own = ask_for(colleague, 1, 3)
+  try_each_step(colleague, version_of(colleague, own).value)
+  expect own_request(colleague, own).standing is :waiting
 }
 
 fn try_each_step(colleague: TestClient, version: Version) {
@@ -115,11 +119,21 @@ fn try_each_step(colleague: TestClient, version: Version) {
   _ = colleague.post_call(Server.leave.withdraw(seen))
 }
 
-// They keep some accepted leave, so that two_worlds can shorten it again.
 fn book_and_shorten(colleague: TestClient, manager: TestClient) {
-  id = ask_for(colleague, 4, 12)
-  grant(manager, colleague, id)
-  colleague.send(Server.leave.shorten(version_of(colleague, id), march(11)))
+  // Cover may not allow the hidden request's own days.
+  same_days = ask_for(colleague, 1, 4)
+  if manager.post_call(Server.leave.accept(version_of(colleague, same_days))).status() == 200 {
+    for last in reverse 1..4 { shorten_to(colleague, same_days, last) }
+  }
+
+  colleague.send(Server.leave.withdraw(version_of(colleague, same_days)))
+  next_days = ask_for(colleague, 4, 12)
+  grant(manager, colleague, next_days)
+  for last in reverse 9..12 { shorten_to(colleague, next_days, last) }
+}
+
+fn shorten_to(colleague: TestClient, id: Str, last: Int) {
+  colleague.send(Server.leave.shorten(version_of(colleague, id), march(last)))
 }
 
 // This is called for each of two employees, on one server.
