@@ -6,6 +6,7 @@ import ./depot { Depot, ask_for, grant, march, march_days, open_depot, own_reque
 import ./main { play }
 import ./people { id_of, invited }
 import ./workplace
+import ./requests
 
 with scenarios
 
@@ -72,6 +73,40 @@ test "when managers accept three clashing requests at once, exactly one goes thr
       replies = tasks.map_index(3, i => managers[i].post_call(Server.leave.accept(seen[i])))
       expect replies.count(reply => reply.status() == 200) == 1
       expect replies.count(reply => reply.contains("wouldn't be covered")) == 2
+    })
+  })
+}
+
+test "when a request is accepted and changed at once, only one of those goes through" {
+  play(() => {
+    Depot { manager, ann, .. } = open_depot()
+    (id, asked, longer) = (ask_for(ann, 8, 8), march_days(8, 8), march_days(8, 26))
+    seen = version_of(ann, id)
+    simulate(only: [], () => {
+      replies = tasks.map_index(2, i => match i {
+        0 => manager.post_call(Server.leave.accept(seen))
+        else => ann.post_call(Server.leave.change(id, Edit.of(asking(asked), asking(longer))))
+      })
+
+      expect replies.count(reply => reply.status() == 200) == 1
+      saved = own_request(ann, id)
+      if replies[0].status() == 200 {
+        expect saved.standing is :accepted and saved.days == asked
+      } else {
+        expect saved.standing is :waiting and saved.days == longer
+      }
+    })
+  })
+}
+
+test "when someone asks for one day in three requests at once, exactly one is saved" {
+  play(() => {
+    ann = open_depot().ann
+    simulate(only: [], () => {
+      replies =
+        tasks.map_index(3, i => ann.post_call(Server.leave.ask(asking(march_days(8 + i, 10)))))
+      expect replies.count(reply => reply.contains("already asked")) == 2
+      expect ann.send(Server.requests.mine()).size == 1
     })
   })
 }

@@ -1,7 +1,9 @@
+import calls { Edit }
 import server/scenarios { Checkpoint, checkpoint, wait }
-import ./depot { Depot, ask_for, grant, open_depot, version_of }
-import ./leave
+import ./depot { Depot, ask_for, grant, march, march_days, open_depot, version_of }
+import ./leave { Asking }
 import ./main { play }
+import ./people { invited }
 
 fn mail_to(name: Str, since: Checkpoint) -> List<List<Text>> {
   sent = since.outgoing_calls("MAIL {name}@example.com")
@@ -20,6 +22,41 @@ test "each side is mailed the other's step, without the reason or the note" with
     expect mail_to("manager", since) == [["ann has asked for leave: {days}", "", link]]
     expect mail_to("ann", since) == [["Your request has been returned: {days}", "", link]]
     expect mail_to("bo", since).is_empty()
+  })
+}
+
+test "the mail about each later step leaves out the reason too" with scenarios {
+  play(() => {
+    Depot { manager, ann, .. } = open_depot()
+    asked = Asking { days: march_days(8, 9), reason: "An operation" }
+    id = ann.send(Server.leave.ask(asked))
+    wait(1m)
+    since = checkpoint()
+    _ = ann.send(Server.leave.change(id, Edit.of(asked, Asking { ..asked, reason: "A scan" })))
+    grant(manager, ann, id)
+    ann.send(Server.leave.shorten(version_of(ann, id), march(8)))
+    ann.send(Server.leave.withdraw(version_of(ann, id)))
+    wait(1m)
+
+    (days, link) = ("Monday, March 8 to Tuesday, March 9", "https://app.example/requests/{id}")
+    expect mail_to("ann", since) == [["Your leave has been accepted: {days}", "", link]]
+    expect mail_to("manager", since) == [
+      ["ann has sent a request again: {days}", "", link],
+      ["ann has shortened their leave: Monday, March 8", "", link],
+      ["ann has withdrawn a request: Monday, March 8", "", link],
+    ]
+  })
+}
+
+test "a manager who has been demoted is no longer mailed" with scenarios {
+  play(() => {
+    (Depot { manager, ann, .. }, (_, mo_id)) = (open_depot(), invited("mo", :manager))
+    manager.send(Server.people.set_role(mo_id, :employee))
+    wait(1m)
+    since = checkpoint()
+    _ = ask_for(ann, 8, 9)
+    wait(1m)
+    expect mail_to("manager", since).size == 1 and mail_to("mo", since).is_empty()
   })
 }
 
