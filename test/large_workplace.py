@@ -1,5 +1,5 @@
 #!/usr/bin/env python3
-"""Runs a busy summer at a large workplace through the built server.
+"""Runs a busy summer at a large workplace, and then some long leave, through the built server.
 
 Each acceptance is compared with a separate matching that's written here, and the managers' screens
 have to answer while every request is waiting.
@@ -7,7 +7,7 @@ have to answer while every request is waiting.
 import datetime, http.cookiejar, json, os, random, re, subprocess, time
 import urllib.error, urllib.request
 
-PEOPLE, POSTS, REQUESTS_EACH = 60, 30, 4
+PEOPLE, POSTS, REQUESTS_EACH = 60, 30, 4  # Each person asks for one long leave as well.
 URL, PASSWORD = os.environ["URL"], "a-long-password"
 
 
@@ -66,6 +66,12 @@ def ask_for_summer(client):
         client.call("leave/ask", asking={"days": days, "reason": "A holiday"})
 
 
+def ask_for_long_leave(client):
+    first = datetime.date.today() + datetime.timedelta(random.randrange(130, 720))
+    days = {"first": first, "last": first + datetime.timedelta(random.choice([60, 180, 365]))}
+    client.call("leave/ask", asking={"days": days, "reason": "A sabbatical"})
+
+
 def is_covered(ticked, away):
     post_of = {}
 
@@ -107,7 +113,7 @@ def decide_everything(manager, ticked):
             away.update(after)
         answers.append(is_safe)
     print(f"accepted {sum(answers)} of {len(answers)}")
-    assert len(answers) == PEOPLE * REQUESTS_EACH and any(answers) and not all(answers)
+    assert len(answers) == PEOPLE * (REQUESTS_EACH + 1) and any(answers) and not all(answers)
     assert manager.call("review/broken_dates") == []
 
 
@@ -123,7 +129,9 @@ def run_summer():
     manager = sign_in("manager")
     names = [f"person{number}" for number in range(PEOPLE)]
     for name in names:
-        ask_for_summer(hire(manager, name))
+        client = hire(manager, name)
+        ask_for_summer(client)
+        ask_for_long_leave(client)
     ticked = [random.sample(names, 4) for _ in range(POSTS)]
     add_posts(manager, ticked)
     time_screens(manager)
