@@ -97,6 +97,7 @@ pub fn check_days(db: State, person_id: Str, days: Period, id: Str, today: Date)
 // the second is refused however close together they're accepted.
 export mutation accept(user: User, edit db: State, edit tx: Tx, seen: Seen<Version>) {
   claim if succeeds { is_decided_as_seen(old db, db, seen.value, :accepted) }
+  claim if succeeds { (old db).requests.row(seen.value.id)?.status == :waiting }
 
   // If a manager has seen a request that's still waiting, only its cover decides the answer.
   claim if (old db).requests.row(seen.value.id) is some(asked)
