@@ -18,7 +18,7 @@ The brief doesn't settle these. Each says what the app does for now.
 4. Only a manager accepts or returns a request, and only as they saw it.
 5. Nobody asks for, changes or withdraws leave in someone else's name.
 6. Nobody has two requests, waiting or accepted, for the same day.
-7. A request is never erased, and its history is never rewritten.
+7. A request is never erased, and its history is never rewritten. Each edit of it, or of its reason, adds a line there.
 
 ### Who sees and does what
 8. Only the requester and the managers see a request's reason, or a note that it was returned with. Neither is ever mailed.
@@ -39,6 +39,7 @@ The brief doesn't settle these. Each says what the app does for now.
 - A waiting request holds no place, and colleagues can't see it.
 - Returning a request takes a note. The requester can change it and send it again.
 - Accepted leave can be withdrawn or returned until its first day is over. After that the requester can end it early, which keeps the days that have passed.
+- A manager who is demoted can no longer open other people's requests, even to read a note that they wrote.
 - Someone who has left is off the calendar, but their requests stay in the book.
 - A waiting request lapses when its last day has passed, or its requester has left.
 - Cover and counts of working days come from the posts, ticks and working days as they are now. So the calendar shows who was away on a past day, but not its cover.
