@@ -1,5 +1,5 @@
 import calls { Edit }
-import server/scenarios { Checkpoint, checkpoint, wait }
+import server/scenarios { Checkpoint, checkpoint, set_peer, wait }
 import ./depot { Depot, ask_for, grant, march, march_days, open_depot, version_of }
 import ./leave { Asking }
 import ./main { play }
@@ -56,6 +56,20 @@ test "a manager who has been demoted is no longer mailed" with scenarios {
     since = checkpoint()
     _ = ask_for(ann, 8, 9)
     wait(1m)
+    expect mail_to("manager", since).size == 1 and mail_to("mo", since).is_empty()
+  })
+}
+
+test "mail that was held up isn't sent to a manager who has been demoted since" with scenarios {
+  play(() => {
+    (Depot { manager, ann, .. }, (_, mo_id)) = (open_depot(), invited("mo", :manager))
+    set_peer("smtp", :down)
+    _ = ask_for(ann, 8, 9)
+    wait(10m)
+    manager.send(Server.people.set_role(mo_id, :employee))
+    since = checkpoint()
+    set_peer("smtp", :ok)
+    wait(1h)
     expect mail_to("manager", since).size == 1 and mail_to("mo", since).is_empty()
   })
 }
