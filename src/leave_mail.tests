@@ -5,7 +5,7 @@ import ./leave { Asking }
 import ./main { play }
 import ./people { invited }
 
-fn mail_to(name: Str, since: Checkpoint) -> List<List<Text>> {
+pub fn mail_to(name: Str, since: Checkpoint) -> List<List<Text>> {
   sent = since.outgoing_calls("MAIL {name}@example.com")
   sent.map(call => scenarios.last_as_reply([call]).body.trim().lines().map(line => Text(line)))
 }
