@@ -3,6 +3,7 @@
 import calls
 import time { Date }
 import server/backend { User }
+import server/members { Member }
 import server/private_rows { Private }
 import ./request { Request }
 import ./roles { Role }
@@ -22,6 +23,11 @@ pub fn confidential<T>(user: User, stored: Private<T>) -> read T? {
 
 pub fn may_open(user: User, request: Request) -> Bool {
   request.person_id == user.id or is_manager(user)
+}
+
+// A mail names the requester and the days, so it's only for someone who could open the request.
+pub fn may_be_mailed(member: Member, request: Request) -> Bool {
+  not member.disabled and (request.person_id == member.id or member.role >= Role.manager.rank)
 }
 
 // A colleague gets the same answer as for a request that doesn't exist.

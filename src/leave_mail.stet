@@ -7,6 +7,7 @@ import server/jobs
 import server/mail
 import server/members { Member }
 import server/saved_state { Tx }
+import ./access
 import ./date_words { in_words }
 import ./mail_settings { Mailer }
 import ./request { Request, Step }
@@ -58,10 +59,12 @@ pub fn send_notices() {
   Notices {}.run_calls(database, :one_peer, job => send(mailer, site_url, job))
 }
 
+// A mail can be held up for days, so each try checks that it should still go.
 fn send(mailer: Mailer, site_url: Href, job: jobs.Job<Notice>) {
   notice = job.value
   member = database.members().get(notice.to_id) else return
-  if member.disabled { return }
+  request = database.state().requests.get(notice.request_id) else panic("no request is erased")
+  if not access.may_be_mailed(member, request) { return }
 
   address =
     smtp.Address.parse_international(member.name) else fail jobs.give_up(error.other("bad address"))
