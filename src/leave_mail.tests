@@ -74,6 +74,23 @@ test "mail that was held up isn't sent to a manager who has been demoted since" 
   })
 }
 
+test "an acceptance that was held up isn't mailed after the leave has been returned"
+    with scenarios {
+  play(() => {
+    Depot { manager, ann, .. } = open_depot()
+    id = ask_for(ann, 8, 8)
+    set_peer("smtp", :down)
+    grant(manager, ann, id)
+    wait(20m)
+    since = checkpoint()
+    set_peer("smtp", :ok)
+    manager.send(Server.leave.send_back(version_of(ann, id), "We need you after all."))
+    wait(1h)
+    expect mail_to("ann", since).map(lines => lines[0])
+      == ["Your request has been returned: Monday, March 8"]
+  })
+}
+
 test "a manager who accepts their own leave isn't mailed about it" with scenarios {
   play(() => {
     (manager, since) = (open_depot().manager, checkpoint())
