@@ -3,6 +3,7 @@ import calls { Edit }
 import random
 import server/scenarios { Checkpoint, TestClient, checkpoint, set_peer, wait }
 import ./account { as_manager, signed_in }
+import ./date_words { in_words }
 import ./depot { ask_for, march_days, own_request, version_of }
 import ./leave { Asking }
 import ./leave_mail { mail_to }
@@ -56,5 +57,33 @@ test "however late a mail is, it goes only to someone who may open its request" 
       wait(4m)
       expect_only_what_they_may_open("mo", mo, id, since)
     }
+  })
+}
+
+test "however late mail is, the last that a requester hears is the decision that stands"
+    with scenarios {
+  set_time_limit(2m)
+  var dice = random.new(each(0..30))
+  play(() => {
+    (manager, (ann, _)) = (as_manager(), invited("ann"))
+    (id, since) = (ask_for(ann, 8, 31), checkpoint())
+    var steps_left = 1 + dice.below(8)
+    while steps_left > 0 or own_request(ann, id).standing is :waiting {
+      match dice.below(3) {
+        0 => set_peer("smtp", :down, optional: true)
+        1 => set_peer("smtp", :slow(5s), optional: true)
+        else => set_peer("smtp", :ok)
+      }
+
+      take_step(manager, ann, id, 8 + dice.below(20))
+      wait([1s, 20m][dice.below(2)])
+      steps_left -= 1
+    }
+
+    set_peer("smtp", :ok)
+    wait(1h)
+    decided = own_request(ann, id)
+    expect mail_to("ann", since).last() is some([news, ..])
+      and news.contains("has been {decided.standing.name}: {in_words(decided.days.first)} to")
   })
 }
