@@ -44,3 +44,4 @@ The brief doesn't settle these. Each says what the app does for now.
 - A waiting request lapses when its last day has passed, or its requester has left.
 - Cover and counts of working days come from the posts, ticks and working days as they are now. So the calendar shows who was away on a past day, but not its cover.
 - The requester is mailed each decision, and the managers every other step. Nobody is mailed their own.
+- A mail that's held up is dropped if its reader can no longer open the request, or if it's a decision and the request has taken another step since.

@@ -170,9 +170,9 @@ fn request_as_seen(
 
 // Saves a request as its next revision, adds the step to its history, and tells the other side.
 fn record(edit db: State, edit tx: Tx, id: Str, request: Request, step: Step, note: Str = "") {
-  revision = request.revision + 1
+  revised = Request { ..request, revision: request.revision + 1 }
   event = Event { step, by_id: tx.user_id, at: tx.now, days: request.days, note }
-  db.requests.put(id, Request { ..request, revision })
-  db.history.insert((id, revision), Private(request.person_id, event))
-  leave_mail.announce(db, edit tx, id, request, step)
+  db.requests.put(id, revised)
+  db.history.insert((id, revised.revision), Private(request.person_id, event))
+  leave_mail.announce(db, edit tx, id, revised, step)
 }

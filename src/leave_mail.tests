@@ -34,6 +34,7 @@ test "the mail about each later step leaves out the reason too" with scenarios {
     since = checkpoint()
     _ = ann.send(Server.leave.change(id, Edit.of(asked, Asking { ..asked, reason: "A scan" })))
     grant(manager, ann, id)
+    wait(1m)
     ann.send(Server.leave.shorten(version_of(ann, id), march(8)))
     ann.send(Server.leave.withdraw(version_of(ann, id)))
     wait(1m)
@@ -88,6 +89,22 @@ test "an acceptance that was held up isn't mailed after the leave has been retur
     wait(1h)
     expect mail_to("ann", since).map(lines => lines[0])
       == ["Your request has been returned: Monday, March 8"]
+  })
+}
+
+test "a person's mail waits for the one before it, which a slow relay could deliver later"
+    with scenarios {
+  play(() => {
+    Depot { manager, ann, .. } = open_depot()
+    (id, since) = (ask_for(ann, 8, 8), checkpoint())
+    set_peer("smtp", :slow(20s))
+    grant(manager, ann, id)
+    wait(1s)
+    manager.send(Server.leave.send_back(version_of(ann, id), "We need you after all."))
+    wait(10s)
+    expect mail_to("ann", since).size == 1
+    wait(1m)
+    expect mail_to("ann", since).size == 2
   })
 }
 

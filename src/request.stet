@@ -30,5 +30,7 @@ pub type Reason = Text where it.char_count() <= 1_000, "Keep the reason to 1,000
 
 pub type Step = asked | changed | accepted | returned | shortened | withdrawn
 
+pub fn Step.is_decision(self) -> Bool { self is :accepted | :returned }
+
 // `days` are the request's after this step.
 pub data Event { step: Step, by_id: Text, at: Moment, days: Period, note: Text }
