@@ -33,6 +33,15 @@ test "an employee sees each day's cover as they choose their days, and then asks
   })
 }
 
+// A date field reports a change as each of its parts is typed, so it passes through other dates.
+test "retyping the first day of a one-day request leaves it one day long" {
+  play(() => {
+    tab = open_depot().ann.open_tab("/ask?day=2027-03-29")
+    for date in ["2027-04-29", "2027-04-05"] { tab.type("First day", date) }
+    expect tab.value("Last day") == "2027-04-05"
+  })
+}
+
 test "days that have passed are refused, and what was typed stays" {
   play(() => {
     tab = open_depot().ann.open_tab("/ask?day=2027-02-26")
