@@ -42,6 +42,21 @@ test "retyping the first day of a one-day request leaves it one day long" {
   })
 }
 
+test "the last day depends on where the first ends up, and not on the dates that it passes through" {
+  dates: List<Text> = ["2026-01-05", "2027-03-05", "2027-03-12", "2027-03-29"]
+  (chosen, passed, first) = (each("", "2027-03-12"), dates[each(0..4)], dates[each(1..4)])
+  play(() => {
+    tab = open_depot().ann.open_tab("/ask")
+    if chosen != "" {
+      tab.type("First day", "2027-03-08")
+      tab.type("Last day", chosen)
+    }
+
+    for date in [passed, first] { tab.type("First day", date) }
+    expect tab.value("Last day") == if chosen >= first { chosen } else { first }
+  })
+}
+
 test "days that have passed are refused, and what was typed stays" {
   play(() => {
     tab = open_depot().ann.open_tab("/ask?day=2027-02-26")
