@@ -63,11 +63,22 @@ view ChangeScreen(id: Text) at "/leave/{id}" in Shell {
   </main>
 }
 
+// What the last day was when the form changed it, and what it became.
+data Move { from: Date?, to: Date }
+
 view AskingFields(edit asking: Draft<Asking>) {
-  // This saves choosing a single day twice, and opens the second calendar at the right month.
+  var moved: Move? = none
+
+  // This saves choosing a single day twice, and opens the second calendar at the right month. The
+  // first day passes through other dates as it's typed, so each call starts from the person's own
+  // last day.
   fn bring_last_day_along() {
     first = @asking.days.first.value() else return
+    last = @asking.days.last.value()
+    their_own = if @moved is some(move) and last == move.to { move.from } else { last }
+    @asking.days.last.set(their_own else first)
     if @asking.days.value() is none { @asking.days.last.set(first) }
+    @moved = @asking.days.last.value().map(to => Move { from: their_own, to })
   }
 
   <div class="pair">
