@@ -7,7 +7,7 @@ have to answer while every request is waiting.
 import datetime, http.cookiejar, json, os, random, re, subprocess, time
 import urllib.error, urllib.request
 
-PEOPLE, POSTS, REQUESTS_EACH = 60, 30, 4  # Each person asks for one long leave as well.
+PEOPLE, POSTS, REQUESTS_EACH = 150, 75, 4  # Each person asks for one long leave as well.
 URL, PASSWORD = os.environ["URL"], "a-long-password"
 
 
@@ -121,7 +121,9 @@ def time_screens(manager):
     for export in ["review/queue", "review/broken_dates", "calendar/month", "staffing/overview"]:
         start = time.monotonic()
         manager.call(export)
-        print(f"{export}: {1000 * (time.monotonic() - start):.0f} ms")
+        seconds = time.monotonic() - start
+        print(f"{export}: {1000 * seconds:.0f} ms")
+        assert seconds < 8, f"{export} took {seconds:.1f} s"
 
 
 def run_summer():
