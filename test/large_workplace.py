@@ -2,13 +2,18 @@
 """Runs a busy summer at a large workplace, and then some long leave, through the built server.
 
 Each acceptance is compared with a separate matching that's written here, and the managers' screens
-have to answer while every request is waiting.
+have to answer while every request is waiting. None may take over twice as long as previewing each
+request once, a limit that suits any machine and grows only as fast as the book does.
 """
 import datetime, http.cookiejar, json, os, random, re, subprocess, time
 import urllib.error, urllib.request
 
 PEOPLE, POSTS, REQUESTS_EACH = 150, 75, 4  # Each person asks for one long leave as well.
 URL, PASSWORD = os.environ["URL"], "a-long-password"
+SCREENS = [
+    "review/queue", "review/waiting_count", "review/broken_dates", "review/in_year",
+    "calendar/month", "staffing/overview", "people/list",
+]
 
 
 class Client:
@@ -117,28 +122,41 @@ def decide_everything(manager, ticked):
     assert manager.call("review/broken_dates") == []
 
 
-def time_screens(manager):
-    for export in ["review/queue", "review/broken_dates", "calendar/month", "staffing/overview"]:
-        start = time.monotonic()
-        manager.call(export)
-        seconds = time.monotonic() - start
-        print(f"{export}: {1000 * seconds:.0f} ms")
-        assert seconds < 8, f"{export} took {seconds:.1f} s"
+def seconds_for(client, export, **arguments):
+    start = time.monotonic()
+    client.call(export, **arguments)
+    return time.monotonic() - start
+
+
+def seconds_to_preview_everything(clients):
+    return sum(
+        seconds_for(client, "requests/preview", days=request["days"], id=request["version"]["id"])
+        for client in clients
+        for request in client.call("requests/mine")
+    )
+
+
+def time_screens(manager, budget):
+    for export in SCREENS:
+        seconds = min(seconds_for(manager, export) for _ in range(3))
+        print(f"{export}: {1000 * seconds:.0f} ms, of {1000 * budget:.0f}")
+        assert seconds < budget, f"{export} took {seconds:.1f} s, of {budget:.1f}"
 
 
 def run_summer():
     random.seed(1)
     manager = sign_in("manager")
     names = [f"person{number}" for number in range(PEOPLE)]
-    for name in names:
-        client = hire(manager, name)
+    clients = [hire(manager, name) for name in names]
+    for client in clients:
         ask_for_summer(client)
         ask_for_long_leave(client)
     ticked = [random.sample(names, 4) for _ in range(POSTS)]
     add_posts(manager, ticked)
-    time_screens(manager)
+    budget = 2 * seconds_to_preview_everything(clients)
+    time_screens(manager, budget)
     decide_everything(manager, ticked)
-    time_screens(manager)
+    time_screens(manager, budget)
 
 
 settings = dict(os.environ, ADMIN_EMAIL="manager@example.com", ADMIN_PASSWORD=PASSWORD, SMTP="log")
