@@ -24,6 +24,26 @@ pub fn fill(candidates: [List<Int>]) -> Outcome {
   }
 }
 
+// Given one arrangement, returns the people who are in every arrangement. Anyone who has no post
+// can be spared, and so can anyone whose post could be taken by someone who can be spared.
+pub fn indispensable(candidates: [List<Int>], arrangement: [Int]) -> Set<Int> {
+  var needed = Set.of(arrangement)
+
+  // Each round but the last spares someone, so this many are enough.
+  for _ in arrangement {
+    size_before = needed.size
+    for post, person in arrangement {
+      if needed.has(person) and candidates[post].any(other => not needed.has(other)) {
+        needed.swap_remove(person)
+      }
+    }
+
+    if needed.size == size_before { break }
+  }
+
+  needed
+}
+
 // ## What an answer means
 
 // Each post has someone who can do it, and nobody does two jobs.

@@ -38,7 +38,12 @@ fn most_filled(candidates: [List<Int>], busy: [Int]) -> Int {
 fn expect_best_answer(candidates: [List<Int>]) {
   empty_posts = candidates.size - most_filled(candidates, [])
   match fill(candidates) {
-    :filled(_) => expect empty_posts == 0
+    :filled(arrangement) => {
+      expect empty_posts == 0
+      needed = arrangement.filter(person => { most_filled(candidates, [person]) < candidates.size })
+
+      expect indispensable(candidates, arrangement) == Set.of(needed)
+    }
     :short(shortages) => {
       expect shortages.sum(it => it.posts.size - it.people.size) == empty_posts
       for shortage in shortages {

@@ -2,7 +2,6 @@
 import time { Date }
 import ../share/period { Period }
 import ./book { OpenDay }
-import ./request { Request }
 import ./state { State }
 import ./team { Cover, Team }
 
@@ -24,21 +23,23 @@ pub fn Outlook.cover(self, team: Team) -> List<DayCover> {
 }
 
 pub fn Outlook.short_dates(self, team: Team) -> List<Date> {
-  @days.filter(day => not can_spare(team, day, [@person_id])).map(day => day.date)
+  short = @days.filter(day => not team.is_covered(day.weekday, day.away + [@person_id]))
+  short.map(day => day.date)
 }
 
-// The dates on which either this person or the other could be away, but not both.
-pub fn Outlook.clashing_dates(self, team: Team, other: Request) -> List<Date> {
-  clashing = @days.filter(day => {
-    other.days.has(day.date)
-      and not can_spare(team, day, [@person_id, other.person_id])
-      and can_spare(team, day, [@person_id])
-      and can_spare(team, day, [other.person_id])
-  })
+// By a colleague's id, the dates on which either they or this person could be away, but not both.
+// Finding everyone at once saves a search for each pair of requests.
+pub fn Outlook.clashing_dates(self, team: Team) -> Map<Text, List<Date>> {
+  var dates = Map<Text, List<Date>>()
+  for day in @days {
+    needed = team.indispensable(day.weekday, day.away + [@person_id]) else continue
+    if needed.is_empty() { continue }
+    needed_anyway = team.indispensable(day.weekday, day.away)
+      else panic("one more person at work can't make a day short")
+    for id in needed {
+      if not needed_anyway.has(id) { dates.get_or_insert(id, []).push(day.date) }
+    }
+  }
 
-  clashing.map(day => day.date)
-}
-
-fn can_spare(team: Team, day: OpenDay, person_ids: [Text]) -> Bool {
-  team.is_covered(day.weekday, day.away + person_ids)
+  dates
 }

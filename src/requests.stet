@@ -90,8 +90,9 @@ pub fn clashes_with(
   asked: Outlook,
   rivals: [(Text, Request)],
 ) -> List<Clash> {
+  by_person = asked.clashing_dates(team)
   rivals.filter_map(((id, rival)) => {
-    dates = asked.clashing_dates(team, rival)
+    dates = (try by_person.get(rival.person_id)).filter(date => rival.days.has(date))
     if dates.is_empty() { none } else { Clash { id, name: db.name_of(rival.person_id), dates } }
   })
 }

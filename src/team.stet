@@ -86,6 +86,13 @@ pub fn Team.depends_on(self, person_id: Text, weekday: Weekday, away: [Text]) ->
   @is_covered(weekday, away) and not @is_covered(weekday, away + [person_id])
 }
 
+// The ids of the people whom a day can't do without, or none if it's short already.
+pub fn Team.indispensable(self, weekday: Weekday, away: [Text]) -> List<Text>? {
+  candidates = @candidates(weekday, away)
+  :filled(arrangement) = matching.fill(candidates) else return none
+  matching.indispensable(candidates, arrangement).map(at => @workers[at].id)
+}
+
 pub fn Team.cover(self, weekday: Weekday, away: [Text]) -> Cover {
   // A day is shown as short just when no arrangement exists.
   claim every db: State {
@@ -164,9 +171,13 @@ fn Team.fill(self, weekday: Weekday, away: [Text]) -> Outcome {
     answer_holds_of_saved_rows(self, db, weekday, away, result)
   }
 
+  matching.fill(@candidates(weekday, away))
+}
+
+fn Team.candidates(self, weekday: Weekday, away: [Text]) -> List<List<Int>> {
   is_at_work =
     @workers.map(worker => worker.person.workdays.has(weekday) and not away.has(worker.id))
-  matching.fill(@jobs_on(weekday).map(job => job.ticked.filter(at => is_at_work[at])))
+  @jobs_on(weekday).map(job => job.ticked.filter(at => is_at_work[at]))
 }
 
 fn Team.explain(self, shortage: Shortage, jobs: [Job], weekday: Weekday) -> Gap {
