@@ -1,5 +1,6 @@
 // The tests behind `State.rules`. Each looks at what one change did. The mutations test the same
 // things first, so that they can say what's wrong.
+import ./allowance
 import ./book
 import ./request { Request }
 import ./state { State }
@@ -105,4 +106,18 @@ pub fn secrets_are_requesters(before: State, after: State) -> Bool {
       before.history,
       ((id, _), _, saved) => saved?.owner == after.requests.get(id)?.person_id,
     )
+}
+
+// A request that's saved as waiting adds to its requester's tally, and nothing takes from a tally.
+pub fn within_allowance(before: State, after: State, now: Moment) -> Bool {
+  after.requests.all_changes(before.requests, (_, _, saved) => {
+    request = saved else return true
+    request.status is not :waiting or is_counted(before, after, request.person_id, now)
+  }) and after.tallies.all_changes(before.tallies, (id, _, _) => is_counted(before, after, id, now))
+}
+
+fn is_counted(before: State, after: State, person_id: Str, now: Moment) -> Bool {
+  allowance.used(before, person_id, now)
+    < allowance.used(after, person_id, now)
+    <= allowance.per_day
 }

@@ -7,6 +7,7 @@ import server/private_rows { Private }
 import server/saved_state
 import server/store
 import ../share/week { Weekday, Weekdays, every_weekday }
+import ./allowance { Tally }
 import ./cover_spec
 import ./request { Event, Reason, Request, RequestIndexes }
 import ./roles { Role }
@@ -33,6 +34,7 @@ pub type State {
   pub closed_days: store.Table<Date, Name> = store.Table(),
   pub time_zone: Text = "UTC",
   pub requests: store.Table<Text, Request, store.InMemory, RequestIndexes> = store.Table(),
+  pub tallies: store.Table<Text, Tally> = store.Table(),  // by account id
 
   // These two belong to the requester, and can be read only through access.stet.
   pub reasons: store.Table<Text, Private<Reason>> = store.Table(),        // by request id
@@ -68,6 +70,7 @@ pub State is saved_state.Stored {
       closed_days: _,
       time_zone: _,
       requests: _,
+      tallies: _,
       reasons: _,
       history: _,
     } = after
@@ -126,6 +129,11 @@ pub State is saved_state.Stored {
       rules.secrets_are_requesters(before, after),
     )
     proved require kept_secrets
+
+    is_within_allowance = rules.within_allowance(before, after, tx.now)
+    if not tx.skips_proof {
+      proved require is_within_allowance
+    }
 
     // No mutation can break what `invariants` guards.
     if not tx.skips_proof {

@@ -1,0 +1,15 @@
+// A limit on how many requests someone can send in a day. Each is mailed to every manager and kept
+// for good, so one account could otherwise flood both the mail and the book.
+import time { Date }
+import ./state { State }
+
+// That's enough to book a day off each week for two years, in one sitting.
+pub const per_day = 150
+
+// How many requests someone sent, or sent again, on the last date in UTC that they sent any.
+pub data Tally { date: Date, count: Int }
+
+pub fn used(db: State, person_id: Str, now: Moment) -> Int {
+  tally = db.tallies.get(person_id) else return 0
+  if tally.date == time.date(now) { tally.count } else { 0 }
+}
