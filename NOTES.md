@@ -35,6 +35,7 @@ The brief doesn't settle these. Each says what the app does for now.
 - A post takes one person for a whole day. For two people on reception, list two posts.
 - A post may be needed on just some weekdays, and a person may work just some. Weekends and closed days need no cover.
 - Leave is a run of whole days, at most 366, with at least one of the person's working days in it. It starts between today and two years from now. A reason is optional.
+- Each person can send 150 requests in a day (by UTC), counting those that they send again. Withdrawing, ending early and deciding aren't limited.
 - "Today" is the date in the workplace's time zone, which is UTC until a manager sets it.
 - A waiting request holds no place, and colleagues can't see it.
 - Returning a request takes a note. The requester can change it and send it again.

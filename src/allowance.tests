@@ -1,8 +1,10 @@
-import calls { Seen }
-import server/scenarios { TestClient }
-import ./depot { march_days, open_depot }
+import calls { Edit, Seen }
+import server/scenarios { TestClient, kill, start, wait }
+import ../share/period { Period }
+import ./depot { Depot, ask_for, march, march_days, open_depot, version_of }
 import ./leave { Asking, Version }
 import ./main { play }
+import ./requests
 
 fn ask_and_withdraw(person: TestClient, times: Int) {
   for _ in 0..times {
@@ -15,5 +17,38 @@ test "nobody can keep asking and withdrawing without end" with scenarios {
   set_time_limit(2m)
   play(() => {
     expect ask_and_withdraw(open_depot().ann, 300) fails e and e.kind is :invalid
+  })
+}
+
+test "someone who has sent 150 requests can only withdraw until the next day" with scenarios {
+  set_time_limit(2m)
+  play(() => {
+    Depot { ann, bo, .. } = open_depot()
+    (id, asking) = (ask_for(ann, 8, 8), Asking { days: march_days(8, 8), reason: "" })
+    sending_again = Server.leave.change(id, Edit.of(asking, asking))
+    for _ in 1..150 { _ = ann.send(sending_again) }
+    kill()
+    start([])
+    expect ann.send(sending_again) fails e and e.message.contains("too many requests")
+    expect ask_for(ann, 9, 9) fails e and e.message.contains("too many requests")
+
+    ann.send(Server.leave.withdraw(version_of(ann, id)))
+    _ = ask_for(bo, 9, 9)
+    wait(24h)
+    _ = ask_for(ann, 9, 9)
+  })
+}
+
+test "every Friday for two years can be asked for in one sitting" with scenarios {
+  set_time_limit(2m)
+  play(() => {
+    ann = open_depot().ann
+    two_years = march(1).through(Date { year: 2029, month: 3, day: 1 })
+    for friday in two_years.filter(date => date.weekday() == 5) {
+      days = Period { first: friday, last: friday }
+      _ = ann.send(Server.leave.ask(Asking { days, reason: "" }))
+    }
+
+    expect ann.send(Server.requests.mine()).size == 104
   })
 }

@@ -5,6 +5,7 @@ import server/backend { Tx, User }
 import server/private_rows { Private }
 import ../share/period { Period }
 import ./access
+import ./allowance
 import ./book
 import ./cover_spec
 import ./date_words { in_words }
@@ -29,6 +30,7 @@ const max_months_ahead = 24
 export mutation ask(user: User, edit db: State, edit tx: Tx, asking: Asking) -> Text {
   id = tx.new_id()
   check_days(db, user.id, asking.days, id, db.today(tx.now))
+  allowance.spend(edit db, user.id, tx.now)
   db.reasons.insert(id, Private(user.id, asking.reason))
   request = Request { person_id: user.id, days: asking.days, status: :waiting }
   db.requests.insert(id, request)
@@ -48,6 +50,7 @@ export mutation change(
   saved = request_to(:change, db, user, id, today)
   asking = edited.over(Asking { days: saved.days, reason: reason_for(db, user, id) })
   check_days(db, user.id, asking.days, id, today)
+  allowance.spend(edit db, user.id, tx.now)
   if db.reasons.get(id)?.owner != user.id { panic("a reason belongs to its requester") }
   db.reasons.put(id, Private(user.id, asking.reason))
   record(edit db, edit tx, id, Request { ..saved, days: asking.days, status: :waiting }, :changed)

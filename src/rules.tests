@@ -1,5 +1,6 @@
 // These tests break each rule on purpose. The mutations never do, so nothing else
 // would notice if a rule were weakened or removed.
+import time
 import server/private_rows { Private }
 import server/saved_state
 import ./depot { march, march_days }
@@ -37,6 +38,7 @@ fn sample_state() -> State {
   db.requests.insert("bos", leave("bo", 11, 12, :waiting))
   db.reasons.insert("anns", Private<Reason>("ann", "A wedding"))
   db.history.insert(("anns", 1), history_line("ann"))
+  set_tally(edit db, "bo", 1)
   db
 }
 
@@ -49,10 +51,15 @@ fn leave(person_id: Str, first: Int, last: Int, status: Status) -> Request {
   Request { person_id, days: march_days(first, last), status, revision: 1 }
 }
 
+fn set_tally(edit db: State, person_id: Str, count: Int) {
+  db.tallies.put(person_id, allowance.Tally { date: time.date(Moment.epoch()), count })
+}
+
 // Saves a request as its next revision.
 fn revise(edit db: State, id: Str, request: Request) {
   db.requests.put(id, Request { ..request, revision: 2 })
   db.history.insert((id, 2), history_line(request.person_id))
+  if request.status is :waiting { set_tally(edit db, request.person_id, 2) }
 }
 
 fn may_save(user_id: Str, id: Str, request: Request) -> Bool {
@@ -173,4 +180,16 @@ test "a request's reason and history belong to its requester" {
     revise(edit db, "bos", leave("bo", 11, 12, :returned))
     db.reasons.insert("bos", Private<Reason>("mo", "A trip"))
   })
+}
+
+test "each request that's sent counts toward its requester's daily allowance" {
+  for (count, is_right) in [(1, false), (2, true), (150, true), (151, false)] {
+    expect is_right == is_allowed("bo", db => {
+      revise(edit db, "new", leave("bo", 22, 23, :waiting))
+      set_tally(edit db, "bo", count)
+    })
+  }
+
+  expect breaks("allowance", "bo", db => set_tally(edit db, "bo", 0))
+  expect breaks("allowance", "bo", db => db.tallies.remove("bo"))
 }

@@ -130,10 +130,11 @@ pub State is saved_state.Stored {
     )
     proved require kept_secrets
 
-    is_within_allowance = rules.within_allowance(before, after, tx.now)
-    if not tx.skips_proof {
-      proved require is_within_allowance
-    }
+    kept_allowance = tx.keeps_rule(
+      "each request that's sent counts toward its requester's daily allowance",
+      rules.within_allowance(before, after, tx.now),
+    )
+    proved require kept_allowance
 
     // No mutation can break what `invariants` guards.
     if not tx.skips_proof {
