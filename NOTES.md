@@ -18,7 +18,7 @@ The brief doesn't settle these. Each says what the app does for now.
 4. Only a manager accepts or returns a request, and only as they saw it.
 5. Nobody asks for, changes or withdraws leave in someone else's name.
 6. Nobody has two requests, waiting or accepted, for the same day.
-7. A request is never erased, and its history is never rewritten. Each edit of it, or of its reason, adds a line there.
+7. A request is never erased, and its history is never rewritten. Each edit of it, or of its reason, adds a line there. A withdrawn request stays withdrawn, and days of leave that have passed stay in the book.
 
 ### Who sees and does what
 8. Only the requester and the managers see a request's reason, or a note that it was returned with. Neither is ever mailed.

@@ -1,5 +1,6 @@
 // The tests behind `State.rules`. Each looks at what one change did. The mutations test the same
 // things first, so that they can say what's wrong.
+import time { Date }
 import ./allowance
 import ./book
 import ./request { Request }
@@ -88,6 +89,18 @@ fn is_revised(before: State, after: State, id: Str) -> Bool {
 pub fn nothing_erased(before: State, after: State) -> Bool {
   after.requests.all_changes(before.requests, (_, _, saved) => saved is not none)
     and after.history.all_old_rows(before.history, _ => false)
+}
+
+pub fn past_leave_stays(before: State, after: State, today: Date) -> Bool {
+  after.requests.all_changes(before.requests, (_, was, saved) => {
+    earlier = was else return true
+    if earlier.status is not :accepted or today <= earlier.days.first { return true }
+    request = saved else return false
+    reaches_yesterday = time.days_between(request.days.last, today) <= 1
+    request.status is :accepted
+      and request.days.first <= earlier.days.first
+      and (request.days.last >= earlier.days.last or reaches_yesterday)
+  })
 }
 
 pub fn only_own_reasons(before: State, after: State, user_id: Str) -> Bool {

@@ -139,6 +139,40 @@ test "no request is erased, and no history is rewritten" {
   expect breaks("rewritten", user_id, db => db.history.put(("anns", 1), history_line("ann", "No.")))
 }
 
+// `was` is Ann's request before the change, which is made on this day in March.
+fn rule_broken_on(day: Int, user_id: Str, was: Request, saved: Request) -> Text {
+  var before = sample_state()
+  before.requests.put("anns", was)
+  var after = copy before
+  var tx = saved_state.fake_tx(user_id, march(day).start_of_day(), Role.manager.rank)
+  revise(edit after, "anns", saved)
+  saved_state.run_rules(before, after, edit tx)
+  tx.broken_rule.map(rule => "{rule}") else ""
+}
+
+test "a withdrawn request stays withdrawn" {
+  decided = leave("ann", 8, 10, each(Status.accepted, Status.returned))
+  expect rule_broken_on(1, "mo", leave("ann", 8, 10, :waiting), decided) == ""
+  expect rule_broken_on(1, "mo", leave("ann", 8, 10, :withdrawn), decided)
+    .contains("stays withdrawn")
+}
+
+test "days of leave that have passed stay in the book" {
+  booked = leave("ann", 8, 10, :accepted)
+  for (saved, last_chance) in [
+    (leave("ann", 8, 10, :withdrawn), 8),
+    (leave("ann", 8, 10, :returned), 8),
+    (leave("ann", 9, 10, :accepted), 8),
+    (leave("ann", 8, 8, :accepted), 9),
+    (leave("ann", 8, 9, :accepted), 10),
+  ] {
+    expect rule_broken_on(last_chance, "ann", booked, saved) == ""
+    for day in [last_chance + 1, 31] {
+      expect rule_broken_on(day, "ann", booked, saved).contains("have passed")
+    }
+  }
+}
+
 test "each edit of a request or its reason is a new revision, with a line in its history" {
   moved = leave("bo", 22, 23, :waiting)
   expect may_save("bo", "bos", moved)

@@ -118,6 +118,18 @@ pub State is saved_state.Stored {
     )
     proved require kept_records
 
+    kept_withdrawals = tx.keeps_rule(
+      "a withdrawn request stays withdrawn",
+      after.requests.all_old_rows(before.requests, request => request.status is not :withdrawn),
+    )
+    proved require kept_withdrawals
+
+    kept_past_leave = tx.keeps_rule(
+      "days of leave that have passed stay in the book",
+      rules.past_leave_stays(before, after, before.today(tx.now)),
+    )
+    proved require kept_past_leave
+
     kept_revisions = tx.keeps_rule(
       "each edit of a request or its reason is a new revision, with a line in its history",
       rules.edits_are_revisions(before, after),
