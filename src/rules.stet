@@ -130,7 +130,6 @@ pub fn within_allowance(before: State, after: State, now: Moment) -> Bool {
 }
 
 fn is_counted(before: State, after: State, person_id: Str, now: Moment) -> Bool {
-  allowance.used(before, person_id, now)
-    < allowance.used(after, person_id, now)
-    <= allowance.per_day
+  used_before = allowance.used(before, person_id, now)
+  used_before < allowance.used(after, person_id, now) <= allowance.per_day
 }
