@@ -3,22 +3,16 @@
 ## Open questions
 The brief doesn't settle these. Each says what the app does for now.
 
-- **May a manager accept leave on a day that's short anyway?** No, even if that person couldn't have helped. There's no override, so sickness that breaks cover can't be recorded here.
-- **What if cover breaks after leave was accepted,** because someone leaves, loses a tick or changes their days, a post is added, or a closed day is reopened? The change is saved, since it's a fact. The leave stands, and managers are shown each day that's now short. So two requests that were both accepted while a day was closed can break its cover once it's reopened. The alternative is to refuse to reopen a day, or to add a post, until one is returned.
-- **May a manager accept their own leave?** Yes, since there may be only one. Cover is checked in the same way, and the request shows who accepted it.
-- **Who is "the manager" if there are several?** All of them. Each sees every reason, and can decide any request.
 - **Should an invitation end when the manager who sent it leaves or is demoted?** It doesn't. A manager who invited a second address of their own can use it for a week, and read every reason again, unless someone withdraws it on the People screen. Ending them all would also cancel real newcomers'.
 - **What if a request is still waiting after its first day?** It's judged whole. A day that has passed can block it until the requester changes it, and accepting it books the past days too, which can't be undone. The alternative is to accept only the days that are left.
 - **May two people have the same name?** Yes, and only the People screen tells them apart. So "Reception: Sam, Dispatch: Sam" can look like one person doing two jobs, and the wrong Sam can be ticked. The alternative is to refuse the second name, as for posts.
-- **Does leave begin on its first day, or its first working day?** Its first day. So leave from a Saturday can't be returned or withdrawn on the Sunday, though the requester can end it early, with no working days left in it.
 - **Should a mail or a warning give the year?** They don't, though leave can be two years ahead. The request's own screen does.
-- **Is 150 requests a day the right limit for one person?** Past that they're refused, so that nobody can flood the book and the managers' mail. It still lets one account send each manager 300 mails a day.
 
 ## Rules that always hold
 ### Cover
 1. A day is covered only if each post that's needed that day can have a different person, who is ticked for it and is at work.
 2. A day is called short only if no arrangement exists. The posts that are named then have too few people between them.
-3. Leave is accepted only if every working day in it is still covered, counting all the leave that's been accepted. So two requests that break cover together are never both accepted.
+3. Leave is accepted only if every working day in it is still covered, counting all the leave that's been accepted. So of two requests that would break cover together at that moment, the second is refused. There's no override, even on a day that's short anyway.
 
 ### Requests
 4. Only a manager accepts or returns a request, and only as they saw it.
@@ -27,7 +21,7 @@ The brief doesn't settle these. Each says what the app does for now.
 7. A request is never erased, and its history is never rewritten. Each edit of it, or of its reason, adds a line there. A withdrawn request stays withdrawn, and days of leave that have passed stay in the book.
 
 ### Who sees and does what
-8. Only the requester and the managers see a request's reason, or a note that it was returned with. Neither is ever mailed.
+8. Only the requester and the managers, all of them, see a request's reason, or a note that it was returned with. Neither is ever mailed.
 9. Only a manager changes the posts, the ticks, the people, the closed days or the time zone.
 
 | | Sees | Does |
@@ -41,11 +35,13 @@ The brief doesn't settle these. Each says what the app does for now.
 - A post takes one person for a whole day. For two people on reception, list two posts.
 - A post may be needed on just some weekdays, and a person may work just some. Weekends and closed days need no cover.
 - Leave is a run of whole days, at most 366, with at least one of the person's working days in it when it's asked for. It starts between today and two years from now. A reason is optional.
-- The daily limit on requests goes by the date in UTC, and counts those that are sent again. Withdrawing, ending early and deciding aren't limited.
+- Each person can send 150 requests a day. That goes by the date in UTC, and counts those that are sent again. Withdrawing, ending early and deciding aren't limited.
 - "Today" is the date in the workplace's time zone, which is UTC until a manager sets it.
 - A waiting request holds no place, and colleagues can't see it.
+- Any manager can decide any request, including their own.
 - Returning a request takes a note. The requester can change it and send it again.
-- Accepted leave can be withdrawn or returned until its first day is over. After that the requester can end it early, which keeps the days that have passed.
+- Accepted leave can be withdrawn or returned until its first day is over, even if that's a Saturday. After that the requester can end it early, which keeps the days that have passed.
+- A change to the people, the posts or the closed days is saved even if it breaks cover during accepted leave, and that includes reopening a day. The leave stands, and managers are shown each day that's now short.
 - A manager who is demoted can no longer open other people's requests, even to read a note that they wrote.
 - Someone who has left is off the calendar, but their requests stay in the book.
 - A waiting request lapses when its last day has passed, or its requester has left.

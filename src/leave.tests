@@ -7,6 +7,7 @@ import ./main { play }
 import ./people { id_of, invited }
 import ./workplace
 import ./requests
+import ./review
 
 with scenarios
 
@@ -136,6 +137,21 @@ test "requests that share only a weekend and a closed day don't clash" {
   })
 }
 
+test "a day can be reopened though that breaks its cover, and it's then flagged" {
+  play(() => {
+    Depot { manager, ann, bo, .. } = open_depot()
+    manager.send(Server.workplace.close("Fair", march_days(8, 8)))
+    grant(manager, ann, ask_for(ann, 5, 8))
+    grant(manager, bo, ask_for(bo, 8, 9))
+    manager.send(Server.workplace.reopen(march(8)))
+    expect manager.send(Server.review.broken_dates()) == [march(8)]
+
+    // There's no override, though the manager has no ticks and couldn't have helped.
+    expect refusal_of(manager, Server.leave.accept(version_of(manager, ask_for(manager, 8, 8))))
+      == "This can't be accepted, since Monday, March 8 wouldn't be covered."
+  })
+}
+
 test "days that can't be asked for are refused, with the reason" {
   play(() => {
     ann = open_depot().ann
@@ -235,6 +251,17 @@ test "leave that has begun can be ended early, but its past days stay" {
 
     ann.send(Server.leave.shorten(seen, march(2)))
     expect own_request(ann, id).standing is :taken and own_request(ann, id).working_days == 2
+  })
+}
+
+test "leave from a Saturday has begun by the Sunday" {
+  play(() => {
+    Depot { manager, ann, .. } = open_depot()
+    id = ask_for(ann, 6, 9)
+    grant(manager, ann, id)
+    wait(24h * 6)
+    expect refusal_of(ann, Server.leave.withdraw(version_of(ann, id)))
+      == "This leave has already begun."
   })
 }
 
