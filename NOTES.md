@@ -3,7 +3,6 @@
 ## Open questions
 The brief doesn't settle these. Each says what the app does for now.
 
-- **Should an invitation end when the manager who sent it leaves or is demoted?** It doesn't. A manager who invited a second address of their own can use it for a week, and read every reason again, unless someone withdraws it on the People screen. Ending them all would also cancel real newcomers'.
 - **What if a request is still waiting after its first day?** It's judged whole. A day that has passed can block it until the requester changes it, and accepting it books the past days too, which can't be undone. The alternative is to accept only the days that are left.
 - **May two people have the same name?** Yes, and only the People screen tells them apart. So "Reception: Sam, Dispatch: Sam" can look like one person doing two jobs, and the wrong Sam can be ticked. The alternative is to refuse the second name, as for posts.
 - **Should a mail or a warning give the year?** They don't, though leave can be two years ahead. The request's own screen does.
@@ -23,6 +22,7 @@ The brief doesn't settle these. Each says what the app does for now.
 ### Who sees and does what
 8. Only the requester and the managers, all of them, see a request's reason, or a note that it was returned with. Neither is ever mailed.
 9. Only a manager changes the posts, the ticks, the people, the closed days or the time zone.
+10. Nobody joins by a link that was sent by a manager who has since left or been demoted. Neither "Forgot your password?" nor restoring that manager revives the invitation.
 
 | | Sees | Does |
 |-|-|-|
@@ -32,6 +32,8 @@ The brief doesn't settle these. Each says what the app does for now.
 
 ## Other rules that a user would notice
 - People join only by a manager's invitation, and count toward cover from when they're invited.
+- Someone whose invitation has ended keeps their ticks and working days, and still gives cover. The People screen says who sent it, and any manager can invite them again or withdraw it.
+- An invitation with no known sender, saved by an earlier release, ends when any manager is next marked as left or made an employee. Someone who has only been invited as a manager doesn't count as one.
 - A post takes one person for a whole day. For two people on reception, list two posts.
 - A post may be needed on just some weekdays, and a person may work just some. Weekends and closed days need no cover.
 - Leave is a run of whole days, at most 366, with at least one of the person's working days in it when it's asked for. It starts between today and two years from now. A reason is optional.

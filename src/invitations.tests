@@ -1,12 +1,18 @@
 // What becomes of an invitation when the manager who sent it goes.
 import random
-import server/scenarios { TestClient, anonymous, checkpoint, kill, start, wait }
+import tasks
+import test_tabs { css }
+import server/scenarios { TestClient, anonymous, checkpoint, kill, set_peer, start, wait }
 import ./account { as_manager, mailed_code, signed_in }
+import ./depot { Depot, ask_for, grant, open_depot, tick_for }
 import ./leave_mail { mail_to }
 import ./main { play }
+import ./old_book { play_on_old_book }
 import ./people { id_of, invited }
 import ./reset
 import ./roles { Role }
+import ./posts
+import ./staffing
 
 with scenarios
 
@@ -18,6 +24,11 @@ fn set_gone(manager: TestClient, id: Str, how: Going, has_gone: Bool) {
     :leaves => Server.people.set_left(id, has_gone)
     :is_demoted => Server.people.set_role(id, if has_gone { :employee } else { :manager })
   })
+}
+
+fn restart() {
+  kill()
+  start([])
 }
 
 // Returns the code in their link.
@@ -60,9 +71,103 @@ test "a manager who has gone can't get back in by an invitation that they sent" 
   })
 }
 
-fn restart() {
-  kill()
-  start([])
+test "someone whose invitation has ended still gives cover, and can be invited again"
+    with test_tabs {
+  play(() => {
+    (Depot { manager, ann, bo, .. }, (mo, mo_id)) = (open_depot(), invited("mo", :manager))
+    dis = send_invitation(mo, "di", :employee)
+    tick = tick_for(mo, "di", "Reception")
+    mo.send(Server.posts.set_tick(tick, true))
+    eds = send_invitation(manager, "ed", :employee)
+    manager.send(Server.people.set_role(mo_id, :employee))
+    expect joins(eds) and not joins(dis)
+    for person in [ann, bo] { grant(manager, person, ask_for(person, 8, 8)) }
+
+    (tab, since) = (manager.open_tab("/people"), checkpoint())
+    expect tab.texts(css("tr:has(.warning) :is(.badge, small)"))
+      == ["di@example.com", "Invitation ended", "Sent by mo"]
+    tab.click("Change di")
+    tab.click("Invite again")
+    expect tab.count(css("tr .warning")) == 0 and tab.is_visible("Invited")
+    expect not joins(dis) and joins(mailed_code("di", since))
+    everyone = signed_in("di").send(Server.staffing.overview()).people
+    expect everyone.any(it => it.id == tick.person_id and it.post_ids == [tick.post_id])
+  })
+}
+
+test "an invitation that has ended can be withdrawn, and someone who has joined stays" {
+  play(() => {
+    (manager, (mo, mo_id)) = (as_manager(), invited("mo", :manager))
+    _ = send_invitation(mo, "temp", :manager)
+    expect joins(send_invitation(mo, "nat", :manager))
+    manager.send(Server.people.set_left(mo_id, true))
+    signed_in("nat").send(Server.people.withdraw(id_of(manager, "temp")))
+    expect manager.send(Server.people.list()).map(it => Text(it.details.name))
+      == ["Manager", "mo", "nat"]
+  })
+}
+
+test "an invitation can be sent again however its address is typed, but not to a leaver" {
+  play(() => {
+    (manager, (mo, mo_id)) = (as_manager(), invited("mo", :manager))
+    for name in ["di", "ed"] { _ = send_invitation(mo, name, :employee) }
+    for id in [mo_id, id_of(manager, "ed")] { manager.send(Server.people.set_left(id, true)) }
+    for name in ["mo", "ed"] {
+      expect manager.send(Server.people.invite(name, "{name}@example.com", :employee)) fails e
+        and e.code == "taken"
+    }
+
+    since = checkpoint()
+    manager.send(Server.people.invite("di", "Di@Example.com", :employee))
+    expect joins(mailed_code("di", since))
+  })
+}
+
+test "an invitation that's held up isn't mailed once its sender has gone" {
+  play(() => {
+    (manager, (mo, mo_id)) = (as_manager(), invited("mo", :manager))
+    set_peer("smtp", :down)
+    mo.send(Server.people.invite("temp", "temp@example.com", :manager))
+    wait(10m)
+    manager.send(Server.people.set_left(mo_id, true))
+    since = checkpoint()
+    set_peer("smtp", :ok)
+    wait(2h)
+    expect mail_to("temp", since).is_empty()
+  })
+}
+
+test "an invitation that's sent just as its sender goes is either refused or ended" {
+  how = each(Going.leaves, Going.is_demoted)
+  play(() => {
+    (manager, (mo, mo_id)) = (as_manager(), invited("mo", :manager))
+    simulate(only: [], () => {
+      _ = tasks.map_index(2, i => match i {
+        0 => _ = mo.post_call(Server.people.invite("temp", "temp@example.com", :manager))
+        else => set_gone(manager, mo_id, how, true)
+      })
+    })
+
+    expect manager.send(Server.people.list()).all(it => it.is_invited == it.invitation_has_ended)
+    expect ask_for_link("temp") is none
+  })
+}
+
+test "an invitation with no known sender ends when any manager goes, and not before"
+    with test_tabs {
+  how = each(none, some(Going.leaves), some(Going.is_demoted))
+  play_on_old_book([("di", "di")], () => {
+    (manager, (_, mo_id), (_, ann_id)) = (as_manager(), invited("mo", :manager), invited("ann"))
+    code = ask_for_link("di") else panic("her invitation is open")
+    for way in Going.all { set_gone(manager, ann_id, way, true) }
+    if how is some(way) {
+      set_gone(manager, mo_id, way, true)
+      tab = manager.open_tab("/people")
+      expect tab.is_visible("Invitation ended") and tab.is_visible("Sender unknown")
+    }
+
+    expect joins(code) == (how is none)
+  })
 }
 
 // ## Random steps, compared with a plain model of who may join
@@ -122,7 +227,7 @@ test "a link works just while it's the latest, and its sender has stayed a manag
         }
         8 => {
           for has_gone in [true, false] { set_gone(manager, invitee_id, how, has_gone) }
-          if how is :leaves { invitees[at].replace_code(none) }
+          if how is :leaves { invitees[at].end() }
         }
         9 | 10 => invitees[at].forget_password()
         else => restart()

@@ -4,7 +4,9 @@ import server/scenarios
 import ./office { busy_office }
 
 // Starts the server and runs a scene.
-pub fn play(scene: fn()) {
+pub fn play(scene: fn()) { play_with(main, scene) }
+
+pub fn play_with(program: concurrent fn() -> u8, scene: fn()) {
   settings: [Str] = [
     "ADMIN_EMAIL=manager@example.com",
     "ADMIN_PASSWORD=a-password",
@@ -13,7 +15,7 @@ pub fn play(scene: fn()) {
     "SITE_URL=https://app.example",
   ]
 
-  scenarios.run(main, settings: settings, scene)
+  scenarios.run(program, settings: settings, scene)
 }
 
 test "a server with no settings starts, and says how to add a manager" with scenarios, test_tabs {

@@ -35,6 +35,8 @@ pub data Account {
   email: Text,
   role: Role,
   is_invited: Bool,
+  inviter_name: Text?,
+  invitation_has_ended: Bool,
   has_left: Bool,
   is_mine: Bool,
 }
@@ -60,6 +62,8 @@ export query list(manager: Staff) -> List<Account> {
       email: member.name,
       role: roles.with_rank(member.role),
       is_invited: member.invited,
+      inviter_name: person.inviter_id.map(id => database.state().name_of(id)),
+      invitation_has_ended: person.invitation_has_ended,
       has_left: person.has_left,
       is_mine: member.id == manager.id,
     }
@@ -90,12 +94,24 @@ data Invitation { name: Name, email: Text, role: Role }
 
 Invitation is backend.Change {
   fn save(self, manager: Staff, edit db: State, edit tx: Tx) {
+    // An account that was disabled when its invitation ended can't be invited until it's enabled.
+    if tx.members.by_name(@email) is some(earlier)
+        and earlier.disabled
+        and not db.has_left(earlier.id) {
+      members.enable(edit tx, earlier.id, members.as_staff(manager), database)
+    }
+
     member = password_reset.invite(edit tx, @email, members.as_staff(manager), database)
     members.set_role(edit tx, member.id, @role.rank, members.as_staff(manager), database)
 
     // Someone who is invited again keeps their ticks and their working days.
     person = db.people.get(member.id) else Person { name: @name }
-    db.people.put(member.id, Person { ..person, name: @name })
+    db.people.put(member.id, Person {
+      ..person,
+      name: @name,
+      inviter_id: manager.id,
+      invitation_has_ended: false,
+    })
   }
 }
 
@@ -105,7 +121,8 @@ export mutation withdraw(manager: Staff, edit db: State, edit tx: Tx, id: Text) 
   db.people.remove(id)
 }
 
-export mutation set_role(manager: Staff, edit _db: State, edit tx: Tx, id: Text, role: Role) {
+export mutation set_role(manager: Staff, edit db: State, edit tx: Tx, id: Text, role: Role) {
+  if role is :employee { end_invitations_from(id, manager, edit db, edit tx) }
   members.set_role(edit tx, id, role.rank, members.as_staff(manager), database)
 }
 
@@ -113,10 +130,26 @@ export mutation set_role(manager: Staff, edit _db: State, edit tx: Tx, id: Text,
 export mutation set_left(manager: Staff, edit db: State, edit tx: Tx, id: Text, has_left: Bool) {
   person = find(db, id)
   if has_left {
+    end_invitations_from(id, manager, edit db, edit tx)
     members.disable(edit tx, id, members.as_staff(manager), database)
-  } else {
+  } else if not person.invitation_has_ended {
     members.enable(edit tx, id, members.as_staff(manager), database)
   }
 
   db.people.put(id, Person { ..person, has_left })
+}
+
+// If it's a manager who is about to go, this ends each unused invitation that they may have sent,
+// since the address could be their own. Disabling the account stops its link, any mail that's
+// queued, and "Forgot your password?".
+fn end_invitations_from(going_id: Str, manager: Staff, edit db: State, edit tx: Tx) {
+  going = tx.members.get(going_id) else return
+  if going.role < Role.manager.rank or going.invited { return }
+  for invitee in tx.members.list().items.filter(member => member.invited) {
+    person = find(db, invitee.id)
+    if person.inviter_id is none or person.inviter_id == going_id {
+      members.disable(edit tx, invitee.id, members.as_staff(manager), database)
+      db.people.put(invitee.id, Person { ..person, invitation_has_ended: true })
+    }
+  }
 }

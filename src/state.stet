@@ -17,12 +17,15 @@ import ./rules
 pub type Name = Text
   where not it.is_blank() and it.char_count() <= 60, "Enter a name of up to 60 characters."
 
-// `post_ids` are the posts that they're ticked for.
+// `post_ids` are the posts that they're ticked for. `inviter_id` is the manager who last invited
+// them, which an earlier release didn't save.
 pub data Person {
   name: Name,
   workdays: Weekdays = every_weekday,
   post_ids: Set<Text> = Set(),
   has_left: Bool = false,
+  inviter_id: Text? = none,
+  invitation_has_ended: Bool = false,
 }
 
 // A job that needs one person all day, on each of these weekdays.

@@ -63,6 +63,11 @@ view Position(person: Account) {
     {person.role.title}
     if person.has_left {
       <span class="badge">"Has left"</span>
+    } else if person.invitation_has_ended {
+      <span class="badge warning">"Invitation ended"</span>
+      <small>
+        if person.inviter_name is some(name) { "Sent by {name}" } else { "Sender unknown" }
+      </small>
     } else if person.is_invited {
       <span class="badge primary">"Invited"</span>
     }
