@@ -3,7 +3,7 @@
 // what checks those.
 import calls { Edit, Seen }
 import random
-import server/scenarios { TestClient }
+import server/scenarios { TestClient, wait }
 import ../share/week { Weekdays, every_weekday }
 import ./account { as_manager }
 import ./calendar
@@ -37,6 +37,7 @@ data Model {
   left: Set<Int> = Set(),
   closed: Set<Int> = Set(),
   entries: List<Entry> = [],
+  today: Int = 1,
 }
 
 fn Model.works(self, person: Int, day: Int) -> Bool {
@@ -55,8 +56,9 @@ fn Model.is_covered(self, day: Int, also_away: [Int]) -> Bool {
   present.any(a => present.any(b => a != b and @ticks[0].has(a) and @ticks[1].has(b)))
 }
 
+// This leaves out the days that have passed.
 fn Model.days_off(self, entry: Entry) -> List<Int> {
-  weekdays.filter(day => entry.has(day) and @works(entry.person, day))
+  weekdays.filter(day => day >= @today and entry.has(day) and @works(entry.person, day))
 }
 
 fn Model.short_days(self, entry: Entry) -> List<Int> {
@@ -72,8 +74,12 @@ fn Model.clashing_days(self, one: Entry, other: Entry) -> List<Int> {
   })
 }
 
+fn Model.has_lapsed(self, entry: Entry) -> Bool {
+  @left.has(entry.person) or (entry.first < @today and @days_off(entry).is_empty())
+}
+
 fn Model.waiting(self) -> List<Entry> {
-  @entries.filter(it => not it.is_accepted and not @left.has(it.person)).sorted_by(it => it.first)
+  @entries.filter(it => not it.is_accepted and not @has_lapsed(it)).sorted_by(it => it.first)
 }
 
 fn Model.broken_days(self) -> List<Int> {
@@ -89,7 +95,7 @@ fn Model.ask(edit self, client: TestClient, person: Int, first: Int, last: Int) 
   has_asked = @entries.any(it => it.person == person and it.first <= last and first <= it.last)
   if @left.has(person) {
     expect client.send(asking) fails e and e.kind is :signed_out
-  } else if has_asked or @days_off(entry).is_empty() {
+  } else if first < @today or has_asked or @days_off(entry).is_empty() {
     expect client.send(asking) fails e and e.kind is :invalid
   } else {
     preview = client.send(Server.requests.preview(days, none))
@@ -105,7 +111,7 @@ fn Model.decide(edit self, manager: TestClient, entry: Entry) {
   @entries.retain(it => it.id != entry.id)
   if is_safe {
     manager.send(Server.leave.accept(seen))
-    @entries.push(Entry { ..entry, is_accepted: true })
+    @entries.push(Entry { ..entry, first: max(entry.first, @today), is_accepted: true })
   } else {
     expect manager.post_call(Server.leave.accept(seen)).contains("wouldn't be covered")
     manager.send(Server.leave.send_back(seen, "There's no cover."))
@@ -140,6 +146,11 @@ fn Model.mark_left(edit self, manager: TestClient, person: Int) {
   manager.send(Server.people.set_left(id_of(manager, names[person]), true))
 }
 
+fn Model.wait_until(edit self, day: Int) {
+  wait(24h * (day - @today))
+  @today = day
+}
+
 fn Model.expect_same_screens(self, manager: TestClient) {
   (queue, waiting) = (manager.send(Server.review.queue()), @waiting())
   expect queue.map(it => it.summary.version.id) == waiting.map(it => it.id)
@@ -147,6 +158,11 @@ fn Model.expect_same_screens(self, manager: TestClient) {
     expect queue[i].short_dates == @short_days(entry).map(march)
     clashes = waiting.map(other => (other.id, @clashing_days(entry, other).map(march)))
     expect queue[i].clashes.map(it => (it.id, it.dates)) == clashes.filter(it => it.1.size > 0)
+
+    detail = manager.send(Server.requests.detail(entry.id))
+    expect detail.clashes == queue[i].clashes
+    expect detail.cover.map(it => (Int(it.date.day), it.cover is :covered(_)))
+      == @days_off(entry).map(day => (day, @is_covered(day, [entry.person])))
   }
 
   expect manager.send(Server.review.broken_dates()) == @broken_days().map(march)
@@ -160,7 +176,7 @@ fn Model.expect_same_screens(self, manager: TestClient) {
     if shown.state is :open(cover, _) {
       expect not @closed.has(day) and (cover is :covered(_)) == @is_covered(day, [])
     } else {
-      expect @closed.has(day)
+      expect if shown.state is :past { day < @today } else { @closed.has(day) }
     }
   }
 }
@@ -177,7 +193,9 @@ test "the server's decisions and screens agree with a plain model" with scenario
     _ = manager.send(Server.people.update(id_of(manager, "di"), fewer_days))
 
     var model = Model {}
-    for _ in 0..30 {
+    for step in 0..54 {
+      // The last steps go from March 5 to 10, so that some requests are decided late, or lapse.
+      if step >= 30 { model.wait_until(5 + (step - 30) / 4) }
       (person, first, waiting) = (dice.below(4), 4 + dice.below(6), model.waiting())
       match dice.below(20) {
         0..=9 => model.ask(clients[person], person, first, min(first + dice.below(4), 9))

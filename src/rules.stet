@@ -47,6 +47,18 @@ pub fn in_own_name(before: State, after: State, user_id: Str) -> Bool {
   })
 }
 
+// A request that becomes accepted has just the days that were asked for and haven't passed, and one
+// that becomes returned keeps all of its days.
+pub fn decides_days_left(before: State, after: State, today: Date) -> Bool {
+  after.requests.all_changes(before.requests, (_, was, saved) => {
+    request = saved else return true
+    if request.status is :waiting | :withdrawn or was?.status == request.status { return true }
+    asked = was?.days else return false
+    if request.status is :returned { return request.days == asked }
+    request.days.first == max(asked.first, today) and request.days.last == asked.last
+  })
+}
+
 pub fn no_day_asked_twice(before: State, after: State) -> Bool {
   after.requests.all_changes(before.requests, (id, _, saved) => {
     request = saved else return true

@@ -173,6 +173,22 @@ test "days of leave that have passed stay in the book" {
   }
 }
 
+// Ann is a manager here, so that no rule about other people's leave applies.
+test "accepting books just the days that are left, and returning changes none" {
+  asked = leave("ann", 8, 10, :waiting)
+  for (today, first_left) in [(1, 8), (8, 8), (9, 9), (10, 10), (11, 11)] {
+    for first in 7..=11 {
+      for last in first..=11 {
+        for (status, right_first) in [(Status.accepted, first_left), (Status.returned, 8)] {
+          broken = rule_broken_on(today, "ann", asked, leave("ann", first, last, status))
+          is_right = (first, last) == (right_first, 10)
+          expect if is_right { broken == "" } else { broken.contains("days that are left") }
+        }
+      }
+    }
+  }
+}
+
 test "each edit of a request or its reason is a new revision, with a line in its history" {
   moved = leave("bo", 22, 23, :waiting)
   expect may_save("bo", "bos", moved)

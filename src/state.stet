@@ -133,6 +133,12 @@ pub State is saved_state.Stored {
     )
     proved require kept_past_leave
 
+    kept_days = tx.keeps_rule(
+      "accepting books just the days that are left, and returning changes none",
+      rules.decides_days_left(before, after, before.today(tx.now)),
+    )
+    proved require kept_days
+
     kept_revisions = tx.keeps_rule(
       "each edit of a request or its reason is a new revision, with a line in its history",
       rules.edits_are_revisions(before, after),
