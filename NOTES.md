@@ -3,7 +3,6 @@
 ## Open questions
 The brief doesn't settle these. Each says what the app does for now.
 
-- **What if a request is still waiting after its first day?** It's judged whole. A day that has passed can block it until the requester changes it, and accepting it books the past days too, which can't be undone. The alternative is to accept only the days that are left.
 - **May two people have the same name?** Yes, and only the People screen tells them apart. So "Reception: Sam, Dispatch: Sam" can look like one person doing two jobs, and the wrong Sam can be ticked. The alternative is to refuse the second name, as for posts.
 - **Should a mail or a warning give the year?** They don't, though leave can be two years ahead. The request's own screen does.
 
@@ -11,10 +10,10 @@ The brief doesn't settle these. Each says what the app does for now.
 ### Cover
 1. A day is covered only if each post that's needed that day can have a different person, who is ticked for it and is at work.
 2. A day is called short only if no arrangement exists. The posts that are named then have too few people between them.
-3. Leave is accepted only if every working day in it is still covered, counting all the leave that's been accepted. So of two requests that would break cover together at that moment, the second is refused. There's no override, even on a day that's short anyway.
+3. Leave is accepted only if every working day that it books is still covered, counting all the leave that's been accepted. So of two requests that would break cover together at that moment, the second is refused. There's no override, even on a day that's short anyway.
 
 ### Requests
-4. Only a manager accepts or returns a request, and only as they saw it.
+4. Only a manager accepts or returns a request, and only as they saw it. Accepting books just the days that were asked for from today on, and is never refused over a past day's cover. A decision changes the days in no other way.
 5. Nobody asks for, changes or withdraws leave in someone else's name.
 6. Nobody has two requests, waiting or accepted, for the same day.
 7. A request is never erased, and its history is never rewritten. Each edit of it, or of its reason, adds a line there. A withdrawn request stays withdrawn, and days of leave that have passed stay in the book.
@@ -46,7 +45,8 @@ The brief doesn't settle these. Each says what the app does for now.
 - A change to the people, the posts or the closed days is saved even if it breaks cover during accepted leave, and that includes reopening a day. The leave stands, and managers are shown each day that's now short.
 - A manager who is demoted can no longer open other people's requests, even to read a note that they wrote.
 - Someone who has left is off the calendar, but their requests stay in the book.
-- A waiting request lapses when its last day has passed, or its requester has left.
+- A waiting request's cover and clashes are for its days from today on. Once its first day has passed, the queue and its own screen say which days accepting would book. If those have changed since the manager looked, they have to press Accept again. The history has the days asked for and the days accepted, and the mail has those accepted.
+- A waiting request lapses when its first day has passed and it has none of the person's working days left, or when its requester has left. It still counts for rule 6 until it's changed or withdrawn, since reopening a day can put it back in the queue.
 - Cover and counts of working days come from the posts, ticks and working days as they are now. So the calendar shows who was away on a past day, but not its cover.
 - The requester is mailed each decision, and the managers every other step. Nobody is mailed their own.
 - A mail that's held up is dropped if its reader can no longer open the request, or if it's a decision and the request has taken another step since.

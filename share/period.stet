@@ -16,6 +16,11 @@ pub fn Period.overlaps(self, other: Period) -> Bool {
   @first <= other.last and other.first <= @last
 }
 
+// The days from today on, or none if they've all passed.
+pub fn Period.left_on(self, today: Date) -> Period? {
+  if @last < today { none } else { Period { first: max(@first, today), last: @last } }
+}
+
 pub fn Period.dates(self) -> List<Date> {
   claim every date: Date { result.has(date) == (@first <= date <= @last) }
 

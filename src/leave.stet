@@ -12,13 +12,20 @@ import ./date_words { in_words }
 import ./leave_mail
 import ./request { Event, Reason, Request, Status, Step }
 import ./roles { Role }
-import ./standing { Action, standing_of }
+import ./standing { Action, days_to_decide, standing_of }
 import ./state { State }
 
 pub data Asking { days: Period, reason: Reason }
 
-// A request as someone saw it. If it has taken a step since, what they chose is refused.
-pub data Version { id: Text, revision: Int }
+// A request as someone saw it. If it has taken a step since, what they chose is refused. One that's
+// still waiting after its first day has `days_left`, which are those that accepting it would book.
+pub data Version { id: Text, revision: Int, days_left: Period? = none }
+
+pub fn Version.new(db: State, id: Str, saved: Request, today: Date) -> Version {
+  is_late = saved.days.first < today and standing_of(db, saved, today) is :waiting
+  days_left = if is_late { saved.days.left_on(today) } else { none }
+  Version { id, revision: saved.revision, days_left }
+}
 
 pub type Note = Text
   where not it.is_blank() and it.char_count() <= 1_000, "Say why, in up to 1,000 characters."
@@ -102,19 +109,33 @@ export mutation accept(user: User, edit db: State, edit tx: Tx, seen: Seen<Versi
   claim if succeeds { is_decided_as_seen(old db, db, seen.value, :accepted) }
   claim if succeeds { (old db).requests.row(seen.value.id)?.status == :waiting }
 
-  // If a manager has seen a request that's still waiting, only its cover decides the answer.
-  claim if (old db).requests.row(seen.value.id) is some(asked)
-      and user.role >= Role.manager.rank
-      and asked.revision == seen.value.revision
-      and asked.status is :waiting
-      and asked.days.last >= (old db).today((old tx).now)
-      and (old db).people.row(asked.person_id)?.has_left == false {
-    succeeds == cover_spec.is_covered_throughout(db, asked.person_id, asked.days)
+  // It books each day that was asked for and hasn't passed, and no other. The manager saw which.
+  claim if succeeds
+      and (old db).requests.row(seen.value.id) is some(asked)
+      and db.requests.row(seen.value.id) is some(booked) {
+    booked.days == (seen.value.days_left else asked.days) and every date: Date {
+      (booked.days.first <= date <= booked.days.last)
+        == (asked.days.first <= date <= asked.days.last and date >= (old db).today((old tx).now))
+    }
   }
 
-  saved = request_as_seen(:accept, db, user, seen, db.today(tx.now))
-  record(edit db, edit tx, seen.value.id, Request { ..saved, status: :accepted }, :accepted)
-  if book.first_short_day(db, saved.person_id, saved.days) is some(date) {
+  // If a manager has seen a request that's still waiting, only the cover of the days that are left
+  // decides the answer.
+  claim if (old db).requests.row(seen.value.id) is some(asked)
+      and user.role >= Role.manager.rank
+      and is_waiting_as_seen(old db, asked, seen.value, (old db).today((old tx).now)) {
+    days = seen.value.days_left else asked.days
+    succeeds == cover_spec.is_covered_throughout(db, asked.person_id, days)
+  }
+
+  (id, today) = (seen.value.id, db.today(tx.now))
+  saved = request_as_seen(:accept, db, user, seen, today)
+
+  // A screen from before midnight has the right revision, but promises a day that has passed.
+  seen.check_unchanged(Version(db, id, saved, today))
+  days = days_to_decide(saved, today)
+  record(edit db, edit tx, id, Request { ..saved, days, status: :accepted }, :accepted)
+  if book.first_short_day(db, saved.person_id, days) is some(date) {
     fail calls.invalid("This can't be accepted, since {in_words(date)} wouldn't be covered.")
   }
 }
@@ -127,19 +148,35 @@ export mutation send_back(
   note: Note,
 ) {
   claim if succeeds { is_decided_as_seen(old db, db, seen.value, :returned) }
+  claim db.requests.row(seen.value.id)?.days == (old db).requests.row(seen.value.id)?.days
 
   saved = request_as_seen(:send_back, db, user, seen, db.today(tx.now))
   record(edit db, edit tx, seen.value.id, Request { ..saved, status: :returned }, :returned, note)
 }
 
-// The request was at the revision that was seen, and all that's changed is its status and revision.
+// The request was at the revision that was seen, and is still the same person's.
 spec fn is_decided_as_seen(before: State, after: State, seen: Version, decision: Status) -> Bool {
   before.requests.row(seen.id) is some(asked)
     and asked.revision == seen.revision
     and after.requests.row(seen.id) is some(decided)
     and decided.status == decision
     and decided.person_id == asked.person_id
-    and decided.days == asked.days
+}
+
+// The request hasn't changed or lapsed, and if it has begun, it was seen with today's days left.
+spec fn is_waiting_as_seen(db: State, asked: Request, seen: Version, today: Date) -> Bool {
+  asked.revision == seen.revision
+    and asked.status is :waiting
+    and db.people.row(asked.person_id)?.has_left == false
+    and match seen.days_left {
+      none => today <= asked.days.first
+      some(left) => asked.days.first < today
+        and left.first == today
+        and left.last == asked.days.last
+        and any date: Date {
+          today <= date <= left.last and cover_spec.is_working_day(db, asked.person_id, date)
+        }
+    }
 }
 
 // ## What the steps share
@@ -165,9 +202,8 @@ fn request_as_seen(
   seen: Seen<Version>,
   today: Date,
 ) -> Request {
-  id = seen.value.id
-  saved = request_to(action, db, user, id, today)
-  seen.check_unchanged(Version { id, revision: saved.revision })
+  saved = request_to(action, db, user, seen.value.id, today)
+  seen.check_unchanged(Version { ..seen.value, revision: saved.revision })
   saved
 }
 

@@ -134,7 +134,9 @@ fn Model.toggle_tick(edit self, manager: TestClient, person: Int, post: Int) {
 }
 
 fn Model.toggle_closed(edit self, manager: TestClient, day: Int) {
-  if toggle(edit @closed, day) {
+  if day < @today {
+    expect manager.send(Server.workplace.reopen(march(day))) fails e and e.kind is :invalid
+  } else if toggle(edit @closed, day) {
     manager.send(Server.workplace.close("Fair", march_days(day, day)))
   } else {
     manager.send(Server.workplace.reopen(march(day)))

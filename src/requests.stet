@@ -48,6 +48,7 @@ export query detail(user: User, db: State, now: Now, id: Text) -> Detail {
   saved = access.visible_request(db, user, id)
   summary = summarize(db, user, id, saved, today)
   in_question = days_in_question(saved.days, summary.standing, today)
+    .map(days => Outlook(db, saved.person_id, days))
   rivals = if summary.standing is :waiting { access.waiting_requests(db, user, today) } else { [] }
   Detail {
     summary,
@@ -55,12 +56,8 @@ export query detail(user: User, db: State, now: Now, id: Text) -> Detail {
     actions: Action.all.filter(
       it => summary.standing.allows(it) and access.refusal(user, saved, it) is none
     ),
-    cover: if in_question is some(days) {
-      Outlook(db, saved.person_id, days).cover(team)
-    } else {
-      []
-    },
-    clashes: clashes_with(db, team, Outlook(db, saved.person_id, saved.days), rivals),
+    cover: in_question.map(asked => asked.cover(team)) else [],
+    clashes: in_question.map(asked => clashes_with(db, team, asked, rivals)) else [],
     history: history_of(db, user, id),
   }
 }
@@ -75,7 +72,7 @@ export query preview(user: User, db: State, now: Now, days: Period, id: Text?) -
 
 pub fn summarize(db: State, user: User, id: Str, saved: Request, today: Date) -> Summary {
   Summary {
-    version: Version { id, revision: saved.revision },
+    version: Version(db, id, saved, today),
     name: db.name_of(saved.person_id),
     days: saved.days,
     working_days: book.working_dates(db, saved.person_id, saved.days).size,
@@ -100,11 +97,7 @@ pub fn clashes_with(
 // The days of a request whose cover still matters.
 fn days_in_question(days: Period, current: Standing, today: Date) -> Period? {
   match current {
-    :waiting | :accepted => days
-    :returned | :under_way if today <= days.last => Period {
-      first: max(today, days.first),
-      last: days.last,
-    }
+    :waiting | :accepted | :returned | :under_way => days.left_on(today)
     else => none
   }
 }

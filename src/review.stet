@@ -5,6 +5,7 @@ import ./access
 import ./book
 import ./outlook { Outlook }
 import ./requests { Clash, Summary, clashes_with, summarize }
+import ./standing { days_to_decide }
 import ./state { State }
 import ./team { Team }
 
@@ -19,7 +20,7 @@ export query queue(manager: Staff, db: State, now: Now) -> List<Queued> {
   (user, today, team) = (User.of_staff(manager), db.today(now), Team(db))
   waiting = access.waiting_requests(db, user, today)
   waiting.map(((id, saved)) => {
-    asked = Outlook(db, saved.person_id, saved.days)
+    asked = Outlook(db, saved.person_id, days_to_decide(saved, today))
     Queued {
       summary: summarize(db, user, id, saved, today),
       short_dates: asked.short_dates(team),

@@ -42,7 +42,9 @@ pub fn in_own_name(before: State, after: State, user_id: Str) -> Bool {
   after.requests.all_changes(before.requests, (_, was, saved) => {
     request = saved else return true
     earlier = was else return request.person_id == user_id
-    is_decision = request.status is :accepted | :returned and request.days == earlier.days
+    is_accepting = earlier.status is :waiting and request.status is :accepted
+    is_decision = (request.status is :accepted | :returned and request.days == earlier.days)
+      or (is_accepting and earlier.days.contains(request.days))
     request.person_id == earlier.person_id and (request.person_id == user_id or is_decision)
   })
 }

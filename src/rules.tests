@@ -122,6 +122,7 @@ test "nobody asks for, changes or withdraws someone else's leave" {
   }
 
   expect not may_save("mo", "bos", leave("bo", 22, 23, :accepted))
+  expect not may_save("mo", "anns", leave("ann", 8, 9, :accepted))
   expect not may_save("ann", "bos", leave("ann", 11, 12, :waiting))
 }
 

@@ -23,6 +23,11 @@ view RequestScreen(id: Text) at "/requests/{id}" in Shell {
       </hgroup>
       <RequestActions detail={@detail}/>
     </header>
+    if @summary.version.days_left is some(days) {
+      <p class="alert warning">
+        "Its first day has passed, so accepting it books only {period_text(days)}."
+      </p>
+    }
     <div class="beside">
       <div class="card stack">
         <h2>"Reason"</h2>
@@ -77,7 +82,7 @@ table deed(step: Step) -> Str {
 view HistoryItem(line: HistoryLine) {
   <li>
     <strong>"{line.by_name} {deed(line.step)}"</strong>
-    if line.step is :asked | :changed | :shortened { <span>{period_text(line.days)}</span> }
+    if line.step is :asked | :changed | :accepted | :shortened { <span>{period_text(line.days)}</span> }
     if not line.note.is_empty() { <q>{line.note}</q> }
     <small class="muted">{locale.date_time(line.at)}</small>
   </li>

@@ -56,6 +56,9 @@ view QueueRow(queued: Queued) {
         </small>
       </div>
       <div class="verdict">
+        if @request.version.days_left is some(days) {
+          <span class="status warning">"Accepting books only {period_text(days)}"</span>
+        }
         if queued.short_dates.is_empty() {
           <span class="status success">"Every day is covered"</span>
         } else {
