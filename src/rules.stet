@@ -1,6 +1,7 @@
 // The tests behind `State.rules`. Each looks at what one change did. The mutations test the same
 // things first, so that they can say what's wrong.
 import time { Date }
+import unicode { name_key }
 import ./allowance
 import ./book
 import ./request { Request }
@@ -12,6 +13,16 @@ pub fn same_setup(before: State, after: State, user_id: Str) -> Bool {
     and after.posts.all_changes(before.posts, (_, _, _) => false)
     and after.closed_days.all_changes(before.closed_days, (_, _, _) => false)
     and after.time_zone == before.time_zone
+}
+
+// People who already share a name may keep it, and the server may add a manager under any name.
+pub fn new_names_are_free(before: State, after: State, user_id: Str) -> Bool {
+  after.people.all_changes(before.people, (id, was, saved) => {
+    person = saved else return true
+    (was is none and id == user_id)
+      or (was is some(earlier) and name_key(earlier.name) == name_key(person.name))
+      or not after.has_namesake(id, person.name)
+  })
 }
 
 // Whether a change gives someone a day off that this request didn't give them before.

@@ -79,6 +79,18 @@ test "only a manager changes how the workplace is set up" {
   expect is_only_for_managers(db => { db.time_zone = "Asia/Tokyo" })
 }
 
+test "nobody is given a name that someone else has" {
+  expect breaks("a name", "mo", db => db.people.put(each("bo", "cy"), Person { name: " ANN " }))
+  expect breaks("a name", "mo", db => {
+    for id in ["cy", "di"] { db.people.put(id, Person { name: "Sam" }) }
+  })
+
+  // Ann may keep her name, and the server may add Mo under any.
+  for id in ["ann", "mo"] {
+    expect is_allowed("mo", db => db.people.put(id, Person { name: "ANN" }))
+  }
+}
+
 test "leave is accepted only if its days stay covered" {
   expect may_save("mo", "bos", leave("bo", 11, 12, :accepted))
 

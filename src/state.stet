@@ -2,6 +2,7 @@
 // the reply is sent.
 import time { Date }
 import tzdata
+import unicode { name_key }
 import server/members
 import server/private_rows { Private }
 import server/saved_state
@@ -103,6 +104,12 @@ pub State is saved_state.Stored {
     )
     proved require kept_setup
 
+    kept_free_names = tx.keeps_rule(
+      "nobody is given a name that someone else has",
+      rules.new_names_are_free(before, after, tx.user_id),
+    )
+    proved require kept_free_names
+
     kept_names = tx.keeps_rule(
       "nobody asks for, changes or withdraws someone else's leave",
       rules.in_own_name(before, after, tx.user_id),
@@ -173,6 +180,16 @@ pub State is saved_state.Stored {
 
 pub fn State.name_of(self, person_id: Str) -> Text {
   @people.get(person_id)?.name else panic("every account has a person")
+}
+
+// Whether anyone but this person has the name, even someone who is invited or has left.
+pub fn State.has_namesake(self, person_id: Str, name: Str) -> Bool {
+  claim result == any id: Text {
+    id != person_id and @people.row(id) is some(other) and name_key(other.name) == name_key(name)
+  }
+
+  wanted = name_key(name)
+  @people.all().to_list().any(((id, other)) => id != person_id and name_key(other.name) == wanted)
 }
 
 pub fn State.has_left(self, person_id: Str) -> Bool { @people.get(person_id)?.has_left == true }
