@@ -3,7 +3,6 @@
 ## Open questions
 The brief doesn't settle these. Each says what the app does for now.
 
-- **May two people have the same name?** Yes, and only the People screen tells them apart. So "Reception: Sam, Dispatch: Sam" can look like one person doing two jobs, and the wrong Sam can be ticked. The alternative is to refuse the second name, as for posts.
 - **Should a mail or a warning give the year?** They don't, though leave can be two years ahead. The request's own screen does.
 
 ## Rules that always hold
@@ -22,6 +21,7 @@ The brief doesn't settle these. Each says what the app does for now.
 8. Only the requester and the managers, all of them, see a request's reason, or a note that it was returned with. Neither is ever mailed.
 9. Only a manager changes the posts, the ticks, the people, the closed days or the time zone.
 10. Nobody joins by a link that was sent by a manager who has since left or been demoted. Neither "Forgot your password?" nor restoring that manager revives the invitation.
+11. No invitation or renaming makes two people share a name, counting those who are invited or have left.
 
 | | Sees | Does |
 |-|-|-|
@@ -33,6 +33,8 @@ The brief doesn't settle these. Each says what the app does for now.
 - People join only by a manager's invitation, and count toward cover from when they're invited.
 - Someone whose invitation has ended keeps their ticks and working days, and still gives cover. The People screen says who sent it, and any manager can invite them again or withdraw it.
 - An invitation with no known sender, saved by an earlier release, ends when any manager is next marked as left or made an employee. Someone who has only been invited as a manager doesn't count as one.
+- Two people's names, or two posts', are the same if they differ only in case, in the spaces around them, or in how an accent was typed.
+- People who already share a name can be edited or invited again under it. A manager who is added from the server's settings is always called "Manager", even if someone else is.
 - A post takes one person for a whole day. For two people on reception, list two posts.
 - A post may be needed on just some weekdays, and a person may work just some. Weekends and closed days need no cover.
 - Leave is a run of whole days, at most 366, with at least one of the person's working days in it when it's asked for. It starts between today and two years from now. A reason is optional.

@@ -1,10 +1,13 @@
 // Two people can't be given one name.
-import calls { ExportCall }
-import server/scenarios { checkpoint, wait }
-import ./account { as_manager }
+import calls { Edit, ExportCall }
+import tasks
+import test_tabs { css }
+import server/scenarios { checkpoint, start, wait }
+import ./account { as_manager, signed_in }
 import ./leave_mail { mail_to }
 import ./main { play }
-import ./people
+import ./old_book { play_on_old_book }
+import ./people { PersonDetails, id_of, invited }
 import ./state { Name }
 
 with scenarios
@@ -23,6 +26,18 @@ fn invites(login: Str, name: Name) -> Bool {
   is_saved(Server.people.invite(name, "{login}@example.com", :employee))
 }
 
+fn updates(login: Str, make_edit: fn(edit PersonDetails)) -> Bool {
+  everyone = as_manager().send(Server.people.list())
+  person = everyone.first_where(it => it.email == "{login}@example.com") else panic("not listed")
+  var details = copy person.details
+  make_edit(edit details)
+  is_saved(Server.people.update(person.id, Edit.of(person.details, details)))
+}
+
+fn renames(login: Str, name: Name) -> Bool {
+  updates(login, details => { details.name = name })
+}
+
 fn everyones_names() -> List<Text> {
   as_manager().send(Server.people.list()).map(it => Text(it.details.name))
 }
@@ -34,5 +49,76 @@ test "a second Sam isn't invited, and gets no account and no mail" {
     expect not invites("other", each("Sam", " SAM "))
     wait(1m)
     expect everyones_names() == ["Manager", "Sam"] and mail_to("other", since).is_empty()
+  })
+}
+
+test "a name is held by someone who is invited or has left, and they can keep it" {
+  play(() => {
+    (_, (_, cy_id)) = (invited("bo"), invited("cy"))
+    expect invites("sam", "Sam") and not renames("bo", "sam")
+    expect renames("sam", "SAM") and invites("sam", "Sam") and invites("samk", "Sam K")
+    expect not invites("samk", "Sam")
+    as_manager().send(Server.people.set_left(cy_id, true))
+    expect not invites("other", "Cy")
+    expect everyones_names() == ["Manager", "bo", "cy", "Sam", "Sam K"]
+  })
+}
+
+test "an accent counts in a name, but not how it was typed" {
+  play(() => {
+    expect invites("zoe", "Zoë")
+    expect not invites("other", "ZOE\u{308}") and invites("other", "Zoe")
+  })
+}
+
+test "a book that has two Sams opens, and each can keep the name but not take it back" {
+  play_on_old_book([("Sam", "sam"), ("Sam", "samk")], () => {
+    expect updates("sam", details => { details.workdays = [:monday] })
+    expect invites("sam", "Sam") and invites("samk", "Sam") and not invites("other", "Sam")
+    expect renames("samk", "Sam K") and not renames("samk", "Sam")
+    expect everyones_names().sorted() == ["Manager", "Sam", "Sam K"]
+  })
+}
+
+test "a manager is added from the settings though their name is taken" {
+  play(() => {
+    start(["ADMIN_EMAIL=second@example.com"])
+    expect signed_in("second").send(Server.account.me()).is_manager
+    expect everyones_names() == ["Manager", "Manager"]
+  })
+}
+
+test "when three Sams are invited at once, exactly one is added" {
+  play(() => {
+    manager = as_manager()
+    simulate(only: [], () => {
+      replies = tasks.map_index(3, i => {
+        manager.post_call(Server.people.invite("Sam", "sam{i}@example.com", :employee))
+      })
+
+      expect replies.count(reply => reply.contains("surname")) == 2
+      expect everyones_names() == ["Manager", "Sam"]
+    })
+  })
+}
+
+test "both forms say beside the name that it's taken" with test_tabs {
+  play(() => {
+    expect invites("sam", "Sam")
+    tab = as_manager().open_tab("/people")
+    refusal = "Someone in the book already has that name. Try adding a surname."
+    name_field = css("dialog form > div:first-of-type")
+    tab.click("Invite someone")
+    tab.type("Their name", "sam")
+    tab.type("Their email", "other@example.com")
+    tab.click("Send invitation")
+    expect tab.has_text(name_field, "Their name") and tab.has_text(name_field, refusal)
+
+    tab.click("Cancel")
+    tab.click("Change Manager")
+    tab.click("Edit name and days")
+    tab.type("Name", "sam")
+    tab.click("Save")
+    expect tab.has_text(name_field, "Name") and tab.has_text(name_field, refusal)
   })
 }

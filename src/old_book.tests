@@ -1,4 +1,5 @@
-// Starts a scene on a book that an earlier release saved. That didn't record who sent an invitation.
+// Starts a scene on a book that an earlier release saved. That let two people share a name, and
+// didn't record who sent an invitation.
 import server/members
 import server/password_reset
 import server/rules
@@ -24,14 +25,22 @@ const old_database = saved_state.Database<OldState>.new()
 
 // Each invitee has a name, and the first part of their address.
 pub fn play_on_old_book(invitees: [(Str, Str)], scene: fn()) {
-  play_with(() => { save_old_book(invitees); main.main() }, scene)
+  play_with(() => {
+    save_old_book(invitees)
+    main.main()
+  }, scene)
 }
 
 fn save_old_book(invitees: [(Str, Str)]) {
   with saved_state.Store = old_database.open(store_options) {
     old_database.change(rules.no_caller(), (db, tx) => {
       for (name, login) in invitees {
-        member = password_reset.invite(edit tx, "{login}@example.com", members.allowed_by_app(), old_database)
+        member = password_reset.invite(
+          edit tx,
+          "{login}@example.com",
+          members.allowed_by_app(),
+          old_database,
+        )
         db.people.insert(member.id, OldPerson { name })
       }
     })

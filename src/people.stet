@@ -5,6 +5,7 @@
 // read what's private to them. People choose their own passwords, by a link that's mailed to them.
 import calls { Edit }
 import fields
+import unicode { name_key }
 import server/backend { After, Staff, Tx }
 import server/members
 import server/password_reset
@@ -52,6 +53,17 @@ fn details_of(person: Person) -> PersonDetails {
   PersonDetails { name: person.name, workdays: person.workdays }
 }
 
+// Anyone may keep their own name, even if they share it.
+fn check_name_is_free(db: State, id: Str, name: Str) {
+  if db.people.get(id) is some(person) and name_key(person.name) == name_key(name) { return }
+  if db.has_namesake(id, name) {
+    fail calls.invalid(
+      "Someone in the book already has that name. Try adding a surname.",
+      field: "name",
+    )
+  }
+}
+
 export query list(manager: Staff) -> List<Account> {
   database.members().list().items.filter_map(member => {
     // The accounts and the people are read at different moments, so one may have just gone.
@@ -78,6 +90,7 @@ export mutation update(
 ) -> PersonDetails {
   person = find(db, id)
   details = change.over(details_of(person))
+  check_name_is_free(db, id, details.name)
   db.people.put(id, Person { ..person, name: details.name, workdays: details.workdays })
   details
 }
@@ -102,6 +115,7 @@ Invitation is backend.Change {
     }
 
     member = password_reset.invite(edit tx, @email, members.as_staff(manager), database)
+    check_name_is_free(db, member.id, @name)
     members.set_role(edit tx, member.id, @role.rank, members.as_staff(manager), database)
 
     // Someone who is invited again keeps their ticks and their working days.
@@ -146,6 +160,10 @@ fn end_invitations_from(going_id: Str, manager: Staff, edit db: State, edit tx: 
   going = tx.members.get(going_id) else return
   if going.role < Role.manager.rank or going.invited { return }
   for invitee in tx.members.list().items.filter(member => member.invited) {
+    invariant every other: Text {
+      db.people.row(other)?.name == (old db).people.row(other)?.name
+    }
+
     person = find(db, invitee.id)
     if person.inviter_id is none or person.inviter_id == going_id {
       members.disable(edit tx, invitee.id, members.as_staff(manager), database)

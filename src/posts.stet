@@ -40,6 +40,10 @@ export mutation remove(_: Staff, edit db: State, seen: Seen<ListedPost>) {
   seen.check_unchanged(ListedPost { id, details: details_of(find(db, id)) })
   db.posts.remove(id)
   for person_id in db.people.all().keys() {
+    invariant every other: Text {
+      db.people.row(other)?.name == (old db).people.row(other)?.name
+    }
+
     _ = db.people.update(person_id, person => { person.post_ids.swap_remove(id) })
   }
 }

@@ -82,7 +82,9 @@ table deed(step: Step) -> Str {
 view HistoryItem(line: HistoryLine) {
   <li>
     <strong>"{line.by_name} {deed(line.step)}"</strong>
-    if line.step is :asked | :changed | :accepted | :shortened { <span>{period_text(line.days)}</span> }
+    if line.step is :asked | :changed | :accepted | :shortened {
+      <span>{period_text(line.days)}</span>
+    }
     if not line.note.is_empty() { <q>{line.note}</q> }
     <small class="muted">{locale.date_time(line.at)}</small>
   </li>
