@@ -1,9 +1,7 @@
 # Notes
 
 ## Open questions
-The brief doesn't settle these. Each says what the app does for now.
-
-- **Should a mail or a warning give the year?** They don't, though leave can be two years ahead. The request's own screen does.
+There are none.
 
 ## Rules that always hold
 ### Cover
@@ -51,4 +49,5 @@ The brief doesn't settle these. Each says what the app does for now.
 - A waiting request lapses when its first day has passed and it has none of the person's working days left, or when its requester has left. It still counts for rule 6 until it's changed or withdrawn, since reopening a day can put it back in the queue.
 - Cover and counts of working days come from the posts, ticks and working days as they are now. So the calendar shows who was away on a past day, but not its cover.
 - The requester is mailed each decision, and the managers every other step. Nobody is mailed their own.
+- Mails about leave always give the year. Refusals, a request's days of cover, and warnings of short days, clashes and broken cover give it for a date outside the workplace's current year.
 - A mail that's held up is dropped if its reader can no longer open the request, or if it's a decision and the request has taken another step since.

@@ -18,6 +18,9 @@ pub type DayState = closed(name: Text) | past | open(cover: Cover, needs_me: Boo
 pub data Day { key date: Date, state: DayState, away: List<Absence>, waiting: List<Absence> }
 pub data Month { month: YearMonth, today: Date, has_posts: Bool, days: List<Day> }
 
+// The page leaves this year out of its warnings. A device's own clock may be in another.
+export query this_year(_: User, db: State, now: Now) -> Int { db.today(now).year }
+
 // The weekdays of a month, which by default is this one.
 export query month(user: User, db: State, now: Now, chosen: YearMonth?) -> Month {
   (today, team) = (db.today(now), Team(db))

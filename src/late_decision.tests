@@ -41,7 +41,7 @@ test "the manager is told which days will be booked, and the history keeps both"
       == ["ann asked", "Mon, Mar 1 – Fri, Mar 5, 2027", "Manager accepted it", left]
     wait(1m)
     expect mail_to("ann", since).map(lines => lines[0])
-      == ["Your leave has been accepted: Wednesday, March 3 to Friday, March 5"]
+      == ["Your leave has been accepted: Wednesday, March 3, 2027 to Friday, March 5, 2027"]
     tab.visit("/")
     expect tab.texts(css(".day:has(.name) :is(.date, .name)"))
       == ["1", "bo", "3", "ann", "4", "ann", "5", "ann"]

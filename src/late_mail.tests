@@ -3,7 +3,7 @@ import calls { Edit }
 import random
 import server/scenarios { Checkpoint, TestClient, checkpoint, set_peer, wait }
 import ./account { as_manager, signed_in }
-import ./date_words { in_words }
+import ./date_words { in_full }
 import ./depot { ask_for, march_days, own_request, version_of }
 import ./leave { Asking }
 import ./leave_mail { mail_to }
@@ -84,6 +84,6 @@ test "however late mail is, the last that a requester hears is the decision that
     wait(1h)
     decided = own_request(ann, id)
     expect mail_to("ann", since).last() is some([news, ..])
-      and news.contains("has been {decided.standing.name}: {in_words(decided.days.first)} to")
+      and news.contains("has been {decided.standing.name}: {in_full(decided.days.first)} to")
   })
 }

@@ -136,7 +136,8 @@ export mutation accept(user: User, edit db: State, edit tx: Tx, seen: Seen<Versi
   days = days_to_decide(saved, today)
   record(edit db, edit tx, id, Request { ..saved, days, status: :accepted }, :accepted)
   if book.first_short_day(db, saved.person_id, days) is some(date) {
-    fail calls.invalid("This can't be accepted, since {in_words(date)} wouldn't be covered.")
+    day = in_words(date, today.year)
+    fail calls.invalid("This can't be accepted, since {day} wouldn't be covered.")
   }
 }
 

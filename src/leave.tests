@@ -49,7 +49,7 @@ test "the longest leave is refused if just one of its days is short, wherever th
     for (date, named) in [
       (year.first, "Monday, March 1"),
       (Date { year: 2027, month: 12, day: 31 }, "Friday, December 31"),
-      (year.last, "Tuesday, February 29"),
+      (year.last, "Tuesday, February 29, 2028"),
     ] {
       bos = bo.send(Server.leave.ask(asking(Period { first: date, last: date })))
       grant(manager, bo, bos)
@@ -61,7 +61,7 @@ test "the longest leave is refused if just one of its days is short, wherever th
     grant(manager, ann, anns)
     bos = bo.send(Server.leave.ask(asking(Period { first: year.last, last: year.last })))
     expect refusal_of(manager, Server.leave.accept(version_of(bo, bos)))
-      == "This can't be accepted, since Tuesday, February 29 wouldn't be covered."
+      == "This can't be accepted, since Tuesday, February 29, 2028 wouldn't be covered."
   })
 }
 

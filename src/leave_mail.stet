@@ -8,7 +8,7 @@ import server/mail
 import server/members { Member }
 import server/saved_state { Tx }
 import ./access
-import ./date_words { in_words }
+import ./date_words { in_full }
 import ./mail_settings { Mailer }
 import ./request { Request, Step }
 import ./roles { Role }
@@ -49,7 +49,7 @@ fn should_hear(member: Member, request: Request, step: Step) -> Bool {
 
 fn describe(step: Step, name: Str, request: Request) -> Text {
   (first, last) = (request.days.first, request.days.last)
-  days = if first == last { in_words(first) } else { "{in_words(first)} to {in_words(last)}" }
+  days = if first == last { in_full(first) } else { "{in_full(first)} to {in_full(last)}" }
   match step {
     :asked => "{name} has asked for leave: {days}"
     :changed => "{name} has sent a request again: {days}"

@@ -18,7 +18,8 @@ test "each side is mailed the other's step, without the reason or the note" with
     manager.send(Server.leave.send_back(version_of(ann, id), "Can it wait?"))
     wait(1m)
 
-    (days, link) = ("Monday, March 8 to Tuesday, March 9", "https://app.example/requests/{id}")
+    (days, link) =
+      ("Monday, March 8, 2027 to Tuesday, March 9, 2027", "https://app.example/requests/{id}")
     expect mail_to("manager", since) == [["ann has asked for leave: {days}", "", link]]
     expect mail_to("ann", since) == [["Your request has been returned: {days}", "", link]]
     expect mail_to("bo", since).is_empty()
@@ -39,12 +40,13 @@ test "the mail about each later step leaves out the reason too" with scenarios {
     ann.send(Server.leave.withdraw(version_of(ann, id)))
     wait(1m)
 
-    (days, link) = ("Monday, March 8 to Tuesday, March 9", "https://app.example/requests/{id}")
+    (days, link) =
+      ("Monday, March 8, 2027 to Tuesday, March 9, 2027", "https://app.example/requests/{id}")
     expect mail_to("ann", since) == [["Your leave has been accepted: {days}", "", link]]
     expect mail_to("manager", since) == [
       ["ann has sent a request again: {days}", "", link],
-      ["ann has shortened their leave: Monday, March 8", "", link],
-      ["ann has withdrawn a request: Monday, March 8", "", link],
+      ["ann has shortened their leave: Monday, March 8, 2027", "", link],
+      ["ann has withdrawn a request: Monday, March 8, 2027", "", link],
     ]
   })
 }
@@ -88,7 +90,7 @@ test "an acceptance that was held up isn't mailed after the leave has been retur
     manager.send(Server.leave.send_back(version_of(ann, id), "We need you after all."))
     wait(1h)
     expect mail_to("ann", since).map(lines => lines[0])
-      == ["Your request has been returned: Monday, March 8"]
+      == ["Your request has been returned: Monday, March 8, 2027"]
   })
 }
 

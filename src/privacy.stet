@@ -37,7 +37,12 @@ fn Secret.put_in(self, edit db: State) {
 
 // ## Queries
 
-pub type Query = me | overview | month(chosen: YearMonth?) | preview(days: Period, id: Text?)
+pub type Query =
+  | me
+  | overview
+  | this_year
+  | month(chosen: YearMonth?)
+  | preview(days: Period, id: Text?)
 
 pub fn query_keeps_secret(
   db: State,
@@ -51,6 +56,7 @@ pub fn query_keeps_secret(
   match asked {
     :me => reads_alike(db, user, secret, it => account.me(user, it))
     :overview => reads_alike(db, user, secret, it => staffing.overview(user, it))
+    :this_year => reads_alike(db, user, secret, it => calendar.this_year(user, it, now))
     :month(chosen) => reads_alike(db, user, secret, it => calendar.month(user, it, now, chosen))
     :preview(days, id) =>
       reads_alike(db, user, secret, it => requests.preview(user, it, now, days, id))

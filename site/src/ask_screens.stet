@@ -9,6 +9,7 @@ import ../../src/requests
 import ./cover_view { CoverByDay }
 import ./form_parts { Field, FormButtons }
 import ./layout { Shell }
+import ../../src/calendar
 
 view AskScreen(day: Date? = none) at "/ask" in Shell {
   var draft = Draft<Asking>.blank().preset((edit new) => {
@@ -115,12 +116,14 @@ view Preview(days: Period?, id: Text?) {
 
 view PreviewOf(days: Period, id: Text?) {
   live preview = Server.requests.preview(days, id)
+  live this_year = Server.calendar.this_year()
 
   if @preview.failure is some(refusal) {
     <p class="alert warning">{refusal.message}</p>
-  } else if @preview is some(cover) {
+  } else if @preview is some(cover) and @this_year is some(this_year) {
     <CoverByDay
       days={cover}
+      this_year={this_year}
       if_short="You can still ask, but it can't be accepted until that changes."
     />
   }

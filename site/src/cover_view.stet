@@ -2,17 +2,19 @@
 import locale
 import ../../src/outlook { DayCover }
 import ../../src/team { Cover, Gap }
-import ./dates { day_text, some_dates_text }
+import ./dates { day_text, some_dates_text, year_suffix }
 
 const days_shown_at_first = 10
 
 // A long run of days is folded, but a day that's short always shows.
-pub view CoverByDay(days: List<DayCover>, if_short: Str, children: view()) {
+pub view CoverByDay(days: List<DayCover>, this_year: Int, if_short: Str, children: view()) {
   live short_dates = days.filter(day => day.cover is :short(_)).map(day => day.date)
   var shows_all = false
 
   if not @short_dates.is_empty() {
-    <p class="alert danger">"Cover is short on {some_dates_text(@short_dates)}. {if_short}"</p>
+    <p class="alert danger">
+      "Cover is short on {some_dates_text(@short_dates, this_year)}. {if_short}"
+    </p>
   } else if days.size == 1 {
     <p class="alert success">"This day is covered."</p>
   } else {
@@ -21,7 +23,7 @@ pub view CoverByDay(days: List<DayCover>, if_short: Str, children: view()) {
   children()
   <ul class="tiles">
     for i, day in days if @shows_all or i < days_shown_at_first or day.cover is :short(_) {
-      <CoverCard title={day_text(day.date)} cover={day.cover}/>
+      <CoverCard title={day_text(day.date) + year_suffix(day.date, this_year)} cover={day.cover}/>
     }
   </ul>
   if days.size > days_shown_at_first and not @shows_all {

@@ -16,9 +16,14 @@ pub fn period_text(days: Period) -> Text {
   "{day_text(days.first)}, {days.first.year} – {last}"
 }
 
-// As in "Mar 8 and Mar 9", or "Mar 8 and 4 more days".
-pub fn some_dates_text(dates: [Date]) -> Text {
-  texts = dates.map(date => locale.date(date, :month_and_day))
+// As in ", 2028", for a date that isn't in the workplace's current year.
+pub fn year_suffix(date: Date, this_year: Int) -> Text {
+  if date.year == this_year { "" } else { ", {date.year}" }
+}
+
+// As in "Mar 8 and Mar 9", or "Mar 13, 2028 and 4 more days".
+pub fn some_dates_text(dates: [Date], this_year: Int) -> Text {
+  texts = dates.map(date => locale.date(date, :month_and_day) + year_suffix(date, this_year))
   if texts.size <= 3 { locale.list(texts) } else { "{texts[0]} and {texts.size - 1} more days" }
 }
 

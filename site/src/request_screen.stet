@@ -8,9 +8,11 @@ import ./dates { period_text, some_dates_text, working_days_text }
 import ./layout { Shell }
 import ./request_actions { RequestActions }
 import ./standing_badge { StandingBadge }
+import ../../src/calendar
 
 view RequestScreen(id: Text) at "/requests/{id}" in Shell {
   live detail = await Server.requests.detail(id)
+  live this_year = await Server.calendar.this_year()
   live summary = @detail.summary
   live title = if @detail.is_mine { "Your leave" } else { "Leave for {@summary.name}" }
 
@@ -44,12 +46,12 @@ view RequestScreen(id: Text) at "/requests/{id}" in Shell {
           "Only {if @detail.is_mine { "you" } else { @summary.name }} and the managers see this."
         </small>
       </div>
-      if not @detail.cover.is_empty() { <RequestCover detail={@detail}/> }
+      if not @detail.cover.is_empty() { <RequestCover detail={@detail} this_year={@this_year}/> }
     </div>
   </main>
 }
 
-view RequestCover(detail: Detail) {
+view RequestCover(detail: Detail, this_year: Int) {
   live if_short = if detail.summary.standing is :accepted | :under_way {
     "Something has changed since it was accepted."
   } else {
@@ -57,12 +59,13 @@ view RequestCover(detail: Detail) {
   }
 
   <div class="stack">
-    <CoverByDay days={detail.cover} if_short={@if_short}>
+    <CoverByDay days={detail.cover} this_year={this_year} if_short={@if_short}>
       for clash in detail.clashes {
+        days = some_dates_text(clash.dates, this_year)
         <p class="alert warning">
           <span>
             <a href="/requests/{clash.id}">"{clash.name}'s request"</a>
-            " is waiting too. Only one of them can be away on {some_dates_text(clash.dates)}."
+            " is waiting too. Only one of them can be away on {days}."
           </span>
         </p>
       }

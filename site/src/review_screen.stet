@@ -6,6 +6,7 @@ import ../../src/review { Queued }
 import ./book_table { BookTable }
 import ./dates { period_text, some_dates_text, working_days_text }
 import ./layout { Shell }
+import ../../src/calendar
 
 table Part | title: Str {
   waiting  | "Waiting"
@@ -14,6 +15,7 @@ table Part | title: Str {
 
 view ReviewScreen(edit show: Part = :waiting) at "/review" in Shell {
   live queue = await Server.review.queue()
+  live this_year = await Server.calendar.this_year()
 
   <title>"Requests"</title>
   <main class="flow">
@@ -34,14 +36,16 @@ view ReviewScreen(edit show: Part = :waiting) at "/review" in Shell {
         <p class="empty">"Nobody is waiting for a decision."</p>
       } else {
         <ul class="requests">
-          for queued in @queue key queued.summary.version.id { <QueueRow queued={queued}/> }
+          for queued in @queue key queued.summary.version.id {
+            <QueueRow queued={queued} this_year={@this_year}/>
+          }
         </ul>
       }
     </tabs.Panel>
   </main>
 }
 
-view QueueRow(queued: Queued) {
+view QueueRow(queued: Queued, this_year: Int) {
   live request = queued.summary
 
   <li class="card request">
@@ -62,11 +66,13 @@ view QueueRow(queued: Queued) {
         if queued.short_dates.is_empty() {
           <span class="status success">"Every day is covered"</span>
         } else {
-          <span class="status danger">"Short on {some_dates_text(queued.short_dates)}"</span>
+          <span class="status danger">
+            "Short on {some_dates_text(queued.short_dates, this_year)}"
+          </span>
         }
         for clash in queued.clashes {
           <span class="status warning">
-            "Clashes with {clash.name} on {some_dates_text(clash.dates)}"
+            "Clashes with {clash.name} on {some_dates_text(clash.dates, this_year)}"
           </span>
         }
       </div>
