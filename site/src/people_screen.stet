@@ -59,7 +59,7 @@ view NameAndEmail(person: Account) {
 }
 
 view Position(person: Account) {
-  <span class="row">
+  <span class="row" style.flex-wrap="wrap" style.row-gap="0.125rem">
     {person.role.title}
     if person.has_left {
       <span class="badge">"Has left"</span>
