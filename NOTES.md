@@ -1,7 +1,7 @@
 # Notes
 
 ## Open questions
-There are none.
+- **Should an upgrade end the invitations that have no known sender?** It doesn't, since they end when any manager next goes. So one from a manager who went before the upgrade escapes rule 10 for the rest of its week, unless it's withdrawn. Ending them at the start would also cancel real newcomers'.
 
 ## Rules that always hold
 ### Cover
