@@ -4,6 +4,7 @@ import server/scenarios { wait }
 import ./account { as_manager }
 import ./depot { Depot, ask_for, grant, march_days, open_depot }
 import ./main { play }
+import ./office { busy_office }
 import ./people { PersonDetails, id_of }
 import ./workplace
 
@@ -83,5 +84,16 @@ test "a busy day shows three names, and counts the rest" {
     tab = manager.open_tab("/?day=2027-03-09")
     expect tab.texts(css(".day :is(.name, small)")) == ["You", "ann", "bo", "+1 more"]
     expect tab.texts(css("aside strong")) == ["Manager", "ann", "bo", "cy"]
+  })
+}
+
+test "on a phone, a long name wraps and isn't cut off" {
+  set_time_limit(2m)
+  play(() => {
+    tab = busy_office().manager.open_tab("/")
+    tab.resize(360, 740)
+    long = css(".day[aria-label^='Thu, Mar 4:'] .name", text: "Dev Ramakrishnan")
+    expect not tab.overflows_horizontally(long)
+    expect tab.bounding_box(long).height > 1.5 * tab.bounding_box(css(".key .waiting")).height
   })
 }

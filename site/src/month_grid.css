@@ -47,15 +47,14 @@
 
 .name {
   padding-inline: 0.375rem;
-  overflow: hidden;
   border: 1px solid transparent;
   border-radius: 0.3rem;
   background: color-mix(in oklab, var(--ring) 16%, var(--card));
   color: var(--primary-text);
   font-size: 0.8rem;
   font-weight: 500;
-  text-overflow: ellipsis;
-  white-space: nowrap;
+  overflow-wrap: anywhere;
+  white-space: normal;
 }
 .name.waiting { border: 1px dashed var(--input); background: none; color: var(--muted-foreground) }
 
