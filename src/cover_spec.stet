@@ -16,18 +16,39 @@ pub spec fn can_take(db: State, person_id: Text, post_id: Text, weekday: Weekday
     and not person.has_left
 }
 
-// A rota has a person's id for each post that's needed, in the posts' order. Each of them can take
-// that post, and nobody does two jobs.
-pub spec fn is_rota(db: State, weekday: Weekday, rota: [Text]) -> Bool {
+// A rota has a person's id for each post that's needed, in the posts' order, or none if that post
+// is unfilled. Each of them can take that post, and nobody does two jobs.
+pub spec fn is_rota(db: State, weekday: Weekday, rota: [Text?]) -> Bool {
   needed = posts_on(db, weekday)
-  rota.size == needed.size
-    and rota.all_distinct(id => id)
-    and every i, person_id in rota { can_take(db, person_id, needed[i].0, weekday) }
+  rota.size == needed.size and every i, place in rota {
+    if place is some(person_id) {
+      can_take(db, person_id, needed[i].0, weekday) and every other in 0..i { rota[other] != place }
+    }
+  }
+}
+
+pub spec fn filled_posts(rota: [Text?]) -> List<Int> {
+  range_list(0, rota.size).filter(i => rota.get(i) is some(some(_)))
+}
+
+pub spec fn is_rota_without(db: State, weekday: Weekday, away: [Text], rota: [Text?]) -> Bool {
+  is_rota(db, weekday, rota) and every place in rota {
+    if place is some(id) { not away.has(id) }
+  }
 }
 
 pub spec fn can_do_without(db: State, weekday: Weekday, away: [Text]) -> Bool {
-  any rota: List<Text> {
-    is_rota(db, weekday, rota) and every id in rota { not away.has(id) }
+  any rota: List<Text?> {
+    is_rota_without(db, weekday, away, rota) and not rota.has(none)
+  }
+}
+
+// No rota without those people fills more posts than this one does.
+pub spec fn is_fullest(db: State, weekday: Weekday, away: [Text], rota: [Text?]) -> Bool {
+  is_rota_without(db, weekday, away, rota) and every other: List<Text?> {
+    if is_rota_without(db, weekday, away, other) {
+      filled_posts(other).size <= filled_posts(rota).size
+    }
   }
 }
 
@@ -62,11 +83,12 @@ pub spec fn is_on_leave(db: State, person_id: Text, date: Date) -> Bool {
   any request_id: Text { gives_day_off(db, request_id, person_id, date) }
 }
 
-// There's a rota for that date with nobody in it who is on accepted leave.
+// There's a rota for that date that fills every post, with nobody in it who is on accepted leave.
 pub spec fn is_covered(db: State, date: Date) -> Bool {
   any weekday: Weekday {
-    falls_on(date, weekday) and any rota: List<Text> {
-      is_rota(db, weekday, rota) and every id in rota { not is_on_leave(db, id, date) }
+    falls_on(date, weekday) and any rota: List<Text?> {
+      is_rota(db, weekday, rota)
+        and every place in rota { place is some(id) and not is_on_leave(db, id, date) }
     }
   }
 }

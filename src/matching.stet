@@ -1,4 +1,4 @@
-// Gives each post a different person, or shows why that can't be done.
+// Gives as many posts as it can a different person, and shows why the rest can't have one.
 //
 // Posts and people are numbers here, and `candidates[post]` lists the people who could take that
 // post, with the best first.
@@ -6,33 +6,33 @@
 // Posts that have fewer people between them than there are posts.
 pub data Shortage { posts: List<Int>, people: List<Int> }
 
-// An arrangement has the person for each post, in the posts' order.
-pub type Outcome = filled(arrangement: List<Int>) | short(shortages: List<Shortage>)
+// An arrangement has the person for each post, in the posts' order, or none if it's unfilled.
+pub data Outcome { arrangement: List<Int?>, shortages: List<Shortage> }
+
+pub fn Outcome.is_covered(self) -> Bool { @shortages.is_empty() }
 
 // The search only proposes an answer. Each one is checked here, and the claims rest on that check.
 pub fn fill(candidates: [List<Int>]) -> Outcome {
-  claim if result is :filled(chosen) { is_arrangement(candidates, chosen) }
-  claim if result is :short(found) {
-    found.size > 0 and every shortage in found { is_shortage(candidates, shortage) }
-  }
+  claim is_arrangement(candidates, result.arrangement)
+  claim every shortage in result.shortages { is_shortage(candidates, shortage) }
+  claim result.explains_unfilled_posts()
 
-  match search(candidates) {
-    :filled(arrangement) if fills_every_post(candidates, arrangement) => :filled(arrangement)
-    :short(shortages) if shortages.size > 0 and shortages.all(it => it.is_real(candidates)) =>
-      :short(shortages)
-    else => panic("the search for cover gave a wrong answer")
-  }
+  found = search(candidates)
+  if not found.is_right(candidates) { panic("the search for cover gave a wrong answer") }
+  found
 }
 
-// Given one arrangement, returns the people who are in every arrangement. Anyone who has no post
-// can be spared, and so can anyone whose post could be taken by someone who can be spared.
-pub fn indispensable(candidates: [List<Int>], arrangement: [Int]) -> Set<Int> {
-  var needed = Set.of(arrangement)
+// Given an arrangement that fills as many posts as can be filled, returns the people who are in
+// every such arrangement. Anyone who has no post can be spared, and so can anyone whose post could
+// be taken by someone who can be spared.
+pub fn indispensable(candidates: [List<Int>], arrangement: [Int?]) -> Set<Int> {
+  var needed = Set.of(arrangement.filter_map(place => place))
 
   // Each round but the last spares someone, so this many are enough.
   for _ in arrangement {
     size_before = needed.size
-    for post, person in arrangement {
+    for post, place in arrangement {
+      person = place else continue
       if needed.has(person) and candidates[post].any(other => not needed.has(other)) {
         needed.swap_remove(person)
       }
@@ -46,10 +46,12 @@ pub fn indispensable(candidates: [List<Int>], arrangement: [Int]) -> Set<Int> {
 
 // ## What an answer means
 
-// Each post has someone who can do it, and nobody does two jobs.
-pub spec fn is_arrangement(candidates: [List<Int>], chosen: [Int]) -> Bool {
+// Each post that's filled has someone who can do it, and nobody does two jobs.
+pub spec fn is_arrangement(candidates: [List<Int>], chosen: [Int?]) -> Bool {
   chosen.size == candidates.size and every post in 0..chosen.size {
-    candidates[post].has(chosen[post]) and every other in 0..post { chosen[other] != chosen[post] }
+    if chosen[post] is some(person) {
+      candidates[post].has(person) and every other in 0..post { chosen[other] != chosen[post] }
+    }
   }
 }
 
@@ -63,25 +65,49 @@ pub spec fn is_shortage(candidates: [List<Int>], shortage: Shortage) -> Bool {
     }
 }
 
-// Nobody is refused leave for want of a cleverer arrangement.
-pub proof fn shortage_rules_out_cover(candidates: [List<Int>], shortage: Shortage, chosen: [Int]) {
-  require is_shortage(candidates, shortage)
-  claim not is_arrangement(candidates, chosen)
+// Each unfilled post is in a shortage. Each shortage has such a post, and all of its people are on
+// its other posts, so no arrangement could fill more.
+pub spec fn Outcome.explains_unfilled_posts(self) -> Bool {
+  (every post, place in @arrangement {
+    place is not none or any shortage in @shortages { shortage.posts.has(post) }
+  })
+    and every shortage in @shortages {
+      (any post in shortage.posts { @arrangement.get(post) is some(none) })
+        and every person in shortage.people {
+          any post in shortage.posts { @arrangement.get(post) is some(some(it)) and it == person }
+        }
+    }
+}
 
-  if is_arrangement(candidates, chosen) {
-    pigeonhole(shortage.posts, post => chosen.get(post) else 0, shortage.people)
+// Nobody is refused leave for want of a cleverer arrangement.
+pub proof fn shortage_rules_out_cover(candidates: [List<Int>], shortage: Shortage, chosen: [Int?]) {
+  require is_shortage(candidates, shortage)
+  claim not is_arrangement(candidates, chosen) or chosen.has(none)
+
+  if is_arrangement(candidates, chosen) and not chosen.has(none) {
+    pigeonhole(shortage.posts, post => (chosen.get(post) else none) else 0, shortage.people)
   }
 }
 
 // ## Checking an answer
 
-fn fills_every_post(candidates: [List<Int>], arrangement: [Int]) -> Bool {
-  if arrangement.size != candidates.size { return false }
-  for post, person in arrangement {
-    if not candidates[post].has(person) { return false }
+fn Outcome.is_right(self, candidates: [List<Int>]) -> Bool {
+  if @arrangement.size != candidates.size { return false }
+  for post, place in @arrangement {
+    is_right = match place {
+      some(person) => candidates[post].has(person) and not @arrangement[..post].has(place)
+      none => @shortages.any(shortage => shortage.posts.has(post))
+    }
+
+    if not is_right { return false }
   }
 
-  has_no_repeats(arrangement)
+  @shortages.all(it => it.is_real(candidates) and it.is_used_up(@arrangement))
+}
+
+fn Shortage.is_used_up(self, arrangement: [Int?]) -> Bool {
+  @posts.any(post => arrangement[post] is none)
+    and @people.all(person => @posts.any(post => arrangement[post] == person))
 }
 
 fn Shortage.is_real(self, candidates: [List<Int>]) -> Bool {
@@ -114,8 +140,9 @@ fn search(candidates: [List<Int>]) -> Outcome {
     add_shortage(edit shortages, Shortage { posts, people: asked.keys() })
   }
 
-  if not shortages.is_empty() { return :short(shortages) }
-  :filled(post_of.keys().sorted_by(person => post_of[person]))
+  var arrangement = List<Int?>.filled(candidates.size, none)
+  for person, post in post_of { arrangement[post] = person }
+  Outcome { arrangement, shortages }
 }
 
 // Fills a post with someone who is free, or else with someone whose own post can be filled in turn.

@@ -87,6 +87,6 @@ test "an invited person gives cover until their invitation is withdrawn" with sc
     tab.click("Withdraw invitation")
     tab.click("Withdraw it")
     expect tab.texts(css(".person strong")) == ["Manager"]
-    expect manager.send(Server.staffing.overview()).week[0].cover is :short(_)
+    expect manager.send(Server.staffing.overview()).week[0].cover is :short(_, _)
   })
 }

@@ -21,7 +21,8 @@ test "an employee sees each day's cover as they choose their days, and then asks
     expect tab.has_text(css(".alert"), "Cover is short on Mar 8.")
     expect tab.texts(css(".cover h3")) == ["Fri, Mar 5", "Mon, Mar 8"]
     expect tab.texts(css(".cover .badge")) == ["Covered", "Short"]
-    expect tab.texts(css(".cover dd")) == ["cy", "bo"]
+    expect tab.texts(css(".cover:not(.short) dd")) == ["cy", "bo"]
+    expect tab.texts(css(".cover.short :is(dt, dd)")) == ["Reception", "cy"]
     expect tab.texts(css(".gap > *")) == [
       "Reception and Dispatch need 2 people, and have only cy between them.",
       "Away: ann and bo",

@@ -2,8 +2,9 @@
 part proofs/team
 
 import ../share/week { Weekday }
-import ./cover_spec { can_do_without, is_rota, posts_on }
+import ./cover_spec { can_do_without, is_fullest, is_rota_without, posts_on }
 import ./matching { Outcome, Shortage }
+import ./proofs/rotas
 import ./state { Person, Post, State }
 
 pub data Placement { post: Text, person: Text }
@@ -17,7 +18,8 @@ pub data Gap {
   not_working: List<Text>,
 }
 
-pub type Cover = covered(List<Placement>) | short(List<Gap>)
+// A short day's placements fill as many of its posts as can be filled.
+pub type Cover = covered(List<Placement>) | short(gaps: List<Gap>, placements: List<Placement>)
 
 data Worker { id: Text, person: Person }
 
@@ -78,7 +80,7 @@ pub fn Team.is_covered(self, weekday: Weekday, away: [Text]) -> Bool {
     if @is_from(db) { result == can_do_without(db, weekday, away) }
   }
 
-  @fill(weekday, away) is :filled(_)
+  @fill(weekday, away).is_covered()
 }
 
 // Whether a day that's covered would be short without this person too.
@@ -89,8 +91,9 @@ pub fn Team.depends_on(self, person_id: Text, weekday: Weekday, away: [Text]) ->
 // The ids of the people whom a day can't do without, or none if it's short already.
 pub fn Team.indispensable(self, weekday: Weekday, away: [Text]) -> List<Text>? {
   candidates = @candidates(weekday, away)
-  :filled(arrangement) = matching.fill(candidates) else return none
-  matching.indispensable(candidates, arrangement).map(at => @workers[at].id)
+  outcome = matching.fill(candidates)
+  if not outcome.is_covered() { return none }
+  matching.indispensable(candidates, outcome.arrangement).map(at => @workers[at].id)
 }
 
 pub fn Team.cover(self, weekday: Weekday, away: [Text]) -> Cover {
@@ -100,33 +103,37 @@ pub fn Team.cover(self, weekday: Weekday, away: [Text]) -> Cover {
   }
 
   claim every db: State {
-    if @is_from(db) and result is :covered(shown) { names_a_rota(shown, db, weekday, away) }
-  } by {
-    if @fill(weekday, away) is :filled(chosen) and result is :covered(shown) {
-      placements_name_rota(self, db, weekday, away, chosen, shown)
+    if @is_from(db) and result is :covered(shown) | :short(_, shown) {
+      names_fullest_rota(shown, db, weekday, away)
     }
   }
 
-  claim if result is :short(gaps) {
+  claim if result is :short(gaps, _) {
     gaps.size > 0 and every gap in gaps { gap.people.size < gap.posts.size }
   }
 
-  jobs = @jobs_on(weekday)
-  match @fill(weekday, away) {
-    :filled(arrangement) => :covered(List.filled_by(jobs.size, i => Placement {
-      post: jobs[i].post.name,
-      person: @workers[arrangement[i]].person.name,
-    }))
-    :short(shortages) => :short(shortages.map(shortage => @explain(shortage, jobs, weekday)))
-  }
+  (jobs, outcome) = (@jobs_on(weekday), @fill(weekday, away))
+  placements = @placements(jobs, outcome.arrangement)
+  if outcome.is_covered() { return :covered(placements) }
+  :short(outcome.shortages.map(shortage => @explain(shortage, jobs, weekday)), placements)
 }
 
-// These are the saved names of a rota's posts and people, and none of them is away.
-spec fn names_a_rota(shown: [Placement], db: State, weekday: Weekday, away: [Text]) -> Bool {
-  any rota: List<Text> {
-    is_rota(db, weekday, rota) and shown.size == rota.size and every i, person_id in rota {
-      not away.has(person_id)
-        and shown[i].post == posts_on(db, weekday)[i].1.name
+fn Team.placements(self, jobs: [Job], arrangement: [Int?]) -> List<Placement> {
+  filled = List.filled_by(jobs.size, i => i).filter(i => arrangement[i] is not none)
+  filled.map(i => Placement {
+    post: jobs[i].post.name,
+    person: @workers[arrangement[i] else panic("it's filled")].person.name,
+  })
+}
+
+// These are the saved names of a rota's filled posts and their people. None of them is away, and no
+// such rota fills more posts.
+spec fn names_fullest_rota(shown: [Placement], db: State, weekday: Weekday, away: [Text]) -> Bool {
+  any rota: List<Text?> {
+    filled = cover_spec.filled_posts(rota)
+    is_fullest(db, weekday, away, rota) and shown.size == filled.size and every i, post in filled {
+      shown[i].post == posts_on(db, weekday)[post].1.name
+        and rota[post] is some(person_id)
         and db.people.row(person_id) is some(person)
         and shown[i].person == person.name
     }
@@ -139,9 +146,9 @@ fn Team.jobs_on(self, weekday: Weekday) -> List<Job> {
 
 fn Team.fill(self, weekday: Weekday, away: [Text]) -> Outcome {
   // Nobody is counted on for a post that they can't do, or on a day when they aren't there.
-  claim if result is :filled(chosen) {
-    chosen.size == @jobs_on(weekday).size and every i, job in @jobs_on(weekday) {
-      @workers.get(chosen[i]) is some(worker)
+  claim result.arrangement.size == @jobs_on(weekday).size and every i, job in @jobs_on(weekday) {
+    if result.arrangement[i] is some(at) {
+      @workers.get(at) is some(worker)
         and worker.person.post_ids.has(job.id)
         and worker.person.workdays.has(weekday)
         and not worker.person.has_left
@@ -150,15 +157,13 @@ fn Team.fill(self, weekday: Weekday, away: [Text]) -> Outcome {
   }
 
   // Nobody who is at work and could take one of the short posts is overlooked.
-  claim if result is :short(found) {
-    every shortage in found {
-      every post in shortage.posts {
-        every at, worker in @workers {
-          shortage.people.has(at)
-            or not worker.person.post_ids.has(@jobs_on(weekday)[post].id)
-            or not worker.person.workdays.has(weekday)
-            or away.has(worker.id)
-        }
+  claim every shortage in result.shortages {
+    every post in shortage.posts {
+      every at, worker in @workers {
+        shortage.people.has(at)
+          or not worker.person.post_ids.has(@jobs_on(weekday)[post].id)
+          or not worker.person.workdays.has(weekday)
+          or away.has(worker.id)
       }
     }
   }

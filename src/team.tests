@@ -34,7 +34,8 @@ test "a gap names the posts, who is left for them, and who could have helped" {
     not_working: ["di"],
   }
 
-  expect Team(depot()).cover(:monday, ["cy", "bo"]) == :short([gap])
+  expect Team(depot()).cover(:monday, ["cy", "bo"])
+    == :short([gap], [Placement { post: "Reception", person: "ann" }])
 }
 
 test "a part-timer gives cover only on their own days" {
@@ -50,6 +51,8 @@ test "a post needs someone only on its own days" {
 test "someone who has left gives no cover" {
   var db = depot()
   _ = db.people.update("ann", person => { person.has_left = true })
-  expect Team(db).cover(:friday, [])
-    == :short([Gap { posts: ["Banking"], people: [], on_leave: [], not_working: [] }])
+  expect Team(db).cover(:friday, []) == :short(
+    [Gap { posts: ["Banking"], people: [], on_leave: [], not_working: [] }],
+    [Placement { post: "Reception", person: "bo" }, Placement { post: "Dispatch", person: "cy" }],
+  )
 }

@@ -1,14 +1,14 @@
-// A day's arrangement, or the posts that have too few people between them.
+// A day's arrangement, and any posts that have too few people between them.
 import locale
 import ../../src/outlook { DayCover }
-import ../../src/team { Cover, Gap }
+import ../../src/team { Cover, Gap, Placement }
 import ./dates { day_text, some_dates_text, year_suffix }
 
 const days_shown_at_first = 10
 
 // A long run of days is folded, but a day that's short always shows.
 pub view CoverByDay(days: List<DayCover>, this_year: Int, if_short: Str, children: view()) {
-  live short_dates = days.filter(day => day.cover is :short(_)).map(day => day.date)
+  live short_dates = days.filter(day => day.cover is :short(_, _)).map(day => day.date)
   var shows_all = false
 
   if not @short_dates.is_empty() {
@@ -22,7 +22,7 @@ pub view CoverByDay(days: List<DayCover>, this_year: Int, if_short: Str, childre
   }
   children()
   <ul class="tiles">
-    for i, day in days if @shows_all or i < days_shown_at_first or day.cover is :short(_) {
+    for i, day in days if @shows_all or i < days_shown_at_first or day.cover is :short(_, _) {
       <CoverCard title={day_text(day.date) + year_suffix(day.date, this_year)} cover={day.cover}/>
     }
   </ul>
@@ -32,7 +32,7 @@ pub view CoverByDay(days: List<DayCover>, this_year: Int, if_short: Str, childre
 }
 
 pub view CoverCard(title: Str, cover: Cover) {
-  <li class="card cover" class.short={cover is :short(_)}>
+  <li class="card cover" class.short={cover is :short(_, _)}>
     <header><h3>{title}</h3><CoverBadge cover={cover}/></header>
     <CoverDetail cover={cover}/>
   </li>
@@ -41,24 +41,27 @@ pub view CoverCard(title: Str, cover: Cover) {
 pub view CoverBadge(cover: Cover) {
   match cover {
     :covered(_) => <span class="badge success">"Covered"</span>
-    :short(_) => <span class="badge danger">"Short"</span>
+    :short(_, _) => <span class="badge danger">"Short"</span>
   }
 }
 
 pub view CoverDetail(cover: Cover) {
   match cover {
     :covered([]) => <p class="muted">"No posts have to be filled."</p>
-    :covered(placements) => {
-      <dl class="arrangement">
-        for placement in placements key placement.post {
-          <div><dt>{placement.post}</dt><dd>{placement.person}</dd></div>
-        }
-      </dl>
-    }
-    :short(gaps) => {
+    :covered(placements) => <Arrangement placements={placements}/>
+    :short(gaps, placements) => {
       for i, gap in gaps key i { <GapDetail gap={gap}/> }
+      if not placements.is_empty() { <Arrangement placements={placements}/> }
     }
   }
+}
+
+view Arrangement(placements: List<Placement>) {
+  <dl class="arrangement">
+    for placement in placements key placement.post {
+      <div><dt>{placement.post}</dt><dd>{placement.person}</dd></div>
+    }
+  </dl>
 }
 
 view GapDetail(gap: Gap) {

@@ -36,7 +36,7 @@ fn verdict(state: DayState) -> Str {
   match state {
     :closed(_) => "closed"
     :past => "past"
-    :open(:short(_), _) => "short"
+    :open(:short(_, _), _) => "short"
     :open(_, true) => "needs you"
     :open(_, false) => "covered"
   }
@@ -47,7 +47,7 @@ view DayButton(day: Day, ...button) {
 
   <button
     class="plain day"
-    class.short={day.state is :open(:short(_), _)}
+    class.short={day.state is :open(:short(_, _), _)}
     class.quiet={day.state is :closed(_) | :past}
     style.grid-column-start="{day.date.weekday()}"
     aria-label="{day_text(day.date)}: {verdict(day.state)}"
@@ -56,7 +56,7 @@ view DayButton(day: Day, ...button) {
     <span class="top">
       <span class="date">"{day.date.day}"</span>
       match day.state {
-        :open(:short(_), _) => <Icon name={icons.triangle_alert} class="danger"/>
+        :open(:short(_, _), _) => <Icon name={icons.triangle_alert} class="danger"/>
         :open(_, true) => <Icon name={icons.pin} class="warning"/>
         :open(_, false) => <Icon name={icons.check} class="success"/>
         :closed(_) | :past => {}

@@ -11,7 +11,7 @@ import ./form_parts { Field, FormButtons }
 
 pub view RequestActions(detail: Detail) {
   live decision = calls.deciding_on(detail.summary.version)
-  live is_short = detail.cover.any(day => day.cover is :short(_))
+  live is_short = detail.cover.any(day => day.cover is :short(_, _))
   live days = detail.summary.days
   var is_returning = false
   var is_shortening = false
