@@ -3,11 +3,11 @@ import time { Date }
 import ../share/period { Period }
 import ../share/week { Weekday }
 import ./cover_spec {
-  can_do_without, falls_on, is_covered, is_covered_throughout, is_on_leave, is_open, is_working_day,
+  falls_on, is_on_leave, is_open, is_spare, is_spare_throughout, is_working_day,
 }
 import ./request { Request }
 import ./state { State }
-import ./team { Team }
+import ./team { Effect, Team }
 
 // A day when the workplace is open. `away` has the ids of the people on accepted leave.
 pub data OpenDay { date: Date, weekday: Weekday, away: List<Text> }
@@ -89,29 +89,22 @@ pub fn working_dates(db: State, person_id: Str, days: Period) -> List<Date> {
   days.dates().filter(date => works_on(db, person_id, date))
 }
 
-// The first of someone's working days in a period that isn't covered, counting only accepted leave.
-pub fn first_short_day(db: State, person_id: Str, days: Period) -> Date? {
-  claim if result is none { is_covered_throughout(db, person_id, days) }
-  claim if result is some(date) {
+// The first of someone's working days in a period on which fewer posts can be filled without them.
+pub fn first_blocked_day(db: State, person_id: Str, days: Period) -> (Date, Effect)? {
+  claim if result is none { is_spare_throughout(db, person_id, days) }
+  claim if result is some((date, _)) {
     days.first <= date <= days.last
       and is_working_day(db, person_id, date)
-      and not is_covered(db, date)
+      and not is_spare(db, person_id, date)
   }
 
   team = Team(db)
-  working_days = open_days(db, working_dates(db, person_id, days))
-  prove every day in working_days {
-    is_covered(db, day.date) == can_do_without(db, day.weekday, day.away)
-  } by {
-    open_day_decides_cover(db, day)
+  for day in open_days(db, working_dates(db, person_id, days)) {
+    effect = team.effect_of(person_id, day.weekday, day.away)
+    if effect.blocks() { return (day.date, effect) }
   }
 
-  working_days.first_where(day => not team.is_covered(day.weekday, day.away))?.date
-}
-
-proof fn open_day_decides_cover(db: State, day: OpenDay) {
-  require day.is_from(db)
-  claim is_covered(db, day.date) == can_do_without(db, day.weekday, day.away)
+  none
 }
 
 // Whether the person has a waiting or accepted request for any of these days, other than

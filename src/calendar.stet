@@ -12,7 +12,7 @@ import ./team { Cover, Team }
 pub data Absence { name: Text, is_me: Bool, request_id: Text? }
 
 // A past day has no cover, since the posts and ticks may have changed. `needs_me` means that the
-// day would be short if the user were away too.
+// user's leave would be refused for that day.
 pub type DayState = closed(name: Text) | past | open(cover: Cover, needs_me: Bool)
 
 pub data Day { key date: Date, state: DayState, away: List<Absence>, waiting: List<Absence> }
@@ -45,7 +45,8 @@ export query month(user: User, db: State, now: Now, chosen: YearMonth?) -> Month
 fn state_of(db: State, team: Team, user: User, date: Date, today: Date, away: [Text]) -> DayState {
   weekday = db.open_weekday(date) else return :closed(db.closed_days.get(date) else "Weekend")
   if date < today { return :past }
-  :open(team.cover(weekday, away), team.depends_on(user.id, weekday, away))
+  needs_me = not away.has(user.id) and team.effect_of(user.id, weekday, away).blocks()
+  :open(team.cover(weekday, away), needs_me)
 }
 
 // This leaves out anyone who has left, or who wouldn't have been at work that day anyway.

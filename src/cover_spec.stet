@@ -93,23 +93,42 @@ pub spec fn is_covered(db: State, date: Date) -> Bool {
   }
 }
 
-pub spec fn is_covered_throughout(db: State, person_id: Str, days: Period) -> Bool {
-  opaque
-  every date: Date {
-    if days.first <= date <= days.last and is_working_day(db, person_id, date) {
-      is_covered(db, date)
+// As many posts can be filled on that date without this person as with them. Only other people's
+// being away counts, so a rota "with them" may have them in it whatever the book says.
+pub spec fn is_spare(db: State, person_id: Text, date: Date) -> Bool {
+  every weekday: Weekday {
+    every rota: List<Text?> {
+      if falls_on(date, weekday) and is_rota(db, weekday, rota) and every place in rota {
+        if place is some(id) { id == person_id or not is_on_leave(db, id, date) }
+      } {
+        any other: List<Text?> {
+          is_rota(db, weekday, other)
+            and filled_posts(other).size >= filled_posts(rota).size
+            and every place in other {
+              if place is some(id) { id != person_id and not is_on_leave(db, id, date) }
+            }
+        }
+      }
     }
   }
 }
 
-// If a request gives someone a working day off that it didn't give them before, that day is
-// covered.
-pub spec fn new_leave_is_covered(before: State, after: State) -> Bool {
+pub spec fn is_spare_throughout(db: State, person_id: Text, days: Period) -> Bool {
+  opaque
+  every date: Date {
+    if days.first <= date <= days.last and is_working_day(db, person_id, date) {
+      is_spare(db, person_id, date)
+    }
+  }
+}
+
+// If a request gives someone a working day off that it didn't give them before, they can be spared.
+pub spec fn new_leave_is_spared(before: State, after: State) -> Bool {
   every id: Text {
     if after.requests.row(id)?.person_id is some(person_id) {
       every date: Date {
         if gives_day_off(after, id, person_id, date) and is_working_day(after, person_id, date) {
-          gives_day_off(before, id, person_id, date) or is_covered(after, date)
+          gives_day_off(before, id, person_id, date) or is_spare(after, person_id, date)
         }
       }
     }
@@ -119,7 +138,7 @@ pub spec fn new_leave_is_covered(before: State, after: State) -> Bool {
 // The harm that the rule is there to stop. Whatever is done to the requests, an open day that could
 // be covered still can, so only a change to the posts or the people can make it short.
 pub proof fn leave_makes_no_day_short(before: State, after: State, date: Date) {
-  require new_leave_is_covered(before, after)
+  require new_leave_is_spared(before, after)
   require identical(after.people, before.people) and identical(after.posts, before.posts)
   claim if is_open(after, date) and is_covered(before, date) { is_covered(after, date) }
 }

@@ -125,7 +125,7 @@ export mutation accept(user: User, edit db: State, edit tx: Tx, seen: Seen<Versi
       and user.role >= Role.manager.rank
       and is_waiting_as_seen(old db, asked, seen.value, (old db).today((old tx).now)) {
     days = seen.value.days_left else asked.days
-    succeeds == cover_spec.is_covered_throughout(db, asked.person_id, days)
+    succeeds == cover_spec.is_spare_throughout(db, asked.person_id, days)
   }
 
   (id, today) = (seen.value.id, db.today(tx.now))
@@ -135,9 +135,14 @@ export mutation accept(user: User, edit db: State, edit tx: Tx, seen: Seen<Versi
   seen.check_unchanged(Version(db, id, saved, today))
   days = days_to_decide(saved, today)
   record(edit db, edit tx, id, Request { ..saved, days, status: :accepted }, :accepted)
-  if book.first_short_day(db, saved.person_id, days) is some(date) {
-    day = in_words(date, today.year)
-    fail calls.invalid("This can't be accepted, since {day} wouldn't be covered.")
+  if book.first_blocked_day(db, saved.person_id, days) is some((date, effect)) {
+    harm = if effect is :worsens {
+      "would have another post unfilled"
+    } else {
+      "wouldn't be covered"
+    }
+
+    fail calls.invalid("This can't be accepted, since {in_words(date, today.year)} {harm}.")
   }
 }
 

@@ -139,16 +139,17 @@ test "requests that share only a weekend and a closed day don't clash" {
 
 test "a day can be reopened though that breaks its cover, and it's then flagged" {
   play(() => {
-    Depot { manager, ann, bo, .. } = open_depot()
+    Depot { manager, ann, bo, cy } = open_depot()
     manager.send(Server.workplace.close("Fair", march_days(8, 8)))
     grant(manager, ann, ask_for(ann, 5, 8))
     grant(manager, bo, ask_for(bo, 8, 9))
     manager.send(Server.workplace.reopen(march(8)))
     expect manager.send(Server.review.broken_dates()) == [march(8)]
 
-    // There's no override, though the manager has no ticks and couldn't have helped.
-    expect refusal_of(manager, Server.leave.accept(version_of(manager, ask_for(manager, 8, 8))))
-      == "This can't be accepted, since Monday, March 8 wouldn't be covered."
+    // The manager has no ticks and couldn't have helped, but Cy fills one of the posts.
+    grant(manager, manager, ask_for(manager, 8, 8))
+    expect refusal_of(manager, Server.leave.accept(version_of(cy, ask_for(cy, 8, 8))))
+      == "This can't be accepted, since Monday, March 8 would have another post unfilled."
   })
 }
 

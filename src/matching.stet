@@ -11,6 +11,8 @@ pub data Outcome { arrangement: List<Int?>, shortages: List<Shortage> }
 
 pub fn Outcome.is_covered(self) -> Bool { @shortages.is_empty() }
 
+pub fn Outcome.filled(self) -> Int { @arrangement.count(place => place is not none) }
+
 // The search only proposes an answer. Each one is checked here, and the claims rest on that check.
 pub fn fill(candidates: [List<Int>]) -> Outcome {
   claim is_arrangement(candidates, result.arrangement)

@@ -10,10 +10,12 @@ import ./calendar
 import ./depot { add_post, march, march_days, post_named }
 import ./leave { Asking }
 import ./main { play }
+import ./outlook { DayCover }
 import ./people { PersonDetails, id_of, invited }
 import ./posts { Tick }
 import ./requests
 import ./review
+import ./team { Cover }
 import ./workplace
 
 // ## The model, in which a person is a position in `names`, and a day is one of March's
@@ -48,12 +50,29 @@ fn Model.is_on_leave(self, person: Int, day: Int) -> Bool {
   @entries.any(it => it.is_accepted and it.person == person and it.has(day))
 }
 
-fn Model.is_covered(self, day: Int, also_away: [Int]) -> Bool {
-  present = [0, 1, 2, 3].filter(it => {
+// The most posts that can be filled by these people.
+fn Model.most_filled(self, present: [Int]) -> Int {
+  if present.any(a => present.any(b => a != b and @ticks[0].has(a) and @ticks[1].has(b))) {
+    return 2
+  }
+
+  if present.any(it => @ticks[0].has(it) or @ticks[1].has(it)) { 1 } else { 0 }
+}
+
+fn Model.at_work(self, day: Int, also_away: [Int]) -> List<Int> {
+  [0, 1, 2, 3].filter(it => {
     @works(it, day) and not (@left.has(it) or @is_on_leave(it, day) or also_away.has(it))
   })
+}
 
-  present.any(a => present.any(b => a != b and @ticks[0].has(a) and @ticks[1].has(b)))
+fn Model.is_covered(self, day: Int, also_away: [Int]) -> Bool {
+  @most_filled(@at_work(day, also_away)) == 2
+}
+
+// Whether this person's leave would be refused for one of their working days.
+fn Model.blocks(self, day: Int, person: Int, also_away: [Int]) -> Bool {
+  others = @at_work(day, also_away + [person])
+  @most_filled(others) < @most_filled(others + [person])
 }
 
 // This leaves out the days that have passed.
@@ -61,17 +80,40 @@ fn Model.days_off(self, entry: Entry) -> List<Int> {
   weekdays.filter(day => day >= @today and entry.has(day) and @works(entry.person, day))
 }
 
-fn Model.short_days(self, entry: Entry) -> List<Int> {
-  @days_off(entry).filter(day => not @is_covered(day, [entry.person]))
+fn Model.blocking_days(self, entry: Entry) -> List<Int> {
+  @days_off(entry).filter(day => @blocks(day, entry.person, []))
 }
 
+fn Model.short_anyway_days(self, entry: Entry) -> List<Int> {
+  @days_off(entry)
+    .filter(day => not @is_covered(day, [entry.person]) and not @blocks(day, entry.person, []))
+}
+
+// Either could be accepted for these days, but then the other couldn't.
 fn Model.clashing_days(self, one: Entry, other: Entry) -> List<Int> {
   @days_off(one).filter(day => {
-    other.has(day)
-      and @is_covered(day, [one.person])
-      and @is_covered(day, [other.person])
-      and not @is_covered(day, [one.person, other.person])
+    @days_off(other).has(day)
+      and not @blocks(day, one.person, [])
+      and not @blocks(day, other.person, [])
+      and (@blocks(day, one.person, [other.person]) or @blocks(day, other.person, [one.person]))
   })
+}
+
+fn Model.expect_same_cover(self, shown: Cover, day: Int, also_away: [Int]) {
+  present = @at_work(day, also_away)
+  placements = match shown {
+    :covered(placements) | :short(_, placements) => placements
+  }
+
+  expect (shown is :covered(_)) == @is_covered(day, also_away)
+  expect placements.size == @most_filled(present)
+  expect placements.all(it => present.any(person => names[person] == it.person))
+}
+
+fn Model.expect_same_outlook(self, shown: [DayCover], entry: Entry) {
+  expect shown.map(it => (Int(it.date.day), it.blocks))
+    == @days_off(entry).map(day => (day, @blocks(day, entry.person, [])))
+  for it in shown { @expect_same_cover(it.cover, it.date.day, [entry.person]) }
 }
 
 fn Model.has_lapsed(self, entry: Entry) -> Bool {
@@ -98,23 +140,23 @@ fn Model.ask(edit self, client: TestClient, person: Int, first: Int, last: Int) 
   } else if first < @today or has_asked or @days_off(entry).is_empty() {
     expect client.send(asking) fails e and e.kind is :invalid
   } else {
-    preview = client.send(Server.requests.preview(days, none))
-    expect preview.map(it => (Int(it.date.day), it.cover is :covered(_)))
-      == @days_off(entry).map(day => (day, @is_covered(day, [person])))
+    @expect_same_outlook(client.send(Server.requests.preview(days, none)), entry)
     @entries.push(Entry { ..entry, id: client.send(asking) })
   }
 }
 
 fn Model.decide(edit self, manager: TestClient, entry: Entry) {
   seen = Seen.of(manager.send(Server.requests.detail(entry.id)).summary.version)
-  is_safe = @short_days(entry).is_empty()
+  blocked = @blocking_days(entry).first()
   @entries.retain(it => it.id != entry.id)
-  if is_safe {
+  if blocked is some(day) {
+    is_covered_with_them = @most_filled(@at_work(day, [entry.person]) + [entry.person]) == 2
+    harm = if is_covered_with_them { "wouldn't be covered" } else { "would have another post" }
+    expect manager.post_call(Server.leave.accept(seen)).contains("March {day} {harm}")
+    manager.send(Server.leave.send_back(seen, "There's no cover."))
+  } else {
     manager.send(Server.leave.accept(seen))
     @entries.push(Entry { ..entry, first: max(entry.first, @today), is_accepted: true })
-  } else {
-    expect manager.post_call(Server.leave.accept(seen)).contains("wouldn't be covered")
-    manager.send(Server.leave.send_back(seen, "There's no cover."))
   }
 }
 
@@ -157,14 +199,14 @@ fn Model.expect_same_screens(self, manager: TestClient) {
   (queue, waiting) = (manager.send(Server.review.queue()), @waiting())
   expect queue.map(it => it.summary.version.id) == waiting.map(it => it.id)
   for i, entry in waiting {
-    expect queue[i].short_dates == @short_days(entry).map(march)
+    expect queue[i].blocking_dates == @blocking_days(entry).map(march)
+    expect queue[i].short_anyway_dates == @short_anyway_days(entry).map(march)
     clashes = waiting.map(other => (other.id, @clashing_days(entry, other).map(march)))
     expect queue[i].clashes.map(it => (it.id, it.dates)) == clashes.filter(it => it.1.size > 0)
 
     detail = manager.send(Server.requests.detail(entry.id))
     expect detail.clashes == queue[i].clashes
-    expect detail.cover.map(it => (Int(it.date.day), it.cover is :covered(_)))
-      == @days_off(entry).map(day => (day, @is_covered(day, [entry.person])))
+    @expect_same_outlook(detail.cover, entry)
   }
 
   expect manager.send(Server.review.broken_dates()) == @broken_days().map(march)
@@ -176,9 +218,20 @@ fn Model.expect_same_screens(self, manager: TestClient) {
       [0, 1, 2, 3].filter(it => @is_on_leave(it, day) and @works(it, day) and not @left.has(it))
     expect shown.away.map(it => it.name) == away.map(it => names[it])
     if shown.state is :open(cover, _) {
-      expect not @closed.has(day) and (cover is :covered(_)) == @is_covered(day, [])
+      expect not @closed.has(day)
+      @expect_same_cover(cover, day, [])
     } else {
       expect if shown.state is :past { day < @today } else { @closed.has(day) }
+    }
+  }
+}
+
+fn Model.expect_same_needs(self, client: TestClient, person: Int) {
+  for shown in client.send(Server.calendar.month(none)).days {
+    day = shown.date.day
+    if weekdays.has(day) and shown.state is :open(_, needs_me) {
+      expect needs_me
+        == (@works(person, day) and not @is_on_leave(person, day) and @blocks(day, person, []))
     }
   }
 }
@@ -208,6 +261,7 @@ test "the server's decisions and screens agree with a plain model" with scenario
       }
 
       model.expect_same_screens(manager)
+      if not model.left.has(person) { model.expect_same_needs(clients[person], person) }
     }
   })
 }

@@ -3,9 +3,10 @@ import time { Date }
 import ../share/period { Period }
 import ./book { OpenDay }
 import ./state { State }
-import ./team { Cover, Team }
+import ./team { Cover, Effect, Team }
 
-pub data DayCover { key date: Date, cover: Cover }
+// A day that's short, but doesn't block the leave, is short anyway.
+pub data DayCover { key date: Date, cover: Cover, blocks: Bool }
 
 // Someone's working days in a period.
 pub type Outlook { person_id: Text, days: List<OpenDay> }
@@ -16,26 +17,26 @@ pub fn Outlook.new(db: State, person_id: Str, period: Period) -> Outlook {
 
 // Each day's cover, with this person away.
 pub fn Outlook.cover(self, team: Team) -> List<DayCover> {
-  @days.map(day => DayCover {
-    date: day.date,
-    cover: team.cover(day.weekday, day.away + [@person_id]),
+  @days.map(day => {
+    cover = team.cover(day.weekday, day.away + [@person_id])
+    blocks = cover is :short(_, _) and team.effect_of(@person_id, day.weekday, day.away).blocks()
+    DayCover { date: day.date, cover, blocks }
   })
 }
 
-pub fn Outlook.short_dates(self, team: Team) -> List<Date> {
-  short = @days.filter(day => not team.is_covered(day.weekday, day.away + [@person_id]))
-  short.map(day => day.date)
+pub fn Outlook.effects(self, team: Team) -> List<(Date, Effect)> {
+  @days.map(day => (day.date, team.effect_of(@person_id, day.weekday, day.away)))
 }
 
 // By a colleague's id, the dates on which either they or this person could be away, but not both.
-// Finding everyone at once saves a search for each pair of requests.
+// Those are the colleagues who are needed only once this person is away, and there are none if this
+// person is needed anyway. Finding everyone at once saves a search for each pair of requests.
 pub fn Outlook.clashing_dates(self, team: Team) -> Map<Text, List<Date>> {
   var dates = Map<Text, List<Date>>()
   for day in @days {
-    needed = team.indispensable(day.weekday, day.away + [@person_id]) else continue
+    needed = team.indispensable(day.weekday, day.away + [@person_id])
     if needed.is_empty() { continue }
     needed_anyway = team.indispensable(day.weekday, day.away)
-      else panic("one more person at work can't make a day short")
     for id in needed {
       if not needed_anyway.has(id) { dates.get_or_insert(id, []).push(day.date) }
     }

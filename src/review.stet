@@ -9,7 +9,12 @@ import ./standing { days_to_decide }
 import ./state { State }
 import ./team { Team }
 
-pub data Queued { summary: Summary, short_dates: List<Date>, clashes: List<Clash> }
+pub data Queued {
+  summary: Summary,
+  blocking_dates: List<Date>,
+  short_anyway_dates: List<Date>,
+  clashes: List<Clash>,
+}
 
 export query waiting_count(manager: Staff, db: State, now: Now) -> Int {
   access.waiting_requests(db, User.of_staff(manager), db.today(now)).size
@@ -21,9 +26,13 @@ export query queue(manager: Staff, db: State, now: Now) -> List<Queued> {
   waiting = access.waiting_requests(db, user, today)
   waiting.map(((id, saved)) => {
     asked = Outlook(db, saved.person_id, days_to_decide(saved, today))
+    effects = asked.effects(team)
     Queued {
       summary: summarize(db, user, id, saved, today),
-      short_dates: asked.short_dates(team),
+      blocking_dates: effects.filter(((_, effect)) => effect.blocks()).map(((date, _)) => date),
+      short_anyway_dates: effects
+        .filter(((_, effect)) => effect is :short_anyway)
+        .map(((date, _)) => date),
       clashes: clashes_with(db, team, asked, waiting),
     }
   })

@@ -34,11 +34,11 @@ fn grants_leave(was: Request?, request: Request) -> Bool {
   request.status is :accepted and not had_it
 }
 
-pub fn stays_covered(before: State, after: State) -> Bool {
+pub fn leaves_posts_filled(before: State, after: State) -> Bool {
   after.requests.all_changes(before.requests, (_, was, saved) => {
     request = saved else return true
     not grants_leave(was, request)
-      or book.first_short_day(after, request.person_id, request.days) is none
+      or book.first_blocked_day(after, request.person_id, request.days) is none
   })
 }
 

@@ -91,16 +91,17 @@ test "nobody is given a name that someone else has" {
   }
 }
 
-test "leave is accepted only if its days stay covered" {
+test "leave is accepted only if it leaves no more posts unfilled" {
   expect may_save("mo", "bos", leave("bo", 11, 12, :accepted))
 
   var before = sample_state()
   (first, last) = each((10, 12), (3, 8), (9, 9))
   before.requests.put("bos", leave("bo", first, last, :waiting))
+  if each(false, true) { before.posts.insert("stores", Post { name: "Stores" }) }
   var after = copy before, tx = saved_state.fake_tx("mo", Moment.epoch(), Role.manager.rank)
   after.requests.put("bos", leave("bo", first, last, :accepted))
   saved_state.run_rules(before, after, edit tx)
-  expect tx.broken_rule is some(rule) and "{rule}".contains("stay covered")
+  expect tx.broken_rule is some(rule) and "{rule}".contains("posts unfilled")
 }
 
 test "accepted leave that's handed to someone else needs cover again" {
@@ -108,7 +109,7 @@ test "accepted leave that's handed to someone else needs cover again" {
   before.requests.put("spare", leave("mo", 8, 8, :accepted))
   var after = copy before
   after.requests.put("spare", leave("bo", 8, 8, :accepted))
-  expect not stays_covered(before, after)
+  expect not leaves_posts_filled(before, after)
 }
 
 test "only a manager accepts or returns a request" {

@@ -82,14 +82,14 @@ pub State is saved_state.Stored {
     is_manager = tx.role >= Role.manager.rank
 
     kept_cover = tx.keeps_rule(
-      "leave is accepted only if its days stay covered",
-      rules.stays_covered(before, after),
+      "leave is accepted only if it leaves no more posts unfilled",
+      rules.leaves_posts_filled(before, after),
     )
     proved require kept_cover
 
     // That rule and `leave.accept` share a check. This says what the check is for, without it.
     if not tx.skips_proof {
-      proved require cover_spec.new_leave_is_covered(before, after)
+      proved require cover_spec.new_leave_is_spared(before, after)
     }
 
     kept_decisions = tx.keeps_rule(

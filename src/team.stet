@@ -21,6 +21,12 @@ pub data Gap {
 // A short day's placements fill as many of its posts as can be filled.
 pub type Cover = covered(List<Placement>) | short(gaps: List<Gap>, placements: List<Placement>)
 
+// What one person's leave does to a day. It `breaks_cover` if the day is covered with them, and
+// `worsens` it if it's short with them too, but by a post fewer.
+pub type Effect = covered | short_anyway | breaks_cover | worsens
+
+pub fn Effect.blocks(self) -> Bool { self is :breaks_cover | :worsens }
+
 data Worker { id: Text, person: Person }
 
 // `ticked` has the positions, among a Team's workers, of those who can do the post.
@@ -88,12 +94,20 @@ pub fn Team.depends_on(self, person_id: Text, weekday: Weekday, away: [Text]) ->
   @is_covered(weekday, away) and not @is_covered(weekday, away + [person_id])
 }
 
-// The ids of the people whom a day can't do without, or none if it's short already.
-pub fn Team.indispensable(self, weekday: Weekday, away: [Text]) -> List<Text>? {
+// This compares the day with the person and without them, whether or not they're in `away`.
+pub fn Team.effect_of(self, person_id: Text, weekday: Weekday, away: [Text]) -> Effect {
+  without = @fill(weekday, away + [person_id])
+  if without.is_covered() { return :covered }
+  with_them = @fill(weekday, away.filter(id => id != person_id))
+  if with_them.filled() == without.filled() { return :short_anyway }
+  if with_them.is_covered() { :breaks_cover } else { :worsens }
+}
+
+// The ids of the people without any one of whom fewer posts could be filled.
+pub fn Team.indispensable(self, weekday: Weekday, away: [Text]) -> List<Text> {
   candidates = @candidates(weekday, away)
-  outcome = matching.fill(candidates)
-  if not outcome.is_covered() { return none }
-  matching.indispensable(candidates, outcome.arrangement).map(at => @workers[at].id)
+  matching.indispensable(candidates, matching.fill(candidates).arrangement)
+    .map(at => @workers[at].id)
 }
 
 pub fn Team.cover(self, weekday: Weekday, away: [Text]) -> Cover {

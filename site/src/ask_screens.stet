@@ -124,7 +124,7 @@ view PreviewOf(days: Period, id: Text?) {
     <CoverByDay
       days={cover}
       this_year={this_year}
-      if_short="You can still ask, but it can't be accepted until that changes."
+      if_blocked="You can still ask, but it can't be accepted until that changes."
     />
   }
 }

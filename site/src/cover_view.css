@@ -1,5 +1,6 @@
 .cover { display: grid; gap: 0.625rem; align-content: start; margin: 0; padding: 0.875rem 1rem }
 .cover.short { border-color: var(--destructive) }
+.cover.anyway { border-color: var(--warning) }
 .cover header { display: flex; align-items: center; justify-content: space-between; gap: 0.5rem }
 .cover h3 { margin: 0; font-size: 1em }
 
@@ -22,5 +23,6 @@
   border-radius: 0.5rem;
   background: var(--destructive-soft);
 }
+.anyway .gap { background: var(--warning-soft) }
 .gap p { margin: 0; font-weight: 600; text-wrap: wrap }
 .gap small { color: var(--muted-foreground) }

@@ -7,23 +7,39 @@ import ./dates { day_text, some_dates_text, year_suffix }
 const days_shown_at_first = 10
 
 // A long run of days is folded, but a day that's short always shows.
-pub view CoverByDay(days: List<DayCover>, this_year: Int, if_short: Str, children: view()) {
-  live short_dates = days.filter(day => day.cover is :short(_, _)).map(day => day.date)
+pub view CoverByDay(days: List<DayCover>, this_year: Int, if_blocked: Str, children: view()) {
+  live blocking = days.filter(day => day.blocks).map(day => day.date)
+  live short_anyway = days.filter(is_short_anyway).map(day => day.date)
   var shows_all = false
 
-  if not @short_dates.is_empty() {
+  if not @blocking.is_empty() {
     <p class="alert danger">
-      "Cover is short on {some_dates_text(@short_dates, this_year)}. {if_short}"
+      "Cover is short on {some_dates_text(@blocking, this_year)}. {if_blocked}"
     </p>
-  } else if days.size == 1 {
-    <p class="alert success">"This day is covered."</p>
-  } else {
-    <p class="alert success">"Each of these {days.size} days is covered."</p>
+  }
+  if not @short_anyway.is_empty() {
+    <p class="alert warning">
+      "Cover is short anyway on {some_dates_text(@short_anyway, this_year)}. "
+      "Just as many posts can be filled then with this leave as without it."
+    </p>
+  }
+  if days.all(day => day.cover is :covered(_)) {
+    <p class="alert success">
+      if days.size == 1 {
+        "This day is covered."
+      } else {
+        "Each of these {days.size} days is covered."
+      }
+    </p>
   }
   children()
   <ul class="tiles">
     for i, day in days if @shows_all or i < days_shown_at_first or day.cover is :short(_, _) {
-      <CoverCard title={day_text(day.date) + year_suffix(day.date, this_year)} cover={day.cover}/>
+      <CoverCard
+        title={day_text(day.date) + year_suffix(day.date, this_year)}
+        cover={day.cover}
+        is_short_anyway={is_short_anyway(day)}
+      />
     }
   </ul>
   if days.size > days_shown_at_first and not @shows_all {
@@ -31,9 +47,18 @@ pub view CoverByDay(days: List<DayCover>, this_year: Int, if_short: Str, childre
   }
 }
 
-pub view CoverCard(title: Str, cover: Cover) {
-  <li class="card cover" class.short={cover is :short(_, _)}>
-    <header><h3>{title}</h3><CoverBadge cover={cover}/></header>
+fn is_short_anyway(day: DayCover) -> Bool { day.cover is :short(_, _) and not day.blocks }
+
+pub view CoverCard(title: Str, cover: Cover, is_short_anyway: Bool = false) {
+  <li class="card cover" class.short={cover is :short(_, _)} class.anyway={is_short_anyway}>
+    <header>
+      <h3>{title}</h3>
+      if is_short_anyway {
+        <span class="badge warning">"Short anyway"</span>
+      } else {
+        <CoverBadge cover={cover}/>
+      }
+    </header>
     <CoverDetail cover={cover}/>
   </li>
 }

@@ -17,7 +17,11 @@ pub view DayPanel(day: Day) {
       :past => <p class="muted">"This day has passed."</p>
       :open(cover, needs_me) => {
         <CoverDetail cover={cover}/>
-        if needs_me {
+        if needs_me and cover is :short(_, _) {
+          <p class="alert warning">
+            "Needs you: one more post can be filled with you than without."
+          </p>
+        } else if needs_me {
           <p class="alert warning">"Cover would be short without you."</p>
         }
       }

@@ -33,11 +33,11 @@
 .top {
   display: flex;
   align-items: center;
-  justify-content: space-between;
   padding-inline-end: 0.125rem;
 }
 .date {
   width: 1.625rem;
+  margin-inline-end: auto;
   border-radius: 1rem;
   font-weight: 600;
   line-height: 1.625rem;

@@ -36,7 +36,8 @@ fn verdict(state: DayState) -> Str {
   match state {
     :closed(_) => "closed"
     :past => "past"
-    :open(:short(_, _), _) => "short"
+    :open(:short(_, _), true) => "short, and needs you"
+    :open(:short(_, _), false) => "short"
     :open(_, true) => "needs you"
     :open(_, false) => "covered"
   }
@@ -55,11 +56,13 @@ view DayButton(day: Day, ...button) {
   >
     <span class="top">
       <span class="date">"{day.date.day}"</span>
-      match day.state {
-        :open(:short(_, _), _) => <Icon name={icons.triangle_alert} class="danger"/>
-        :open(_, true) => <Icon name={icons.pin} class="warning"/>
-        :open(_, false) => <Icon name={icons.check} class="success"/>
-        :closed(_) | :past => {}
+      if day.state is :open(cover, needs_me) {
+        if needs_me { <Icon name={icons.pin} class="warning"/> }
+        if cover is :short(_, _) {
+          <Icon name={icons.triangle_alert} class="danger"/>
+        } else if not needs_me {
+          <Icon name={icons.check} class="success"/>
+        }
       }
     </span>
     if day.state is :closed(name) { <small>{name}</small> }

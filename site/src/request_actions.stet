@@ -11,7 +11,7 @@ import ./form_parts { Field, FormButtons }
 
 pub view RequestActions(detail: Detail) {
   live decision = calls.deciding_on(detail.summary.version)
-  live is_short = detail.cover.any(day => day.cover is :short(_, _))
+  live is_blocked = detail.cover.any(day => day.blocks)
   live days = detail.summary.days
   var is_returning = false
   var is_shortening = false
@@ -57,7 +57,7 @@ pub view RequestActions(detail: Detail) {
       <button on.click={@is_returning = true}><Icon name={icons.undo_2}/>"Return"</button>
     }
     if detail.actions.has(:accept) {
-      <button class="primary" disabled={@is_short} on.click={await accept()}>
+      <button class="primary" disabled={@is_blocked} on.click={await accept()}>
         <Icon name={icons.check}/>"Accept"
       </button>
     }

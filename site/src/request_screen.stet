@@ -52,14 +52,14 @@ view RequestScreen(id: Text) at "/requests/{id}" in Shell {
 }
 
 view RequestCover(detail: Detail, this_year: Int) {
-  live if_short = if detail.summary.standing is :accepted | :under_way {
+  live if_blocked = if detail.summary.standing is :accepted | :under_way {
     "Something has changed since it was accepted."
   } else {
     "It can't be accepted until that changes."
   }
 
   <div class="stack">
-    <CoverByDay days={detail.cover} this_year={this_year} if_short={@if_short}>
+    <CoverByDay days={detail.cover} this_year={this_year} if_blocked={@if_blocked}>
       for clash in detail.clashes {
         days = some_dates_text(clash.dates, this_year)
         <p class="alert warning">

@@ -63,12 +63,17 @@ view QueueRow(queued: Queued, this_year: Int) {
         if @request.version.days_left is some(days) {
           <span class="status warning">"Accepting books only {period_text(days)}"</span>
         }
-        if queued.short_dates.is_empty() {
+        if queued.blocking_dates.is_empty() and queued.short_anyway_dates.is_empty() {
           <span class="status success">"Every day is covered"</span>
-        } else {
+        }
+        if not queued.blocking_dates.is_empty() {
           <span class="status danger">
-            "Short on {some_dates_text(queued.short_dates, this_year)}"
+            "Short on {some_dates_text(queued.blocking_dates, this_year)}"
           </span>
+        }
+        if not queued.short_anyway_dates.is_empty() {
+          days = some_dates_text(queued.short_anyway_dates, this_year)
+          <span class="status warning">"Short anyway on {days}, which doesn't block it"</span>
         }
         for clash in queued.clashes {
           <span class="status warning">
