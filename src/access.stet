@@ -1,10 +1,11 @@
 // Who may see and do what. An export that takes `Staff` is only for managers, and the rest get
-// their requests from here.
+// their requests and absences from here.
 import calls
 import time { Date }
 import server/backend { User }
 import server/members { Member }
 import server/private_rows { Private }
+import ./absence { Absence }
 import ./request { Request }
 import ./roles { Role }
 import ./standing { Action, standing_of }
@@ -12,7 +13,7 @@ import ./state { State }
 
 pub fn is_manager(user: User) -> Bool { user.role >= Role.manager.rank }
 
-// Opens a reason, or a step in a request's history. No other code can.
+// Opens a reason, or a step in a history. No other code can.
 pub fn confidential<T>(user: User, stored: Private<T>) -> read T? {
   from stored
 
@@ -21,9 +22,8 @@ pub fn confidential<T>(user: User, stored: Private<T>) -> read T? {
   stored.read(private_rows.read_as(if is_manager(user) { stored.owner } else { user.id }))
 }
 
-pub fn may_open(user: User, request: Request) -> Bool {
-  request.person_id == user.id or is_manager(user)
-}
+// Whether the user may open this person's requests and absences.
+pub fn may_open(user: User, person_id: Str) -> Bool { person_id == user.id or is_manager(user) }
 
 // A mail names the requester and the days, so it's only for someone who could open the request.
 pub fn may_be_mailed(member: Member, request: Request) -> Bool {
@@ -36,7 +36,7 @@ pub fn visible_request(db: State, user: User, id: Str) -> Request {
     result.person_id == user.id or user.role >= Role.manager.rank
   }
 
-  if db.requests.get(id) is some(saved) and may_open(user, saved) { return saved }
+  if db.requests.get(id) is some(saved) and may_open(user, saved.person_id) { return saved }
 
   fail calls.not_found("There's no such request, or it isn't yours.")
 }
@@ -45,11 +45,27 @@ pub fn own_requests(db: State, user: User) -> List<(Text, Request)> {
   db.requests.all_with_key(it => it.person, user.id).to_list()
 }
 
+// Whoever can open an absence can also move or cancel it.
+pub fn visible_absence(db: State, user: User, id: Str) -> Absence {
+  claim if succeeds {
+    result.person_id == user.id or user.role >= Role.manager.rank
+  }
+
+  if db.absences.get(id) is some(saved) and may_open(user, saved.person_id) { return saved }
+
+  fail calls.not_found("There's no such absence, or it isn't yours.")
+}
+
+pub fn own_absences(db: State, user: User) -> List<(Text, Absence)> {
+  db.absences.all_with_key(it => it.person, user.id).to_list()
+}
+
 // The waiting requests that the user may see, with the one that starts soonest first.
 pub fn waiting_requests(db: State, user: User, today: Date) -> List<(Text, Request)> {
   var waiting = db.requests.all_by(it => it.waiting_until).from(today).to_list()
   waiting.retain(
-    ((_, request)) => may_open(user, request) and standing_of(db, request, today) is :waiting
+    ((_, request)) => may_open(user, request.person_id)
+      and standing_of(db, request, today) is :waiting
   )
   waiting.sorted_by(((id, request)) => (request.days.first, id))
 }

@@ -1,5 +1,6 @@
-// A limit on how many requests someone can send in a day. Each is mailed to every manager and kept
-// for good, so one account could otherwise flood both the mail and the book.
+// A limit on how many requests someone can send in a day, counting each absence that they record or
+// move. Each is mailed to every manager and kept for good, so one account could otherwise flood
+// both the mail and the book.
 import calls
 import time { Date }
 import ./state { State }

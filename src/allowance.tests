@@ -1,9 +1,11 @@
 import calls { Edit, Seen }
 import server/scenarios { TestClient, kill, start, wait }
 import ../share/period { Period }
-import ./depot { Depot, ask_for, march, march_days, open_depot, version_of }
+import ./absence_steps
+import ./depot { Depot, ask_for, march, march_days, open_depot, report_absence, version_of }
 import ./leave { Asking, Version }
 import ./main { play }
+import ./people { id_of }
 import ./requests
 
 fn ask_and_withdraw(person: TestClient, times: Int) {
@@ -50,5 +52,20 @@ test "every Friday for two years can be asked for in one sitting" with scenarios
     }
 
     expect ann.send(Server.requests.mine()).size == 104
+  })
+}
+
+test "recording an absence counts toward its sender's 150, and not the person's" with scenarios {
+  set_time_limit(2m)
+  play(() => {
+    Depot { manager, ann, .. } = open_depot()
+    ask_and_withdraw(manager, 149)
+    _ = manager.send(Server.absence_steps.record(id_of(manager, "ann"), march_days(1, 1), ""))
+    expect report_absence(manager, 1, 1) fails e and e.message.contains("too many requests")
+    expect ask_for(manager, 9, 9) fails e and e.message.contains("too many requests")
+
+    ask_and_withdraw(ann, 149)
+    _ = report_absence(ann, 2, 2)
+    expect ask_for(ann, 9, 9) fails e and e.message.contains("too many requests")
   })
 }

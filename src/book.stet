@@ -1,4 +1,5 @@
-// Questions about the leave that's in the book. Nothing here knows who is asking.
+// Questions about the leave and the absences that are in the book. Nothing here knows who is
+// asking.
 import time { Date }
 import ../share/period { Period }
 import ../share/week { Weekday }
@@ -121,4 +122,21 @@ pub fn has_asked_for(db: State, person_id: Str, days: Period, except_id: Str) ->
 
   theirs = db.requests.all_with_key(it => it.person, person_id).to_list()
   theirs.any(((id, other)) => id != except_id and other.is_live() and other.days.overlaps(days))
+}
+
+// Whether the person is absent on any of these days, other than by `except_id`.
+pub fn has_absence_in(db: State, person_id: Str, days: Period, except_id: Str) -> Bool {
+  claim result == any id: Text {
+    id != except_id
+      and db.absences.row(id) is some(other)
+      and other.person_id == person_id
+      and not other.is_cancelled
+      and other.days.first <= days.last
+      and days.first <= other.days.last
+  }
+
+  theirs = db.absences.all_with_key(it => it.person, person_id).to_list()
+  theirs.any(
+    ((id, other)) => id != except_id and not other.is_cancelled and other.days.overlaps(days)
+  )
 }

@@ -58,7 +58,7 @@ fn absences(db: State, user: User, date: Date, requests: [(Text, Request)]) -> L
   listed = missed.map(((id, request)) => Absence {
     name: db.name_of(request.person_id),
     is_me: request.person_id == user.id,
-    request_id: if access.may_open(user, request) { id } else { none },
+    request_id: if access.may_open(user, request.person_id) { id } else { none },
   })
 
   listed.sorted_by(absence => absence.name)

@@ -4,6 +4,7 @@ import calls { Seen }
 import time { Date }
 import server/scenarios { TestClient }
 import ../share/period { Period }
+import ./absence_steps
 import ./account { as_manager }
 import ./leave { Asking, Version }
 import ./people { invited }
@@ -69,4 +70,9 @@ pub fn version_of(person: TestClient, id: Str) -> Seen<Version> {
 
 pub fn grant(manager: TestClient, person: TestClient, id: Str) {
   manager.send(Server.leave.accept(version_of(person, id)))
+}
+
+// Reports an absence on some days in March, and returns its id.
+pub fn report_absence(person: TestClient, first: Int, last: Int, reason: Reason = "") -> Text {
+  person.send(Server.absence_steps.report(march_days(first, last), reason))
 }

@@ -11,7 +11,7 @@ import ./review
 
 with scenarios
 
-fn refusal_of<T: Owned>(client: TestClient, call: ExportCall<T>) -> Text {
+pub fn refusal_of<T: Owned>(client: TestClient, call: ExportCall<T>) -> Text {
   _ = client.send(call) catch e { return e.message }
   "It wasn't refused."
 }

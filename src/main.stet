@@ -18,7 +18,7 @@ import ./privacy  // so that a release proves its claims
 import ./routes
 import ./state { database }
 
-// Only access.confidential can look inside a saved reason or a request's history.
+// Only access.confidential can look inside a saved reason or a line of history.
 claim never uses private_rows.read_as except [access.confidential]
 
 fn main() {

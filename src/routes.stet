@@ -1,6 +1,8 @@
 // The server's routes.
 import server/backend
 import server/http
+import ./absence_steps
+import ./absences
 import ./account
 import ./account_mail
 import ./calendar
@@ -24,6 +26,8 @@ pub fn config() -> http.Config {
 
 // A file's add_routes serves its queries and mutations.
 pub fn add(edit router: backend.Router) {
+  absence_steps.add_routes(edit router)
+  absences.add_routes(edit router)
   account.add_routes(edit router)
   calendar.add_routes(edit router)
   leave.add_routes(edit router)

@@ -8,6 +8,7 @@ import server/private_rows { Private }
 import server/saved_state
 import server/store
 import ../share/week { Weekday, Weekdays, every_weekday }
+import ./absence { Absence, AbsenceEvent, AbsenceIndexes }
 import ./allowance { Tally }
 import ./cover_spec
 import ./request { Event, Reason, Request, RequestIndexes }
@@ -43,6 +44,11 @@ pub type State {
   // These two belong to the requester, and can be read only through access.stet.
   pub reasons: store.Table<Text, Private<Reason>> = store.Table(),        // by request id
   pub history: store.Table<(Text, Int), Private<Event>> = store.Table(),  // by that and revision
+
+  // An absence's reason and history are kept in the same way, and belong to whoever is absent.
+  pub absences: store.Table<Text, Absence, store.InMemory, AbsenceIndexes> = store.Table(),
+  pub absence_reasons: store.Table<Text, Private<Reason>> = store.Table(),
+  pub absence_history: store.Table<(Text, Int), Private<AbsenceEvent>> = store.Table(),
 }
 
 pub State is store.Tables
@@ -77,6 +83,9 @@ pub State is saved_state.Stored {
       tallies: _,
       reasons: _,
       history: _,
+      absences: _,
+      absence_reasons: _,
+      absence_history: _,
     } = after
 
     is_manager = tx.role >= Role.manager.rank

@@ -1,0 +1,72 @@
+// The steps that an absence goes through. None needs a decision, so none is refused over cover.
+import calls
+import time
+import server/backend { Staff, Tx, User }
+import server/private_rows { Private }
+import ../share/period { Period }
+import ./absence { Absence, AbsenceEvent, AbsenceStep }
+import ./allowance
+import ./book
+import ./people
+import ./request { Reason }
+import ./state { State }
+
+// An absence as someone saw it. If it has taken a step since, what they chose is refused.
+pub data AbsenceVersion { id: Text, revision: Int }
+
+const max_days_ago = 30
+
+export mutation report(
+  user: User,
+  edit db: State,
+  edit tx: Tx,
+  days: Period,
+  reason: Reason,
+) -> Text {
+  add(edit db, edit tx, user.id, days, reason)
+}
+
+export mutation record(
+  _: Staff,
+  edit db: State,
+  edit tx: Tx,
+  person_id: Text,
+  days: Period,
+  reason: Reason,
+) -> Text {
+  if people.find(db, person_id).has_left { fail calls.invalid("That person has left.") }
+  add(edit db, edit tx, person_id, days, reason)
+}
+
+fn add(edit db: State, edit tx: Tx, person_id: Str, days: Period, reason: Reason) -> Text {
+  days_ago = time.days_between(days.first, db.today(tx.now))
+  if not (-1 <= days_ago <= max_days_ago) {
+    fail calls.invalid("The first day has to be from {max_days_ago} days ago to tomorrow.")
+  }
+
+  (id, absence) = (tx.new_id(), Absence { person_id, days })
+  check_days(db, id, absence)
+  allowance.spend(edit db, tx.user_id, tx.now)
+  db.absence_reasons.insert(id, Private(person_id, reason))
+  db.absences.insert(id, absence)
+  save(edit db, edit tx, id, absence, :recorded)
+  id
+}
+
+fn check_days(db: State, id: Str, absence: Absence) {
+  if book.working_dates(db, absence.person_id, absence.days).is_empty() {
+    fail calls.invalid("An absence has to include one of the person's working days.")
+  }
+
+  if book.has_absence_in(db, absence.person_id, absence.days, id) {
+    fail calls.invalid("There's already an absence for some of those days.")
+  }
+}
+
+// Saves an absence as its next revision, and adds the step to its history.
+fn save(edit db: State, edit tx: Tx, id: Str, absence: Absence, step: AbsenceStep) {
+  revised = Absence { ..absence, revision: absence.revision + 1 }
+  event = AbsenceEvent { step, by_id: tx.user_id, at: tx.now, days: absence.days }
+  db.absences.put(id, revised)
+  db.absence_history.insert((id, revised.revision), Private(absence.person_id, event))
+}

@@ -1,0 +1,58 @@
+// Absences as they're shown to the people who are absent, and to managers.
+import calls
+import fields
+import server/backend { User }
+import ../share/period { Period }
+import ./absence { Absence, AbsenceEvent, AbsenceStep }
+import ./absence_steps { AbsenceVersion }
+import ./access
+import ./book
+import ./request { Reason }
+import ./state { State }
+
+pub data AbsenceSummary {
+  version: AbsenceVersion,
+  name: Text,
+  days: Period,
+  working_days: Int,
+  reason: Reason,
+  is_cancelled: Bool,
+}
+
+pub AbsenceSummary is fields.Fields
+
+pub data AbsenceLine { step: AbsenceStep, by_name: Text, at: Moment, days: Period }
+pub data AbsenceDetail { summary: AbsenceSummary, is_mine: Bool, history: List<AbsenceLine> }
+
+export query mine(user: User, db: State) -> List<AbsenceSummary> {
+  listed = access.own_absences(db, user).map(((id, saved)) => summarize(db, user, id, saved))
+  listed.sorted_by(summary => summary.days.first)
+}
+
+export query detail(user: User, db: State, id: Text) -> AbsenceDetail {
+  saved = access.visible_absence(db, user, id)
+  AbsenceDetail {
+    summary: summarize(db, user, id, saved),
+    is_mine: saved.person_id == user.id,
+    history: history_of(db, user, id),
+  }
+}
+
+pub fn summarize(db: State, user: User, id: Str, saved: Absence) -> AbsenceSummary {
+  stored = db.absence_reasons.get(id) else fail calls.not_found()
+  AbsenceSummary {
+    version: AbsenceVersion { id, revision: saved.revision },
+    name: db.name_of(saved.person_id),
+    days: saved.days,
+    working_days: book.working_dates(db, saved.person_id, saved.days).size,
+    reason: access.confidential(user, stored) else fail calls.not_found(),
+    is_cancelled: saved.is_cancelled,
+  }
+}
+
+fn history_of(db: State, user: User, id: Str) -> List<AbsenceLine> {
+  db.absence_history.all().under(id).values().filter_map(stored => {
+    AbsenceEvent { step, by_id, at, days } = try access.confidential(user, stored)
+    AbsenceLine { step, by_name: db.name_of(by_id), at, days }
+  })
+}
