@@ -3,19 +3,21 @@
 import time { Date }
 import ../share/period { Period }
 import ../share/week { Weekday }
+import ./absence { Absence }
 import ./cover_spec {
-  falls_on, is_on_leave, is_open, is_spare, is_spare_throughout, is_working_day,
+  falls_on, is_absent, is_away, is_on_leave, is_open, is_spare, is_spare_throughout, is_working_day,
 }
 import ./request { Request }
 import ./state { State }
 import ./team { Effect, Team }
 
-// A day when the workplace is open. `away` has the ids of the people on accepted leave.
+// A day when the workplace is open. `away` has the ids of the people who are on accepted leave
+// or absent, and doesn't say which.
 pub data OpenDay { date: Date, weekday: Weekday, away: List<Text> }
 
-// It has the date's own weekday, and just the people who are on accepted leave then.
+// It has the date's own weekday, and just the people who are away then.
 pub spec fn OpenDay.is_from(self, db: State) -> Bool {
-  falls_on(@date, @weekday) and every id: Text { @away.has(id) == is_on_leave(db, id, @date) }
+  falls_on(@date, @weekday) and every id: Text { @away.has(id) == is_away(db, id, @date) }
 }
 
 // These are accepted requests, and include each one that isn't over before this date.
@@ -45,7 +47,7 @@ pub fn accepted_from(db: State, date: Date) -> List<(Text, Request)> {
   found
 }
 
-fn away_on(accepted: [(Text, Request)], date: Date) -> List<Text> {
+fn on_leave_on(accepted: [(Text, Request)], date: Date) -> List<Text> {
   claim every db: State {
     if is_accepted_from(accepted, db, date) {
       every id: Text { result.has(id) == is_on_leave(db, id, date) }
@@ -53,6 +55,32 @@ fn away_on(accepted: [(Text, Request)], date: Date) -> List<Text> {
   }
 
   accepted.filter(((_, it)) => it.days.has(date)).map(((_, it)) => it.person_id)
+}
+
+// These are absences that stand, and include each one that isn't over before this date.
+spec fn is_absences_from(absences: [(Text, Absence)], db: State, date: Date) -> Bool {
+  (every (id, absence) in absences { db.absences.row(id) == absence and not absence.is_cancelled })
+    and every id: Text {
+      if db.absences.row(id) is some(absence) and not absence.is_cancelled {
+        absence.days.last < date or absences.has((id, absence))
+      }
+    }
+}
+
+pub fn absences_from(db: State, date: Date) -> List<(Text, Absence)> {
+  claim is_absences_from(result, db, date)
+
+  db.absences.all_by(it => it.until).from(Int(date.day_number())).to_list()
+}
+
+fn absent_on(absences: [(Text, Absence)], date: Date) -> List<Text> {
+  claim every db: State {
+    if is_absences_from(absences, db, date) {
+      every id: Text { result.has(id) == is_absent(db, id, date) }
+    }
+  }
+
+  absences.filter(((_, it)) => it.days.has(date)).map(((_, it)) => it.person_id)
 }
 
 pub fn open_days(db: State, dates: [Date]) -> List<OpenDay> {
@@ -65,16 +93,16 @@ pub fn open_days(db: State, dates: [Date]) -> List<OpenDay> {
   }
 
   earliest = dates.min() else return []
-  accepted = accepted_from(db, earliest)
+  (accepted, absences) = (accepted_from(db, earliest), absences_from(db, earliest))
   prove every date in dates { is_accepted_from(accepted, db, date) }
   dates.filter_map(date => OpenDay {
     date,
     weekday: try db.open_weekday(date),
-    away: away_on(accepted, date),
+    away: on_leave_on(accepted, date) + absent_on(absences, date),
   })
 }
 
-// Whether this person would be at work on a date, if they had no leave.
+// Whether this person would be at work on a date, if they weren't away.
 pub fn works_on(db: State, person_id: Str, date: Date) -> Bool {
   claim result == is_working_day(db, person_id, date)
 
@@ -88,6 +116,19 @@ pub fn working_dates(db: State, person_id: Str, days: Period) -> List<Date> {
   }
 
   days.dates().filter(date => works_on(db, person_id, date))
+}
+
+// Those of these dates that are open, and not covered.
+pub fn short_dates(db: State, dates: [Date]) -> List<Date> {
+  claim every date: Date {
+    result.has(date)
+      == (dates.has(date) and is_open(db, date) and not cover_spec.is_covered(db, date))
+  }
+
+  team = Team(db)
+  open_days(db, dates)
+    .filter(day => not team.is_covered(day.weekday, day.away))
+    .map(day => day.date)
 }
 
 // The first of someone's working days in a period on which fewer posts can be filled without them.

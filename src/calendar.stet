@@ -2,20 +2,23 @@
 import time { Date, YearMonth }
 import server/backend { Now, User }
 import ../share/week
+import ./absence { Absence }
 import ./access
 import ./book
 import ./request { Request }
+import ./roles { Role }
 import ./state { State }
 import ./team { Cover, Team }
 
-// `request_id` is given only to those who may open the request.
-pub data Absence { name: Text, is_me: Bool, request_id: Text? }
+// Someone who is away, or has asked to be. The ids are given only to those who may open them, so a
+// colleague can't tell leave from absence.
+pub data Entry { name: Text, is_me: Bool, request_id: Text?, absence_id: Text? }
 
 // A past day has no cover, since the posts and ticks may have changed. `needs_me` means that the
 // user's leave would be refused for that day.
 pub type DayState = closed(name: Text) | past | open(cover: Cover, needs_me: Bool)
 
-pub data Day { key date: Date, state: DayState, away: List<Absence>, waiting: List<Absence> }
+pub data Day { key date: Date, state: DayState, away: List<Entry>, waiting: List<Entry> }
 pub data Month { month: YearMonth, today: Date, has_posts: Bool, days: List<Day> }
 
 // The page leaves this year out of its warnings. A device's own clock may be in another.
@@ -26,40 +29,69 @@ export query month(user: User, db: State, now: Now, chosen: YearMonth?) -> Month
   (today, team) = (db.today(now), Team(db))
   shown = chosen else today.year_month()
   accepted = book.accepted_from(db, shown.first_day())
+  absences = book.absences_from(db, shown.first_day())
   waiting = access.waiting_requests(db, user, today)
   dates = shown.first_day().through(shown.last_day()).filter(it => week.weekday_of(it) is not none)
   days = dates.map(date => {
-    away = accepted.filter(((_, request)) => request.days.has(date))
-    asking = waiting.filter(((_, request)) => request.days.has(date))
+    (on_leave, absent) = (request_ids_on(accepted, date), absence_ids_on(absences, date))
     Day {
       date,
-      state: state_of(db, team, user, date, today, away.map(((_, request)) => request.person_id)),
-      away: absences(db, user, date, away),
-      waiting: absences(db, user, date, asking),
+      state: state_of(db, team, user, date, today, on_leave.keys(), absent.keys()),
+      away: entries(db, user, date, on_leave, absent),
+      waiting: entries(db, user, date, request_ids_on(waiting, date), Map()),
     }
   })
 
   Month { month: shown, today, has_posts: db.posts.size() > 0, days }
 }
 
-fn state_of(db: State, team: Team, user: User, date: Date, today: Date, away: [Text]) -> DayState {
+// These two go by the person's id, since nobody has two of either for one day.
+fn request_ids_on(requests: [(Text, Request)], date: Date) -> Map<Text, Text> {
+  Map.of(requests.filter(((_, it)) => it.days.has(date)), ((id, it)) => (it.person_id, id))
+}
+
+fn absence_ids_on(absences: [(Text, Absence)], date: Date) -> Map<Text, Text> {
+  Map.of(absences.filter(((_, it)) => it.days.has(date)), ((id, it)) => (it.person_id, id))
+}
+
+fn state_of(
+  db: State,
+  team: Team,
+  user: User,
+  date: Date,
+  today: Date,
+  on_leave: [Text],
+  absent: [Text],
+) -> DayState {
   weekday = db.open_weekday(date) else return :closed(db.closed_days.get(date) else "Weekend")
   if date < today { return :past }
-  needs_me = not away.has(user.id) and team.effect_of(user.id, weekday, away).blocks()
+  away = on_leave + absent
+  needs_me = not on_leave.has(user.id) and team.effect_of(user.id, weekday, away).blocks()
   :open(team.cover(weekday, away), needs_me)
 }
 
 // This leaves out anyone who has left, or who wouldn't have been at work that day anyway.
-fn absences(db: State, user: User, date: Date, requests: [(Text, Request)]) -> List<Absence> {
-  missed = requests.filter(((_, request)) => {
-    book.works_on(db, request.person_id, date) and not db.has_left(request.person_id)
-  })
+fn entries(
+  db: State,
+  user: User,
+  date: Date,
+  request_ids: Map<Text, Text>,
+  absence_ids: Map<Text, Text>,
+) -> List<Entry> {
+  claim if user.role < Role.manager.rank {
+    every entry in result {
+      entry.is_me or (entry.request_id is none and entry.absence_id is none)
+    }
+  }
 
-  listed = missed.map(((id, request)) => Absence {
-    name: db.name_of(request.person_id),
-    is_me: request.person_id == user.id,
-    request_id: if access.may_open(user, request.person_id) { id } else { none },
-  })
+  everyone = Set.of(request_ids.keys() + absence_ids.keys()).keys()
+  missed = everyone.filter(id => book.works_on(db, id, date) and not db.has_left(id))
 
-  listed.sorted_by(absence => absence.name)
+  // Namesakes go by id, or else their order would show which of them is on leave.
+  missed.map(id => (db.name_of(id), id)).sorted().map(((name, id)) => Entry {
+    name,
+    is_me: id == user.id,
+    request_id: if access.may_open(user, id) { request_ids.get(id) } else { none },
+    absence_id: if access.may_open(user, id) { absence_ids.get(id) } else { none },
+  })
 }

@@ -25,7 +25,7 @@ test "an employee sees who is away, and the days when they're needed, but not wh
 
     tab.click("Mon, Mar 8: needs you")
     expect tab.texts(css("aside :is(dt, dd, h3, strong)"))
-      == ["Reception", "cy", "Dispatch", "bo", "On leave", "ann"]
+      == ["Reception", "cy", "Dispatch", "bo", "Away", "ann"]
     expect tab.texts(css("aside a")) == ["Ask for this day off"]
     tab.click("Ask for this day off")
     expect tab.value("First day") == "2027-03-08"

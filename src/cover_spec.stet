@@ -83,12 +83,25 @@ pub spec fn is_on_leave(db: State, person_id: Text, date: Date) -> Bool {
   any request_id: Text { gives_day_off(db, request_id, person_id, date) }
 }
 
-// There's a rota for that date that fills every post, with nobody in it who is on accepted leave.
+pub spec fn is_absent(db: State, person_id: Text, date: Date) -> Bool {
+  any absence_id: Text {
+    db.absences.row(absence_id) is some(absence)
+      and absence.person_id == person_id
+      and not absence.is_cancelled
+      and absence.days.first <= date <= absence.days.last
+  }
+}
+
+pub spec fn is_away(db: State, person_id: Text, date: Date) -> Bool {
+  is_on_leave(db, person_id, date) or is_absent(db, person_id, date)
+}
+
+// There's a rota for that date that fills every post, with nobody in it who is away.
 pub spec fn is_covered(db: State, date: Date) -> Bool {
   any weekday: Weekday {
     falls_on(date, weekday) and any rota: List<Text?> {
       is_rota(db, weekday, rota)
-        and every place in rota { place is some(id) and not is_on_leave(db, id, date) }
+        and every place in rota { place is some(id) and not is_away(db, id, date) }
     }
   }
 }
@@ -99,13 +112,13 @@ pub spec fn is_spare(db: State, person_id: Text, date: Date) -> Bool {
   every weekday: Weekday {
     every rota: List<Text?> {
       if falls_on(date, weekday) and is_rota(db, weekday, rota) and every place in rota {
-        if place is some(id) { id == person_id or not is_on_leave(db, id, date) }
+        if place is some(id) { id == person_id or not is_away(db, id, date) }
       } {
         any other: List<Text?> {
           is_rota(db, weekday, other)
             and filled_posts(other).size >= filled_posts(rota).size
             and every place in other {
-              if place is some(id) { id != person_id and not is_on_leave(db, id, date) }
+              if place is some(id) { id != person_id and not is_away(db, id, date) }
             }
         }
       }
@@ -136,9 +149,11 @@ pub spec fn new_leave_is_spared(before: State, after: State) -> Bool {
 }
 
 // The harm that the rule is there to stop. Whatever is done to the requests, an open day that could
-// be covered still can, so only a change to the posts or the people can make it short.
+// be covered still can, so only an absence or a change to the posts or the people can make it
+// short.
 pub proof fn leave_makes_no_day_short(before: State, after: State, date: Date) {
   require new_leave_is_spared(before, after)
   require identical(after.people, before.people) and identical(after.posts, before.posts)
+  require identical(after.absences, before.absences)
   claim if is_open(after, date) and is_covered(before, date) { is_covered(after, date) }
 }

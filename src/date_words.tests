@@ -80,7 +80,7 @@ test "each warning gives the year just when it isn't the workplace's" {
     }
 
     manager.send(Server.people.set_left(id_of(manager, "cy"), true))
-    expect shows(manager, "/leave", "short on {day}, during accepted leave. See why")
+    expect shows(manager, "/leave", "short on {day}, while someone is away. See why")
     wait(1m)
     mails = mail_to("manager", since) + mail_to("ann", since)
     expect mails.size == 3 and mails.all(lines => lines[0].ends_with("{long_name}, {date.year}"))

@@ -30,7 +30,8 @@ pub fn Outlook.effects(self, team: Team) -> List<(Date, Effect)> {
 
 // By a colleague's id, the dates on which either they or this person could be away, but not both.
 // Those are the colleagues who are needed only once this person is away, and there are none if this
-// person is needed anyway. Finding everyone at once saves a search for each pair of requests.
+// person is needed anyway, or is absent. Finding everyone at once saves a search for each pair of
+// requests.
 pub fn Outlook.clashing_dates(self, team: Team) -> Map<Text, List<Date>> {
   var dates = Map<Text, List<Date>>()
   for day in @days {

@@ -38,18 +38,17 @@ export query queue(manager: Staff, db: State, now: Now) -> List<Queued> {
   })
 }
 
-// The days of accepted leave, from today on, that are no longer covered. Accepting leave can't
-// cause that, but a change to the posts or the people can.
+// The short days, from today on, on which someone who would be working is on leave or absent.
 export query broken_dates(_: Staff, db: State, now: Now) -> List<Date> {
-  (today, team) = (db.today(now), Team(db))
+  today = db.today(now)
+  on_leave = book.accepted_from(db, today).map(((_, it)) => (it.person_id, it.days))
+  absent = book.absences_from(db, today).map(((_, it)) => (it.person_id, it.days))
   var dates = Set<Date>()
-  for (_, request) in book.accepted_from(db, today) {
-    if db.has_left(request.person_id) { continue }
-    dates.extend(book.working_dates(db, request.person_id, request.days))
+  for (person_id, days) in on_leave + absent {
+    if not db.has_left(person_id) { dates.extend(book.working_dates(db, person_id, days)) }
   }
 
-  days = book.open_days(db, dates.keys().filter(date => date >= today).sorted())
-  days.filter(day => not team.is_covered(day.weekday, day.away)).map(day => day.date)
+  book.short_dates(db, dates.keys().filter(date => date >= today).sorted())
 }
 
 pub data YearOfRequests { year: Int, requests: List<Summary> }

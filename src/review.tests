@@ -76,7 +76,7 @@ test "a manager is told when someone's leaving breaks the cover for accepted lea
 
     manager.send(Server.people.set_left(id_of(manager, "cy"), true))
     tab = manager.open_tab("/leave")
-    expect tab.has_text(css(".broken"), "Cover has become short on Mar 2 and Mar 3,")
+    expect tab.has_text(css(".broken"), "Cover is short on Mar 2 and Mar 3,")
     tab.click("See why")
     expect tab.texts(css(".day.short .date")) == ["2", "3"]
     expect tab.texts(css(".gap > *")) == ["Nobody at work can do Reception.", "Away: ann"]

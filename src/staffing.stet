@@ -1,4 +1,4 @@
-// Who can do what, and how that works out in a week when nobody is on leave. Everyone may see it.
+// Who can do what, and how that works out in a week when nobody is away. Everyone may see it.
 import fields
 import server/backend { User }
 import ../share/week { Weekday, Weekdays }

@@ -11,12 +11,7 @@ pub data Placement { post: Text, person: Text }
 
 // Posts that have too few `people` between them. The other two lists are those who could have
 // helped, had they been at work.
-pub data Gap {
-  posts: List<Text>,
-  people: List<Text>,
-  on_leave: List<Text>,
-  not_working: List<Text>,
-}
+pub data Gap { posts: List<Text>, people: List<Text>, away: List<Text>, not_working: List<Text> }
 
 // A short day's placements fill as many of its posts as can be filled.
 pub type Cover = covered(List<Placement>) | short(gaps: List<Gap>, placements: List<Placement>)
@@ -79,7 +74,7 @@ pub fn Team.new(db: State) -> Team {
   Team { workers, jobs }
 }
 
-// In these methods, `away` has the ids of the people who are on leave.
+// In these methods, `away` has the ids of the people who are on leave or absent.
 pub fn Team.is_covered(self, weekday: Weekday, away: [Text]) -> Bool {
   // It's true just when some arrangement of the saved people fills the saved posts.
   claim every db: State {
@@ -201,12 +196,12 @@ fn Team.candidates(self, weekday: Weekday, away: [Text]) -> List<List<Int>> {
 
 fn Team.explain(self, shortage: Shortage, jobs: [Job], weekday: Weekday) -> Gap {
   ticked = Set.of(shortage.posts.flat_map(post => copy jobs[post].ticked))
-  absent = ticked.keys().filter(at => not shortage.people.has(at))
+  missing = ticked.keys().filter(at => not shortage.people.has(at))
   Gap {
     posts: shortage.posts.map(post => Text(jobs[post].post.name)),
     people: @names(shortage.people),
-    on_leave: @names(absent.filter(at => @workers[at].person.workdays.has(weekday))),
-    not_working: @names(absent.filter(at => not @workers[at].person.workdays.has(weekday))),
+    away: @names(missing.filter(at => @workers[at].person.workdays.has(weekday))),
+    not_working: @names(missing.filter(at => not @workers[at].person.workdays.has(weekday))),
   }
 }
 

@@ -30,7 +30,7 @@ test "a gap names the posts, who is left for them, and who could have helped" {
   gap = Gap {
     posts: ["Reception", "Dispatch"],
     people: ["ann"],
-    on_leave: ["bo", "cy"],
+    away: ["bo", "cy"],
     not_working: ["di"],
   }
 
@@ -52,7 +52,7 @@ test "someone who has left gives no cover" {
   var db = depot()
   _ = db.people.update("ann", person => { person.has_left = true })
   expect Team(db).cover(:friday, []) == :short(
-    [Gap { posts: ["Banking"], people: [], on_leave: [], not_working: [] }],
+    [Gap { posts: ["Banking"], people: [], away: [], not_working: [] }],
     [Placement { post: "Reception", person: "bo" }, Placement { post: "Dispatch", person: "cy" }],
   )
 }

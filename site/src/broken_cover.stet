@@ -1,4 +1,4 @@
-// Tells a manager, on every screen, of days that have become short since leave was accepted.
+// Tells a manager, on every screen, of short days on which someone is on leave or absent.
 import icons { Icon }
 import ../../src/review
 import ./dates { some_dates_text }
@@ -12,7 +12,7 @@ pub view BrokenCoverNotice() {
     <p class="broken" role="status">
       <Icon name={icons.triangle_alert}/>
       <span>
-        "Cover has become short on {some_dates_text(short, this_year)}, during accepted leave. "
+        "Cover is short on {some_dates_text(short, this_year)}, while someone is away. "
         <a href="/?month={first.year_month()}&day={first}">"See why"</a>
       </span>
     </p>

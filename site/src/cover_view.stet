@@ -92,7 +92,7 @@ view Arrangement(placements: List<Placement>) {
 view GapDetail(gap: Gap) {
   <div class="gap">
     <p>{describe(gap)}</p>
-    if not gap.on_leave.is_empty() { <small>"Away: {locale.list(gap.on_leave)}"</small> }
+    if not gap.away.is_empty() { <small>"Away: {locale.list(gap.away)}"</small> }
     if not gap.not_working.is_empty() {
       <small>"Not their working day: {locale.list(gap.not_working)}"</small>
     }

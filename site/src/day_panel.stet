@@ -1,11 +1,12 @@
 // One day's cover, and who is away.
 import avatar { Avatar }
 import locale
-import ../../src/calendar { Absence, Day }
+import ../../src/calendar { Day, Entry }
 import ./cover_view { CoverBadge, CoverDetail }
 
 pub view DayPanel(day: Day) {
-  live have_asked = (day.away + day.waiting).any(absence => absence.is_me)
+  live have_asked =
+    (day.away + day.waiting).any(entry => entry.is_me and entry.request_id is not none)
 
   <aside id="chosen-day" class="card stack" aria-label="The chosen day" aria-live="polite">
     <div class="row">
@@ -26,25 +27,25 @@ pub view DayPanel(day: Day) {
         }
       }
     }
-    <Absences title="On leave" absences={day.away}/>
-    <Absences title="Waiting for a decision" absences={day.waiting}/>
+    <Entries title="Away" entries={day.away}/>
+    <Entries title="Waiting for a decision" entries={day.waiting}/>
     if day.state is :open(_, _) and not @have_asked {
       <a class="button" href="/ask?day={day.date}">"Ask for this day off"</a>
     }
   </aside>
 }
 
-view Absences(title: Str, absences: List<Absence>) {
-  if not absences.is_empty() {
+view Entries(title: Str, entries: List<Entry>) {
+  if not entries.is_empty() {
     <div class="stack" style.gap="0.5rem">
       <h3>{title}</h3>
-      for i, absence in absences key i {
+      for i, entry in entries key i {
         <p class="person">
-          <Avatar name={absence.name}/>
-          if absence.request_id is some(id) {
-            <a href="/requests/{id}"><strong>{absence.name}</strong></a>
+          <Avatar name={entry.name}/>
+          if entry.request_id is some(id) {
+            <a href="/requests/{id}"><strong>{entry.name}</strong></a>
           } else {
-            <strong>{absence.name}</strong>
+            <strong>{entry.name}</strong>
           }
         </p>
       }

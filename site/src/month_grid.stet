@@ -26,7 +26,7 @@ pub view MonthGrid(month: Month, chosen: Date, on.choose: Date) {
       <span><Icon name={icons.check} class="success"/>"Covered"</span>
       <span><Icon name={icons.pin} class="warning"/>"Needs you"</span>
       <span><Icon name={icons.triangle_alert} class="danger"/>"Short"</span>
-      <span class="name">"On leave"</span>
+      <span class="name">"Away"</span>
       <span class="name waiting">"Has asked"</span>
     </p>
   </div>
@@ -44,7 +44,7 @@ fn verdict(state: DayState) -> Str {
 }
 
 view DayButton(day: Day, ...button) {
-  live absences = day.away + day.waiting
+  live entries = day.away + day.waiting
 
   <button
     class="plain day"
@@ -66,13 +66,13 @@ view DayButton(day: Day, ...button) {
       }
     </span>
     if day.state is :closed(name) { <small>{name}</small> }
-    for i, absence in @absences if i < most_names_shown key i {
+    for i, entry in @entries if i < most_names_shown key i {
       <span class="name" class.waiting={i >= day.away.size}>
-        {if absence.is_me { "You" } else { absence.name }}
+        {if entry.is_me { "You" } else { entry.name }}
       </span>
     }
-    if @absences.size > most_names_shown {
-      <small>"+{@absences.size - most_names_shown} more"</small>
+    if @entries.size > most_names_shown {
+      <small>"+{@entries.size - most_names_shown} more"</small>
     }
   </button>
 }

@@ -41,7 +41,7 @@ view PostsScreen() at "/posts" in Shell {
         <TickTable overview={@overview} may_tick={@me.is_manager}/>
       </section>
       <section>
-        <h2>"A week with nobody on leave"</h2>
+        <h2>"A week with nobody away"</h2>
         <ul class="tiles">
           for day in @overview.week { <CoverCard title={day.weekday.title} cover={day.cover}/> }
         </ul>
