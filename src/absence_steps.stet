@@ -1,10 +1,11 @@
 // The steps that an absence goes through. None needs a decision, so none is refused over cover.
-import calls
-import time
+import calls { Seen }
+import time { Date }
 import server/backend { Staff, Tx, User }
 import server/private_rows { Private }
 import ../share/period { Period }
 import ./absence { Absence, AbsenceEvent, AbsenceStep }
+import ./access
 import ./allowance
 import ./book
 import ./people
@@ -38,7 +39,63 @@ export mutation record(
   add(edit db, edit tx, person_id, days, reason)
 }
 
+export mutation move_last_day(
+  user: User,
+  edit db: State,
+  edit tx: Tx,
+  seen: Seen<AbsenceVersion>,
+  last: Date,
+) {
+  claim if succeeds { is_changed_as_seen(old db, db, seen.value) }
+
+  saved = absence_as_seen(db, user, seen)
+  if last == saved.days.last {
+    fail calls.invalid("That's already its last day.", field: "last")
+  }
+
+  if not (0 <= time.days_between(saved.days.first, last) < period.max_days) {
+    fail calls.invalid(
+      "The last day has to be on or after the first, and within a year of it.",
+      field: "last",
+    )
+  }
+
+  if last < saved.days.last and time.days_between(last, db.today(tx.now)) > 1 {
+    access.check_may_take_past_days(user)
+  }
+
+  moved = Absence { ..saved, days: Period { first: saved.days.first, last } }
+  check_days(db, seen.value.id, moved)
+  allowance.spend(edit db, tx.user_id, tx.now)
+  save(edit db, edit tx, seen.value.id, moved, :moved)
+}
+
+export mutation cancel(user: User, edit db: State, edit tx: Tx, seen: Seen<AbsenceVersion>) {
+  claim if succeeds { is_changed_as_seen(old db, db, seen.value) }
+
+  saved = absence_as_seen(db, user, seen)
+  if saved.days.first < db.today(tx.now) { access.check_may_take_past_days(user) }
+  save(edit db, edit tx, seen.value.id, Absence { ..saved, is_cancelled: true }, :cancelled)
+}
+
+// The absence was at the revision that was seen, and no request has changed with it.
+spec fn is_changed_as_seen(before: State, after: State, seen: AbsenceVersion) -> Bool {
+  before.absences.row(seen.id)?.revision == seen.revision
+    and identical(after.requests, before.requests)
+}
+
+// ## What the steps share
+
+fn absence_as_seen(db: State, user: User, seen: Seen<AbsenceVersion>) -> Absence {
+  saved = access.visible_absence(db, user, seen.value.id)
+  if saved.is_cancelled { fail calls.invalid("This absence has been cancelled.") }
+  seen.check_unchanged(AbsenceVersion { ..seen.value, revision: saved.revision })
+  saved
+}
+
 fn add(edit db: State, edit tx: Tx, person_id: Str, days: Period, reason: Reason) -> Text {
+  claim identical(db.requests, (old db).requests)
+
   days_ago = time.days_between(days.first, db.today(tx.now))
   if not (-1 <= days_ago <= max_days_ago) {
     fail calls.invalid("The first day has to be from {max_days_ago} days ago to tomorrow.")

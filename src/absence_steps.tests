@@ -1,12 +1,16 @@
 // These call the server directly, as anyone could.
+import calls { Edit }
 import tasks
 import time { Date }
-import server/scenarios
+import server/scenarios { kill, start, wait }
 import ./absences
-import ./depot { Depot, march, march_days, open_depot, report_absence }
+import ./depot {
+  Depot, cancel_absence, march, march_days, move_absence, open_depot, report_absence, seen_absence,
+}
 import ./leave { refusal_of }
 import ./main { play }
 import ./people { id_of, invited }
+import ./workplace
 
 with scenarios
 
@@ -49,10 +53,13 @@ test "an absence that can't be recorded is refused, with the reason" {
     expect ann.post("/_calls/absence_steps/report", too_long).contains("within a year of it")
     expect ann.send(Server.absences.mine()).is_empty()
 
-    _ = report_absence(ann, 2, 3)
+    later = report_absence(ann, 2, 3)
     expect report_absence(ann, 1, 2) fails e
       and e.message == "There's already an absence for some of those days."
-    _ = report_absence(ann, 1, 1)
+    id = report_absence(ann, 1, 1)
+    expect move_absence(ann, id, march(2)) fails e and e.message.contains("already an absence")
+    cancel_absence(ann, later)
+    move_absence(ann, id, march(2))
 
     bo_id = id_of(manager, "bo")
     manager.send(Server.people.set_left(bo_id, true))
@@ -75,6 +82,19 @@ test "only a manager records someone else's, and only they and the current manag
     }
 
     manager.send(Server.people.set_role(mo_id, :employee))
+    (seen, last) = (seen_absence(ann, id), in_2027((2, 25)))
+    for call in [
+      Server.absence_steps.cancel(seen),
+      Server.absence_steps.move_last_day(seen, last),
+    ] {
+      for colleague in [bo, mo] { expect colleague.send(call) fails e and e.kind is :not_found }
+      expect refusal_of(ann, call) == "Only a manager can take away a day that has passed."
+    }
+
+    move_absence(manager, id, last)
+    expect ann.send(Server.absences.detail(id)).history
+        .map(it => (it.by_name, it.step, it.days.last))
+      == [("mo", :recorded, in_2027((2, 26))), ("Manager", :moved, last)]
     for colleague in [bo, mo] {
       expect colleague.send(Server.absences.detail(id)) fails e and e.kind is :not_found
       expect colleague.send(Server.absences.mine()).is_empty()
@@ -94,6 +114,88 @@ test "when someone and a manager record the same day at once, exactly one is sav
 
       expect replies.count(reply => reply.contains("already an absence")) == 1
       expect ann.send(Server.absences.mine()).size == 1
+    })
+  })
+}
+
+test "a step from an old screen is refused, and a cancelled absence stays as it is" {
+  play(() => {
+    Depot { manager, ann, .. } = open_depot()
+    id = report_absence(ann, 1, 3)
+    seen = seen_absence(manager, id)
+    move_absence(ann, id, march(5))
+    for call in [
+      Server.absence_steps.move_last_day(seen, march(2)),
+      Server.absence_steps.cancel(seen),
+    ] {
+      expect refusal_of(manager, call).contains("changed since you saw it")
+    }
+
+    kill()
+    start([])
+    shown = manager.send(Server.absences.detail(id))
+    expect shown.summary.days == march_days(1, 5) and shown.history.size == 2
+
+    cancel_absence(manager, id)
+    expect ann.send(Server.absences.mine()).map(it => it.is_cancelled) == [true]
+    for person in [ann, manager] {
+      expect move_absence(person, id, march(4)) fails e and e.message.contains("has been cancelled")
+      expect cancel_absence(person, id) fails e and e.message.contains("has been cancelled")
+    }
+  })
+}
+
+test "a last day moves within an absence's limits, however long ago it began" {
+  play(() => {
+    Depot { manager, ann, .. } = open_depot()
+    id = ann.send(Server.absence_steps.report(between((1, 30), (3, 31)), ""))
+    wait(48h)
+    for (last, why) in [
+      (in_2027((1, 29)), "on or after the first"),
+      (Date { year: 2028, month: 1, day: 31 }, "within a year"),
+      (in_2027((1, 31)), "working days"),
+      (march(31), "already its last day"),
+    ] {
+      expect move_absence(manager, id, last) fails e and e.message.contains(why)
+    }
+
+    move_absence(ann, id, Date { year: 2028, month: 1, day: 30 })
+    expect move_absence(ann, id, march(1)) fails e and e.kind is :forbidden
+    move_absence(ann, id, march(2))
+    move_absence(manager, id, in_2027((2, 1)))
+    move_absence(ann, id, in_2027((2, 2)))
+
+    manager.send(Server.people.set_left(id_of(manager, "ann"), true))
+    move_absence(manager, id, march(1))
+    cancel_absence(manager, id)
+  })
+}
+
+test "which days have passed goes by the workplace's date" {
+  play(() => {
+    Depot { manager, ann, .. } = open_depot()
+    _ = manager.send(Server.workplace.set_time_zone(Edit.of("UTC", "Pacific/Honolulu")))
+    expect report_absence(ann, 2, 2) fails e and e.message.contains("to tomorrow")
+    id = report_absence(ann, 1, 1)
+    wait(24h)
+    cancel_absence(ann, id)
+  })
+}
+
+test "when an absence is moved and cancelled at once, only one of those goes through" {
+  play(() => {
+    Depot { manager, ann, .. } = open_depot()
+    id = report_absence(ann, 1, 3)
+    seen = seen_absence(ann, id)
+    simulate(only: [], () => {
+      replies = tasks.map_index(2, i => match i {
+        0 => ann.post_call(Server.absence_steps.move_last_day(seen, march(5)))
+        else => manager.post_call(Server.absence_steps.cancel(seen))
+      })
+
+      expect replies.count(reply => reply.status() == 200) == 1
+      shown = ann.send(Server.absences.detail(id))
+      expect shown.history.size == 2 and shown.summary.is_cancelled == (replies[1].status() == 200)
     })
   })
 }

@@ -2,7 +2,10 @@
 import test_tabs { css }
 import server/scenarios { wait }
 import ./absence_steps { between }
-import ./depot { Depot, ask_for, grant, march, open_depot, own_request, report_absence, tick_for }
+import ./depot {
+  Depot, ask_for, cancel_absence, grant, march, move_absence, open_depot, own_request,
+  report_absence, tick_for,
+}
 import ./main { play }
 import ./people { id_of, invited }
 import ./posts
@@ -15,7 +18,7 @@ test "an absence is saved though it breaks cover, and the managers are warned" {
     (Depot { manager, ann, bo, cy }, (mo, _)) = (open_depot(), invited("mo", :manager))
     cys = ask_for(cy, 1, 5)
     grant(manager, cy, cys)
-    _ = report_absence(ann, 1, 2, "Migraine")
+    id = report_absence(ann, 1, 2, "Migraine")
     tab = bo.open_tab("/")
     expect tab.texts(css(".day.short .date")) == ["1", "2"]
     for day in ["Mon, Mar 1", "Tue, Mar 2"] {
@@ -36,6 +39,12 @@ test "an absence is saved though it breaks cover, and the managers are warned" {
       expect reader.open_tab("/leave")
         .has_text(css(".broken"), "Cover is short on Mar 1 and Mar 2,")
     }
+
+    wait(24h)
+    expect manager.send(Server.review.broken_dates()) == [march(2)]
+    move_absence(ann, id, march(1))
+    office = manager.open_tab("/")
+    expect office.is_visible("Tue, Mar 2: covered") and office.count(css(".broken")) == 0
   })
 }
 
@@ -47,9 +56,12 @@ test "a request that was covered when it was opened is refused after an absence"
     expect tab.is_visible("Each of these 2 days is covered.")
     tab.set_network(:late_request(2s))
     tab.click("Accept")
-    _ = report_absence(ann, 1, 5)
+    anns = report_absence(ann, 1, 5)
     wait(6s)
     expect tab.is_visible("This can't be accepted, since Friday, March 5 wouldn't be covered.")
+
+    move_absence(ann, anns, march(4))
+    grant(manager, bo, id)
   })
 }
 
@@ -58,7 +70,7 @@ test "on a day that absences have made short, leave is refused only if it makes 
     (Depot { manager, ann, bo, cy }, (di, _), (ed, _)) =
       (open_depot(), invited("di"), invited("ed"))
     manager.send(Server.posts.set_tick(tick_for(manager, "di", "Dispatch"), true))
-    _ = (report_absence(ann, 1, 5), report_absence(cy, 1, 5))
+    (anns, cys) = (report_absence(ann, 1, 5), report_absence(cy, 1, 5))
     (bos, dis, eds) = (ask_for(bo, 3, 3), ask_for(di, 3, 3), ask_for(ed, 3, 3))
     anyway = "Short anyway on Mar 3, which doesn't block it"
     expect manager.open_tab("/review").texts(css(".request :is(a, .status)")) == [
@@ -74,6 +86,11 @@ test "on a day that absences have made short, leave is refused only if it makes 
     expect grant(manager, di, dis) fails e
       and e.message
         == "This can't be accepted, since Wednesday, March 3 would have another post unfilled."
+
+    cancel_absence(ann, anns)
+    cancel_absence(cy, cys)
+    expect di.open_tab("/").is_visible("Wed, Mar 3: covered")
+    grant(manager, di, dis)
   })
 }
 
@@ -81,7 +98,7 @@ test "a requester is judged as if they had no absence, and is listed once a day"
   play(() => {
     Depot { manager, ann, bo, cy } = open_depot()
     grant(manager, bo, ask_for(bo, 4, 4))
-    _ = report_absence(ann, 1, 5)
+    absence = report_absence(ann, 1, 5)
     expect manager.send(Server.review.broken_dates()) == [march(4)]
     tab = ann.open_tab("/")
     tab.click("Thu, Mar 4: short, and needs you")
@@ -95,6 +112,12 @@ test "a requester is judged as if they had no absence, and is listed once a day"
       == [([march(4)], 0), ([], 0), ([march(5)], 0)]
     grant(manager, ann, anns)
     expect bo.open_tab("/").texts(css(".day[aria-label^='Fri, Mar 5:'] .name")) == ["ann"]
+
+    cancel_absence(ann, absence)
+    expect own_request(ann, anns).standing is :accepted
+    month = bo.open_tab("/")
+    expect month.texts(css(".day:has(.name) :is(.date, .name)")) == ["4", "You", "5", "ann"]
+    expect month.count(css(".day.short")) == 0
   })
 }
 

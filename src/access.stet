@@ -60,6 +60,14 @@ pub fn own_absences(db: State, user: User) -> List<(Text, Absence)> {
   db.absences.all_with_key(it => it.person, user.id).to_list()
 }
 
+pub fn may_take_past_days(user: User) -> Bool { is_manager(user) }
+
+pub fn check_may_take_past_days(user: User) {
+  if not may_take_past_days(user) {
+    fail calls.forbidden("Only a manager can take away a day that has passed.")
+  }
+}
+
 // The waiting requests that the user may see, with the one that starts soonest first.
 pub fn waiting_requests(db: State, user: User, today: Date) -> List<(Text, Request)> {
   var waiting = db.requests.all_by(it => it.waiting_until).from(today).to_list()

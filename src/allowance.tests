@@ -2,7 +2,10 @@ import calls { Edit, Seen }
 import server/scenarios { TestClient, kill, start, wait }
 import ../share/period { Period }
 import ./absence_steps
-import ./depot { Depot, ask_for, march, march_days, open_depot, report_absence, version_of }
+import ./depot {
+  Depot, ask_for, cancel_absence, march, march_days, move_absence, open_depot, report_absence,
+  version_of,
+}
 import ./leave { Asking, Version }
 import ./main { play }
 import ./people { id_of }
@@ -55,7 +58,8 @@ test "every Friday for two years can be asked for in one sitting" with scenarios
   })
 }
 
-test "recording an absence counts toward its sender's 150, and not the person's" with scenarios {
+test "recording or moving an absence counts toward its sender's 150, and not the person's"
+    with scenarios {
   set_time_limit(2m)
   play(() => {
     Depot { manager, ann, .. } = open_depot()
@@ -64,8 +68,13 @@ test "recording an absence counts toward its sender's 150, and not the person's"
     expect report_absence(manager, 1, 1) fails e and e.message.contains("too many requests")
     expect ask_for(manager, 9, 9) fails e and e.message.contains("too many requests")
 
-    ask_and_withdraw(ann, 149)
-    _ = report_absence(ann, 2, 2)
-    expect ask_for(ann, 9, 9) fails e and e.message.contains("too many requests")
+    ask_and_withdraw(ann, 148)
+    id = report_absence(ann, 2, 2)
+    move_absence(ann, id, march(3))
+    for sender in [ann, manager] {
+      expect move_absence(sender, id, march(4)) fails e and e.message.contains("too many requests")
+    }
+
+    cancel_absence(ann, id)
   })
 }

@@ -4,7 +4,8 @@ import calls { Seen }
 import time { Date }
 import server/scenarios { TestClient }
 import ../share/period { Period }
-import ./absence_steps
+import ./absence_steps { AbsenceVersion }
+import ./absences
 import ./account { as_manager }
 import ./leave { Asking, Version }
 import ./people { invited }
@@ -75,4 +76,16 @@ pub fn grant(manager: TestClient, person: TestClient, id: Str) {
 // Reports an absence on some days in March, and returns its id.
 pub fn report_absence(person: TestClient, first: Int, last: Int, reason: Reason = "") -> Text {
   person.send(Server.absence_steps.report(march_days(first, last), reason))
+}
+
+pub fn seen_absence(reader: TestClient, id: Str) -> Seen<AbsenceVersion> {
+  Seen.of(reader.send(Server.absences.detail(id)).summary.version)
+}
+
+pub fn move_absence(person: TestClient, id: Str, last: Date) {
+  person.send(Server.absence_steps.move_last_day(seen_absence(person, id), last))
+}
+
+pub fn cancel_absence(person: TestClient, id: Str) {
+  person.send(Server.absence_steps.cancel(seen_absence(person, id)))
 }
