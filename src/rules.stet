@@ -154,7 +154,7 @@ pub fn within_allowance(before: State, after: State, now: Moment) -> Bool {
   }) and after.tallies.all_changes(before.tallies, (id, _, _) => is_counted(before, after, id, now))
 }
 
-fn is_counted(before: State, after: State, person_id: Str, now: Moment) -> Bool {
+pub fn is_counted(before: State, after: State, person_id: Str, now: Moment) -> Bool {
   used_before = allowance.used(before, person_id, now)
   used_before < allowance.used(after, person_id, now) <= allowance.per_day
 }

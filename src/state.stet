@@ -9,6 +9,7 @@ import server/saved_state
 import server/store
 import ../share/week { Weekday, Weekdays, every_weekday }
 import ./absence { Absence, AbsenceEvent, AbsenceIndexes }
+import ./absence_rules
 import ./allowance { Tally }
 import ./cover_spec
 import ./request { Event, Reason, Request, RequestIndexes }
@@ -173,9 +174,48 @@ pub State is saved_state.Stored {
     )
     proved require kept_allowance
 
+    kept_own_absences = tx.keeps_rule(
+      "only the person or a manager records or changes an absence",
+      is_manager or absence_rules.only_own(before, after, tx.user_id),
+    )
+    proved require kept_own_absences
+
+    kept_absences = tx.keeps_rule(
+      "an absence stays on record, and is only moved or cancelled while it stands",
+      absence_rules.stay_on_record(before, after),
+    )
+    proved require kept_absences
+
+    kept_past_absence = tx.keeps_rule(
+      "only a manager takes away a day of absence that has passed",
+      is_manager or absence_rules.past_days_stay(before, after, before.today(tx.now)),
+    )
+    proved require kept_past_absence
+
+    kept_absence_revisions = tx.keeps_rule(
+      "each edit of an absence is a new revision, with a line in its history",
+      absence_rules.edits_are_revisions(before, after),
+    )
+    proved require kept_absence_revisions
+
+    kept_absence_secrets = tx.keeps_rule(
+      "an absence's reason and history belong to whoever is absent",
+      absence_rules.secrets_are_the_persons(before, after),
+    )
+    proved require kept_absence_secrets
+
+    kept_absence_allowance = tx.keeps_rule(
+      "recording or moving an absence counts toward its sender's daily allowance",
+      absence_rules.within_allowance(before, after, tx.user_id, tx.now),
+    )
+    proved require kept_absence_allowance
+
     // No mutation can break what `invariants` guards.
     if not tx.skips_proof {
       proved require if rules.has_no_day_twice(before) { rules.has_no_day_twice(after) }
+      proved require if absence_rules.has_no_day_twice(before) {
+        absence_rules.has_no_day_twice(after)
+      }
     }
   }
 
@@ -184,6 +224,8 @@ pub State is saved_state.Stored {
   fn invariants(before: State, after: State, edit checks: saved_state.Checks) {
     none_twice = rules.no_day_asked_twice(before, after)
     checks.guard_rule("nobody has two requests for the same day", none_twice)
+    none_absent_twice = absence_rules.no_day_recorded_twice(before, after)
+    checks.guard_rule("nobody has two absences for the same day", none_absent_twice)
   }
 }
 

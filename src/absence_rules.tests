@@ -1,0 +1,111 @@
+// These tests break each rule about absences on purpose, as rules.tests does for the rest.
+import server/private_rows { Private }
+import server/saved_state
+import ./absence { Absence, AbsenceEvent }
+import ./allowance { Tally }
+import ./depot { march, march_days }
+import ./request { Reason }
+import ./roles { Role }
+
+// Returns the name of the first rule that an edit breaks on March 10, or "". Mo is the only
+// manager. Ann is absent from March 8 to 12, and has cancelled March 1.
+fn broken_rule(user_id: Str, make_edit: fn(edit State)) -> Text {
+  var before = State {}
+  before.absences.insert("flu", Absence { ..absence("ann", 8, 12), revision: 1 })
+  before.absences.insert("slip", Absence {
+    ..absence("ann", 1, 1),
+    is_cancelled: true,
+    revision: 1,
+  })
+
+  before.absence_reasons.insert("flu", Private<Reason>("ann", "Flu"))
+  before.absence_history.insert(("flu", 1), history_line("ann"))
+
+  role: Role = if user_id == "mo" { :manager } else { :employee }
+  var after = copy before, tx = saved_state.fake_tx(user_id, march(10).start_of_day(), role.rank)
+  after.tallies.put(user_id, Tally { date: march(10), count: 1 })
+  make_edit(edit after)
+  saved_state.run_rules(before, after, edit tx)
+  tx.broken_rule.map(rule => "{rule}") else ""
+}
+
+fn absence(person_id: Str, first: Int, last: Int) -> Absence {
+  Absence { person_id, days: march_days(first, last), revision: 2 }
+}
+
+fn history_line(owner_id: Str, by_id: Str = "ann") -> Private<AbsenceEvent> {
+  days = march_days(8, 12)
+  Private(owner_id, AbsenceEvent { step: :recorded, by_id, at: Moment.epoch(), days })
+}
+
+fn revise(edit db: State, id: Str, saved: Absence) {
+  db.absences.put(id, saved)
+  db.absence_history.insert((id, 2), history_line(saved.person_id))
+}
+
+fn broken_by_saving(user_id: Str, id: Str, saved: Absence) -> Text {
+  broken_rule(user_id, db => revise(edit db, id, saved))
+}
+
+test "only the person or a manager records or changes an absence" {
+  (id, saved) = each(("new", absence("ann", 5, 5)), ("flu", absence("ann", 8, 15)))
+  expect broken_by_saving(each("ann", "mo"), id, saved) == ""
+  expect broken_by_saving("bo", id, saved).contains("only the person")
+}
+
+test "an absence stays on record as it was, apart from its last day and its cancelling" {
+  for rule in [
+    broken_rule("mo", db => db.absences.remove("flu")),
+    broken_rule("mo", db => db.absence_history.remove(("flu", 1))),
+    broken_rule("mo", db => db.absence_history.put(("flu", 1), history_line("ann", by_id: "mo"))),
+    broken_rule("mo", db => db.absence_reasons.put("flu", Private<Reason>("ann", "A cold"))),
+    broken_by_saving("mo", "flu", absence("ann", 9, 12)),
+    broken_by_saving("mo", "flu", absence("bo", 8, 12)),
+    broken_by_saving("mo", "slip", absence("ann", 1, 1)),
+  ] {
+    expect rule.contains("stays on record")
+  }
+}
+
+test "only a manager takes away a day that has passed" {
+  expect broken_by_saving("ann", "flu", absence("ann", 8, 9)) == ""
+  for saved in [absence("ann", 8, 8), Absence { ..absence("ann", 8, 12), is_cancelled: true }] {
+    expect broken_by_saving("mo", "flu", saved) == ""
+    expect broken_by_saving("ann", "flu", saved).contains("has passed")
+  }
+}
+
+test "each edit of an absence is a new revision, with a line in its history" {
+  moved = Absence { ..absence("ann", 8, 15), revision: each(1, 2) }
+  expect broken_rule("ann", db => db.absences.put("flu", moved)).contains("new revision")
+}
+
+test "an absence's reason and history belong to whoever is absent" {
+  for rule in [
+    broken_rule("mo", db => db.absence_history.insert(("flu", 2), history_line("mo"))),
+    broken_rule("mo", db => db.absence_reasons.insert("slip", Private<Reason>("mo", "Flu"))),
+  ] {
+    expect rule.contains("belong")
+  }
+}
+
+test "recording or moving an absence counts toward its sender's allowance, and cancelling doesn't" {
+  (id, saved, is_counted) = each(
+    ("new", absence("ann", 5, 5), true),
+    ("flu", absence("ann", 8, 15), true),
+    ("flu", Absence { ..absence("ann", 8, 12), is_cancelled: true }, false),
+  )
+
+  rule = broken_rule("mo", db => {
+    revise(edit db, id, saved)
+    db.tallies.remove("mo")
+  })
+
+  expect if is_counted { rule.contains("allowance") } else { rule == "" }
+}
+
+test "nobody has two absences for the same day" {
+  expect broken_by_saving("mo", "new", absence("ann", 1, 7)) == ""
+  expect broken_by_saving("mo", "new", absence("bo", 8, 12)) == ""
+  expect broken_by_saving("mo", "new", absence("ann", 1, 8)).contains("two absences")
+}
