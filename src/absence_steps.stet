@@ -5,6 +5,7 @@ import server/backend { Staff, Tx, User }
 import server/private_rows { Private }
 import ../share/period { Period }
 import ./absence { Absence, AbsenceEvent, AbsenceStep }
+import ./absence_mail
 import ./access
 import ./allowance
 import ./book
@@ -120,10 +121,11 @@ fn check_days(db: State, id: Str, absence: Absence) {
   }
 }
 
-// Saves an absence as its next revision, and adds the step to its history.
+// Saves an absence as its next revision, adds the step to its history, and tells the others.
 fn save(edit db: State, edit tx: Tx, id: Str, absence: Absence, step: AbsenceStep) {
   revised = Absence { ..absence, revision: absence.revision + 1 }
   event = AbsenceEvent { step, by_id: tx.user_id, at: tx.now, days: absence.days }
   db.absences.put(id, revised)
   db.absence_history.insert((id, revised.revision), Private(absence.person_id, event))
+  absence_mail.announce(db, edit tx, id, revised, step)
 }

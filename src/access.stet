@@ -25,9 +25,11 @@ pub fn confidential<T>(user: User, stored: Private<T>) -> read T? {
 // Whether the user may open this person's requests and absences.
 pub fn may_open(user: User, person_id: Str) -> Bool { person_id == user.id or is_manager(user) }
 
-// A mail names the requester and the days, so it's only for someone who could open the request.
-pub fn may_be_mailed(member: Member, request: Request) -> Bool {
-  not member.disabled and (request.person_id == member.id or member.role >= Role.manager.rank)
+// A mail names a person and their days, so it's only for someone who could open what it's about.
+pub fn may_be_mailed(member: Member, person_id: Str) -> Bool {
+  not member.disabled
+    and not member.invited
+    and (person_id == member.id or member.role >= Role.manager.rank)
 }
 
 // A colleague gets the same answer as for a request that doesn't exist.

@@ -1,14 +1,12 @@
 // Mails the requester when their leave is decided, and the managers at any other step. A mail has
 // the dates and a link, and never the reason or a note.
-import error
 import json { Json }
-import smtp
 import server/jobs
-import server/mail
 import server/members { Member }
 import server/saved_state { Tx }
 import ./access
-import ./date_words { in_full }
+import ./date_words { days_in_full }
+import ./delivery
 import ./mail_settings { Mailer }
 import ./request { Request, Step }
 import ./roles { Role }
@@ -48,8 +46,7 @@ fn should_hear(member: Member, request: Request, step: Step) -> Bool {
 }
 
 fn describe(step: Step, name: Str, request: Request) -> Text {
-  (first, last) = (request.days.first, request.days.last)
-  days = if first == last { in_full(first) } else { "{in_full(first)} to {in_full(last)}" }
+  days = days_in_full(request.days)
   match step {
     :asked => "{name} has asked for leave: {days}"
     :changed => "{name} has sent a request again: {days}"
@@ -63,10 +60,12 @@ fn describe(step: Step, name: Str, request: Request) -> Text {
 // Sends the queued mail until the server stops. account_mail logs what's wrong with the settings.
 pub fn send_notices() {
   (mailer, site_url) = (mail_settings.mailer(), mail_settings.site_url()) catch _ { return }
-
-  // Each person's mails go one at a time, so that a slow one isn't overtaken by later news.
-  options = jobs.Options { max_concurrent_per_owner: 1 }
-  Notices {}.run_calls(database, :one_peer, job => send(mailer, site_url, job), options: options)
+  Notices {}.run_calls(
+    database,
+    :one_peer,
+    job => send(mailer, site_url, job),
+    options: delivery.one_at_a_time,
+  )
 }
 
 // A mail can be held up for days, so each try checks that it should still go.
@@ -74,20 +73,11 @@ fn send(mailer: Mailer, site_url: Href, job: jobs.Job<Notice>) {
   notice = job.value
   member = database.members().get(notice.to_id) else return
   request = database.state().requests.get(notice.request_id) else panic("no request is erased")
-  if not access.may_be_mailed(member, request) { return }
+  if not access.may_be_mailed(member, request.person_id) { return }
 
   // If "accepted" came after "returned", the requester would stay away when they're needed.
   if notice.decided_revision is some(revision) and revision < request.revision { return }
 
-  address =
-    smtp.Address.parse_international(member.name) else fail jobs.give_up(error.other("bad address"))
   link: Href = "{site_url}/requests/{notice.request_id}"
-  message = smtp.Mail {
-    sender: smtp.Mailbox { name: "Leave With Cover", address: mailer.sender },
-    to: [smtp.Mailbox { name: "", address }],
-    subject: notice.news,
-    text: "{notice.news}\n\n{link}\n",
-  }
-
-  jobs.require_sent(mail.try_send_smtp(mailer.relay, job.idempotency_key, message))
+  delivery.send(mailer, member, notice.news, "{notice.news}\n\n{link}\n", job.idempotency_key)
 }

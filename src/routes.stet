@@ -1,6 +1,7 @@
 // The server's routes.
 import server/backend
 import server/http
+import ./absence_mail
 import ./absence_steps
 import ./absences
 import ./account
@@ -41,6 +42,7 @@ pub fn add(edit router: backend.Router) {
   backend.add_sign_out(edit router, database)
   router.background(() => account_mail.send_links(database))
   router.background(() => leave_mail.send_notices())
+  router.background(() => absence_mail.send_notices())
 }
 
 // Says who sent each request.

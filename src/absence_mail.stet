@@ -1,0 +1,76 @@
+// Mails each step of an absence to the person and the managers. A mail has the dates, which of them
+// are short, and a link, and never the reason.
+import json { Json }
+import time { Date }
+import server/jobs
+import server/saved_state { Tx }
+import ./absence { Absence, AbsenceStep }
+import ./access
+import ./book
+import ./date_words { days_in_full, in_full }
+import ./delivery
+import ./mail_settings { Mailer }
+import ./state { database, State }
+
+data AbsenceNotice { to_id: Text, absence_id: Text, news: Text, cover: Text }
+
+AbsenceNotice is Json { is_saved = true }
+
+data AbsenceNotices {}
+
+AbsenceNotices is jobs.Queue {
+  name = "absence_notices"
+  Value = AbsenceNotice
+}
+
+// The mail is queued in the step's own transaction, so a crash can't lose it. `db` has the step in
+// it already.
+pub fn announce(db: State, edit tx: Tx, absence_id: Str, absence: Absence, step: AbsenceStep) {
+  news = describe(step, db.name_of(absence.person_id), absence)
+  days_left = absence.days.left_on(db.today(tx.now))
+  cover = describe_cover(days_left.map(days => book.short_dates(db, days.dates())))
+  for member in tx.members.list().items {
+    if member.id != tx.user_id and access.may_be_mailed(member, absence.person_id) {
+      notice = AbsenceNotice { to_id: member.id, absence_id, news, cover }
+      AbsenceNotices {}.add(edit tx, member.id, notice)
+    }
+  }
+}
+
+fn describe(step: AbsenceStep, name: Str, absence: Absence) -> Text {
+  days = days_in_full(absence.days)
+  match step {
+    :recorded => "An absence has been recorded for {name}: {days}"
+    :moved => "{name}'s absence has a new last day: {days}"
+    :cancelled => "{name}'s absence has been cancelled: {days}"
+  }
+}
+
+fn describe_cover(short_dates: List<Date>?) -> Text {
+  dates = short_dates else return "Those days have passed."
+  if dates.is_empty() { return "From today on, none of those days is short." }
+  "From today on, cover is short on:\n{dates.map(in_full).join("\n")}"
+}
+
+// Sends the queued mail until the server stops. account_mail logs what's wrong with the settings.
+pub fn send_notices() {
+  (mailer, site_url) = (mail_settings.mailer(), mail_settings.site_url()) catch _ { return }
+  AbsenceNotices {}.run_calls(
+    database,
+    :one_peer,
+    job => send(mailer, site_url, job),
+    options: delivery.one_at_a_time,
+  )
+}
+
+// A mail can be held up for days, so each try checks that it should still go.
+fn send(mailer: Mailer, site_url: Href, job: jobs.Job<AbsenceNotice>) {
+  notice = job.value
+  member = database.members().get(notice.to_id) else return
+  absence = database.state().absences.get(notice.absence_id) else panic("no absence is erased")
+  if not access.may_be_mailed(member, absence.person_id) { return }
+
+  link: Href = "{site_url}/absences/{notice.absence_id}"
+  text = "{notice.news}\n\n{notice.cover}\n\n{link}\n"
+  delivery.send(mailer, member, notice.news, text, job.idempotency_key)
+}
