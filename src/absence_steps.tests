@@ -4,12 +4,14 @@ import tasks
 import time { Date }
 import server/scenarios { kill, start, wait }
 import ./absences
+import ./calendar
 import ./depot {
   Depot, cancel_absence, march, march_days, move_absence, open_depot, report_absence, seen_absence,
 }
 import ./leave { refusal_of }
 import ./main { play }
 import ./people { id_of, invited }
+import ./review
 import ./workplace
 
 with scenarios
@@ -138,6 +140,8 @@ test "a step from an old screen is refused, and a cancelled absence stays as it 
 
     cancel_absence(manager, id)
     expect ann.send(Server.absences.mine()).map(it => it.is_cancelled) == [true]
+    expect manager.send(Server.review.absences_in_year(none)).absences
+      == ann.send(Server.absences.mine())
     for person in [ann, manager] {
       expect move_absence(person, id, march(4)) fails e and e.message.contains("has been cancelled")
       expect cancel_absence(person, id) fails e and e.message.contains("has been cancelled")
@@ -197,5 +201,23 @@ test "when an absence is moved and cancelled at once, only one of those goes thr
       shown = ann.send(Server.absences.detail(id))
       expect shown.history.size == 2 and shown.summary.is_cancelled == (replies[1].status() == 200)
     })
+  })
+}
+
+test "an invitation can still be withdrawn, and its person's absences stay under their name" {
+  play(() => {
+    manager = open_depot().manager
+    manager.send(Server.people.invite("Di", "dye@example.com", :employee))
+    di_id = id_of(manager, "dye")
+    id = manager.send(Server.absence_steps.record(di_id, march_days(1, 2), ""))
+    manager.send(Server.people.withdraw(di_id))
+    manager.send(Server.people.invite("Di", each("di@example.com", "dye@example.com"), :employee))
+
+    expect manager.send(Server.review.absences_in_year(none)).absences.map(it => (it.name, it.days))
+      == [("Di", march_days(1, 2))]
+    expect manager.send(Server.calendar.month(none)).days.all(day => day.away.is_empty())
+    expect manager.send(Server.absence_steps.record(di_id, march_days(2, 2), "")) fails e
+      and e.kind is :not_found
+    cancel_absence(manager, id)
   })
 }

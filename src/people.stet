@@ -132,6 +132,7 @@ Invitation is backend.Change {
 // Removes someone who hasn't accepted, which ends their link and frees their address.
 export mutation withdraw(manager: Staff, edit db: State, edit tx: Tx, id: Text) {
   members.withdraw_invitation(edit tx, id, members.as_staff(manager), database)
+  if db.absences.count_by(it => it.person, id) > 0 { db.withdrawn_names.put(id, find(db, id).name) }
   db.people.remove(id)
 }
 

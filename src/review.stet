@@ -1,6 +1,7 @@
-// Everyone's requests, which only managers can call for.
+// Everyone's requests and absences, which only managers can call for.
 import time { Date }
 import server/backend { Now, Staff, User }
+import ./absences { AbsenceSummary }
 import ./access
 import ./book
 import ./outlook { Outlook }
@@ -62,5 +63,23 @@ export query in_year(manager: Staff, db: State, now: Now, chosen: time.Year?) ->
   YearOfRequests {
     year,
     requests: found.map(((id, saved)) => summarize(db, user, id, saved, today)),
+  }
+}
+
+pub data YearOfAbsences { year: Int, absences: List<AbsenceSummary> }
+
+// The same for absences, including those that were cancelled.
+export query absences_in_year(
+  manager: Staff,
+  db: State,
+  now: Now,
+  chosen: time.Year?,
+) -> YearOfAbsences {
+  (user, year) = (User.of_staff(manager), chosen else db.today(now).year)
+  found =
+    db.absences.all().to_list().filter(((_, it)) => it.days.first.year <= year <= it.days.last.year)
+  YearOfAbsences {
+    year,
+    absences: found.map(((id, saved)) => absences.summarize(db, user, id, saved)),
   }
 }

@@ -12,6 +12,7 @@ pub fn same_setup(before: State, after: State, user_id: Str) -> Bool {
   after.people.all_changes(before.people, (id, was, _) => was is none and id == user_id)
     and after.posts.all_changes(before.posts, (_, _, _) => false)
     and after.closed_days.all_changes(before.closed_days, (_, _, _) => false)
+    and after.withdrawn_names.all_changes(before.withdrawn_names, (_, _, _) => false)
     and after.time_zone == before.time_zone
 }
 

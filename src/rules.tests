@@ -76,6 +76,7 @@ test "only a manager changes how the workplace is set up" {
   expect is_only_for_managers(db => db.people.put("ann", Person { name: "Ann" }))
   expect is_only_for_managers(db => db.people.put("cy", Person { name: "Cy" }))
   expect is_only_for_managers(db => db.closed_days.put(march(8), "Fair"))
+  expect is_only_for_managers(db => db.withdrawn_names.put("cy", "Cy"))
   expect is_only_for_managers(db => { db.time_zone = "Asia/Tokyo" })
 }
 

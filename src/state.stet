@@ -50,6 +50,9 @@ pub type State {
   pub absences: store.Table<Text, Absence, store.InMemory, AbsenceIndexes> = store.Table(),
   pub absence_reasons: store.Table<Text, Private<Reason>> = store.Table(),
   pub absence_history: store.Table<(Text, Int), Private<AbsenceEvent>> = store.Table(),
+
+  // A person goes when their invitation is withdrawn, but their absences stay and need a name.
+  pub withdrawn_names: store.Table<Text, Name> = store.Table(),  // by account id
 }
 
 pub State is store.Tables
@@ -87,6 +90,7 @@ pub State is saved_state.Stored {
       absences: _,
       absence_reasons: _,
       absence_history: _,
+      withdrawn_names: _,
     } = after
 
     is_manager = tx.role >= Role.manager.rank
@@ -230,7 +234,8 @@ pub State is saved_state.Stored {
 }
 
 pub fn State.name_of(self, person_id: Str) -> Text {
-  @people.get(person_id)?.name else panic("every account has a person")
+  if @people.get(person_id) is some(person) { return person.name }
+  @withdrawn_names.get(person_id) else panic("every account has a person")
 }
 
 // Whether anyone but this person has the name, even someone who is invited or has left.
