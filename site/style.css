@@ -86,3 +86,21 @@ nav .badge { background: var(--primary); color: var(--primary-foreground); borde
   text-overflow: ellipsis;
   white-space: nowrap;
 }
+
+/* The reason for a request or an absence, and the steps that it has taken. */
+.reason { white-space: pre-wrap; overflow-wrap: anywhere }
+.history {
+  display: grid;
+  gap: 0.875rem;
+  padding: 1rem 0;
+  border-block: 1px solid var(--border);
+  list-style: none;
+}
+.history li {
+  display: grid;
+  margin: 0;
+  padding-inline-start: 0.75rem;
+  border-inline-start: 2px solid var(--border);
+}
+.history li:last-child { border-color: var(--primary) }
+.history strong { font-weight: 550 }

@@ -1,7 +1,7 @@
 // Absences as they're shown to the people who are absent, and to managers.
 import calls
 import fields
-import server/backend { User }
+import server/backend { Now, User }
 import ../share/period { Period }
 import ./absence { Absence, AbsenceEvent, AbsenceStep }
 import ./absence_steps { AbsenceVersion }
@@ -22,18 +22,25 @@ pub data AbsenceSummary {
 pub AbsenceSummary is fields.Fields
 
 pub data AbsenceLine { step: AbsenceStep, by_name: Text, at: Moment, days: Period }
-pub data AbsenceDetail { summary: AbsenceSummary, is_mine: Bool, history: List<AbsenceLine> }
+
+pub data AbsenceDetail {
+  summary: AbsenceSummary,
+  is_mine: Bool,
+  may_cancel: Bool,
+  history: List<AbsenceLine>,
+}
 
 export query mine(user: User, db: State) -> List<AbsenceSummary> {
   listed = access.own_absences(db, user).map(((id, saved)) => summarize(db, user, id, saved))
   listed.sorted_by(summary => summary.days.first)
 }
 
-export query detail(user: User, db: State, id: Text) -> AbsenceDetail {
+export query detail(user: User, db: State, now: Now, id: Text) -> AbsenceDetail {
   saved = access.visible_absence(db, user, id)
   AbsenceDetail {
     summary: summarize(db, user, id, saved),
     is_mine: saved.person_id == user.id,
+    may_cancel: db.today(now) <= saved.days.first or access.may_take_past_days(user),
     history: history_of(db, user, id),
   }
 }

@@ -24,6 +24,9 @@ pub data Month { month: YearMonth, today: Date, has_posts: Bool, days: List<Day>
 // The page leaves this year out of its warnings. A device's own clock may be in another.
 export query this_year(_: User, db: State, now: Now) -> Int { db.today(now).year }
 
+// An absence usually starts on this day.
+export query today(_: User, db: State, now: Now) -> Date { db.today(now) }
+
 // The weekdays of a month, which by default is this one.
 export query month(user: User, db: State, now: Now, chosen: YearMonth?) -> Month {
   (today, team) = (db.today(now), Team(db))

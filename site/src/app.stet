@@ -3,12 +3,14 @@
 import calls { CallError }
 import site
 import ./layout { Layout }
+import ./absence_screen
 import ./account_screen
 import ./ask_screens
 import ./calendar_screen
 import ./my_leave_screen
 import ./people_screen
 import ./posts_screen
+import ./report_screens
 import ./request_screen
 import ./reset_screens
 import ./review_screen

@@ -11,3 +11,11 @@ pub view StandingBadge(standing: Standing) {
     :withdrawn => <span class="badge">"Withdrawn"</span>
   }
 }
+
+pub view AbsenceBadge(is_cancelled: Bool) {
+  if is_cancelled {
+    <span class="badge">"Cancelled"</span>
+  } else {
+    <span class="badge warning">"Recorded"</span>
+  }
+}

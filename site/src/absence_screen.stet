@@ -1,0 +1,107 @@
+// One absence and its history, as the person or a manager sees it.
+import calls
+import icons { Icon }
+import locale
+import time { Date }
+import widgets/dialog
+import ../../src/absence { AbsenceStep }
+import ../../src/absence_steps
+import ../../src/absences { AbsenceDetail }
+import ./dates { period_text, working_days_text }
+import ./form_parts { Field, FormButtons }
+import ./layout { Shell }
+import ./standing_badge { AbsenceBadge }
+
+view AbsenceScreen(id: Text) at "/absences/{id}" in Shell {
+  live detail = await Server.absences.detail(id)
+  live summary = @detail.summary
+  live title = if @detail.is_mine { "Your absence" } else { "Absence for {@summary.name}" }
+
+  <title>{@title}</title>
+  <main class="flow narrow">
+    <header>
+      <hgroup>
+        <h1 class="row">{@title}<AbsenceBadge is_cancelled={@summary.is_cancelled}/></h1>
+        <p>"{period_text(@summary.days)} · {working_days_text(@summary.working_days)}"</p>
+      </hgroup>
+      if not @summary.is_cancelled { <AbsenceActions detail={@detail}/> }
+    </header>
+    <div class="card stack">
+      <h2>"Reason"</h2>
+      if @summary.reason.is_blank() {
+        <p class="muted">"No reason was given."</p>
+      } else {
+        <p class="reason">{@summary.reason}</p>
+      }
+      <ol class="history">
+        for i, line in @detail.history key i {
+          <li>
+            <strong>"{line.by_name} {deed(line.step)}"</strong>
+            if line.step is not :cancelled { <span>{period_text(line.days)}</span> }
+            <small class="muted">{locale.date_time(line.at)}</small>
+          </li>
+        }
+      </ol>
+      <small class="private">
+        <Icon name={icons.lock}/>
+        "Only {if @detail.is_mine { "you" } else { @summary.name }} and the managers see this."
+      </small>
+    </div>
+  </main>
+}
+
+table deed(step: AbsenceStep) -> Str {
+  :recorded  => "recorded it"
+  :moved     => "moved its last day"
+  :cancelled => "cancelled it"
+}
+
+view AbsenceActions(detail: AbsenceDetail) {
+  live decision = calls.deciding_on(detail.summary.version)
+  var is_moving = false
+
+  fn move(last: Date) {
+    await Server.absence_steps.move_last_day(@decision.seen, last)
+    @is_moving = false
+  }
+
+  fn cancel() {
+    if await dialog.confirm(
+      "Cancel this absence?",
+      "None of its days will count as absence, and that can't be undone.",
+      accept: "Cancel it for good",
+      decline: "Keep it",
+      is_destructive: true,
+    ) {
+      await Server.absence_steps.cancel(@decision.seen)
+    }
+  }
+
+  <div class="row actions">
+    if detail.may_cancel {
+      <button on.click={await cancel()}>"Cancel absence"</button>
+    }
+    <button on.click={@is_moving = true}><Icon name={icons.pencil}/>"Move last day"</button>
+  </div>
+  if @is_moving {
+    <MoveDialog
+      last_day={detail.summary.days.last}
+      on.send={await move(value)}
+      on.close={@is_moving = false}
+    />
+  }
+}
+
+view MoveDialog(last_day: Date, on.send: Date, on.close) {
+  fn send(last: Date) { await on.send(last) }
+
+  <dialog.Dialog aria-label="Move the last day" on.close={on.close()}>
+    // allow(unchecked-edit): the date is only a place to start, and the call sends what was seen.
+    <form data-never-store="" on.submit={await send(form)}>
+      <h2>"Move the last day"</h2>
+      <p class="muted">"Only a manager can take away a day that has passed."</p>
+      <Field label="New last day" name="last" type="date" value="{last_day}" required/>
+      <FormButtons submit="Save" on.cancel={on.close()}/>
+    </form>
+  </dialog.Dialog>
+}
