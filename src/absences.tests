@@ -1,8 +1,17 @@
 // The screens that report an absence, list it, and show it.
 import test_tabs { css }
+import time { Date }
 import server/scenarios { wait }
-import ./depot { Depot, ask_for, march, move_absence, open_depot, report_absence }
+import ../share/period { Period }
+import ./absence_steps { between }
+import ./account { as_manager }
+import ./depot {
+  Depot, ask_for, cancel_absence, grant, march, move_absence, open_depot, report_absence,
+}
 import ./main { play }
+import ./old_book { play_on_old_book }
+import ./people { id_of }
+import ./review
 
 with scenarios, test_tabs
 
@@ -83,5 +92,68 @@ test "once a day has passed only a manager is offered cancelling, and a colleagu
     tab = bo.open_tab(address)
     expect tab.is_visible("There's no such absence, or it isn't yours.")
     expect not tab.received_text().contains("Migraine")
+  })
+}
+
+test "a manager records an absence for someone who hasn't left" {
+  play(() => {
+    manager = open_depot().manager
+    manager.send(Server.people.set_left(id_of(manager, "cy"), true))
+    tab = manager.open_tab("/review?show=absences")
+    expect tab.is_visible("There are no absences for this year.")
+    tab.click("Record an absence")
+    tab.type("Who is absent", "cy")
+    expect tab.count(css("[role=option]")) == 0
+    tab.type("Who is absent", "an")
+    expect tab.texts(css("[role=option]")) == ["Manager", "ann"]
+    tab.click(css("[role=option]", text: "ann"))
+    tab.type("First day", "2027-02-25")
+    tab.type("Expected last day", "2027-02-26")
+    tab.type("Reason (optional)", "Hospital")
+    tab.click("Record it")
+    expect tab.has_text(css("h1"), "Absence for ann") and tab.is_visible("Hospital")
+    expect tab.is_visible("Thu, Feb 25 – Fri, Feb 26, 2027 · 2 working days")
+  })
+}
+
+test "a manager can tell apart two people who share a name" {
+  play_on_old_book([("Sam", "sam"), ("Sam", "samira")], () => {
+    tab = as_manager().open_tab("/record")
+    tab.type("Who is absent", "Sam")
+    expect tab.texts(css("[role=option]")) == ["Sam (sam@example.com)", "Sam (samira@example.com)"]
+  })
+}
+
+test "managers see everyone's absences by year, each with its working days" {
+  play(() => {
+    Depot { manager, ann, bo, cy } = open_depot()
+    cancel_absence(manager, report_absence(ann, 2, 8))
+    _ = bo.send(Server.absence_steps.report(between((2, 25), (2, 26)), "Hospital"))
+    into_next_year = Period { first: march(1), last: Date { year: 2028, month: 1, day: 3 } }
+    _ = cy.send(Server.absence_steps.report(into_next_year, ""))
+    tab = manager.open_tab("/review")
+    tab.click("Absences")
+    expect tab.texts(css("tbody :is(a, .badge)"))
+      == ["ann", "Cancelled", "cy", "Recorded", "bo", "Recorded"]
+    expect tab.texts(css("tbody tr > :nth-child(3)")) == ["5", "221", "2"]
+    expect tab.is_visible("Hospital")
+    tab.click("The year after")
+    expect tab.texts(css("tbody a")) == ["cy"]
+    expect ann.send(Server.review.absences_in_year(none)) fails e and e.kind is :forbidden
+  })
+}
+
+test "the calendar leads to an absence only for the person and the managers" {
+  play(() => {
+    Depot { manager, ann, bo, .. } = open_depot()
+    grant(manager, ann, ask_for(ann, 1, 1))
+    id = report_absence(ann, 1, 1)
+    expect bo.open_tab("/").texts(css("aside .person :is(strong, a)")) == ["ann"]
+    for reader in [ann, manager] {
+      tab = reader.open_tab("/")
+      expect tab.texts(css("aside .person a")) == ["ann", "Absent"]
+      tab.click("Absent: ann")
+      expect tab.address() == "/absences/{id}"
+    }
   })
 }

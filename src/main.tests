@@ -33,8 +33,12 @@ test "every screen fits a phone and a tablet" with scenarios, test_tabs {
       "/leave",
       "/ask?day=2027-03-25",
       "/requests/{office.request_id}",
+      "/report",
+      "/record",
+      "/absences/{office.absence_id}",
       "/review",
       "/review?show=book",
+      "/review?show=absences",
       "/posts",
       "/people",
       "/settings",

@@ -4,7 +4,7 @@ import calls { Edit }
 import server/scenarios { TestClient, wait }
 import ../share/week { Weekdays, every_weekday }
 import ./account { as_manager }
-import ./depot { add_post, ask_for, grant, march_days, tick_for, version_of }
+import ./depot { add_post, ask_for, grant, march_days, report_absence, tick_for, version_of }
 import ./people { PersonDetails, id_of, invited }
 import ./state { Name }
 import ./workplace
@@ -26,7 +26,7 @@ fn hire(login: Name, name: Name, workdays: Weekdays = every_weekday) -> TestClie
   client
 }
 
-pub data Office { manager: TestClient, employee: TestClient, request_id: Text }
+pub data Office { manager: TestClient, employee: TestClient, request_id: Text, absence_id: Text }
 
 pub fn busy_office() -> Office {
   manager = as_manager()
@@ -68,5 +68,6 @@ pub fn busy_office() -> Office {
     manager,
     employee: amara,
     request_id: ask_for(amara, 8, 12, "My sister's wedding in Lagos"),
+    absence_id: report_absence(finn, 3, 5, "A bad back"),
   }
 }

@@ -47,6 +47,11 @@ view Entries(title: Str, entries: List<Entry>) {
           } else {
             <strong>{entry.name}</strong>
           }
+          if entry.absence_id is some(id) {
+            <a class="badge warning" href="/absences/{id}" aria-label="Absent: {entry.name}">
+              "Absent"
+            </a>
+          }
         </p>
       }
     </div>

@@ -1,9 +1,12 @@
-// Reporting an absence.
+// Reporting one's own absence, and a manager's recording of anyone's.
 import icons { Icon }
 import router
+import text_search
 import time { Date }
+import widgets/combobox
 import ../../src/absence_steps
 import ../../src/calendar
+import ../../src/people { Account }
 import ./form_parts { Field, FormButtons }
 import ./layout { Shell }
 
@@ -31,6 +34,57 @@ view ReportScreen() at "/report" in Shell {
       <FormButtons submit="Report it" on.cancel={router.push("/leave")}/>
     </form>
   </main>
+}
+
+view RecordScreen() at "/record" in Shell {
+  live today = await Server.calendar.today()
+  live everyone = await Server.people.list()
+  var typed = ""
+
+  <title>"Record an absence"</title>
+  <main class="flow narrow">
+    <hgroup>
+      <h1>"Record an absence"</h1>
+      <p>"It's saved even if it leaves a day short."</p>
+    </hgroup>
+    // allow(unchecked-edit): it only suggests today's date.
+    <form
+      class="card"
+      data-never-store=""
+      on.submit={
+        id = await Server.absence_steps.record(form)
+        form.reset()
+        router.push("/absences/{id}")
+      }
+    >
+      <div>
+        <label>
+          "Who is absent"
+          <combobox.SearchableSelect
+            name="person_id"
+            options={choices(@everyone).filter(it => text_search.contains(it.label, @typed))}
+            on.search={@typed = value}
+            required
+          />
+        </label>
+      </div>
+      <AbsenceFields today={@today} whose="they"/>
+      <FormButtons submit="Record it" on.cancel={router.push("/review?show=absences")}/>
+    </form>
+  </main>
+}
+
+// People who share a name are told apart by their addresses.
+fn choices(everyone: [Account]) -> List<combobox.Option> {
+  staying = everyone.filter(person => not person.has_left).sorted_by(person => person.details.name)
+  staying.map(person => {
+    name = person.details.name
+    is_shared = staying.count(other => other.details.name == name) > 1
+    combobox.Option {
+      value: person.id,
+      label: if is_shared { "{name} ({person.email})" } else { name },
+    }
+  })
 }
 
 view AbsenceFields(today: Date, whose: Str) {

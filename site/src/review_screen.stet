@@ -3,7 +3,7 @@ import avatar { Avatar }
 import icons { Icon }
 import widgets/tabs
 import ../../src/review { Queued }
-import ./book_table { BookTable }
+import ./book_table { AbsenceTable, BookTable }
 import ./dates { period_text, some_dates_text, working_days_text }
 import ./layout { Shell }
 import ../../src/calendar
@@ -11,6 +11,7 @@ import ../../src/calendar
 table Part | title: Str {
   waiting  | "Waiting"
   book     | "All requests"
+  absences | "Absences"
 }
 
 view ReviewScreen(edit show: Part = :waiting) at "/review" in Shell {
@@ -19,7 +20,7 @@ view ReviewScreen(edit show: Part = :waiting) at "/review" in Shell {
 
   <title>"Requests"</title>
   <main class="flow">
-    <h1>"Requests"</h1>
+    <header><h1>"Requests"</h1><a class="button" href="/record">"Record an absence"</a></header>
     <tabs.Tabs
       id="parts"
       aria-label="Which requests"
@@ -32,6 +33,8 @@ view ReviewScreen(edit show: Part = :waiting) at "/review" in Shell {
     <tabs.Panel id="parts">
       if @show is :book {
         <BookTable/>
+      } else if @show is :absences {
+        <AbsenceTable/>
       } else if @queue.is_empty() {
         <p class="empty">"Nobody is waiting for a decision."</p>
       } else {
