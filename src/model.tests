@@ -5,9 +5,10 @@ import calls { Edit, Seen }
 import random
 import server/scenarios { TestClient, wait }
 import ../share/week { Weekdays, every_weekday }
+import ./absence_steps
 import ./account { as_manager }
 import ./calendar
-import ./depot { add_post, march, march_days, post_named }
+import ./depot { add_post, march, march_days, post_named, seen_absence }
 import ./leave { Asking }
 import ./main { play }
 import ./outlook { DayCover }
@@ -34,20 +35,36 @@ data Entry { id: Text, person: Int, first: Int, last: Int, is_accepted: Bool = f
 
 fn Entry.has(self, day: Int) -> Bool { @first <= day <= @last }
 
+// An absence that hasn't been cancelled.
+data Illness { id: Text, person: Int, first: Int, last: Int }
+
 data Model {
   ticks: List<Set<Int>> = [Set.of([0, 2, 3]), Set.of([1, 2])],  // by post
   left: Set<Int> = Set(),
   closed: Set<Int> = Set(),
   entries: List<Entry> = [],
+  illnesses: List<Illness> = [],
   today: Int = 1,
 }
 
 fn Model.works(self, person: Int, day: Int) -> Bool {
-  not @closed.has(day) and (person != part_timer or day is 4 | 8)
+  day is not 6 | 7 and not @closed.has(day) and (person != part_timer or day is 1 | 4 | 8 | 11)
 }
 
 fn Model.is_on_leave(self, person: Int, day: Int) -> Bool {
   @entries.any(it => it.is_accepted and it.person == person and it.has(day))
+}
+
+fn Model.is_away(self, person: Int, day: Int) -> Bool {
+  @is_on_leave(person, day)
+    or @illnesses.any(it => it.person == person and it.first <= day <= it.last)
+}
+
+fn Model.may_be_saved(self, illness: Illness) -> Bool {
+  days = List.filled_by(illness.last - illness.first + 1, n => illness.first + n)
+  others = @illnesses.filter(it => it.person == illness.person and it.id != illness.id)
+  days.any(day => @works(illness.person, day))
+    and not days.any(day => others.any(it => it.first <= day <= it.last))
 }
 
 // The most posts that can be filled by these people.
@@ -61,7 +78,7 @@ fn Model.most_filled(self, present: [Int]) -> Int {
 
 fn Model.at_work(self, day: Int, also_away: [Int]) -> List<Int> {
   [0, 1, 2, 3].filter(it => {
-    @works(it, day) and not (@left.has(it) or @is_on_leave(it, day) or also_away.has(it))
+    @works(it, day) and not (@left.has(it) or @is_away(it, day) or also_away.has(it))
   })
 }
 
@@ -124,9 +141,13 @@ fn Model.waiting(self) -> List<Entry> {
   @entries.filter(it => not it.is_accepted and not @has_lapsed(it)).sorted_by(it => it.first)
 }
 
+fn Model.shown_away(self, day: Int) -> List<Int> {
+  [0, 1, 2, 3].filter(it => @is_away(it, day) and @works(it, day) and not @left.has(it))
+}
+
 fn Model.broken_days(self) -> List<Int> {
-  booked = @entries.filter(it => it.is_accepted and not @left.has(it.person))
-  weekdays.filter(day => not @is_covered(day, []) and booked.any(it => @days_off(it).has(day)))
+  days = List.filled_by(11, n => n + 1)
+  days.filter(day => day >= @today and not @is_covered(day, []) and not @shown_away(day).is_empty())
 }
 
 // ## The steps, each taken on both
@@ -157,6 +178,39 @@ fn Model.decide(edit self, manager: TestClient, entry: Entry) {
   } else {
     manager.send(Server.leave.accept(seen))
     @entries.push(Entry { ..entry, first: max(entry.first, @today), is_accepted: true })
+  }
+}
+
+fn Model.record(edit self, manager: TestClient, person: Int, first: Int, last: Int) {
+  illness = Illness { id: "", person, first, last }
+  recording =
+    Server.absence_steps.record(id_of(manager, names[person]), march_days(first, last), "")
+  if @left.has(person) or first > @today + 1 or not @may_be_saved(illness) {
+    expect manager.send(recording) fails e and e.kind is :invalid
+  } else {
+    @illnesses.push(Illness { ..illness, id: manager.send(recording) })
+  }
+}
+
+// A last day before the first stands for cancelling it.
+fn Model.amend(edit self, client: TestClient, is_manager: Bool, at: Int, last: Int) {
+  illness = copy @illnesses[at]
+  (seen, moved) = (seen_absence(client, illness.id), Illness { ..illness, last })
+  cancels = last < illness.first
+  call = if cancels {
+    Server.absence_steps.cancel(seen)
+  } else {
+    Server.absence_steps.move_last_day(seen, march(last))
+  }
+
+  first_day_lost = max(illness.first, last + 1)
+  if not is_manager and first_day_lost <= illness.last and first_day_lost < @today {
+    expect client.send(call) fails e and e.kind is :forbidden
+  } else if not cancels and (last == illness.last or not @may_be_saved(moved)) {
+    expect client.send(call) fails e and e.kind is :invalid
+  } else {
+    client.send(call)
+    if cancels { _ = @illnesses.remove(at) } else { @illnesses[at] = moved }
   }
 }
 
@@ -214,9 +268,7 @@ fn Model.expect_same_screens(self, manager: TestClient) {
   for shown in manager.send(Server.calendar.month(none)).days {
     day = shown.date.day
     if not weekdays.has(day) { continue }
-    away =
-      [0, 1, 2, 3].filter(it => @is_on_leave(it, day) and @works(it, day) and not @left.has(it))
-    expect shown.away.map(it => it.name) == away.map(it => names[it])
+    expect shown.away.map(it => it.name) == @shown_away(day).map(it => names[it])
     if shown.state is :open(cover, _) {
       expect not @closed.has(day)
       @expect_same_cover(cover, day, [])
@@ -238,7 +290,8 @@ fn Model.expect_same_needs(self, client: TestClient, person: Int) {
 
 test "the server's decisions and screens agree with a plain model" with scenarios {
   set_time_limit(2m)
-  var dice = random.new(each(0..24))
+  (seed, has_absences) = (each(0..24), each(false, true))
+  var dice = random.new(seed)
   play(() => {
     (manager, clients) = (as_manager(), names.map(name => invited(name).0))
     add_post(manager, "Reception", ["ann", "cy", "di"])
@@ -252,12 +305,23 @@ test "the server's decisions and screens agree with a plain model" with scenario
       // The last steps go from March 5 to 10, so that some requests are decided late, or lapse.
       if step >= 30 { model.wait_until(5 + (step - 30) / 4) }
       (person, first, waiting) = (dice.below(4), 4 + dice.below(6), model.waiting())
-      match dice.below(20) {
+      match dice.below(if has_absences { 27 } else { 20 }) {
         0..=9 => model.ask(clients[person], person, first, min(first + dice.below(4), 9))
         10..=14 => if waiting.size > 0 { model.decide(manager, waiting[dice.below(waiting.size)]) }
         15..=17 => model.toggle_tick(manager, person, dice.below(2))
         18 => model.toggle_closed(manager, weekdays[dice.below(4)])
-        else => model.mark_left(manager, person)
+        19 => model.mark_left(manager, person)
+        20..=22 => {
+          start = max(1, model.today + 2 - dice.below(5))
+          model.record(manager, person, start, min(start + dice.below(9), max(start, 11)))
+        }
+        else => if model.illnesses.size > 0 {
+          at = dice.below(model.illnesses.size)
+          theirs = model.illnesses[at].person
+          is_manager = model.left.has(theirs) or dice.below(3) == 0
+          client = if is_manager { manager } else { clients[theirs] }
+          model.amend(client, is_manager, at, dice.below(12))
+        }
       }
 
       model.expect_same_screens(manager)
