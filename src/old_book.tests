@@ -1,16 +1,28 @@
-// Starts a scene on a book that an earlier release saved. That let two people share a name, and
-// didn't record who sent an invitation.
+// Starts a scene on a book that an earlier release saved. That let two people share a name, didn't
+// record who sent an invitation, and had no absences.
 import server/members
 import server/password_reset
+import server/private_rows { Private }
 import server/rules
 import server/saved_state
+import server/scenarios
 import server/store
+import ../share/period { Period }
+import ./account { as_manager }
+import ./calendar
+import ./depot { march_days }
 import ./main { play_with }
+import ./request { Reason, Request, RequestIndexes }
+import ./review
 import ./state { Name, store_options }
 
 data OldPerson { name: Name }
 
-type OldState { people: store.Table<Text, OldPerson> = store.Table() }
+type OldState {
+  people: store.Table<Text, OldPerson> = store.Table(),
+  requests: store.Table<Text, Request, store.InMemory, RequestIndexes> = store.Table(),
+  reasons: store.Table<Text, Private<Reason>> = store.Table(),
+}
 
 OldState is store.Tables
 
@@ -26,12 +38,12 @@ const old_database = saved_state.Database<OldState>.new()
 // Each invitee has a name, and the first part of their address.
 pub fn play_on_old_book(invitees: [(Str, Str)], scene: fn()) {
   play_with(() => {
-    save_old_book(invitees)
+    save_old_book(invitees, none)
     main.main()
   }, scene)
 }
 
-fn save_old_book(invitees: [(Str, Str)]) {
+fn save_old_book(invitees: [(Str, Str)], accepted_leave: Period?) {
   with saved_state.Store = old_database.open(store_options) {
     old_database.change(rules.no_caller(), (db, tx) => {
       for (name, login) in invitees {
@@ -42,7 +54,27 @@ fn save_old_book(invitees: [(Str, Str)]) {
           old_database,
         )
         db.people.insert(member.id, OldPerson { name })
+        days = accepted_leave else continue
+        db.requests.insert(login, Request { person_id: member.id, days, status: :accepted })
+        db.reasons.insert(login, Private<Reason>(member.id, "A wedding"))
       }
     })
   }
+}
+
+test "a book from before absences opens, with its leave and no absences" with scenarios {
+  play_with(
+    () => {
+      save_old_book([("Ann", "ann")], march_days(8, 9))
+      main.main()
+    },
+    () => {
+      manager = as_manager()
+      expect manager.send(Server.review.in_year(none)).requests
+          .map(it => (it.name, it.days, Text(it.reason)))
+        == [("Ann", march_days(8, 9), "A wedding")]
+      expect manager.send(Server.calendar.month(none)).days.count(day => day.away.size == 1) == 2
+      expect manager.send(Server.review.absences_in_year(none)).absences.is_empty()
+    },
+  )
 }
