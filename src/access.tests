@@ -3,12 +3,17 @@ import json
 import server/access_test { Customer }
 import server/scenarios { TestClient, anonymous }
 import server/two_worlds
+import ./absence_steps { between }
+import ./absences
 import ./account { as_manager }
 import ./calendar
-import ./depot { Depot, ask_for, grant, march, march_days, open_depot, own_request, version_of }
+import ./depot {
+  Depot, ask_for, grant, march, march_days, open_depot, own_request, report_absence, move_absence,
+  seen_absence, version_of,
+}
 import ./leave { Asking, Version }
 import ./main { play }
-import ./people { invited }
+import ./people { id_of, invited }
 import ./posts { Tick }
 import ./requests
 import ./staffing
@@ -16,7 +21,7 @@ import ./staffing
 // This finds each export by itself, and fails if an employee can see or change what's another's, or
 // use what's only for managers.
 test "each route keeps users apart" with scenarios {
-  set_time_limit(5m)
+  set_time_limit(20m)
   access_test.run(play, set_up_users, [
     :shared("/_calls/reset/*"),
     :shared("/_calls/staffing/*"),
@@ -27,7 +32,7 @@ test "each route keeps users apart" with scenarios {
 // Each of these plays a scene twice, changing only a secret, and fails if any route then sends an
 // outsider something different.
 test "only a manager can tell what someone's email address is" with scenarios {
-  set_time_limit(5m)
+  set_time_limit(20m)
   two_worlds.run(play, worlds => {
     (manager, (bo, _)) = (as_manager(), invited("bo"))
     _ = worlds.secretly_either(
@@ -41,7 +46,7 @@ test "only a manager can tell what someone's email address is" with scenarios {
 
 // In the next three, Mo is a manager when the secret is made, and is then demoted.
 test "a colleague can't tell what the reason for leave is, even once it's accepted" with scenarios {
-  set_time_limit(5m)
+  set_time_limit(20m)
   two_worlds.run(play, worlds => {
     (Depot { manager, ann, bo, .. }, (mo, mo_id)) = (open_depot(), invited("mo", :manager))
     days = march_days(1, 3)
@@ -59,7 +64,7 @@ test "a colleague can't tell what the reason for leave is, even once it's accept
 }
 
 test "a colleague can't tell what note a request was returned with" with scenarios {
-  set_time_limit(5m)
+  set_time_limit(20m)
   two_worlds.run(play, worlds => {
     (Depot { manager, ann, bo, .. }, (mo, mo_id)) = (open_depot(), invited("mo", :manager))
     seen = version_of(ann, ask_for(ann, 1, 3))
@@ -76,7 +81,7 @@ test "a colleague can't tell what note a request was returned with" with scenari
 
 test "a colleague can't tell that a request is waiting, even if it clashes with theirs"
     with scenarios {
-  set_time_limit(5m)
+  set_time_limit(20m)
   two_worlds.run(play, worlds => {
     (Depot { manager, ann, bo, .. }, (mo, mo_id)) = (open_depot(), invited("mo", :manager))
     asking = Server.leave.ask(Asking { days: march_days(1, 3), reason: "An interview" })
@@ -85,6 +90,46 @@ test "a colleague can't tell that a request is waiting, even if it clashes with 
     hidden = Version { id: json.decode<Text>(reply.body), revision: 1 }
     manager.send(Server.people.set_role(mo_id, :employee))
     for colleague in [bo, mo] { pry(colleague, hidden, manager) }
+  })
+}
+
+test "a colleague can't tell what the reason for an absence is, even if they recorded it"
+    with scenarios {
+  set_time_limit(20m)
+  two_worlds.run(play, worlds => {
+    (Depot { manager, ann, bo, .. }, (mo, mo_id)) = (open_depot(), invited("mo", :manager))
+    (ann_id, days) = (id_of(manager, "ann"), march_days(1, 3))
+    _ = worlds.secretly_either(
+      owner: ann,
+      outsiders: [bo, mo, anonymous()],
+      () => mo.post_call(Server.absence_steps.record(ann_id, days, "Hospital")),
+      () => mo.post_call(Server.absence_steps.record(ann_id, days, "")),
+    )
+    manager.send(Server.people.set_role(mo_id, :employee))
+    seen = Seen.of(ann.send(Server.absences.mine())[0].version)
+    for colleague in [bo, mo] {
+      _ = colleague.post_call(Server.absence_steps.move_last_day(seen, march(2)))
+      _ = colleague.post_call(Server.absence_steps.cancel(seen))
+    }
+  })
+}
+
+test "a colleague can't tell whether a day away is leave or absence" with scenarios {
+  set_time_limit(20m)
+  two_worlds.run(play, worlds => {
+    Depot { manager, ann, bo, cy } = open_depot()
+    (seen, ann_id) = (version_of(ann, ask_for(ann, 1, 3)), id_of(manager, "ann"))
+    _ = worlds.secretly_either(
+      owner: manager,
+      outsiders: [bo, anonymous()],
+      () => manager.post_call(Server.leave.accept(seen)),
+      () => manager.post_call(Server.absence_steps.record(ann_id, march_days(1, 3), "Flu")),
+    )
+
+    // This makes March 2 short, so that the gaps and the new rule for leave are compared too.
+    _ = report_absence(cy, 2, 2)
+    _ = bo.post_call(Server.absence_steps.record(ann_id, march_days(1, 3), ""))
+    pry(bo, seen.value, manager)
   })
 }
 
@@ -151,13 +196,15 @@ fn set_up_users(name: Str) -> Customer {
   tick_everyone(manager)
   grant(manager, employee, granted)
   employee.send(Server.leave.shorten(version_of(employee, granted), march(18)))
+  cold = employee.send(Server.absence_steps.report(between((2, 25), (2, 25)), "{name} has a cold"))
+  move_absence(employee, cold, between((2, 25), (2, 26)).last)
   _ = employee.send(Server.calendar.month(march(1).year_month()))
   Customer {
     people: [employee],
     staff: [copy manager],
     staff_only: [
       "/_calls/people/*", "/_calls/posts/*", "/_calls/review/*", "/_calls/workplace/*",
-      "/_calls/leave/accept", "/_calls/leave/send_back",
+      "/_calls/leave/accept", "/_calls/leave/send_back", "/_calls/absence_steps/record",
     ],
     refused: [(signed_out, "/_calls/account/me")],
     leavers: [(leaver, manager.new_call(Server.people.set_left(leaver_id, true)))],

@@ -1,11 +1,13 @@
 import calls { Edit }
 import test_tabs { css }
+import server/backend
 import server/scenarios { wait }
 import ./account { as_manager }
-import ./depot { Depot, ask_for, grant, march_days, open_depot }
+import ./depot { Depot, ask_for, grant, march, march_days, open_depot }
 import ./main { play }
 import ./office { busy_office }
 import ./people { PersonDetails, id_of }
+import ./state { Person }
 import ./workplace
 
 with scenarios, test_tabs
@@ -96,4 +98,14 @@ test "on a phone, a long name wraps and isn't cut off" {
     expect not tab.overflows_horizontally(long)
     expect tab.bounding_box(long).height > 1.5 * tab.bounding_box(css(".key .waiting")).height
   })
+}
+
+test "the order of two people who share a name doesn't show which of them is on leave" {
+  var db = State {}
+  for id in ["a", "b"] { db.people.insert(id, Person { name: "Sam" }) }
+  (a, b) = (Map<Text, Text>.of(["a"], id => (id, "x")), Map<Text, Text>.of(["b"], id => (id, "x")))
+  user = backend.fake_user("a")
+  for (on_leave, absent) in [(a, b), (b, a)] {
+    expect entries(db, user, march(1), on_leave, absent).map(it => it.is_me) == [true, false]
+  }
 }

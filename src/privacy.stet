@@ -6,6 +6,9 @@ import time { Date, YearMonth }
 import server/backend { Now, Tx, User }
 import server/private_rows { Private }
 import ../share/period { Period }
+import ./absence { Absence, AbsenceEvent }
+import ./absence_steps { AbsenceVersion }
+import ./absences
 import ./account
 import ./calendar
 import ./leave { Asking, Note, Version }
@@ -15,16 +18,22 @@ import ./roles { Role }
 import ./staffing
 import ./state { State }
 
-// Something else to put in place of a request's reason, or of a line in its history.
+// Something else to put in place of a reason, or of a line in a history.
 pub type Secret =
   | reason(id: Text, row: Private<Reason>)
   | line(id: Text, revision: Int, row: Private<Event>)
+  | absence_reason(id: Text, row: Private<Reason>)
+  | absence_line(id: Text, revision: Int, row: Private<AbsenceEvent>)
 
 fn Secret.is_kept_from(self, db: State, user: User) -> Bool {
   user.role < Role.manager.rank and match self {
     :reason(id, row) => row.owner != user.id and db.reasons.get(id)?.owner == row.owner
     :line(id, revision, row) =>
       row.owner != user.id and db.history.get((id, revision))?.owner == row.owner
+    :absence_reason(id, row) =>
+      row.owner != user.id and db.absence_reasons.get(id)?.owner == row.owner
+    :absence_line(id, revision, row) =>
+      row.owner != user.id and db.absence_history.get((id, revision))?.owner == row.owner
   }
 }
 
@@ -32,6 +41,8 @@ fn Secret.put_in(self, edit db: State) {
   match self {
     :reason(id, row) => db.reasons.put(id, row)
     :line(id, revision, row) => db.history.put((id, revision), row)
+    :absence_reason(id, row) => db.absence_reasons.put(id, row)
+    :absence_line(id, revision, row) => db.absence_history.put((id, revision), row)
   }
 }
 
@@ -41,6 +52,7 @@ pub type Query =
   | me
   | overview
   | this_year
+  | today
   | month(chosen: YearMonth?)
   | preview(days: Period, id: Text?)
 
@@ -57,6 +69,7 @@ pub fn query_keeps_secret(
     :me => reads_alike(db, user, secret, it => account.me(user, it))
     :overview => reads_alike(db, user, secret, it => staffing.overview(user, it))
     :this_year => reads_alike(db, user, secret, it => calendar.this_year(user, it, now))
+    :today => reads_alike(db, user, secret, it => calendar.today(user, it, now))
     :month(chosen) => reads_alike(db, user, secret, it => calendar.month(user, it, now, chosen))
     :preview(days, id) =>
       reads_alike(db, user, secret, it => requests.preview(user, it, now, days, id))
@@ -91,6 +104,32 @@ pub fn summary_keeps_secret(
   reads_alike(db, user, secret, it => requests.summarize(it, user, id, saved, today))
 }
 
+// The next two do the same for absences.
+pub fn absence_detail_keeps_reason(
+  db: State,
+  user: User,
+  now: Now,
+  asked_id: Text,
+  id: Text,
+  reason: Private<Reason>,
+) -> ProofOnly<Bool> fails nothing {
+  claim result
+
+  reads_alike(db, user, :absence_reason(id, reason), it => absences.detail(user, it, now, asked_id))
+}
+
+pub fn absence_summary_keeps_secret(
+  db: State,
+  user: User,
+  secret: Secret,
+  id: Text,
+  saved: Absence,
+) -> ProofOnly<Bool> fails nothing {
+  claim result
+
+  reads_alike(db, user, secret, it => absences.summarize(it, user, id, saved))
+}
+
 // allow(lost-edit): the other book is only there to be compared.
 inline fn reads_alike<T, E>(
   db: State,
@@ -114,6 +153,9 @@ pub type Mutation =
   | shorten(seen: Seen<Version>, last: Date)
   | accept(seen: Seen<Version>)
   | send_back(seen: Seen<Version>, note: Note)
+  | report(days: Period, reason: Reason)
+  | move_last_day(seen: Seen<AbsenceVersion>, last: Date)
+  | cancel(seen: Seen<AbsenceVersion>)
 
 // allow(lost-edit): both calls are dry runs.
 pub fn mutation_keeps_secret(
@@ -133,7 +175,7 @@ pub fn mutation_keeps_secret(
   proof_only(identical(one, other))
 }
 
-// Only `change` has a reply to compare, since all that `ask` sends back is a new id.
+// Only `change` has a reply to compare, since all that `ask` and `report` send back is a new id.
 inline fn Mutation.run(self, user: User, edit db: State, edit tx: Tx) -> Asking? {
   match self {
     :ask(asking) => _ = leave.ask(user, edit db, edit tx, asking)
@@ -142,6 +184,9 @@ inline fn Mutation.run(self, user: User, edit db: State, edit tx: Tx) -> Asking?
     :shorten(seen, last) => leave.shorten(user, edit db, edit tx, seen, last)
     :accept(seen) => leave.accept(user, edit db, edit tx, seen)
     :send_back(seen, note) => leave.send_back(user, edit db, edit tx, seen, note)
+    :report(days, reason) => _ = absence_steps.report(user, edit db, edit tx, days, reason)
+    :move_last_day(seen, last) => absence_steps.move_last_day(user, edit db, edit tx, seen, last)
+    :cancel(seen) => absence_steps.cancel(user, edit db, edit tx, seen)
   }
 
   none
