@@ -1,18 +1,20 @@
 #!/usr/bin/env python3
 """Runs a busy summer at a large workplace, and then some long leave, through the built server.
+Then people fall ill for up to a year, and what was refused is decided again.
 
 Each acceptance is compared with a separate matching that's written here, and the managers' screens
 have to answer while every request is waiting. None may take over twice as long as previewing each
 request once, a limit that suits any machine and grows only as fast as the book does.
 """
-import datetime, http.cookiejar, json, os, random, re, subprocess, time
+import collections, datetime, http.cookiejar, json, os, random, re, subprocess, time
 import urllib.error, urllib.request
 
 PEOPLE, POSTS, REQUESTS_EACH = 150, 75, 4  # Each person asks for one long leave as well.
+ILL = 40
 URL, PASSWORD = os.environ["URL"], "a-long-password"
 SCREENS = [
     "review/queue", "review/waiting_count", "review/broken_dates", "review/in_year",
-    "calendar/month", "staffing/overview", "people/list",
+    "calendar/month", "staffing/overview", "people/list", "review/absences_in_year",
 ]
 
 
@@ -77,7 +79,7 @@ def ask_for_long_leave(client):
     client.call("leave/ask", asking={"days": days, "reason": "A sabbatical"})
 
 
-def is_covered(ticked, away):
+def most_filled(ticked, away):
     post_of = {}
 
     def fill(post, tried):
@@ -89,7 +91,7 @@ def is_covered(ticked, away):
                     return True
         return False
 
-    return all(fill(post, set(away)) for post in range(POSTS))
+    return sum(fill(post, set(away)) for post in range(POSTS))
 
 
 def weekdays_in(days):
@@ -98,28 +100,42 @@ def weekdays_in(days):
     return [date for date in dates if date.weekday() < 5]
 
 
-def try_to_accept(manager, request):
+def refusal_of(manager, request):
     try:
-        manager.call("leave/accept", seen=request["version"])
-        return True
+        return manager.call("leave/accept", seen=request["version"])
     except urllib.error.HTTPError as refusal:
-        assert b"wouldn't be covered" in refusal.read()
-        return False
+        return re.search("wouldn't be covered|another post unfilled", refusal.read().decode())[0]
 
 
-def decide_everything(manager, ticked):
-    away, answers = {}, []
+def right_refusal(ticked, away, request):
+    name = request["name"]
+    for day in weekdays_in(request["days"]):
+        others = away[day] - {name}
+        without = most_filled(ticked, others | {name})
+        if without < POSTS and without < (with_them := most_filled(ticked, others)):
+            return "wouldn't be covered" if with_them == POSTS else "another post unfilled"
+
+
+def decide_everything(manager, ticked, away):
+    refusals = []
     for queued in manager.call("review/queue"):
         request = queued["summary"]
-        after = {day: away.get(day, []) + [request["name"]] for day in weekdays_in(request["days"])}
-        is_safe = all(is_covered(ticked, names) for names in after.values())
-        assert try_to_accept(manager, request) == is_safe, request
-        if is_safe:
-            away.update(after)
-        answers.append(is_safe)
-    print(f"accepted {sum(answers)} of {len(answers)}")
-    assert len(answers) == PEOPLE * (REQUESTS_EACH + 1) and any(answers) and not all(answers)
-    assert manager.call("review/broken_dates") == []
+        refusals.append(right_refusal(ticked, away, request))
+        assert refusal_of(manager, request) == refusals[-1], request
+        if refusals[-1] is None:
+            for day in weekdays_in(request["days"]):
+                away[day].add(request["name"])
+    print(collections.Counter(refusals))
+    return refusals
+
+
+# It starts tomorrow, so that the test doesn't depend on which side of midnight it's on.
+def fall_ill(client, name, away):
+    first = datetime.datetime.now(datetime.timezone.utc).date() + datetime.timedelta(1)
+    days = {"first": str(first), "last": str(first + datetime.timedelta(random.choice([60, 365])))}
+    client.call("absence_steps/report", days=days, reason="A long illness")
+    for day in weekdays_in(days):
+        away[day].add(name)
 
 
 def seconds_for(client, export, **arguments):
@@ -155,8 +171,19 @@ def run_summer():
     add_posts(manager, ticked)
     budget = 2 * seconds_to_preview_everything(clients)
     time_screens(manager, budget)
-    decide_everything(manager, ticked)
+    away = collections.defaultdict(set)
+    refusals = decide_everything(manager, ticked, away)
+    assert len(refusals) == PEOPLE * (REQUESTS_EACH + 1)
+    assert set(refusals) == {None, "wouldn't be covered"}
+    assert manager.call("review/broken_dates") == []
     time_screens(manager, budget)
+
+    for client, name in random.sample(list(zip(clients, names)), ILL):
+        fall_ill(client, name, away)
+    short = [str(day) for day in sorted(away) if most_filled(ticked, away[day]) < POSTS]
+    assert short and manager.call("review/broken_dates") == short
+    time_screens(manager, budget)
+    assert "another post unfilled" in decide_everything(manager, ticked, away)
 
 
 settings = dict(os.environ, ADMIN_EMAIL="manager@example.com", ADMIN_PASSWORD=PASSWORD, SMTP="log")
