@@ -146,50 +146,180 @@ inline fn reads_alike<T, E>(
 
 // ## Mutations
 
-pub type Mutation =
-  | ask(asking: Asking)
-  | change(id: Text, edited: Edit<Asking>)
-  | withdraw(seen: Seen<Version>)
-  | shorten(seen: Seen<Version>, last: Date)
-  | accept(seen: Seen<Version>)
-  | send_back(seen: Seen<Version>, note: Note)
-  | report(days: Period, reason: Reason)
-  | move_last_day(seen: Seen<AbsenceVersion>, last: Date)
-  | cancel(seen: Seen<AbsenceVersion>)
-
-// allow(lost-edit): both calls are dry runs.
-pub fn mutation_keeps_secret(
+// Only `change` has a reply to compare, since all that `ask` and `report` send back is a new id.
+pub fn ask_keeps_secret(
   db: State,
   user: User,
   tx: Tx,
   secret: Secret,
-  sent: Mutation,
+  asking: Asking,
 ) -> ProofOnly<Bool> fails nothing {
   claim result
 
+  answers_alike(db, user, tx, secret, (it, its_tx) => {
+    _ = leave.ask(user, edit it, edit its_tx, asking)
+  })
+}
+
+pub fn change_keeps_secret(
+  db: State,
+  user: User,
+  tx: Tx,
+  secret: Secret,
+  id: Text,
+  edited: Edit<Asking>,
+) -> ProofOnly<Bool> fails nothing {
+  claim result
+
+  answers_alike(
+    db,
+    user,
+    tx,
+    secret,
+    (it, its_tx) => leave.change(user, edit it, edit its_tx, id, edited),
+  )
+}
+
+pub fn withdraw_keeps_secret(
+  db: State,
+  user: User,
+  tx: Tx,
+  secret: Secret,
+  seen: Seen<Version>,
+) -> ProofOnly<Bool> fails nothing {
+  claim result
+
+  answers_alike(
+    db,
+    user,
+    tx,
+    secret,
+    (it, its_tx) => leave.withdraw(user, edit it, edit its_tx, seen),
+  )
+}
+
+pub fn shorten_keeps_secret(
+  db: State,
+  user: User,
+  tx: Tx,
+  secret: Secret,
+  seen: Seen<Version>,
+  last: Date,
+) -> ProofOnly<Bool> fails nothing {
+  claim result
+
+  answers_alike(
+    db,
+    user,
+    tx,
+    secret,
+    (it, its_tx) => leave.shorten(user, edit it, edit its_tx, seen, last),
+  )
+}
+
+pub fn accept_keeps_secret(
+  db: State,
+  user: User,
+  tx: Tx,
+  secret: Secret,
+  seen: Seen<Version>,
+) -> ProofOnly<Bool> fails nothing {
+  claim result
+
+  answers_alike(
+    db,
+    user,
+    tx,
+    secret,
+    (it, its_tx) => leave.accept(user, edit it, edit its_tx, seen),
+  )
+}
+
+pub fn send_back_keeps_secret(
+  db: State,
+  user: User,
+  tx: Tx,
+  secret: Secret,
+  seen: Seen<Version>,
+  note: Note,
+) -> ProofOnly<Bool> fails nothing {
+  claim result
+
+  answers_alike(
+    db,
+    user,
+    tx,
+    secret,
+    (it, its_tx) => leave.send_back(user, edit it, edit its_tx, seen, note),
+  )
+}
+
+pub fn report_keeps_secret(
+  db: State,
+  user: User,
+  tx: Tx,
+  secret: Secret,
+  days: Period,
+  reason: Reason,
+) -> ProofOnly<Bool> fails nothing {
+  claim result
+
+  answers_alike(db, user, tx, secret, (it, its_tx) => {
+    _ = absence_steps.report(user, edit it, edit its_tx, days, reason)
+  })
+}
+
+pub fn move_keeps_secret(
+  db: State,
+  user: User,
+  tx: Tx,
+  secret: Secret,
+  seen: Seen<AbsenceVersion>,
+  last: Date,
+) -> ProofOnly<Bool> fails nothing {
+  claim result
+
+  answers_alike(
+    db,
+    user,
+    tx,
+    secret,
+    (it, its_tx) => absence_steps.move_last_day(user, edit it, edit its_tx, seen, last),
+  )
+}
+
+pub fn cancel_keeps_secret(
+  db: State,
+  user: User,
+  tx: Tx,
+  secret: Secret,
+  seen: Seen<AbsenceVersion>,
+) -> ProofOnly<Bool> fails nothing {
+  claim result
+
+  answers_alike(
+    db,
+    user,
+    tx,
+    secret,
+    (it, its_tx) => absence_steps.cancel(user, edit it, edit its_tx, seen),
+  )
+}
+
+// allow(lost-edit): both calls are dry runs.
+inline fn answers_alike<T, E>(
+  db: State,
+  user: User,
+  tx: Tx,
+  secret: Secret,
+  call: fn(edit State, edit Tx) -> T fails E,
+) -> ProofOnly<Bool> fails nothing {
   if not secret.is_kept_from(db, user) { return proof_only(true) }
   var one_db = copy db, other_db = copy db, one_tx = copy tx, other_tx = copy tx
   secret.put_in(edit other_db)
-  one = outcome(() => sent.run(user, edit one_db, edit one_tx))
-  other = outcome(() => sent.run(user, edit other_db, edit other_tx))
+  one = outcome(() => call(edit one_db, edit one_tx))
+  other = outcome(() => call(edit other_db, edit other_tx))
   proof_only(identical(one, other))
-}
-
-// Only `change` has a reply to compare, since all that `ask` and `report` send back is a new id.
-inline fn Mutation.run(self, user: User, edit db: State, edit tx: Tx) -> Asking? {
-  match self {
-    :ask(asking) => _ = leave.ask(user, edit db, edit tx, asking)
-    :change(id, edited) => return leave.change(user, edit db, edit tx, id, edited)
-    :withdraw(seen) => leave.withdraw(user, edit db, edit tx, seen)
-    :shorten(seen, last) => leave.shorten(user, edit db, edit tx, seen, last)
-    :accept(seen) => leave.accept(user, edit db, edit tx, seen)
-    :send_back(seen, note) => leave.send_back(user, edit db, edit tx, seen, note)
-    :report(days, reason) => _ = absence_steps.report(user, edit db, edit tx, days, reason)
-    :move_last_day(seen, last) => absence_steps.move_last_day(user, edit db, edit tx, seen, last)
-    :cancel(seen) => absence_steps.cancel(user, edit db, edit tx, seen)
-  }
-
-  none
 }
 
 // ## A refusal can give a secret away too
