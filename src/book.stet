@@ -70,7 +70,14 @@ spec fn is_absences_from(absences: [(Text, Absence)], db: State, date: Date) -> 
 pub fn absences_from(db: State, date: Date) -> List<(Text, Absence)> {
   claim is_absences_from(result, db, date)
 
-  db.absences.all_by(it => it.until).from(Int(date.day_number())).to_list()
+  found = db.absences.all_by(it => it.until).from(Int(date.day_number())).to_list()
+  prove every id: Text {
+    if db.absences.row(id) is some(absence) and not absence.is_cancelled {
+      absence.days.last < date or found.map(row => row.0).has(id)
+    }
+  }
+
+  found
 }
 
 fn absent_on(absences: [(Text, Absence)], date: Date) -> List<Text> {
@@ -126,14 +133,27 @@ pub fn short_dates(db: State, dates: [Date]) -> List<Date> {
   }
 
   team = Team(db)
-  open_days(db, dates)
-    .filter(day => not team.is_covered(day.weekday, day.away))
-    .map(day => day.date)
+  days = open_days(db, dates)
+  prove every day in days {
+    cover_spec.is_covered(db, day.date) == cover_spec.can_do_without(db, day.weekday, day.away)
+  } by {
+    open_day_decides_cover(db, day)
+  }
+
+  days.filter(day => not team.is_covered(day.weekday, day.away)).map(day => day.date)
 }
 
 // The first of someone's working days in a period on which fewer posts can be filled without them.
 pub fn first_blocked_day(db: State, person_id: Str, days: Period) -> (Date, Effect)? {
   claim if result is none { is_spare_throughout(db, person_id, days) }
+  claim if result is none {
+    every date: Date {
+      if days.first <= date <= days.last and is_working_day(db, person_id, date) {
+        cover_spec.is_replaceable(db, person_id, date)
+      }
+    }
+  }
+
   claim if result is some((date, _)) {
     days.first <= date <= days.last
       and is_working_day(db, person_id, date)
@@ -141,12 +161,35 @@ pub fn first_blocked_day(db: State, person_id: Str, days: Period) -> (Date, Effe
   }
 
   team = Team(db)
-  for day in open_days(db, working_dates(db, person_id, days)) {
+  working_days = open_days(db, working_dates(db, person_id, days))
+  for at, day in working_days {
+    invariant every earlier in working_days[..at] {
+      is_spare(db, person_id, earlier.date)
+        and cover_spec.is_replaceable(db, person_id, earlier.date)
+    }
+
     effect = team.effect_of(person_id, day.weekday, day.away)
+    proof open_day_decides_leave(db, person_id, day)
     if effect.blocks() { return (day.date, effect) }
   }
 
   none
+}
+
+proof fn open_day_decides_leave(db: State, person_id: Text, day: OpenDay) {
+  require day.is_from(db)
+  claim is_spare(db, person_id, day.date)
+    == cover_spec.can_spare(db, day.weekday, day.away, person_id)
+  claim if cover_spec.can_replace(db, day.weekday, day.away, person_id) {
+    cover_spec.is_replaceable(db, person_id, day.date)
+  }
+
+  prove cover_spec.is_everyone_away(db, day.date, day.away)
+}
+
+proof fn open_day_decides_cover(db: State, day: OpenDay) {
+  require day.is_from(db)
+  claim cover_spec.is_covered(db, day.date) == cover_spec.can_do_without(db, day.weekday, day.away)
 }
 
 // Whether the person has a waiting or accepted request for any of these days, other than

@@ -27,7 +27,7 @@ pub spec fn is_rota(db: State, weekday: Weekday, rota: [Text?]) -> Bool {
   }
 }
 
-pub spec fn filled_posts(rota: [Text?]) -> List<Int> {
+pub spec fn filled_posts<T: Exact>(rota: [T?]) -> List<Int> {
   range_list(0, rota.size).filter(i => rota.get(i) is some(some(_)))
 }
 
@@ -48,6 +48,48 @@ pub spec fn is_fullest(db: State, weekday: Weekday, away: [Text], rota: [Text?])
   is_rota_without(db, weekday, away, rota) and every other: List<Text?> {
     if is_rota_without(db, weekday, away, other) {
       filled_posts(other).size <= filled_posts(rota).size
+    }
+  }
+}
+
+// The other rota fills each post that this one does, without that person. Anyone that it brings in
+// isn't away.
+pub spec fn replaces(
+  db: State,
+  weekday: Weekday,
+  away: [Text],
+  person_id: Text,
+  rota: [Text?],
+  other: [Text?],
+) -> Bool {
+  is_rota(db, weekday, other)
+    and (every i in 0..min(rota.size, other.size) { rota[i] is none or other[i] is not none })
+    and every place in other {
+      if place is some(id) { id != person_id and (rota.has(place) or not away.has(id)) }
+    }
+}
+
+pub spec fn can_replace(db: State, weekday: Weekday, away: [Text], person_id: Text) -> Bool {
+  opaque
+  every rota: List<Text?> {
+    if is_rota(db, weekday, rota) {
+      any other: List<Text?> { replaces(db, weekday, away, person_id, rota, other) }
+    }
+  }
+}
+
+// As many posts can be filled without this person as with them, whether or not they're in `away`.
+pub spec fn can_spare(db: State, weekday: Weekday, away: [Text], person_id: Text) -> Bool {
+  opaque
+  every rota: List<Text?> {
+    if is_rota(db, weekday, rota) and every place in rota {
+      if place is some(id) { id == person_id or not away.has(id) }
+    } {
+      any other: List<Text?> {
+        is_rota_without(db, weekday, away, other)
+          and not other.has(some(person_id))
+          and filled_posts(other).size >= filled_posts(rota).size
+      }
     }
   }
 }
@@ -106,22 +148,31 @@ pub spec fn is_covered(db: State, date: Date) -> Bool {
   }
 }
 
-// As many posts can be filled on that date without this person as with them. Only other people's
-// being away counts, so a rota "with them" may have them in it whatever the book says.
+pub spec fn is_everyone_away(db: State, date: Date, away: [Text]) -> Bool {
+  every id: Text { away.has(id) == is_away(db, id, date) }
+}
+
+// This is the rule for leave, which judges the requester as if they had no absence.
 pub spec fn is_spare(db: State, person_id: Text, date: Date) -> Bool {
-  every weekday: Weekday {
-    every rota: List<Text?> {
-      if falls_on(date, weekday) and is_rota(db, weekday, rota) and every place in rota {
-        if place is some(id) { id == person_id or not is_away(db, id, date) }
-      } {
-        any other: List<Text?> {
-          is_rota(db, weekday, other)
-            and filled_posts(other).size >= filled_posts(rota).size
-            and every place in other {
-              if place is some(id) { id != person_id and not is_away(db, id, date) }
-            }
-        }
-      }
+  opaque
+  any weekday: Weekday {
+    any away: List<Text> {
+      falls_on(date, weekday)
+        and is_everyone_away(db, date, away)
+        and can_spare(db, weekday, away, person_id)
+    }
+  }
+}
+
+// The person can be taken out of any rota at all, even one that counts on people who are absent
+// now.
+pub spec fn is_replaceable(db: State, person_id: Text, date: Date) -> Bool {
+  opaque
+  any weekday: Weekday {
+    any away: List<Text> {
+      falls_on(date, weekday)
+        and is_everyone_away(db, date, away)
+        and can_replace(db, weekday, away, person_id)
     }
   }
 }
@@ -141,19 +192,10 @@ pub spec fn new_leave_is_spared(before: State, after: State) -> Bool {
     if after.requests.row(id)?.person_id is some(person_id) {
       every date: Date {
         if gives_day_off(after, id, person_id, date) and is_working_day(after, person_id, date) {
-          gives_day_off(before, id, person_id, date) or is_spare(after, person_id, date)
+          gives_day_off(before, id, person_id, date)
+            or (is_spare(after, person_id, date) and is_replaceable(after, person_id, date))
         }
       }
     }
   }
-}
-
-// The harm that the rule is there to stop. Whatever is done to the requests, an open day that could
-// be covered still can, so only an absence or a change to the posts or the people can make it
-// short.
-pub proof fn leave_makes_no_day_short(before: State, after: State, date: Date) {
-  require new_leave_is_spared(before, after)
-  require identical(after.people, before.people) and identical(after.posts, before.posts)
-  require identical(after.absences, before.absences)
-  claim if is_open(after, date) and is_covered(before, date) { is_covered(after, date) }
 }

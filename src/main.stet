@@ -14,7 +14,8 @@ import server/private_rows
 import server/saved_state
 import ./access
 import ./people
-import ./privacy  // so that a release proves its claims
+import ./privacy      // so that a release proves its claims
+import ./proofs/harm  // and these
 import ./routes
 import ./state { database }
 

@@ -2,7 +2,9 @@
 part proofs/team
 
 import ../share/week { Weekday }
-import ./cover_spec { can_do_without, is_fullest, is_rota_without, posts_on }
+import ./cover_spec {
+  can_do_without, can_replace, can_spare, is_fullest, is_rota_without, posts_on,
+}
 import ./matching { Outcome, Shortage }
 import ./proofs/rotas
 import ./state { Person, Post, State }
@@ -91,9 +93,46 @@ pub fn Team.depends_on(self, person_id: Text, weekday: Weekday, away: [Text]) ->
 
 // This compares the day with the person and without them, whether or not they're in `away`.
 pub fn Team.effect_of(self, person_id: Text, weekday: Weekday, away: [Text]) -> Effect {
+  claim every db: State {
+    if @is_from(db) {
+      result.blocks() == not can_spare(db, weekday, away, person_id)
+    }
+  }
+
+  claim every db: State {
+    if @is_from(db) and not result.blocks() { can_replace(db, weekday, away, person_id) }
+  }
+
   without = @fill(weekday, away + [person_id])
+  prove every db: State {
+    if @is_from(db) and without.is_covered() {
+      can_spare(db, weekday, away, person_id) and can_replace(db, weekday, away, person_id)
+    }
+  } by {
+    rotas.full_rota_spares(db, weekday, away, person_id, @rota_of(without.arrangement))
+  }
+
   if without.is_covered() { return :covered }
-  with_them = @fill(weekday, away.filter(id => id != person_id))
+  others = away.filter(id => id != person_id)
+  with_them = @fill(weekday, others)
+  prove every db: State {
+    if @is_from(db) {
+      can_spare(db, weekday, away, person_id) == (with_them.filled() == without.filled())
+        and (with_them.filled() != without.filled() or can_replace(db, weekday, away, person_id))
+    }
+  } by {
+    rotas.counts_decide(
+      db,
+      weekday,
+      away,
+      person_id,
+      others,
+      @rota_of(without.arrangement),
+      @rota_of(with_them.arrangement),
+      short_posts(with_them),
+    )
+  }
+
   if with_them.filled() == without.filled() { return :short_anyway }
   if with_them.is_covered() { :breaks_cover } else { :worsens }
 }
@@ -115,6 +154,10 @@ pub fn Team.cover(self, weekday: Weekday, away: [Text]) -> Cover {
     if @is_from(db) and result is :covered(shown) | :short(_, shown) {
       names_fullest_rota(shown, db, weekday, away)
     }
+  } by {
+    if result is :covered(shown) | :short(_, shown) {
+      placements_name_rota(self, db, weekday, away, @fill(weekday, away).arrangement, shown)
+    }
   }
 
   claim if result is :short(gaps, _) {
@@ -128,7 +171,13 @@ pub fn Team.cover(self, weekday: Weekday, away: [Text]) -> Cover {
 }
 
 fn Team.placements(self, jobs: [Job], arrangement: [Int?]) -> List<Placement> {
-  filled = List.filled_by(jobs.size, i => i).filter(i => arrangement[i] is not none)
+  require arrangement.size == jobs.size
+  claim @names_arrangement(result, jobs, arrangement)
+
+  posts = List.filled_by(jobs.size, i => i)
+  filled = posts.filter(i => arrangement[i] is not none)
+  prove posts == range_list(0, arrangement.size)
+  prove filled == cover_spec.filled_posts(arrangement)
   filled.map(i => Placement {
     post: jobs[i].post.name,
     person: @workers[arrangement[i] else panic("it's filled")].person.name,
@@ -189,6 +238,10 @@ fn Team.fill(self, weekday: Weekday, away: [Text]) -> Outcome {
 }
 
 fn Team.candidates(self, weekday: Weekday, away: [Text]) -> List<List<Int>> {
+  claim result.size == @jobs_on(weekday).size and every i, job in @jobs_on(weekday) {
+    every at: Int { result[i].has(at) == @can_place(at, job, weekday, away) }
+  }
+
   is_at_work =
     @workers.map(worker => worker.person.workdays.has(weekday) and not away.has(worker.id))
   @jobs_on(weekday).map(job => job.ticked.filter(at => is_at_work[at]))

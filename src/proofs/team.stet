@@ -45,7 +45,11 @@ spec fn Team.holds_of_saved_rows(
   away: [Text],
   outcome: Outcome,
 ) -> Bool {
-  is_fullest(db, weekday, away, @rota_of(outcome.arrangement))
+  rota = @rota_of(outcome.arrangement)
+  is_fullest(db, weekday, away, rota)
+    and rotas.is_stuck(db, weekday, away, rota, short_posts(outcome))
+    and outcome.filled() == cover_spec.filled_posts(rota).size
+    and outcome.is_covered() == not rota.has(none)
     and outcome.is_covered() == can_do_without(db, weekday, away)
 }
 
@@ -68,6 +72,19 @@ proof fn answer_holds_of_saved_rows(
   arrangement_gives_rota(team, db, weekday, away, outcome.arrangement)
   shortages_give_stuck_posts(team, db, weekday, away, outcome)
   rotas.stuck_rota_is_fullest(db, weekday, away, rota, short_posts(outcome))
+  counts_agree(outcome.arrangement, rota)
+  prove outcome.is_covered() == not outcome.arrangement.has(none) by {
+    if outcome.shortages.first() is some(shortage) {
+      prove any post in shortage.posts { outcome.arrangement.get(post) is some(none) }
+    }
+  }
+}
+
+proof fn counts_agree(chosen: [Int?], rota: [Text?]) {
+  require chosen.size == rota.size
+    and every i in 0..rota.size { (chosen[i] is none) == (rota[i] is none) }
+  claim chosen.count(place => place is not none) == cover_spec.filled_posts(rota).size
+  claim chosen.has(none) == rota.has(none)
 }
 
 proof fn jobs_are_the_posts(team: Team, db: State, weekday: Weekday) {
@@ -100,4 +117,64 @@ proof fn shortages_give_stuck_posts(
 
   jobs_are_the_posts(team, db, weekday)
   arrangement_gives_rota(team, db, weekday, away, outcome.arrangement)
+  (rota, stuck) = (team.rota_of(outcome.arrangement), short_posts(outcome))
+  prove every i in 0..rota.size {
+    stuck.has(i) == any shortage in outcome.shortages { shortage.posts.has(i) }
+  } by {
+    prove range_list(0, rota.size)[i] == i
+  }
+
+  prove every shortage in outcome.shortages {
+    every post in shortage.posts {
+      every id: Text {
+        if cover_spec.can_take(db, id, posts_on(db, weekday)[post].0, weekday)
+            and not away.has(id) {
+          any j in 0..rota.size { stuck.has(j) and rota[j] == some(id) }
+        }
+      }
+    }
+  } by {
+    at = team.workers.find_where(worker => worker.id == id) else -1
+    prove 0 <= at < team.workers.size
+    prove team.can_place(at, team.jobs_on(weekday)[post], weekday, away)
+    prove shortage.people.has(at)
+    j = shortage.posts.first_where(it => outcome.arrangement.get(it) == some(some(at))) else -1
+    prove 0 <= j < rota.size and stuck.has(j) and rota[j] == some(id)
+  }
+}
+
+spec fn Team.names_arrangement(self, shown: [Placement], jobs: [Job], chosen: [Int?]) -> Bool {
+  filled = cover_spec.filled_posts(chosen)
+  shown.size == filled.size and every i, post in filled {
+    jobs.get(post) is some(job)
+      and chosen.get(post) is some(some(at))
+      and @workers.get(at) is some(worker)
+      and shown[i].post == job.post.name
+      and shown[i].person == worker.person.name
+  }
+}
+
+proof fn placements_name_rota(
+  team: Team,
+  db: State,
+  weekday: Weekday,
+  away: [Text],
+  chosen: [Int?],
+  shown: [Placement],
+) {
+  require team.is_from(db) and team.is_arrangement(weekday, away, chosen)
+  require is_fullest(db, weekday, away, team.rota_of(chosen))
+  require team.names_arrangement(shown, team.jobs_on(weekday), chosen)
+  claim names_fullest_rota(shown, db, weekday, away)
+
+  jobs_are_the_posts(team, db, weekday)
+  rota = team.rota_of(chosen)
+  filled = cover_spec.filled_posts(rota)
+  prove filled == cover_spec.filled_posts(chosen)
+  prove every i, post in filled { shown[i].post == posts_on(db, weekday)[post].1.name }
+  prove every i, post in filled {
+    rota[post] is some(person_id)
+      and db.people.row(person_id) is some(person)
+      and shown[i].person == person.name
+  }
 }
