@@ -1,5 +1,6 @@
-// What "covered" means, in terms of the saved rows alone. The claims about cover are written in
-// these words. Nothing here calls the code that they judge, so one slip can't change both.
+// What "covered" and "spare" mean, in terms of the saved rows alone. The claims about cover are
+// written in these words. Nothing here calls the code that they judge, so one slip can't change
+// both.
 import time { Date }
 import ../share/period { Period }
 import ../share/week { Weekday }

@@ -1,5 +1,5 @@
 // Takes random steps on the server and on a plain model of NOTES.md, and compares their answers.
-// The proofs stop short of the queue, the calendar and the warning of broken cover, so this is
+// The proofs stop short of the queue, the calendar and the warning of short days, so this is
 // what checks those.
 import calls { Edit, Seen }
 import random
