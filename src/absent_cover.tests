@@ -14,6 +14,7 @@ import ./review
 with scenarios, test_tabs
 
 test "an absence is saved though it breaks cover, and the managers are warned" {
+  set_time_limit(2m)
   play(() => {
     (Depot { manager, ann, bo, cy }, (mo, _)) = (open_depot(), invited("mo", :manager))
     cys = ask_for(cy, 1, 5)
