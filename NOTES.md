@@ -1,8 +1,7 @@
 # Notes
 
 ## Open questions
-- **Should someone who is absent be told "Needs you"?** They are, since it follows the rule for leave, which judges them as if they had no absence. So it always says whether leave for that day would be refused, but someone who is ill could read it as a call to come in.
-- **Should "Can't be spared", on the Posts screen, follow the new rule for leave too?** The ticket doesn't name it, so it still lists only those without whom a covered weekday would be short. On a weekday that's always short it lists nobody, though some people's leave would be refused.
+- **Is "Back on" wanted beside someone who is absent?** The ticket names only leave. But colleagues would then know that a name with no day beside it is an absence, which rule 15 forbids. So everyone who is "Away" has one, and it skips absence as it does leave. It tells nobody more than paging through the calendar would, but an absence's last day is only expected, so someone who is ill could read it as a promise.
 
 ## Rules that always hold
 ### Cover
@@ -28,10 +27,14 @@
 14. An absence is never erased, and its history is never rewritten. Each step adds a line there. Its person, first day and reason never change, and a cancelled absence stays cancelled.
 15. Only the person and the current managers can open an absence. Its reason is never mailed. Nothing sent to a colleague gives that reason, or marks a day away as absence rather than leave.
 
+### The day that someone is back
+16. It's later than the day that's shown, is one of that person's working days, and isn't in their accepted leave or an absence of theirs.
+17. A request that isn't accepted never changes it.
+
 | | Sees | Does |
 |-|-|-|
 | A visitor, or someone who has left | The sign-in form | Nothing |
-| An employee | The posts and ticks, each day's cover, who is away, and their own requests and absences | Asks for leave, and changes, withdraws or ends their own. Reports, moves and cancels their own absences |
+| An employee | The posts and ticks, each day's cover, who is away and when they're back, and their own requests and absences | Asks for leave, and changes, withdraws or ends their own. Reports, moves and cancels their own absences |
 | A manager | That, every request and absence, and people's email addresses | That, and everything in rules 4, 9 and 12 |
 
 ## Other rules that a user would notice
@@ -48,7 +51,8 @@
 - A waiting request holds no place, and colleagues can't see it.
 - A short day that doesn't block a request is "short anyway". A refusal names the first day that does block it, which "would have another post unfilled" if it's short even with the requester, and otherwise "wouldn't be covered".
 - Two waiting requests clash on a day if either could be accepted for it, but not both. So a request clashes with none on a day when its requester is absent.
-- The calendar says "Needs you" on a day, even a short one, for which your leave would be refused. It never does during your accepted leave.
+- The calendar says "Needs you" on a day, even a short one, for which your leave would be refused. It never does during your accepted leave or your own absence.
+- "Can't be spared", on the Posts screen, lists each weekday on which, with nobody away, fewer posts could be filled without that person, even if that weekday is always short.
 - Any manager can decide any request, including their own.
 - Returning a request takes a note. The requester can change it and send it again.
 - Accepted leave can be withdrawn or returned until its first day is over, even if that's a Saturday. After that the requester can end it early, which keeps the days that have passed.
@@ -60,10 +64,11 @@
 - A waiting request lapses when its first day has passed and it has none of the person's working days left, or when its requester has left. It still counts for rule 6 until it's changed or withdrawn, since reopening a day can put it back in the queue.
 - Cover and counts of working days come from the posts, ticks and working days as they are now. So the calendar shows who was away on a past day, but not its cover.
 - The requester is mailed each decision, and the managers every other step. Nobody is mailed their own.
-- Mails about leave and absences always give the year. Refusals, a request's days of cover, and warnings of short days, clashes and broken cover give it for a date outside the workplace's current year.
+- Mails about leave and absences always give the year. Refusals, a request's days of cover, the day that someone is back, and warnings of short days, clashes and broken cover give it for a date outside the workplace's current year.
 - A mail that's held up is dropped if its reader can no longer open the request, or if it's a decision and the request has taken another step since.
 - An absence starts from 30 days ago to tomorrow, runs for at most 366 days, and has one of the person's working days in it. A reason is optional. It may overlap their own requests. A manager can record one for anyone who hasn't left, even if they've only been invited.
 - Moving an absence's last day keeps to those limits, except that its first day may be over 30 days ago by then. A move to the day that it already ends on is refused. A day that has passed counts for rule 12 even if it wasn't a working day.
 - A manager can still move or cancel the absence of someone who has left. If an invitation is withdrawn, that person's absences stay under their name, with no working days, and the name is free again.
 - The calendar lists a person once a day as "Away", for leave, absence or both.
+- Beside each person who is away, a day's panel says "Back on Monday, March 8". That's the first day that rule 16 allows, in any month or year, going by the book as it is now, and it's the same whoever is looking. A day that has passed shows none, and nor does a name that's listed as having asked.
 - Each step of an absence is mailed to the person and the managers, apart from whoever took it and anyone who hasn't joined yet. It gives the dates, and those of them from today on that were short once the step was taken, whether or not the person works on them. If it's held up, it's dropped once its reader can no longer open the absence.
