@@ -102,7 +102,7 @@ test "a requester is judged as if they had no absence, and is listed once a day"
     absence = report_absence(ann, 1, 5)
     expect manager.send(Server.review.broken_dates()) == [march(4)]
     tab = ann.open_tab("/")
-    tab.click("Thu, Mar 4: short, and needs you")
+    tab.click("Thu, Mar 4: short")
     expect tab.is_visible("Ask for this day off")
     expect grant(manager, ann, ask_for(ann, 4, 4)) fails e
       and e.message == "This can't be accepted, since Thursday, March 4 wouldn't be covered."
@@ -119,6 +119,28 @@ test "a requester is judged as if they had no absence, and is listed once a day"
     month = bo.open_tab("/")
     expect month.texts(css(".day:has(.name) :is(.date, .name)")) == ["4", "You", "5", "ann"]
     expect month.count(css(".day.short")) == 0
+  })
+}
+
+test "nobody is told that they're needed on a day of their own absence" {
+  play(() => {
+    Depot { manager, ann, bo, cy } = open_depot()
+    grant(manager, bo, ask_for(bo, 4, 4))
+    tab = ann.open_tab("/?day=2027-03-04")
+    expect tab.is_visible("Thu, Mar 4: needs you")
+
+    absence = report_absence(ann, 1, 5)
+    tab.reload()
+    expect tab.is_visible("Thu, Mar 4: short")
+    expect tab.count(css(".day .warning, .day[aria-label*='needs you'], aside .alert")) == 0
+    expect cy.open_tab("/").texts(css(".day:has(.warning) .date")) == ["1", "2", "3", "4", "5"]
+    expect grant(manager, ann, ask_for(ann, 4, 4)) fails e
+      and e.message == "This can't be accepted, since Thursday, March 4 wouldn't be covered."
+
+    cancel_absence(ann, absence)
+    tab.reload()
+    expect tab.is_visible("Thu, Mar 4: needs you")
+    expect tab.texts(css("aside .alert")) == ["Cover would be short without you."]
   })
 }
 

@@ -15,7 +15,7 @@ import ./team { Cover, Team }
 pub data Entry { name: Text, is_me: Bool, request_id: Text?, absence_id: Text? }
 
 // A past day has no cover, since the posts and ticks may have changed. `needs_me` means that the
-// user's leave would be refused for that day.
+// user isn't away that day, and their leave would be refused for it.
 pub type DayState = closed(name: Text) | past | open(cover: Cover, needs_me: Bool)
 
 pub data Day { key date: Date, state: DayState, away: List<Entry>, waiting: List<Entry> }
@@ -39,7 +39,7 @@ export query month(user: User, db: State, now: Now, chosen: YearMonth?) -> Month
     (on_leave, absent) = (request_ids_on(accepted, date), absence_ids_on(absences, date))
     Day {
       date,
-      state: state_of(db, team, user, date, today, on_leave.keys(), absent.keys()),
+      state: state_of(db, team, user, date, today, on_leave.keys() + absent.keys()),
       away: entries(db, user, date, on_leave, absent),
       waiting: entries(db, user, date, request_ids_on(waiting, date), Map()),
     }
@@ -57,19 +57,10 @@ fn absence_ids_on(absences: [(Text, Absence)], date: Date) -> Map<Text, Text> {
   Map.of(absences.filter(((_, it)) => it.days.has(date)), ((id, it)) => (it.person_id, id))
 }
 
-fn state_of(
-  db: State,
-  team: Team,
-  user: User,
-  date: Date,
-  today: Date,
-  on_leave: [Text],
-  absent: [Text],
-) -> DayState {
+fn state_of(db: State, team: Team, user: User, date: Date, today: Date, away: [Text]) -> DayState {
   weekday = db.open_weekday(date) else return :closed(db.closed_days.get(date) else "Weekend")
   if date < today { return :past }
-  away = on_leave + absent
-  needs_me = not on_leave.has(user.id) and team.effect_of(user.id, weekday, away).blocks()
+  needs_me = not away.has(user.id) and team.effect_of(user.id, weekday, away).blocks()
   :open(team.cover(weekday, away), needs_me)
 }
 

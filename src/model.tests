@@ -283,7 +283,7 @@ fn Model.expect_same_needs(self, client: TestClient, person: Int) {
     day = shown.date.day
     if weekdays.has(day) and shown.state is :open(_, needs_me) {
       expect needs_me
-        == (@works(person, day) and not @is_on_leave(person, day) and @blocks(day, person, []))
+        == (@works(person, day) and not @is_away(person, day) and @blocks(day, person, []))
     }
   }
 }
