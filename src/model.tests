@@ -4,7 +4,7 @@
 import calls { Edit, Seen }
 import random
 import server/scenarios { TestClient, wait }
-import ../share/week { Weekdays, every_weekday }
+import ../share/week { Weekday, Weekdays, every_weekday }
 import ./absence_steps
 import ./account { as_manager }
 import ./calendar
@@ -16,6 +16,7 @@ import ./people { PersonDetails, id_of, invited }
 import ./posts { Tick }
 import ./requests
 import ./review
+import ./staffing
 import ./team { Cover }
 import ./workplace
 
@@ -90,6 +91,15 @@ fn Model.is_covered(self, day: Int, also_away: [Int]) -> Bool {
 fn Model.blocks(self, day: Int, person: Int, also_away: [Int]) -> Bool {
   others = @at_work(day, also_away + [person])
   @most_filled(others) < @most_filled(others + [person])
+}
+
+// The weekdays on which, with nobody away, fewer posts could be filled without this person.
+fn Model.needed_on(self, person: Int) -> List<Weekday> {
+  Weekday.all.filter(weekday => {
+    present =
+      [0, 1, 2, 3].filter(it => not @left.has(it) and (it != part_timer or part_time.has(weekday)))
+    @most_filled(present.filter(it => it != person)) < @most_filled(present)
+  })
 }
 
 // This leaves out the days that have passed.
@@ -279,6 +289,10 @@ fn Model.expect_same_screens(self, manager: TestClient) {
 }
 
 fn Model.expect_same_needs(self, client: TestClient, person: Int) {
+  listed =
+    client.send(Server.staffing.overview()).people.first_where(it => it.name == names[person])
+  expect listed?.needed_on == @needed_on(person)
+
   for shown in client.send(Server.calendar.month(none)).days {
     day = shown.date.day
     if weekdays.has(day) and shown.state is :open(_, needs_me) {

@@ -1,8 +1,11 @@
 // Leave on a day that's short already.
+import calls { Edit }
 import test_tabs { css }
 import server/scenarios
+import ../share/week { every_weekday }
 import ./depot { Depot, add_post, ask_for, grant, open_depot, own_request, tick_for }
 import ./main { play }
+import ./people { PersonDetails, id_of }
 import ./posts
 
 with scenarios, test_tabs
@@ -46,5 +49,17 @@ test "a post that nobody can do stops only the leave that would leave another un
     manager.send(Server.posts.set_tick(tick_for(manager, "Manager", "Stores"), true))
     expect manager.open_tab("/").is_visible("Mon, Mar 8: needs you")
     expect ann.open_tab("/").is_visible("Mon, Mar 8: covered")
+  })
+}
+
+test "the Posts screen says who can't be spared on a weekday that's always short" {
+  play(() => {
+    manager = open_depot().manager
+    add_post(manager, "Stores", [])
+    full_time = PersonDetails { name: "bo", workdays: every_weekday }
+    four_days = PersonDetails { ..full_time, workdays: [:monday, :tuesday, :wednesday, :thursday] }
+    _ = manager.send(Server.people.update(id_of(manager, "bo"), Edit.of(full_time, four_days)))
+    expect manager.open_tab("/posts").texts(css("tbody :is(strong, .needed .badge)"))
+      == ["ann", "Fri", "bo", "cy", "Fri", "Manager"]
   })
 }

@@ -6,7 +6,7 @@ import ./posts { ListedPost }
 import ./state { Person, State }
 import ./team { Cover, Team }
 
-// On the weekdays that they're `needed_on`, cover would break if they alone were away.
+// On the weekdays that they're `needed_on`, fewer posts could be filled if they alone were away.
 pub data Colleague {
   key id: Text,
   name: Text,
@@ -36,6 +36,6 @@ fn describe(everyone: Team, id: Text, person: Person) -> Colleague {
     name: person.name,
     workdays: person.workdays,
     post_ids: person.post_ids.keys(),
-    needed_on: Weekday.all.filter(weekday => everyone.depends_on(id, weekday, [])),
+    needed_on: Weekday.all.filter(weekday => everyone.effect_of(id, weekday, []).blocks()),
   }
 }

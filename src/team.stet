@@ -86,11 +86,6 @@ pub fn Team.is_covered(self, weekday: Weekday, away: [Text]) -> Bool {
   @fill(weekday, away).is_covered()
 }
 
-// Whether a day that's covered would be short without this person too.
-pub fn Team.depends_on(self, person_id: Text, weekday: Weekday, away: [Text]) -> Bool {
-  @is_covered(weekday, away) and not @is_covered(weekday, away + [person_id])
-}
-
 // This compares the day with the person and without them, whether or not they're in `away`.
 pub fn Team.effect_of(self, person_id: Text, weekday: Weekday, away: [Text]) -> Effect {
   claim every db: State {
