@@ -1,18 +1,21 @@
 // Each day's cover and who is away. Everyone may see it, so it never reads a reason.
 import time { Date, YearMonth }
 import server/backend { Now, User }
+import ../share/period { Period }
 import ../share/week
 import ./absence { Absence }
 import ./access
 import ./book
+import ./days_back { DaysBack }
 import ./request { Request }
 import ./roles { Role }
 import ./state { State }
 import ./team { Cover, Team }
 
 // Someone who is away, or has asked to be. The ids are given only to those who may open them, so a
-// colleague can't tell leave from absence.
-pub data Entry { name: Text, is_me: Bool, request_id: Text?, absence_id: Text? }
+// colleague can't tell leave from absence. There's no `back_on` for a past day, or for having
+// asked.
+pub data Entry { name: Text, is_me: Bool, request_id: Text?, absence_id: Text?, back_on: Date? }
 
 // A past day has no cover, since the posts and ticks may have changed. `needs_me` means that the
 // user isn't away that day, and their leave would be refused for it.
@@ -34,14 +37,16 @@ export query month(user: User, db: State, now: Now, chosen: YearMonth?) -> Month
   accepted = book.accepted_from(db, shown.first_day())
   absences = book.absences_from(db, shown.first_day())
   waiting = access.waiting_requests(db, user, today)
-  dates = shown.first_day().through(shown.last_day()).filter(it => week.weekday_of(it) is not none)
+  whole_month = Period { first: shown.first_day(), last: shown.last_day() }
+  days_back = DaysBack(db, accepted, absences, whole_month)
+  dates = whole_month.dates().filter(it => week.weekday_of(it) is not none)
   days = dates.map(date => {
     (on_leave, absent) = (request_ids_on(accepted, date), absence_ids_on(absences, date))
     Day {
       date,
       state: state_of(db, team, user, date, today, on_leave.keys() + absent.keys()),
-      away: entries(db, user, date, on_leave, absent),
-      waiting: entries(db, user, date, request_ids_on(waiting, date), Map()),
+      away: entries(db, user, date, on_leave, absent, id => days_back.after(id, date, today)),
+      waiting: entries(db, user, date, request_ids_on(waiting, date), Map(), _ => none),
     }
   })
 
@@ -71,6 +76,7 @@ fn entries(
   date: Date,
   request_ids: Map<Text, Text>,
   absence_ids: Map<Text, Text>,
+  back_on: fn(Text) -> Date?,
 ) -> List<Entry> {
   claim if user.role < Role.manager.rank {
     every entry in result {
@@ -87,5 +93,6 @@ fn entries(
     is_me: id == user.id,
     request_id: if access.may_open(user, id) { request_ids.get(id) } else { none },
     absence_id: if access.may_open(user, id) { absence_ids.get(id) } else { none },
+    back_on: back_on(id),
   })
 }

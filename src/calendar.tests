@@ -106,6 +106,7 @@ test "the order of two people who share a name doesn't show which of them is on 
   (a, b) = (Map<Text, Text>.of(["a"], id => (id, "x")), Map<Text, Text>.of(["b"], id => (id, "x")))
   user = backend.fake_user("a")
   for (on_leave, absent) in [(a, b), (b, a)] {
-    expect entries(db, user, march(1), on_leave, absent).map(it => it.is_me) == [true, false]
+    expect entries(db, user, march(1), on_leave, absent, _ => none).map(it => it.is_me)
+      == [true, false]
   }
 }

@@ -49,7 +49,7 @@ data Model {
 }
 
 fn Model.works(self, person: Int, day: Int) -> Bool {
-  day is not 6 | 7 and not @closed.has(day) and (person != part_timer or day is 1 | 4 | 8 | 11)
+  day % 7 is not 6 | 0 and not @closed.has(day) and (person != part_timer or day % 7 is 1 | 4)
 }
 
 fn Model.is_on_leave(self, person: Int, day: Int) -> Bool {
@@ -153,6 +153,13 @@ fn Model.waiting(self) -> List<Entry> {
 
 fn Model.shown_away(self, day: Int) -> List<Int> {
   [0, 1, 2, 3].filter(it => @is_away(it, day) and @works(it, day) and not @left.has(it))
+}
+
+fn Model.back_on(self, person: Int, day: Int) -> Int? {
+  if day < @today { return none }
+  List
+    .filled_by(31 - day, n => day + 1 + n)
+    .first_where(later => @works(person, later) and not @is_away(person, later))
 }
 
 fn Model.broken_days(self) -> List<Int> {
@@ -259,6 +266,13 @@ fn Model.wait_until(edit self, day: Int) {
   @today = day
 }
 
+fn Model.expect_same_people(self, shown: calendar.Day) {
+  day = shown.date.day
+  expect shown.away.map(it => (it.name, it.back_on))
+    == @shown_away(day).map(it => (names[it], @back_on(it, day).map(march)))
+  expect shown.waiting.all(it => it.back_on is none)
+}
+
 fn Model.expect_same_screens(self, manager: TestClient) {
   (queue, waiting) = (manager.send(Server.review.queue()), @waiting())
   expect queue.map(it => it.summary.version.id) == waiting.map(it => it.id)
@@ -278,7 +292,7 @@ fn Model.expect_same_screens(self, manager: TestClient) {
   for shown in manager.send(Server.calendar.month(none)).days {
     day = shown.date.day
     if not weekdays.has(day) { continue }
-    expect shown.away.map(it => it.name) == @shown_away(day).map(it => names[it])
+    @expect_same_people(shown)
     if shown.state is :open(cover, _) {
       expect not @closed.has(day)
       @expect_same_cover(cover, day, [])
@@ -295,6 +309,7 @@ fn Model.expect_same_needs(self, client: TestClient, person: Int) {
 
   for shown in client.send(Server.calendar.month(none)).days {
     day = shown.date.day
+    @expect_same_people(shown)
     if weekdays.has(day) and shown.state is :open(_, needs_me) {
       expect needs_me
         == (@works(person, day) and not @is_away(person, day) and @blocks(day, person, []))
