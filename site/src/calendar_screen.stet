@@ -40,7 +40,7 @@ view CalendarScreen(month: YearMonth? = none, edit day: Date? = none) at "/" in 
     if @me.is_manager and not @shown.has_posts { <FirstSteps/> }
     <div class="calendar">
       <MonthGrid month={@shown} chosen={@chosen.date} on.choose={choose(value)}/>
-      <DayPanel day={@chosen}/>
+      <DayPanel day={@chosen} this_year={@shown.today.year}/>
     </div>
   </main>
 }

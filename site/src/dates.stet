@@ -21,6 +21,12 @@ pub fn year_suffix(date: Date, this_year: Int) -> Text {
   if date.year == this_year { "" } else { ", {date.year}" }
 }
 
+// As in "Monday, March 8", or "Monday, January 3, 2028".
+pub fn long_day_text(date: Date, this_year: Int) -> Text {
+  (weekday, month) = (locale.date(date, :weekday), locale.date(date, :month))
+  "{weekday}, {month} {date.day}{year_suffix(date, this_year)}"
+}
+
 // As in "Mar 8 and Mar 9", or "Mar 13, 2028 and 4 more days".
 pub fn some_dates_text(dates: [Date], this_year: Int) -> Text {
   texts = dates.map(date => locale.date(date, :month_and_day) + year_suffix(date, this_year))

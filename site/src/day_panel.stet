@@ -1,10 +1,11 @@
-// One day's cover, and who is away.
+// One day's cover, who is away, and when they're back.
 import avatar { Avatar }
 import locale
 import ../../src/calendar { Day, Entry }
 import ./cover_view { CoverBadge, CoverDetail }
+import ./dates { long_day_text }
 
-pub view DayPanel(day: Day) {
+pub view DayPanel(day: Day, this_year: Int) {
   live have_asked =
     (day.away + day.waiting).any(entry => entry.is_me and entry.request_id is not none)
 
@@ -27,33 +28,42 @@ pub view DayPanel(day: Day) {
         }
       }
     }
-    <Entries title="Away" entries={day.away}/>
-    <Entries title="Waiting for a decision" entries={day.waiting}/>
+    <Entries title="Away" entries={day.away} this_year={this_year}/>
+    <Entries title="Waiting for a decision" entries={day.waiting} this_year={this_year}/>
     if day.state is :open(_, _) and not @have_asked {
       <a class="button" href="/ask?day={day.date}">"Ask for this day off"</a>
     }
   </aside>
 }
 
-view Entries(title: Str, entries: List<Entry>) {
+view Entries(title: Str, entries: List<Entry>, this_year: Int) {
   if not entries.is_empty() {
     <div class="stack" style.gap="0.5rem">
       <h3>{title}</h3>
       for i, entry in entries key i {
-        <p class="person">
+        <div class="person">
           <Avatar name={entry.name}/>
-          if entry.request_id is some(id) {
-            <a href="/requests/{id}"><strong>{entry.name}</strong></a>
-          } else {
-            <strong>{entry.name}</strong>
-          }
-          if entry.absence_id is some(id) {
-            <a class="badge warning" href="/absences/{id}" aria-label="Absent: {entry.name}">
-              "Absent"
-            </a>
-          }
-        </p>
+          <div>
+            <Name entry={entry}/>
+            if entry.back_on is some(date) {
+              <small>"Back on {long_day_text(date, this_year)}"</small>
+            }
+          </div>
+        </div>
       }
     </div>
   }
+}
+
+view Name(entry: Entry) {
+  <div class="row" style.gap="0 0.625rem">
+    if entry.request_id is some(id) {
+      <a href="/requests/{id}"><strong>{entry.name}</strong></a>
+    } else {
+      <strong>{entry.name}</strong>
+    }
+    if entry.absence_id is some(id) {
+      <a class="badge warning" href="/absences/{id}" aria-label="Absent: {entry.name}">"Absent"</a>
+    }
+  </div>
 }
