@@ -2,9 +2,10 @@
 """Runs a busy summer at a large workplace, and then some long leave, through the built server.
 Then people fall ill for up to a year, and what was refused is decided again.
 
-Each acceptance is compared with a separate matching that's written here, and the managers' screens
-have to answer while every request is waiting. None may take over twice as long as previewing each
-request once, a limit that suits any machine and grows only as fast as the book does.
+Each acceptance is compared with a separate matching that's written here, and so is each day back
+in the calendar with a plain walk. The managers' screens have to answer while every request is
+waiting. None may take over twice as long as previewing each request once, a limit that suits any
+machine and grows only as fast as the book does.
 """
 import collections, datetime, http.cookiejar, json, os, random, re, subprocess, time
 import urllib.error, urllib.request
@@ -138,6 +139,25 @@ def fall_ill(client, name, away):
         away[day].add(name)
 
 
+def right_day_back(name, date, away):
+    date += datetime.timedelta(1)
+    while date.weekday() >= 5 or name in away.get(date, ()):
+        date += datetime.timedelta(1)
+    return str(date)
+
+
+def check_days_back(client, away):
+    for chosen in sorted({f"{date:%Y-%m}" for date in away}):
+        month = client.call("calendar/month", chosen=chosen)
+        for day in month["days"]:
+            date = datetime.date.fromisoformat(day["date"])
+            has_passed = day["date"] < month["today"]
+            assert {entry["name"]: entry.get("back_on") for entry in day["away"]} == {
+                name: None if has_passed else right_day_back(name, date, away)
+                for name in away.get(date, ())
+            }, date
+
+
 def seconds_for(client, export, **arguments):
     start = time.monotonic()
     client.call(export, **arguments)
@@ -184,6 +204,7 @@ def run_summer():
     assert short and manager.call("review/broken_dates") == short
     time_screens(manager, budget)
     assert "another post unfilled" in decide_everything(manager, ticked, away)
+    check_days_back(clients[0], away)
 
 
 settings = dict(os.environ, ADMIN_EMAIL="manager@example.com", ADMIN_PASSWORD=PASSWORD, SMTP="log")
