@@ -21,7 +21,7 @@ pub spec fn OpenDay.is_from(self, db: State) -> Bool {
 }
 
 // These are accepted requests, and include each one that isn't over before this date.
-spec fn is_accepted_from(requests: [(Text, Request)], db: State, date: Date) -> Bool {
+pub spec fn is_accepted_from(requests: [(Text, Request)], db: State, date: Date) -> Bool {
   (every (id, request) in requests {
     db.requests.row(id) == request and request.status is :accepted
   })
@@ -58,7 +58,7 @@ fn on_leave_on(accepted: [(Text, Request)], date: Date) -> List<Text> {
 }
 
 // These are absences that stand, and include each one that isn't over before this date.
-spec fn is_absences_from(absences: [(Text, Absence)], db: State, date: Date) -> Bool {
+pub spec fn is_absences_from(absences: [(Text, Absence)], db: State, date: Date) -> Bool {
   (every (id, absence) in absences { db.absences.row(id) == absence and not absence.is_cancelled })
     and every id: Text {
       if db.absences.row(id) is some(absence) and not absence.is_cancelled {

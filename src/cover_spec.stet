@@ -1,5 +1,5 @@
-// What "covered" and "spare" mean, in terms of the saved rows alone. The claims about cover are
-// written in these words. Nothing here calls the code that they judge, so one slip can't change
+// What "covered", "spare" and "back" mean, in terms of the saved rows alone. The claims about cover
+// are written in these words. Nothing here calls the code that they judge, so one slip can't change
 // both.
 import time { Date }
 import ../share/period { Period }
@@ -198,5 +198,17 @@ pub spec fn new_leave_is_spared(before: State, after: State) -> Bool {
         }
       }
     }
+  }
+}
+
+pub spec fn is_at_work(db: State, person_id: Text, date: Date) -> Bool {
+  is_working_day(db, person_id, date) and not is_away(db, person_id, date)
+}
+
+// `back` is the first day after `date` on which the person is at work, or none if there's none.
+pub spec fn is_day_back(db: State, person_id: Text, date: Date, back: Date?) -> Bool {
+  opaque
+  (if back is some(day) { date < day and is_at_work(db, person_id, day) }) and every later: Date {
+    if date < later and is_at_work(db, person_id, later) { back is some(day) and day <= later }
   }
 }

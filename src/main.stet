@@ -15,6 +15,7 @@ import server/saved_state
 import ./access
 import ./people
 import ./privacy      // so that a release proves its claims
+import ./proofs/back  // and these
 import ./proofs/harm  // and these
 import ./routes
 import ./state { database }

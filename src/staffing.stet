@@ -2,6 +2,7 @@
 import fields
 import server/backend { User }
 import ../share/week { Weekday, Weekdays }
+import ./cover_spec { can_spare }
 import ./posts { ListedPost }
 import ./state { Person, State }
 import ./team { Cover, Team }
@@ -21,6 +22,12 @@ pub data OrdinaryDay { key weekday: Weekday, cover: Cover }
 pub data Staffing { posts: List<ListedPost>, people: List<Colleague>, week: List<OrdinaryDay> }
 
 export query overview(_: User, db: State) -> Staffing {
+  claim succeeds and every person in result.people {
+    every weekday: Weekday {
+      person.needed_on.has(weekday) == not can_spare(db, weekday, [], person.id)
+    }
+  }
+
   everyone = Team(db)
   people = db.people.all().to_list().filter(((_, person)) => not person.has_left)
   Staffing {
