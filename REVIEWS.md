@@ -30,3 +30,33 @@ README.md or NOTES.md names each of these, or follows a rule that leads to it. I
 - **Odd input:** control characters and other scripts in names, unusual addresses, the years 0 and 9999, and a mail relay that refuses one reader.
 - **Size:** 150 people with up to 149 posts or 1,800 waiting requests, and 30 people who each ask for every Friday for two years. The slowest reply was the queue's, at 0.6 seconds.
 - **The page:** screens left open overnight or through a demotion, stale dialogs, a double press, Back and reload in a form, six languages in another time zone, sorting and searching the book, random presses, and a 320 px phone.
+
+## January 8, 2027, at 632a5e9
+A second look at the same code, so the findings above still stand. Two more bugs, one in mail and a small one in searching. Neither changes what's saved in the book. The cases use the same workplace and date.
+
+### Bugs
+**1. After the mail relay has been down, a manager's last mail can be the out-of-date one,** and say that no day is short when some are.
+- **Input.** Cy has March 2 to 5 accepted. While the relay is down, Ann reports an absence for March 1. The relay comes back, and she at once moves its last day to March 3. An outage of 20 seconds is enough.
+- **Right answer.** The manager's last word on it is that it runs to March 3, and that March 2 and 3 are short. So the older mail comes first, or is dropped, or says that it's out of date. src/delivery.stet means that a mail "isn't overtaken by later news", and 4e38cf0 mended the same fault for decisions.
+- **What it did.** First came "Ann's absence has a new last day", with the two short days. Then came "An absence has been recorded for Ann: Monday, March 1, 2027", with "From today on, none of those days is short." Each is dated when it's sent, so the stale one is the newest in the inbox, and reads as a second absence or a correction. The app's own warning stayed right.
+- **Also.** The managers' mail about requests does the same: "Bo has withdrawn a request" came before "Bo has asked for leave", for the same days. I saw both on the built server with a real SMTP connection, where the stale mail was 11 seconds behind. When the relay deferred an absence's mail with a 451, it was nearly five minutes behind.
+
+**2. Searching the absences for a status finds nothing.** This is a small one.
+- **Input.** Cy reports an absence and cancels it, and Bo reports one. On the Requests screen, under "Absences", search for "Cancelled", and then for "Recorded".
+- **Right answer.** Cy's row, and then Bo's, since those are the words in their Status column. Under "All requests", searching for "Withdrawn" or "Waiting" does find the rows.
+- **What it did.** It said "No results" both times. That table has no Status filter either.
+
+### For the owner to decide
+I tried each of these. None breaks a rule in NOTES.md, but each could hurt someone.
+1. **A reason that's recorded for the wrong person can never be taken back.** A manager picks Ann by a slip, and types "Bo's biopsy". Once it's cancelled, Ann still reads that under "My leave", for good (rule 14). Should a manager be able to blank a reason?
+2. **A mail that can't go for three days is given up, and the app tells nobody.** Ann's accepted leave for March 15 to 19 was returned at the start of an 80-hour outage. She never got that mail, so her last one says that it's accepted, and the manager's screen gives no sign. NOTES.md doesn't list this among the ways that a mail is dropped.
+3. **A shared computer gives things away.** After a manager signs out, the browser's history still lists "Absence for Bo", so the next person can tell it from leave. And closing the browser doesn't sign anyone out: it reopened on Ann's own leave, and a session lasts 30 days.
+4. **Someone who gets well over a weekend can't undo their absence.** On Saturday, March 6, Ann reports March 6 to 10. On Sunday she can't cancel it, since a day has passed, or end it that day, since it would have no working day. So she gives no cover on Monday, which stayed short, until a manager cancels it.
+
+### What I tried
+- **Mail,** through a small SMTP server: outages, deferrals, long and accented names in a subject, a name that looks like a header, and missing or odd mail settings.
+- **Upgrades:** books that were written by the builds at 77c6346 and 0b1398d, with namesakes, a returned request, an unused invitation and held-up mail. Their requests and histories came through unchanged. Going back to those builds was refused, with the reason.
+- **The saved files:** cut short, with a bit flipped, missing, and opened by a second server. Each time it refused to start, and said why.
+- **Real Chromium, by mouse and keyboard:** typing dates, Back and Forward after signing out, changing user in another tab, and odd addresses. No reason was left on a screen or in the browser's files. I also tried choosing among names that contain each other, fast ticks on a slow line, two people editing one form, and a request that changes under Accept, Return or Withdraw.
+- **Size, in that browser:** 150 people, 75 posts and 751 waiting requests. Each screen and press that I timed took under a second.
+- **Dates:** the workplace's midnight on each side of a change of clocks.
