@@ -10,6 +10,7 @@ import server/compression
 import server/config
 import server/earlier_pages
 import server/http
+import server/password_reset
 import server/private_rows
 import server/saved_state
 import ./access
@@ -22,6 +23,9 @@ import ./state { database }
 
 // Only access.confidential can look inside a saved reason or a line of history.
 claim never uses private_rows.read_as except [access.confidential]
+
+// This is the only way to invite someone, so its claim covers every invitation.
+claim never uses password_reset.invite except [people.Invitation.save]
 
 fn main() {
   system.private_file_modes()  // so that this machine's other users can't read what it saves

@@ -107,6 +107,8 @@ data Invitation { name: Name, email: Text, role: Role }
 
 Invitation is backend.Change {
   fn save(self, manager: Staff, edit db: State, edit tx: Tx) {
+    claim if succeeds { hands_nothing_over(old db, db) }
+
     // An account that was disabled when its invitation ended can't be invited until it's enabled.
     if tx.members.by_name(@email) is some(earlier)
         and earlier.disabled
@@ -126,6 +128,20 @@ Invitation is backend.Change {
       inviter_id: manager.id,
       invitation_has_ended: false,
     })
+  }
+}
+
+// Ticks, absences and reasons go with an account. So each account that was in the book is still the
+// same person's, and a new one has no ticks.
+spec fn hands_nothing_over(before: State, after: State) -> Bool {
+  every id: Text {
+    if before.people.row(id) is some(earlier) {
+      after.people.row(id) is some(person)
+        and name_key(person.name) == name_key(earlier.name)
+        and identical(person.post_ids, earlier.post_ids)
+    } else if after.people.row(id) is some(newcomer) {
+      newcomer.post_ids.size == 0
+    }
   }
 }
 

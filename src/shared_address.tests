@@ -1,17 +1,16 @@
 // Inviting someone at an address that another person was invited at.
 import test_tabs { css }
 import server/scenarios { TestClient, anonymous, checkpoint, wait }
+import ./absence_steps
 import ./absences
 import ./account { mailed_code, signed_in }
 import ./depot { Depot, ask_for, grant, march_days, open_depot, tick_for }
 import ./leave { refusal_of }
-import ./leave_mail { mail_to }
 import ./main { play }
 import ./people { id_of, invited }
 import ./posts
 import ./reset
 import ./staffing
-import ./absence_steps
 
 with scenarios
 
