@@ -31,6 +31,9 @@
 16. It's later than the day that's shown, is one of that person's working days, and isn't in their accepted leave or an absence of theirs.
 17. A request that isn't accepted never changes it.
 
+### People
+18. An invitation never gives a newcomer someone else's ticks, absences or reasons.
+
 | | Sees | Does |
 |-|-|-|
 | A visitor, or someone who has left | The sign-in form | Nothing |
@@ -40,6 +43,7 @@
 ## Other rules that a user would notice
 - People join only by a manager's invitation, and count toward cover from when they're invited.
 - Someone whose invitation has ended keeps their ticks and working days, and still gives cover. The People screen says who sent it, and any manager can invite them again or withdraw it.
+- An address that has been invited is refused for a different name, even if that invitation has expired or ended, until it's withdrawn. That refusal comes before the one for a name that's taken.
 - An upgrade ends no invitations. One with no known sender, saved by an earlier release, ends when any manager is next marked as left or made an employee. Someone who has only been invited as a manager doesn't count as one.
 - Two people's names, or two posts', are the same if they differ only in case, in the spaces around them, or in how an accent was typed.
 - People who already share a name can be edited or invited again under it. A manager who is added from the server's settings is always called "Manager", even if someone else is.

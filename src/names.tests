@@ -57,7 +57,8 @@ test "a name is held by someone who is invited or has left, and they can keep it
     (_, (_, cy_id)) = (invited("bo"), invited("cy"))
     expect invites("sam", "Sam") and not renames("bo", "sam")
     expect renames("sam", "SAM") and invites("sam", "Sam") and invites("samk", "Sam K")
-    expect not invites("samk", "Sam")
+    expect as_manager().send(Server.people.invite("Sam", "samk@example.com", :employee)) fails e
+      and e.message == "That address has already been invited, for Sam K."
     as_manager().send(Server.people.set_left(cy_id, true))
     expect not invites("other", "Cy")
     expect everyones_names() == ["Manager", "bo", "cy", "Sam", "Sam K"]

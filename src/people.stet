@@ -117,11 +117,18 @@ Invitation is backend.Change {
     }
 
     member = password_reset.invite(edit tx, @email, members.as_staff(manager), database)
+
+    // Someone who is invited again keeps their account, and all that goes with it.
+    person = db.people.get(member.id) else Person { name: @name }
+    if name_key(person.name) != name_key(@name) {
+      fail calls.invalid(
+        "That address has already been invited, for {person.name}.",
+        field: "email",
+      )
+    }
+
     check_name_is_free(db, member.id, @name)
     members.set_role(edit tx, member.id, @role.rank, members.as_staff(manager), database)
-
-    // Someone who is invited again keeps their ticks and their working days.
-    person = db.people.get(member.id) else Person { name: @name }
     db.people.put(member.id, Person {
       ..person,
       name: @name,
