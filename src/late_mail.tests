@@ -1,10 +1,13 @@
-// Takes random steps while the mail relay comes and goes, and checks each mail as it arrives.
+// Takes steps while the mail relay comes and goes, and checks the mail that arrives.
 import calls { Edit }
 import random
-import server/scenarios { Checkpoint, TestClient, checkpoint, set_peer, wait }
+import server/scenarios { Checkpoint, PeerResponse, TestClient, checkpoint, set_peer, wait }
 import ./account { as_manager, signed_in }
 import ./date_words { in_full }
-import ./depot { ask_for, march_days, own_request, version_of }
+import ./depot {
+  Depot, ask_for, grant, march, march_days, move_absence, open_depot, own_request, report_absence,
+  version_of,
+}
 import ./leave { Asking }
 import ./leave_mail { mail_to }
 import ./main { play }
@@ -85,5 +88,38 @@ test "however late mail is, the last that a requester hears is the decision that
     decided = own_request(ann, id)
     expect mail_to("ann", since).last() is some([news, ..])
       and news.contains("has been {decided.standing.name}: {in_full(decided.days.first)} to")
+  })
+}
+
+// The mails that link to this request or absence, in the order that they came.
+fn mail_about(id: Str, name: Str, since: Checkpoint) -> List<List<Text>> {
+  mail_to(name, since).filter(lines => lines.any(line => line.ends_with(id)))
+}
+
+test "after an outage or a deferral, the manager's last mails are the newest" with scenarios {
+  trouble = each(PeerResponse.down, PeerResponse.status(451))
+  play(() => {
+    Depot { manager, ann, bo, cy } = open_depot()
+    grant(manager, cy, ask_for(cy, 2, 5))
+    wait(1m)
+    set_peer("smtp", trouble)
+    (absence_id, request_id) = (report_absence(ann, 1, 1), ask_for(bo, 15, 15))
+    wait(20s)
+    set_peer("smtp", :ok)
+    since = checkpoint()
+    move_absence(ann, absence_id, march(3))
+    bo.send(Server.leave.withdraw(version_of(bo, request_id)))
+    wait(1h)
+    expect mail_about(absence_id, "manager", since).last() == [
+      "ann's absence has a new last day: Monday, March 1, 2027 to Wednesday, March 3, 2027",
+      "",
+      "From today on, cover is short on:",
+      "Tuesday, March 2, 2027",
+      "Wednesday, March 3, 2027",
+      "",
+      "https://app.example/absences/{absence_id}",
+    ]
+    expect mail_about(request_id, "manager", since).map(lines => lines[0]).last()
+      == "bo has withdrawn a request: Monday, March 15, 2027"
   })
 }
