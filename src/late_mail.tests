@@ -1,7 +1,10 @@
 // Takes steps while the mail relay comes and goes, and checks the mail that arrives.
 import calls { Edit }
 import random
-import server/scenarios { Checkpoint, PeerResponse, TestClient, checkpoint, set_peer, wait }
+import time { Date }
+import server/scenarios {
+  Checkpoint, PeerResponse, TestClient, checkpoint, kill, set_peer, start, wait,
+}
 import ./account { as_manager, signed_in }
 import ./date_words { in_full }
 import ./depot {
@@ -121,5 +124,66 @@ test "after an outage or a deferral, the manager's last mails are the newest" wi
     ]
     expect mail_about(request_id, "manager", since).map(lines => lines[0]).last()
       == "bo has withdrawn a request: Monday, March 15, 2027"
+  })
+}
+
+// Each step below lengthens the absence or the request, so a mail's last day says how new it is.
+fn last_days_mailed(id: Str, name: Str, since: Checkpoint) -> List<Date> {
+  mail_about(id, name, since).map(lines => {
+    march_days(1, 31).dates().first_where(date => lines[0].ends_with(in_full(date)))
+      else panic("a mail gives its days")
+  })
+}
+
+test "whatever the relay does, no mail follows a newer one, and each reader gets their newest"
+    with scenarios {
+  set_time_limit(2m)
+  var dice = random.new(each(0..30))
+  play(() => {
+    (manager, (ann, _), (mo, _)) = (as_manager(), invited("ann"), invited("mo", :manager))
+    everyone: List<(Text, TestClient)> = [("ann", ann), ("manager", manager), ("mo", mo)]
+    relays: List<PeerResponse> = [:ok, :slow(5s), :down, :status(451), :drop, :stall]
+    since = checkpoint()
+    (absence_id, request_id) = (report_absence(ann, 1, 8), ask_for(ann, 8, 8))
+
+    // By id and reader: the last day in their newest mail, and those that a working relay took.
+    var newest = Map<(Text, Text), Date>(), delivered = Set<(Text, Text, Date)>()
+    for last in 9..=21 {
+      relay = if last == 21 { PeerResponse.ok } else { relays[dice.below(relays.size)] }
+      set_peer("smtp", relay, optional: true)
+      this_round = checkpoint()
+      if last == 21 {
+        wait(2h)
+      } else if dice.below(3) == 0 {
+        asked = Asking { days: own_request(ann, request_id).days, reason: "" }
+        longer = Asking { ..asked, days: march_days(8, last) }
+        _ = ann.send(Server.leave.change(request_id, Edit.of(asked, longer)))
+        for name in ["manager", "mo"] { newest[(request_id, name)] = march(last) }
+      } else {
+        (mover, client) = everyone[dice.below(3)]
+        move_absence(client, absence_id, march(last))
+        for (name, _) in everyone {
+          if name != mover { newest[(absence_id, name)] = march(last) }
+        }
+      }
+
+      wait([1s, 20s, 5m][dice.below(3)])
+      if dice.below(6) == 0 {
+        kill()
+        start([])
+      }
+
+      if relay is not :ok | :slow(_) { continue }
+      for (id, name), _ in newest {
+        for date in last_days_mailed(id, name, this_round) { delivered.add((id, name, date)) }
+      }
+    }
+
+    // A relay that seems to fail may deliver anyway, so the order counts every mail that it saw.
+    for (id, name), date in newest {
+      seen = last_days_mailed(id, name, since)
+      expect seen == seen.sorted()
+      expect delivered.has((id, name, date))
+    }
   })
 }
