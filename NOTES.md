@@ -34,6 +34,9 @@
 ### People
 18. An invitation never gives a newcomer someone else's ticks, absences or reasons.
 
+### Mail
+19. For each reader, an older mail about a request or an absence is sent before a newer one, or is dropped.
+
 | | Sees | Does |
 |-|-|-|
 | A visitor, or someone who has left | The sign-in form | Nothing |
@@ -70,6 +73,7 @@
 - The requester is mailed each decision, and the managers every other step. Nobody is mailed their own.
 - Mails about leave and absences always give the year. Refusals, a request's days of cover, the day that someone is back, and warnings of short days, clashes and broken cover give it for a date outside the workplace's current year.
 - A mail that's held up is dropped if its reader can no longer open the request, or if it's a decision and the request has taken another step since.
+- For rule 19, a mail is dropped once a newer one to the same reader has been tried, even if that try failed. A step that isn't mailed to them, such as their own, doesn't count.
 - An absence starts from 30 days ago to tomorrow, runs for at most 366 days, and has one of the person's working days in it. A reason is optional. It may overlap their own requests. A manager can record one for anyone who hasn't left, even if they've only been invited.
 - Moving an absence's last day keeps to those limits, except that its first day may be over 30 days ago by then. A move to the day that it already ends on is refused. A day that has passed counts for rule 12 even if it wasn't a working day.
 - A manager can still move or cancel the absence of someone who has left. If an invitation is withdrawn, that person's absences stay under their name, with no working days, and the name is free again.

@@ -8,11 +8,11 @@ import ./absence { Absence, AbsenceStep }
 import ./access
 import ./book
 import ./date_words { days_in_full, in_full }
-import ./delivery
+import ./delivery { Letter }
 import ./mail_settings { Mailer }
 import ./state { database, State }
 
-data AbsenceNotice { to_id: Text, absence_id: Text, news: Text, cover: Text }
+data AbsenceNotice { to_id: Text, absence_id: Text, news: Text, cover: Text, revision: Int = 0 }
 
 AbsenceNotice is Json { is_saved = true }
 
@@ -31,7 +31,14 @@ pub fn announce(db: State, edit tx: Tx, absence_id: Str, absence: Absence, step:
   cover = describe_cover(days_left.map(days => book.short_dates(db, days.dates())))
   for member in tx.members.list().items {
     if member.id != tx.user_id and access.may_be_mailed(member, absence.person_id) {
-      notice = AbsenceNotice { to_id: member.id, absence_id, news, cover }
+      notice = AbsenceNotice {
+        to_id: member.id,
+        absence_id,
+        news,
+        cover,
+        revision: absence.revision,
+      }
+
       AbsenceNotices {}.add(edit tx, member.id, notice)
     }
   }
@@ -72,5 +79,12 @@ fn send(mailer: Mailer, site_url: Href, job: jobs.Job<AbsenceNotice>) {
 
   link: Href = "{site_url}/absences/{notice.absence_id}"
   text = "{notice.news}\n\n{notice.cover}\n\n{link}\n"
-  delivery.send(mailer, member, notice.news, text, job.idempotency_key)
+  letter = Letter {
+    about_id: notice.absence_id,
+    revision: notice.revision,
+    subject: notice.news,
+    text,
+  }
+
+  delivery.send(mailer, member, letter, job)
 }

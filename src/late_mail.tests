@@ -150,8 +150,8 @@ test "whatever the relay does, no mail follows a newer one, and each reader gets
     var newest = Map<(Text, Text), Date>(), delivered = Set<(Text, Text, Date)>()
     for last in 9..=21 {
       relay = if last == 21 { PeerResponse.ok } else { relays[dice.below(relays.size)] }
-      set_peer("smtp", relay, optional: true)
       this_round = checkpoint()
+      set_peer("smtp", relay, optional: true)
       if last == 21 {
         wait(2h)
       } else if dice.below(3) == 0 {

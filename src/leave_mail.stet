@@ -6,14 +6,20 @@ import server/members { Member }
 import server/saved_state { Tx }
 import ./access
 import ./date_words { days_in_full }
-import ./delivery
+import ./delivery { Letter }
 import ./mail_settings { Mailer }
 import ./request { Request, Step }
 import ./roles { Role }
 import ./state { database, State }
 
 // Only a decision has a `decided_revision`, which is the one that it made.
-data Notice { to_id: Text, request_id: Text, news: Text, decided_revision: Int? = none }
+data Notice {
+  to_id: Text,
+  request_id: Text,
+  news: Text,
+  decided_revision: Int? = none,
+  revision: Int = 0,
+}
 
 Notice is Json { is_saved = true }
 
@@ -35,6 +41,7 @@ pub fn announce(db: State, edit tx: Tx, request_id: Str, request: Request, step:
         request_id,
         news,
         decided_revision,
+        revision: request.revision,
       })
     }
   }
@@ -79,5 +86,13 @@ fn send(mailer: Mailer, site_url: Href, job: jobs.Job<Notice>) {
   if notice.decided_revision is some(revision) and revision < request.revision { return }
 
   link: Href = "{site_url}/requests/{notice.request_id}"
-  delivery.send(mailer, member, notice.news, "{notice.news}\n\n{link}\n", job.idempotency_key)
+  text = "{notice.news}\n\n{link}\n"
+  letter = Letter {
+    about_id: notice.request_id,
+    revision: notice.revision,
+    subject: notice.news,
+    text,
+  }
+
+  delivery.send(mailer, member, letter, job)
 }

@@ -159,3 +159,10 @@ pub fn is_counted(before: State, after: State, person_id: Str, now: Moment) -> B
   used_before = allowance.used(before, person_id, now)
   used_before < allowance.used(after, person_id, now) <= allowance.per_day
 }
+
+pub fn mail_only_gets_newer(before: State, after: State) -> Bool {
+  after.newest_mails.all_changes(before.newest_mails, (_, was, saved) => {
+    earlier = was else return true
+    saved is some(newest) and earlier <= newest
+  })
+}

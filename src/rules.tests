@@ -3,6 +3,7 @@
 import time
 import server/private_rows { Private }
 import server/saved_state
+import ./delivery { Recency }
 import ./depot { march, march_days }
 import ./request { Event, Reason, Status }
 import ./roles { Role }
@@ -39,6 +40,7 @@ fn sample_state() -> State {
   db.reasons.insert("anns", Private<Reason>("ann", "A wedding"))
   db.history.insert(("anns", 1), history_line("ann"))
   set_tally(edit db, "bo", 1)
+  note_mail(edit db, 2)
   db
 }
 
@@ -53,6 +55,10 @@ fn leave(person_id: Str, first: Int, last: Int, status: Status) -> Request {
 
 fn set_tally(edit db: State, person_id: Str, count: Int) {
   db.tallies.put(person_id, allowance.Tally { date: time.date(Moment.epoch()), count })
+}
+
+fn note_mail(edit db: State, revision: Int) {
+  db.newest_mails.put(("mo", "anns"), Recency { revision, queued_at: Moment.epoch() })
 }
 
 // Saves a request as its next revision.
@@ -257,4 +263,10 @@ test "each request that's sent counts toward its requester's daily allowance" {
 
   expect breaks("allowance", "bo", db => set_tally(edit db, "bo", 0))
   expect breaks("allowance", "bo", db => db.tallies.remove("bo"))
+}
+
+test "no mail takes its turn after a newer one" {
+  expect is_allowed("", db => note_mail(edit db, 3))
+  expect breaks("a newer one", "", db => note_mail(edit db, 1))
+  expect breaks("a newer one", "", db => db.newest_mails.remove(("mo", "anns")))
 }

@@ -12,6 +12,7 @@ import ./absence { Absence, AbsenceEvent, AbsenceIndexes }
 import ./absence_rules
 import ./allowance { Tally }
 import ./cover_spec
+import ./delivery { Recency }
 import ./request { Event, Reason, Request, RequestIndexes }
 import ./roles { Role }
 import ./rules
@@ -53,6 +54,9 @@ pub type State {
 
   // A person goes when their invitation is withdrawn, but their absences stay and need a name.
   pub withdrawn_names: store.Table<Text, Name> = store.Table(),  // by account id
+
+  // The newest mail that has been tried, by its reader's id and that of its request or absence.
+  pub newest_mails: store.Table<(Text, Text), Recency> = store.Table(),
 }
 
 pub State is store.Tables
@@ -91,6 +95,7 @@ pub State is saved_state.Stored {
       absence_reasons: _,
       absence_history: _,
       withdrawn_names: _,
+      newest_mails: _,
     } = after
 
     is_manager = tx.role >= Role.manager.rank
@@ -213,6 +218,12 @@ pub State is saved_state.Stored {
       absence_rules.within_allowance(before, after, tx.user_id, tx.now),
     )
     proved require kept_absence_allowance
+
+    kept_mail_order = tx.keeps_rule(
+      "no mail takes its turn after a newer one",
+      rules.mail_only_gets_newer(before, after),
+    )
+    proved require kept_mail_order
 
     // No mutation can break what `invariants` guards.
     if not tx.skips_proof {
