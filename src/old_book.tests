@@ -36,9 +36,9 @@ OldState is saved_state.Stored {
 const old_database = saved_state.Database<OldState>.new()
 
 // Each invitee has a name, and the first part of their address.
-pub fn play_on_old_book(invitees: [(Str, Str)], scene: fn()) {
+pub fn play_on_old_book(invitees: [(Str, Str)], accepted_leave: Period? = none, scene: fn()) {
   play_with(() => {
-    save_old_book(invitees, none)
+    save_old_book(invitees, accepted_leave)
     main.main()
   }, scene)
 }

@@ -1,0 +1,96 @@
+// Changing someone's working days, which applies from today on.
+import calls { Edit }
+import time { Date }
+import server/scenarios { TestClient, kill, start, wait }
+import ../share/week { Weekdays, every_weekday }
+import ./absence_steps
+import ./absences
+import ./account { as_manager }
+import ./calendar
+import ./depot {
+  Depot, ask_for, cancel_absence, grant, march, march_days, move_absence, open_depot, own_request,
+}
+import ./leave { refusal_of }
+import ./main { play }
+import ./old_book { play_on_old_book }
+import ./people { PersonDetails, id_of }
+import ./review
+
+with scenarios
+
+const monday_to_wednesday: Weekdays = [:monday, :tuesday, :wednesday]
+
+pub fn set_workdays(manager: TestClient, login: Str, workdays: Weekdays) {
+  everyone = manager.send(Server.people.list())
+  person = everyone.first_where(it => it.email == "{login}@example.com") else panic("not listed")
+  change = Edit.of(person.details, PersonDetails { ..person.details, workdays })
+  _ = manager.send(Server.people.update(person.id, change))
+}
+
+// The days of March on which the calendar lists someone as away.
+fn days_listed(client: TestClient, name: Str) -> List<Int> {
+  days = client.send(Server.calendar.month(march(1).year_month())).days
+  days.filter(day => day.away.any(it => it.name == name)).map(day => Int(day.date.day))
+}
+
+fn days_back(client: TestClient, day: Int) -> List<Date?> {
+  days = client.send(Server.calendar.month(none)).days
+  days.filter(it => it.date == march(day)).flat_map(it => it.away.map(entry => entry.back_on))
+}
+
+test "leave keeps the working days that have passed, through two changes and a restart" {
+  play(() => {
+    Depot { manager, ann, bo, .. } = open_depot()
+    id = ask_for(ann, 1, 12)
+    grant(manager, ann, id)
+    expect own_request(ann, id).working_days == 10
+
+    wait(24h * 7)
+    set_workdays(manager, "ann", monday_to_wednesday)
+    expect own_request(ann, id).working_days == 8
+    expect days_listed(bo, "ann") == [1, 2, 3, 4, 5, 8, 9, 10]
+    expect days_back(bo, 10) == [some(march(15))]
+
+    wait(24h * 4)
+    set_workdays(manager, "ann", every_weekday)
+    for restarts in [false, true] {
+      if restarts {
+        kill()
+        start([])
+      }
+
+      expect own_request(ann, id).working_days == 9
+      expect days_listed(bo, "ann") == [1, 2, 3, 4, 5, 8, 9, 10, 12]
+    }
+  })
+}
+
+test "an absence that's recorded or moved later goes by the week that each day ended with" {
+  play(() => {
+    Depot { manager, bo, .. } = open_depot()
+    set_workdays(manager, "bo", [:thursday])
+    set_workdays(manager, "bo", monday_to_wednesday)
+    wait(24h * 7)
+    set_workdays(manager, "bo", every_weekday)
+
+    (bo_id, no_day) =
+      (id_of(manager, "bo"), "An absence has to include one of the person's working days.")
+    expect refusal_of(manager, Server.absence_steps.record(bo_id, march_days(4, 5), "")) == no_day
+    id = manager.send(Server.absence_steps.record(bo_id, march_days(3, 8), ""))
+    expect bo.send(Server.absences.detail(id)).summary.working_days == 2
+    expect days_listed(bo, "bo") == [3, 8]
+
+    cancel_absence(manager, id)
+    later = manager.send(Server.absence_steps.record(bo_id, march_days(4, 8), ""))
+    expect move_absence(manager, later, march(5)) fails e and e.message == no_day
+  })
+}
+
+test "in a book from an earlier release, past days keep the week that was there" {
+  play_on_old_book([("Ann", "ann")], accepted_leave: march_days(1, 5), () => {
+    wait(24h * 7)
+    manager = as_manager()
+    set_workdays(manager, "ann", monday_to_wednesday)
+    expect manager.send(Server.review.in_year(none)).requests.map(it => it.working_days) == [5]
+  })
+}
