@@ -115,6 +115,20 @@ pub spec fn is_working_day(db: State, person_id: Str, date: Date) -> Bool {
     and any weekday in person.workdays { falls_on(date, weekday) }
 }
 
+// For everyone who stays in the book, a day that has passed is a working day just if it was one.
+pub spec fn past_working_days_stay(before: State, after: State, today: Date) -> Bool {
+  every id: Text {
+    every date: Date {
+      if date < today
+          and before.people.row(id) is not none
+          and after.people.row(id) is not none
+          and is_open(before, date) == is_open(after, date) {
+        is_working_day(before, id, date) == is_working_day(after, id, date)
+      }
+    }
+  }
+}
+
 pub spec fn gives_day_off(db: State, request_id: Text, person_id: Text, date: Date) -> Bool {
   db.requests.row(request_id) is some(request)
     and request.person_id == person_id

@@ -18,6 +18,7 @@ import ./requests
 import ./review
 import ./staffing
 import ./team { Cover }
+import ./working_week { set_workdays }
 import ./workplace
 
 // ## The model, in which a person is a position in `names`, and a day is one of March's
@@ -25,8 +26,7 @@ import ./workplace
 const names: List<Text> = ["ann", "bo", "cy", "di"]
 const post_names: List<Text> = ["Reception", "Dispatch"]
 
-// Di works only on Thursdays and Mondays.
-const part_timer = 3
+// Di starts out working only on Thursdays and Mondays.
 const part_time: Weekdays = [:monday, :thursday]
 
 // From Thursday to Tuesday, so that leave often overlaps, and spans a weekend.
@@ -41,6 +41,8 @@ data Illness { id: Text, person: Int, first: Int, last: Int }
 
 data Model {
   ticks: List<Set<Int>> = [Set.of([0, 2, 3]), Set.of([1, 2])],  // by post
+  weeks: List<Weekdays> = [every_weekday, every_weekday, every_weekday, part_time],
+  ended_with: Map<Int, List<Weekdays>> = Map(),  // everyone's weeks, by each day that has passed
   left: Set<Int> = Set(),
   closed: Set<Int> = Set(),
   entries: List<Entry> = [],
@@ -49,7 +51,12 @@ data Model {
 }
 
 fn Model.works(self, person: Int, day: Int) -> Bool {
-  day % 7 is not 6 | 0 and not @closed.has(day) and (person != part_timer or day % 7 is 1 | 4)
+  weeks = @ended_with.get(day) else @weeks
+  not @closed.has(day) and weeks[person].any(weekday => Int(weekday) + 1 == day % 7)
+}
+
+fn Model.working_days(self, person: Int, first: Int, last: Int) -> Int {
+  List.filled_by(last - first + 1, n => first + n).count(day => @works(person, day))
 }
 
 fn Model.is_on_leave(self, person: Int, day: Int) -> Bool {
@@ -96,8 +103,7 @@ fn Model.blocks(self, day: Int, person: Int, also_away: [Int]) -> Bool {
 // The weekdays on which, with nobody away, fewer posts could be filled without this person.
 fn Model.needed_on(self, person: Int) -> List<Weekday> {
   Weekday.all.filter(weekday => {
-    present =
-      [0, 1, 2, 3].filter(it => not @left.has(it) and (it != part_timer or part_time.has(weekday)))
+    present = [0, 1, 2, 3].filter(it => not @left.has(it) and @weeks[it].has(weekday))
     @most_filled(present.filter(it => it != person)) < @most_filled(present)
   })
 }
@@ -261,7 +267,13 @@ fn Model.mark_left(edit self, manager: TestClient, person: Int) {
   manager.send(Server.people.set_left(id_of(manager, names[person]), true))
 }
 
+fn Model.change_week(edit self, manager: TestClient, person: Int, workdays: Weekdays) {
+  @weeks[person] = workdays
+  set_workdays(manager, names[person], workdays)
+}
+
 fn Model.wait_until(edit self, day: Int) {
+  for ended in @today..day { @ended_with[ended] = @weeks }
   wait(24h * (day - @today))
   @today = day
 }
@@ -271,6 +283,20 @@ fn Model.expect_same_people(self, shown: calendar.Day) {
   expect shown.away.map(it => (it.name, it.back_on))
     == @shown_away(day).map(it => (names[it], @back_on(it, day).map(march)))
   expect shown.waiting.all(it => it.back_on is none)
+}
+
+fn Model.expect_same_counts(self, manager: TestClient) {
+  requests = manager.send(Server.review.in_year(none)).requests
+  for entry in @entries {
+    expect requests.first_where(it => it.version.id == entry.id)?.working_days
+      == @working_days(entry.person, entry.first, entry.last)
+  }
+
+  absences = manager.send(Server.review.absences_in_year(none)).absences
+  for illness in @illnesses {
+    expect absences.first_where(it => it.version.id == illness.id)?.working_days
+      == @working_days(illness.person, illness.first, illness.last)
+  }
 }
 
 fn Model.expect_same_screens(self, manager: TestClient) {
@@ -319,15 +345,14 @@ fn Model.expect_same_needs(self, client: TestClient, person: Int) {
 
 test "the server's decisions and screens agree with a plain model" with scenarios {
   set_time_limit(2m)
-  (seed, has_absences) = (each(0..24), each(false, true))
+  seed = each(0..24)
+  (has_absences, has_new_weeks) = each((false, false), (true, false), (true, true))
   var dice = random.new(seed)
   play(() => {
     (manager, clients) = (as_manager(), names.map(name => invited(name).0))
     add_post(manager, "Reception", ["ann", "cy", "di"])
     add_post(manager, "Dispatch", ["bo", "cy"])
-    di = PersonDetails { name: "di", workdays: every_weekday }
-    fewer_days = Edit.of(di, PersonDetails { ..di, workdays: part_time })
-    _ = manager.send(Server.people.update(id_of(manager, "di"), fewer_days))
+    set_workdays(manager, "di", part_time)
 
     var model = Model {}
     for step in 0..54 {
@@ -351,6 +376,12 @@ test "the server's decisions and screens agree with a plain model" with scenario
           client = if is_manager { manager } else { clients[theirs] }
           model.amend(client, is_manager, at, dice.below(12))
         }
+      }
+
+      if has_new_weeks {
+        ticked = Weekdays.of(Weekday.all.filter(_ => dice.below(3) > 0)) else part_time
+        if dice.below(3) == 0 { model.change_week(manager, dice.below(4), ticked) }
+        model.expect_same_counts(manager)
       }
 
       model.expect_same_screens(manager)

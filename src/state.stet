@@ -98,7 +98,7 @@ pub State is saved_state.Stored {
       newest_mails: _,
     } = after
 
-    is_manager = tx.role >= Role.manager.rank
+    (is_manager, today) = (tx.role >= Role.manager.rank, before.today(tx.now))
 
     kept_cover = tx.keeps_rule(
       "leave is accepted only if it leaves no more posts unfilled",
@@ -129,6 +129,10 @@ pub State is saved_state.Stored {
     )
     proved require kept_free_names
 
+    if not tx.skips_proof {
+      proved require cover_spec.past_working_days_stay(before, after, today)
+    }
+
     kept_names = tx.keeps_rule(
       "nobody asks for, changes or withdraws someone else's leave",
       rules.in_own_name(before, after, tx.user_id),
@@ -155,13 +159,13 @@ pub State is saved_state.Stored {
 
     kept_past_leave = tx.keeps_rule(
       "days of leave that have passed stay in the book",
-      rules.past_leave_stays(before, after, before.today(tx.now)),
+      rules.past_leave_stays(before, after, today),
     )
     proved require kept_past_leave
 
     kept_days = tx.keeps_rule(
       "accepting books just the days that are left, and returning changes none",
-      rules.decides_days_left(before, after, before.today(tx.now)),
+      rules.decides_days_left(before, after, today),
     )
     proved require kept_days
 
@@ -197,7 +201,7 @@ pub State is saved_state.Stored {
 
     kept_past_absence = tx.keeps_rule(
       "only a manager takes away a day of absence that has passed",
-      is_manager or absence_rules.past_days_stay(before, after, before.today(tx.now)),
+      is_manager or absence_rules.past_days_stay(before, after, today),
     )
     proved require kept_past_absence
 
