@@ -33,9 +33,10 @@
 
 ### People
 18. An invitation never gives a newcomer someone else's ticks, absences or reasons.
+19. Changing someone's working days never changes a day that has passed.
 
 ### Mail
-19. For each reader, an older mail about a request or an absence is sent before a newer one, or is dropped.
+20. For each reader, an older mail about a request or an absence is sent before a newer one, or is dropped.
 
 | | Sees | Does |
 |-|-|-|
@@ -69,11 +70,14 @@
 - Someone who has left is off the calendar, but their requests and absences stay in the book.
 - A waiting request's cover and clashes are for its days from today on. Once its first day has passed, the queue and its own screen say which days accepting would book. If those have changed since the manager looked, they have to press Accept again. The history has the days asked for and the days accepted, and the mail has those accepted.
 - A waiting request lapses when its first day has passed and it has none of the person's working days left, or when its requester has left. It still counts for rule 6 until it's changed or withdrawn, since reopening a day can put it back in the queue.
-- Cover and counts of working days come from the posts, ticks and working days as they are now. So the calendar shows who was away on a past day, but not its cover.
+- Cover comes from the posts and ticks as they are now. So the calendar shows who was away on a past day, but not its cover.
+- A change of working days applies from today on, and each day that has passed keeps the week that the person had when it ended. That goes for each count of working days, for who the calendar lists, and for an absence that's recorded or moved later.
+- Days before someone was invited count as Monday to Friday. Days before the upgrade that began keeping past weeks have the week that was there then.
+- If a new time zone puts today back, a day that comes round again keeps the week that it ended with, for cover too, unless the working days are changed again that day. The Posts and People screens show the latest week.
 - The requester is mailed each decision, and the managers every other step. Nobody is mailed their own.
 - Mails about leave and absences always give the year. Refusals, a request's days of cover, the day that someone is back, and warnings of short days, clashes and broken cover give it for a date outside the workplace's current year.
 - A mail that's held up is dropped if its reader can no longer open the request, or if it's a decision and the request has taken another step since.
-- For rule 19, a mail is dropped once a newer one to the same reader has been tried, even if that try failed. A step that isn't mailed to them, such as their own, doesn't count.
+- For rule 20, a mail is dropped once a newer one to the same reader has been tried, even if that try failed. A step that isn't mailed to them, such as their own, doesn't count.
 - An absence starts from 30 days ago to tomorrow, runs for at most 366 days, and has one of the person's working days in it. A reason is optional. It may overlap their own requests. A manager can record one for anyone who hasn't left, even if they've only been invited.
 - Moving an absence's last day keeps to those limits, except that its first day may be over 30 days ago by then. A move to the day that it already ends on is refused. A day that has passed counts for rule 12 even if it wasn't a working day.
 - A manager can still move or cancel the absence of someone who has left. If an invitation is withdrawn, that person's absences stay under their name, with no working days, and the name is free again.

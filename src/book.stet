@@ -2,22 +2,22 @@
 // asking.
 import time { Date }
 import ../share/period { Period }
-import ../share/week { Weekday }
 import ./absence { Absence }
 import ./cover_spec {
   falls_on, is_absent, is_away, is_on_leave, is_open, is_spare, is_spare_throughout, is_working_day,
 }
 import ./request { Request }
+import ./shift { Shift }
 import ./state { State }
 import ./team { Effect, Team }
 
 // A day when the workplace is open. `away` has the ids of the people who are on accepted leave
 // or absent, and doesn't say which.
-pub data OpenDay { date: Date, weekday: Weekday, away: List<Text> }
+pub data OpenDay { date: Date, shift: Shift, away: List<Text> }
 
-// It has the date's own weekday, and just the people who are away then.
+// It has the date's own shift, and just the people who are away then.
 pub spec fn OpenDay.is_from(self, db: State) -> Bool {
-  falls_on(@date, @weekday) and every id: Text { @away.has(id) == is_away(db, id, @date) }
+  falls_on(@date, @shift) and every id: Text { @away.has(id) == is_away(db, id, @date) }
 }
 
 // These are accepted requests, and include each one that isn't over before this date.
@@ -104,7 +104,7 @@ pub fn open_days(db: State, dates: [Date]) -> List<OpenDay> {
   prove every date in dates { is_accepted_from(accepted, db, date) }
   dates.filter_map(date => OpenDay {
     date,
-    weekday: try db.open_weekday(date),
+    shift: try db.open_shift(date),
     away: on_leave_on(accepted, date) + absent_on(absences, date),
   })
 }
@@ -113,8 +113,8 @@ pub fn open_days(db: State, dates: [Date]) -> List<OpenDay> {
 pub fn works_on(db: State, person_id: Str, date: Date) -> Bool {
   claim result == is_working_day(db, person_id, date)
 
-  weekday = db.open_weekday(date) else return false
-  db.people.read(person_id, person => person.workdays.has(weekday)) == true
+  shift = db.open_shift(date) else return false
+  db.people.read(person_id, person => person.works(shift)) == true
 }
 
 pub fn working_dates(db: State, person_id: Str, days: Period) -> List<Date> {
@@ -135,12 +135,12 @@ pub fn short_dates(db: State, dates: [Date]) -> List<Date> {
   team = Team(db)
   days = open_days(db, dates)
   prove every day in days {
-    cover_spec.is_covered(db, day.date) == cover_spec.can_do_without(db, day.weekday, day.away)
+    cover_spec.is_covered(db, day.date) == cover_spec.can_do_without(db, day.shift, day.away)
   } by {
     open_day_decides_cover(db, day)
   }
 
-  days.filter(day => not team.is_covered(day.weekday, day.away)).map(day => day.date)
+  days.filter(day => not team.is_covered(day.shift, day.away)).map(day => day.date)
 }
 
 // The first of someone's working days in a period on which fewer posts can be filled without them.
@@ -168,7 +168,7 @@ pub fn first_blocked_day(db: State, person_id: Str, days: Period) -> (Date, Effe
         and cover_spec.is_replaceable(db, person_id, earlier.date)
     }
 
-    effect = team.effect_of(person_id, day.weekday, day.away)
+    effect = team.effect_of(person_id, day.shift, day.away)
     proof open_day_decides_leave(db, person_id, day)
     if effect.blocks() { return (day.date, effect) }
   }
@@ -179,8 +179,8 @@ pub fn first_blocked_day(db: State, person_id: Str, days: Period) -> (Date, Effe
 proof fn open_day_decides_leave(db: State, person_id: Text, day: OpenDay) {
   require day.is_from(db)
   claim is_spare(db, person_id, day.date)
-    == cover_spec.can_spare(db, day.weekday, day.away, person_id)
-  claim if cover_spec.can_replace(db, day.weekday, day.away, person_id) {
+    == cover_spec.can_spare(db, day.shift, day.away, person_id)
+  claim if cover_spec.can_replace(db, day.shift, day.away, person_id) {
     cover_spec.is_replaceable(db, person_id, day.date)
   }
 
@@ -189,7 +189,7 @@ proof fn open_day_decides_leave(db: State, person_id: Text, day: OpenDay) {
 
 proof fn open_day_decides_cover(db: State, day: OpenDay) {
   require day.is_from(db)
-  claim cover_spec.is_covered(db, day.date) == cover_spec.can_do_without(db, day.weekday, day.away)
+  claim cover_spec.is_covered(db, day.date) == cover_spec.can_do_without(db, day.shift, day.away)
 }
 
 // Whether the person has a waiting or accepted request for any of these days, other than

@@ -120,10 +120,10 @@ fn absence_ids_on(absences: [(Text, Absence)], date: Date) -> Map<Text, Text> {
 fn state_of(db: State, team: Team, user: User, date: Date, today: Date, away: [Text]) -> DayState {
   claim if result is :open(_, true) { not away.has(user.id) }
 
-  weekday = db.open_weekday(date) else return :closed(db.closed_days.get(date) else "Weekend")
+  shift = db.open_shift(date) else return :closed(db.closed_days.get(date) else "Weekend")
   if date < today { return :past }
-  needs_me = not away.has(user.id) and team.effect_of(user.id, weekday, away).blocks()
-  :open(team.cover(weekday, away), needs_me)
+  needs_me = not away.has(user.id) and team.effect_of(user.id, shift, away).blocks()
+  :open(team.cover(shift, away), needs_me)
 }
 
 // This leaves out anyone who has left, or who wouldn't have been at work that day anyway.

@@ -3,27 +3,37 @@
 // both.
 import time { Date }
 import ../share/period { Period }
-import ../share/week { Weekday }
-import ./state { Post, State }
+import ./shift { Shift }
+import ./state { Person, Post, State }
 
-pub spec fn posts_on(db: State, weekday: Weekday) -> List<(Text, Post)> {
-  db.posts.entries().filter(((_, post)) => post.weekdays.has(weekday))
+pub spec fn posts_on(db: State, shift: Shift) -> List<(Text, Post)> {
+  db.posts.entries().filter(((_, post)) => post.weekdays.has(shift.weekday))
 }
 
-pub spec fn can_take(db: State, person_id: Text, post_id: Text, weekday: Weekday) -> Bool {
+// It's in the week of the person's last change by then, or in their first week if there was none.
+pub spec fn works(person: Person, shift: Shift) -> Bool {
+  changes = match shift.date {
+    some(date) => person.week_changes.filter(it => it.first_day <= date)
+    none => person.week_changes
+  }
+
+  (changes.last()?.workdays else person.first_workdays).has(shift.weekday)
+}
+
+pub spec fn can_take(db: State, person_id: Text, post_id: Text, shift: Shift) -> Bool {
   db.people.row(person_id) is some(person)
     and person.post_ids.has(post_id)
-    and person.workdays.has(weekday)
+    and works(person, shift)
     and not person.has_left
 }
 
 // A rota has a person's id for each post that's needed, in the posts' order, or none if that post
 // is unfilled. Each of them can take that post, and nobody does two jobs.
-pub spec fn is_rota(db: State, weekday: Weekday, rota: [Text?]) -> Bool {
-  needed = posts_on(db, weekday)
+pub spec fn is_rota(db: State, shift: Shift, rota: [Text?]) -> Bool {
+  needed = posts_on(db, shift)
   rota.size == needed.size and every i, place in rota {
     if place is some(person_id) {
-      can_take(db, person_id, needed[i].0, weekday) and every other in 0..i { rota[other] != place }
+      can_take(db, person_id, needed[i].0, shift) and every other in 0..i { rota[other] != place }
     }
   }
 }
@@ -32,22 +42,22 @@ pub spec fn filled_posts<T: Exact>(rota: [T?]) -> List<Int> {
   range_list(0, rota.size).filter(i => rota.get(i) is some(some(_)))
 }
 
-pub spec fn is_rota_without(db: State, weekday: Weekday, away: [Text], rota: [Text?]) -> Bool {
-  is_rota(db, weekday, rota) and every place in rota {
+pub spec fn is_rota_without(db: State, shift: Shift, away: [Text], rota: [Text?]) -> Bool {
+  is_rota(db, shift, rota) and every place in rota {
     if place is some(id) { not away.has(id) }
   }
 }
 
-pub spec fn can_do_without(db: State, weekday: Weekday, away: [Text]) -> Bool {
+pub spec fn can_do_without(db: State, shift: Shift, away: [Text]) -> Bool {
   any rota: List<Text?> {
-    is_rota_without(db, weekday, away, rota) and not rota.has(none)
+    is_rota_without(db, shift, away, rota) and not rota.has(none)
   }
 }
 
 // No rota without those people fills more posts than this one does.
-pub spec fn is_fullest(db: State, weekday: Weekday, away: [Text], rota: [Text?]) -> Bool {
-  is_rota_without(db, weekday, away, rota) and every other: List<Text?> {
-    if is_rota_without(db, weekday, away, other) {
+pub spec fn is_fullest(db: State, shift: Shift, away: [Text], rota: [Text?]) -> Bool {
+  is_rota_without(db, shift, away, rota) and every other: List<Text?> {
+    if is_rota_without(db, shift, away, other) {
       filled_posts(other).size <= filled_posts(rota).size
     }
   }
@@ -57,37 +67,37 @@ pub spec fn is_fullest(db: State, weekday: Weekday, away: [Text], rota: [Text?])
 // isn't away.
 pub spec fn replaces(
   db: State,
-  weekday: Weekday,
+  shift: Shift,
   away: [Text],
   person_id: Text,
   rota: [Text?],
   other: [Text?],
 ) -> Bool {
-  is_rota(db, weekday, other)
+  is_rota(db, shift, other)
     and (every i in 0..min(rota.size, other.size) { rota[i] is none or other[i] is not none })
     and every place in other {
       if place is some(id) { id != person_id and (rota.has(place) or not away.has(id)) }
     }
 }
 
-pub spec fn can_replace(db: State, weekday: Weekday, away: [Text], person_id: Text) -> Bool {
+pub spec fn can_replace(db: State, shift: Shift, away: [Text], person_id: Text) -> Bool {
   opaque
   every rota: List<Text?> {
-    if is_rota(db, weekday, rota) {
-      any other: List<Text?> { replaces(db, weekday, away, person_id, rota, other) }
+    if is_rota(db, shift, rota) {
+      any other: List<Text?> { replaces(db, shift, away, person_id, rota, other) }
     }
   }
 }
 
 // As many posts can be filled without this person as with them, whether or not they're in `away`.
-pub spec fn can_spare(db: State, weekday: Weekday, away: [Text], person_id: Text) -> Bool {
+pub spec fn can_spare(db: State, shift: Shift, away: [Text], person_id: Text) -> Bool {
   opaque
   every rota: List<Text?> {
-    if is_rota(db, weekday, rota) and every place in rota {
+    if is_rota(db, shift, rota) and every place in rota {
       if place is some(id) { id == person_id or not away.has(id) }
     } {
       any other: List<Text?> {
-        is_rota_without(db, weekday, away, other)
+        is_rota_without(db, shift, away, other)
           and not other.has(some(person_id))
           and filled_posts(other).size >= filled_posts(rota).size
       }
@@ -95,14 +105,15 @@ pub spec fn can_spare(db: State, weekday: Weekday, away: [Text], person_id: Text
   }
 }
 
-pub spec fn falls_on(date: Date, weekday: Weekday) -> Bool {
-  date.weekday() == match weekday {
-    :monday => 1
-    :tuesday => 2
-    :wednesday => 3
-    :thursday => 4
-    :friday => 5
-  }
+pub spec fn falls_on(date: Date, shift: Shift) -> Bool {
+  shift.date == date
+    and date.weekday() == match shift.weekday {
+      :monday => 1
+      :tuesday => 2
+      :wednesday => 3
+      :thursday => 4
+      :friday => 5
+    }
 }
 
 pub spec fn is_open(db: State, date: Date) -> Bool {
@@ -112,7 +123,7 @@ pub spec fn is_open(db: State, date: Date) -> Bool {
 pub spec fn is_working_day(db: State, person_id: Str, date: Date) -> Bool {
   is_open(db, date)
     and db.people.row(person_id) is some(person)
-    and any weekday in person.workdays { falls_on(date, weekday) }
+    and any shift: Shift { falls_on(date, shift) and works(person, shift) }
 }
 
 // For everyone who stays in the book, a day that has passed is a working day just if it was one.
@@ -155,9 +166,9 @@ pub spec fn is_away(db: State, person_id: Text, date: Date) -> Bool {
 
 // There's a rota for that date that fills every post, with nobody in it who is away.
 pub spec fn is_covered(db: State, date: Date) -> Bool {
-  any weekday: Weekday {
-    falls_on(date, weekday) and any rota: List<Text?> {
-      is_rota(db, weekday, rota)
+  any shift: Shift {
+    falls_on(date, shift) and any rota: List<Text?> {
+      is_rota(db, shift, rota)
         and every place in rota { place is some(id) and not is_away(db, id, date) }
     }
   }
@@ -170,11 +181,11 @@ pub spec fn is_everyone_away(db: State, date: Date, away: [Text]) -> Bool {
 // This is the rule for leave, which judges the requester as if they had no absence.
 pub spec fn is_spare(db: State, person_id: Text, date: Date) -> Bool {
   opaque
-  any weekday: Weekday {
+  any shift: Shift {
     any away: List<Text> {
-      falls_on(date, weekday)
+      falls_on(date, shift)
         and is_everyone_away(db, date, away)
-        and can_spare(db, weekday, away, person_id)
+        and can_spare(db, shift, away, person_id)
     }
   }
 }
@@ -183,11 +194,11 @@ pub spec fn is_spare(db: State, person_id: Text, date: Date) -> Bool {
 // now.
 pub spec fn is_replaceable(db: State, person_id: Text, date: Date) -> Bool {
   opaque
-  any weekday: Weekday {
+  any shift: Shift {
     any away: List<Text> {
-      falls_on(date, weekday)
+      falls_on(date, shift)
         and is_everyone_away(db, date, away)
-        and can_replace(db, weekday, away, person_id)
+        and can_replace(db, shift, away, person_id)
     }
   }
 }

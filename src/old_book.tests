@@ -1,5 +1,5 @@
 // Starts a scene on a book that an earlier release saved. That let two people share a name, didn't
-// record who sent an invitation, and had no absences.
+// record who sent an invitation, had one working week for each person, and had no absences.
 import server/members
 import server/password_reset
 import server/private_rows { Private }
@@ -8,6 +8,7 @@ import server/saved_state
 import server/scenarios
 import server/store
 import ../share/period { Period }
+import ../share/week { Weekdays, every_weekday }
 import ./account { as_manager }
 import ./calendar
 import ./depot { march_days }
@@ -16,7 +17,7 @@ import ./request { Reason, Request, RequestIndexes }
 import ./review
 import ./state { Name, store_options }
 
-data OldPerson { name: Name }
+data OldPerson { name: Name, workdays: Weekdays }
 
 type OldState {
   people: store.Table<Text, OldPerson> = store.Table(),
@@ -36,14 +37,19 @@ OldState is saved_state.Stored {
 const old_database = saved_state.Database<OldState>.new()
 
 // Each invitee has a name, and the first part of their address.
-pub fn play_on_old_book(invitees: [(Str, Str)], accepted_leave: Period? = none, scene: fn()) {
+pub fn play_on_old_book(
+  invitees: [(Str, Str)],
+  accepted_leave: Period? = none,
+  workdays: Weekdays = every_weekday,
+  scene: fn(),
+) {
   play_with(() => {
-    save_old_book(invitees, accepted_leave)
+    save_old_book(invitees, accepted_leave, workdays)
     main.main()
   }, scene)
 }
 
-fn save_old_book(invitees: [(Str, Str)], accepted_leave: Period?) {
+fn save_old_book(invitees: [(Str, Str)], accepted_leave: Period?, workdays: Weekdays) {
   with saved_state.Store = old_database.open(store_options) {
     old_database.change(rules.no_caller(), (db, tx) => {
       for (name, login) in invitees {
@@ -53,7 +59,7 @@ fn save_old_book(invitees: [(Str, Str)], accepted_leave: Period?) {
           members.allowed_by_app(),
           old_database,
         )
-        db.people.insert(member.id, OldPerson { name })
+        db.people.insert(member.id, OldPerson { name, workdays })
         days = accepted_leave else continue
         db.requests.insert(login, Request { person_id: member.id, days, status: :accepted })
         db.reasons.insert(login, Private<Reason>(member.id, "A wedding"))
@@ -65,7 +71,7 @@ fn save_old_book(invitees: [(Str, Str)], accepted_leave: Period?) {
 test "a book from before absences opens, with its leave and no absences" with scenarios {
   play_with(
     () => {
-      save_old_book([("Ann", "ann")], march_days(8, 9))
+      save_old_book([("Ann", "ann")], march_days(8, 9), every_weekday)
       main.main()
     },
     () => {

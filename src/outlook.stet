@@ -18,14 +18,14 @@ pub fn Outlook.new(db: State, person_id: Str, period: Period) -> Outlook {
 // Each day's cover, with this person away.
 pub fn Outlook.cover(self, team: Team) -> List<DayCover> {
   @days.map(day => {
-    cover = team.cover(day.weekday, day.away + [@person_id])
-    blocks = cover is :short(_, _) and team.effect_of(@person_id, day.weekday, day.away).blocks()
+    cover = team.cover(day.shift, day.away + [@person_id])
+    blocks = cover is :short(_, _) and team.effect_of(@person_id, day.shift, day.away).blocks()
     DayCover { date: day.date, cover, blocks }
   })
 }
 
 pub fn Outlook.effects(self, team: Team) -> List<(Date, Effect)> {
-  @days.map(day => (day.date, team.effect_of(@person_id, day.weekday, day.away)))
+  @days.map(day => (day.date, team.effect_of(@person_id, day.shift, day.away)))
 }
 
 // By a colleague's id, the dates on which either they or this person could be away, but not both.
@@ -35,9 +35,9 @@ pub fn Outlook.effects(self, team: Team) -> List<(Date, Effect)> {
 pub fn Outlook.clashing_dates(self, team: Team) -> Map<Text, List<Date>> {
   var dates = Map<Text, List<Date>>()
   for day in @days {
-    needed = team.indispensable(day.weekday, day.away + [@person_id])
+    needed = team.indispensable(day.shift, day.away + [@person_id])
     if needed.is_empty() { continue }
-    needed_anyway = team.indispensable(day.weekday, day.away)
+    needed_anyway = team.indispensable(day.shift, day.away)
     for id in needed {
       if not needed_anyway.has(id) { dates.get_or_insert(id, []).push(day.date) }
     }

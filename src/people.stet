@@ -50,7 +50,7 @@ pub fn find(db: State, id: Str) -> Person {
 }
 
 fn details_of(person: Person) -> PersonDetails {
-  PersonDetails { name: person.name, workdays: person.workdays }
+  PersonDetails { name: person.name, workdays: person.latest_workdays() }
 }
 
 // Anyone may keep their own name, even if they share it.
@@ -85,13 +85,18 @@ export query list(manager: Staff) -> List<Account> {
 export mutation update(
   _: Staff,
   edit db: State,
+  edit tx: Tx,
   id: Text,
   change: Edit<PersonDetails>,
 ) -> PersonDetails {
-  person = find(db, id)
+  var person = find(db, id)
   details = change.over(details_of(person))
   check_name_is_free(db, id, details.name)
-  db.people.put(id, Person { ..person, name: details.name, workdays: details.workdays })
+  if details.workdays != person.latest_workdays() {
+    person.change_week(details.workdays, db.today(tx.now))
+  }
+
+  db.people.put(id, Person { ..person, name: details.name })
   details
 }
 

@@ -60,6 +60,7 @@ test "a manager changes someone's name and working days" with scenarios, test_ta
     tab = as_manager().open_tab("/people")
     tab.click("Change ann")
     tab.click("Edit name and days")
+    expect tab.is_visible("A change of working days starts today. Past days stay as they were.")
     tab.type("Name", "Ann Lee")
     for day in ["Mon", "Tue", "Wed", "Thu", "Fri"] { tab.click(day) }
     tab.click("Save")

@@ -4,6 +4,7 @@ import server/backend { User }
 import ../share/week { Weekday, Weekdays }
 import ./cover_spec { can_spare }
 import ./posts { ListedPost }
+import ./shift { Shift }
 import ./state { Person, State }
 import ./team { Cover, Team }
 
@@ -24,7 +25,7 @@ pub data Staffing { posts: List<ListedPost>, people: List<Colleague>, week: List
 export query overview(_: User, db: State) -> Staffing {
   claim succeeds and every person in result.people {
     every weekday: Weekday {
-      person.needed_on.has(weekday) == not can_spare(db, weekday, [], person.id)
+      person.needed_on.has(weekday) == not can_spare(db, Shift { weekday }, [], person.id)
     }
   }
 
@@ -33,7 +34,10 @@ export query overview(_: User, db: State) -> Staffing {
   Staffing {
     posts: posts.list(db),
     people: people.map(((id, person)) => describe(everyone, id, person)),
-    week: Weekday.all.map(weekday => OrdinaryDay { weekday, cover: everyone.cover(weekday, []) }),
+    week: Weekday.all.map(weekday => OrdinaryDay {
+      weekday,
+      cover: everyone.cover(Shift { weekday }, []),
+    }),
   }
 }
 
@@ -41,8 +45,10 @@ fn describe(everyone: Team, id: Text, person: Person) -> Colleague {
   Colleague {
     id,
     name: person.name,
-    workdays: person.workdays,
+    workdays: person.latest_workdays(),
     post_ids: person.post_ids.keys(),
-    needed_on: Weekday.all.filter(weekday => everyone.effect_of(id, weekday, []).blocks()),
+    needed_on: Weekday.all.filter(
+      weekday => everyone.effect_of(id, Shift { weekday }, []).blocks()
+    ),
   }
 }

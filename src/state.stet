@@ -7,7 +7,7 @@ import server/members
 import server/private_rows { Private }
 import server/saved_state
 import server/store
-import ../share/week { Weekday, Weekdays, every_weekday }
+import ../share/week { Weekdays, every_weekday }
 import ./absence { Absence, AbsenceEvent, AbsenceIndexes }
 import ./absence_rules
 import ./allowance { Tally }
@@ -16,20 +16,71 @@ import ./delivery { Recency }
 import ./request { Event, Reason, Request, RequestIndexes }
 import ./roles { Role }
 import ./rules
+import ./shift { Shift }
 
 // A form shows the message that follows each `where`.
 pub type Name = Text
   where not it.is_blank() and it.char_count() <= 60, "Enter a name of up to 60 characters."
 
+pub data WeekChange { first_day: Date, workdays: Weekdays }
+
+// They work `first_workdays` until the first of their `week_changes`, which are in order of date.
 // `post_ids` are the posts that they're ticked for. `inviter_id` is the manager who last invited
 // them, which an earlier release didn't save.
 pub data Person {
   name: Name,
-  workdays: Weekdays = every_weekday,
+  first_workdays: Weekdays = every_weekday,
   post_ids: Set<Text> = Set(),
   has_left: Bool = false,
   inviter_id: Text? = none,
   invitation_has_ended: Bool = false,
+  week_changes: List<WeekChange> = [],
+}
+
+pub Person is store.Row { first_workdays as "workdays" }
+
+pub fn Person.latest_workdays(self) -> Weekdays {
+  @week_changes.last()?.workdays else @first_workdays
+}
+
+pub fn Person.works(self, shift: Shift) -> Bool {
+  claim result == cover_spec.works(self, shift)
+
+  date = shift.date else return @latest_workdays().has(shift.weekday)
+  in_force = @week_changes.last_where(change => change.first_day <= date)
+  (in_force?.workdays else @first_workdays).has(shift.weekday)
+}
+
+// This replaces any change that was made for today. One may even have been made for tomorrow, if
+// the time zone has since put today back.
+pub fn Person.change_week(edit self, workdays: Weekdays, today: Date) {
+  claim every shift: Shift {
+    cover_spec.works(self, shift)
+      == if shift.date is some(date) and date < today {
+        cover_spec.works(old self, shift)
+      } else {
+        workdays.has(shift.weekday)
+      }
+  }
+
+  @week_changes.retain(change => change.first_day < today)
+  @week_changes.push(WeekChange { first_day: today, workdays })
+  prove every date: Date {
+    if date < today {
+      @week_changes.filter(it => it.first_day <= date)
+        == (old @week_changes).filter(it => it.first_day <= date)
+    }
+  } by {
+    past_changes_stay(old @week_changes, date, today)
+  }
+}
+
+proof fn past_changes_stay(changes: [WeekChange], date: Date, today: Date) {
+  require date < today
+  claim changes.filter(it => it.first_day < today).filter(it => it.first_day <= date)
+    == changes.filter(it => it.first_day <= date)
+
+  if changes.size > 0 { past_changes_stay(changes[..changes.size - 1], date, today) }
 }
 
 // A job that needs one person all day, on each of these weekdays.
@@ -271,9 +322,10 @@ pub fn State.today(self, now: Moment) -> Date {
 }
 
 // Returns none if the workplace is closed on that date, or it's a weekend.
-pub fn State.open_weekday(self, date: Date) -> Weekday? {
+pub fn State.open_shift(self, date: Date) -> Shift? {
   claim (result is not none) == cover_spec.is_open(self, date)
-  claim if result is some(weekday) { cover_spec.falls_on(date, weekday) }
+  claim if result is some(shift) { cover_spec.falls_on(date, shift) }
 
-  if @closed_days.has(date) { none } else { week.weekday_of(date) }
+  if @closed_days.has(date) { return none }
+  Shift { weekday: try week.weekday_of(date), date }
 }

@@ -1,12 +1,12 @@
 // Works out a day's cover from the posts, the ticks and who is away.
 part proofs/team
 
-import ../share/week { Weekday }
 import ./cover_spec {
   can_do_without, can_replace, can_spare, is_fullest, is_rota_without, posts_on,
 }
 import ./matching { Outcome, Shortage }
 import ./proofs/rotas
+import ./shift { Shift }
 import ./state { Person, Post, State }
 
 pub data Placement { post: Text, person: Text }
@@ -77,48 +77,46 @@ pub fn Team.new(db: State) -> Team {
 }
 
 // In these methods, `away` has the ids of the people who are on leave or absent.
-pub fn Team.is_covered(self, weekday: Weekday, away: [Text]) -> Bool {
+pub fn Team.is_covered(self, shift: Shift, away: [Text]) -> Bool {
   // It's true just when some arrangement of the saved people fills the saved posts.
   claim every db: State {
-    if @is_from(db) { result == can_do_without(db, weekday, away) }
+    if @is_from(db) { result == can_do_without(db, shift, away) }
   }
 
-  @fill(weekday, away).is_covered()
+  @fill(shift, away).is_covered()
 }
 
 // This compares the day with the person and without them, whether or not they're in `away`.
-pub fn Team.effect_of(self, person_id: Text, weekday: Weekday, away: [Text]) -> Effect {
+pub fn Team.effect_of(self, person_id: Text, shift: Shift, away: [Text]) -> Effect {
   claim every db: State {
-    if @is_from(db) {
-      result.blocks() == not can_spare(db, weekday, away, person_id)
-    }
+    if @is_from(db) { result.blocks() == not can_spare(db, shift, away, person_id) }
   }
 
   claim every db: State {
-    if @is_from(db) and not result.blocks() { can_replace(db, weekday, away, person_id) }
+    if @is_from(db) and not result.blocks() { can_replace(db, shift, away, person_id) }
   }
 
-  without = @fill(weekday, away + [person_id])
+  without = @fill(shift, away + [person_id])
   prove every db: State {
     if @is_from(db) and without.is_covered() {
-      can_spare(db, weekday, away, person_id) and can_replace(db, weekday, away, person_id)
+      can_spare(db, shift, away, person_id) and can_replace(db, shift, away, person_id)
     }
   } by {
-    rotas.full_rota_spares(db, weekday, away, person_id, @rota_of(without.arrangement))
+    rotas.full_rota_spares(db, shift, away, person_id, @rota_of(without.arrangement))
   }
 
   if without.is_covered() { return :covered }
   others = away.filter(id => id != person_id)
-  with_them = @fill(weekday, others)
+  with_them = @fill(shift, others)
   prove every db: State {
     if @is_from(db) {
-      can_spare(db, weekday, away, person_id) == (with_them.filled() == without.filled())
-        and (with_them.filled() != without.filled() or can_replace(db, weekday, away, person_id))
+      can_spare(db, shift, away, person_id) == (with_them.filled() == without.filled())
+        and (with_them.filled() != without.filled() or can_replace(db, shift, away, person_id))
     }
   } by {
     rotas.counts_decide(
       db,
-      weekday,
+      shift,
       away,
       person_id,
       others,
@@ -133,25 +131,25 @@ pub fn Team.effect_of(self, person_id: Text, weekday: Weekday, away: [Text]) -> 
 }
 
 // The ids of the people without any one of whom fewer posts could be filled.
-pub fn Team.indispensable(self, weekday: Weekday, away: [Text]) -> List<Text> {
-  candidates = @candidates(weekday, away)
+pub fn Team.indispensable(self, shift: Shift, away: [Text]) -> List<Text> {
+  candidates = @candidates(shift, away)
   matching.indispensable(candidates, matching.fill(candidates).arrangement)
     .map(at => @workers[at].id)
 }
 
-pub fn Team.cover(self, weekday: Weekday, away: [Text]) -> Cover {
+pub fn Team.cover(self, shift: Shift, away: [Text]) -> Cover {
   // A day is shown as short just when no arrangement exists.
   claim every db: State {
-    if @is_from(db) { (result is :covered(_)) == can_do_without(db, weekday, away) }
+    if @is_from(db) { (result is :covered(_)) == can_do_without(db, shift, away) }
   }
 
   claim every db: State {
     if @is_from(db) and result is :covered(shown) | :short(_, shown) {
-      names_fullest_rota(shown, db, weekday, away)
+      names_fullest_rota(shown, db, shift, away)
     }
   } by {
     if result is :covered(shown) | :short(_, shown) {
-      placements_name_rota(self, db, weekday, away, @fill(weekday, away).arrangement, shown)
+      placements_name_rota(self, db, shift, away, @fill(shift, away).arrangement, shown)
     }
   }
 
@@ -159,10 +157,10 @@ pub fn Team.cover(self, weekday: Weekday, away: [Text]) -> Cover {
     gaps.size > 0 and every gap in gaps { gap.people.size < gap.posts.size }
   }
 
-  (jobs, outcome) = (@jobs_on(weekday), @fill(weekday, away))
+  (jobs, outcome) = (@jobs_on(shift), @fill(shift, away))
   placements = @placements(jobs, outcome.arrangement)
   if outcome.is_covered() { return :covered(placements) }
-  :short(outcome.shortages.map(shortage => @explain(shortage, jobs, weekday)), placements)
+  :short(outcome.shortages.map(shortage => @explain(shortage, jobs, shift)), placements)
 }
 
 fn Team.placements(self, jobs: [Job], arrangement: [Int?]) -> List<Placement> {
@@ -181,11 +179,11 @@ fn Team.placements(self, jobs: [Job], arrangement: [Int?]) -> List<Placement> {
 
 // These are the saved names of a rota's filled posts and their people. None of them is away, and no
 // such rota fills more posts.
-spec fn names_fullest_rota(shown: [Placement], db: State, weekday: Weekday, away: [Text]) -> Bool {
+spec fn names_fullest_rota(shown: [Placement], db: State, shift: Shift, away: [Text]) -> Bool {
   any rota: List<Text?> {
     filled = cover_spec.filled_posts(rota)
-    is_fullest(db, weekday, away, rota) and shown.size == filled.size and every i, post in filled {
-      shown[i].post == posts_on(db, weekday)[post].1.name
+    is_fullest(db, shift, away, rota) and shown.size == filled.size and every i, post in filled {
+      shown[i].post == posts_on(db, shift)[post].1.name
         and rota[post] is some(person_id)
         and db.people.row(person_id) is some(person)
         and shown[i].person == person.name
@@ -193,17 +191,17 @@ spec fn names_fullest_rota(shown: [Placement], db: State, weekday: Weekday, away
   }
 }
 
-fn Team.jobs_on(self, weekday: Weekday) -> List<Job> {
-  @jobs.filter(job => job.post.weekdays.has(weekday))
+fn Team.jobs_on(self, shift: Shift) -> List<Job> {
+  @jobs.filter(job => job.post.weekdays.has(shift.weekday))
 }
 
-fn Team.fill(self, weekday: Weekday, away: [Text]) -> Outcome {
+fn Team.fill(self, shift: Shift, away: [Text]) -> Outcome {
   // Nobody is counted on for a post that they can't do, or on a day when they aren't there.
-  claim result.arrangement.size == @jobs_on(weekday).size and every i, job in @jobs_on(weekday) {
+  claim result.arrangement.size == @jobs_on(shift).size and every i, job in @jobs_on(shift) {
     if result.arrangement[i] is some(at) {
       @workers.get(at) is some(worker)
         and worker.person.post_ids.has(job.id)
-        and worker.person.workdays.has(weekday)
+        and worker.person.works(shift)
         and not worker.person.has_left
         and not away.has(worker.id)
     }
@@ -214,42 +212,41 @@ fn Team.fill(self, weekday: Weekday, away: [Text]) -> Outcome {
     every post in shortage.posts {
       every at, worker in @workers {
         shortage.people.has(at)
-          or not worker.person.post_ids.has(@jobs_on(weekday)[post].id)
-          or not worker.person.workdays.has(weekday)
+          or not worker.person.post_ids.has(@jobs_on(shift)[post].id)
+          or not worker.person.works(shift)
           or away.has(worker.id)
       }
     }
   }
 
   // Besides that, nobody does two jobs, and a shortage really has fewer people than posts.
-  claim @is_answer(weekday, away, result)
+  claim @is_answer(shift, away, result)
   claim every db: State {
-    if @is_from(db) { @holds_of_saved_rows(db, weekday, away, result) }
+    if @is_from(db) { @holds_of_saved_rows(db, shift, away, result) }
   } by {
-    answer_holds_of_saved_rows(self, db, weekday, away, result)
+    answer_holds_of_saved_rows(self, db, shift, away, result)
   }
 
-  matching.fill(@candidates(weekday, away))
+  matching.fill(@candidates(shift, away))
 }
 
-fn Team.candidates(self, weekday: Weekday, away: [Text]) -> List<List<Int>> {
-  claim result.size == @jobs_on(weekday).size and every i, job in @jobs_on(weekday) {
-    every at: Int { result[i].has(at) == @can_place(at, job, weekday, away) }
+fn Team.candidates(self, shift: Shift, away: [Text]) -> List<List<Int>> {
+  claim result.size == @jobs_on(shift).size and every i, job in @jobs_on(shift) {
+    every at: Int { result[i].has(at) == @can_place(at, job, shift, away) }
   }
 
-  is_at_work =
-    @workers.map(worker => worker.person.workdays.has(weekday) and not away.has(worker.id))
-  @jobs_on(weekday).map(job => job.ticked.filter(at => is_at_work[at]))
+  is_at_work = @workers.map(worker => worker.person.works(shift) and not away.has(worker.id))
+  @jobs_on(shift).map(job => job.ticked.filter(at => is_at_work[at]))
 }
 
-fn Team.explain(self, shortage: Shortage, jobs: [Job], weekday: Weekday) -> Gap {
+fn Team.explain(self, shortage: Shortage, jobs: [Job], shift: Shift) -> Gap {
   ticked = Set.of(shortage.posts.flat_map(post => copy jobs[post].ticked))
   missing = ticked.keys().filter(at => not shortage.people.has(at))
   Gap {
     posts: shortage.posts.map(post => Text(jobs[post].post.name)),
     people: @names(shortage.people),
-    away: @names(missing.filter(at => @workers[at].person.workdays.has(weekday))),
-    not_working: @names(missing.filter(at => not @workers[at].person.workdays.has(weekday))),
+    away: @names(missing.filter(at => @workers[at].person.works(shift))),
+    not_working: @names(missing.filter(at => not @workers[at].person.works(shift))),
   }
 }
 

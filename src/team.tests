@@ -1,7 +1,7 @@
-import ../share/week { Weekdays, every_weekday }
+import ../share/week { Weekday, Weekdays, every_weekday }
 
 fn hire(edit db: State, name: state.Name, post_ids: [Text], workdays: Weekdays = every_weekday) {
-  db.people.insert(name, Person { name, workdays, post_ids: Set.of(post_ids) })
+  db.people.insert(name, Person { name, first_workdays: workdays, post_ids: Set.of(post_ids) })
 }
 
 // Di is a part-timer, and banking is only needed on Fridays.
@@ -20,9 +20,9 @@ fn depot() -> State {
 test "specialists get their own posts, and an all-rounder fills in" {
   team = Team(depot())
   reception = Placement { post: "Reception", person: "bo" }
-  expect team.cover(:monday, [])
+  expect team.cover(Shift { weekday: :monday }, [])
     == :covered([reception, Placement { post: "Dispatch", person: "cy" }])
-  expect team.cover(:monday, ["cy"])
+  expect team.cover(Shift { weekday: :monday }, ["cy"])
     == :covered([reception, Placement { post: "Dispatch", person: "ann" }])
 }
 
@@ -34,24 +34,26 @@ test "a gap names the posts, who is left for them, and who could have helped" {
     not_working: ["di"],
   }
 
-  expect Team(depot()).cover(:monday, ["cy", "bo"])
+  expect Team(depot()).cover(Shift { weekday: :monday }, ["cy", "bo"])
     == :short([gap], [Placement { post: "Reception", person: "ann" }])
 }
 
 test "a part-timer gives cover only on their own days" {
   team = Team(depot())
-  expect Weekday.all.filter(day => team.is_covered(day, ["bo", "cy"])) == [:tuesday]
+  expect Weekday.all.filter(day => team.is_covered(Shift { weekday: day }, ["bo", "cy"]))
+    == [:tuesday]
 }
 
 test "a post needs someone only on its own days" {
   team = Team(depot())
-  expect Weekday.all.filter(day => not team.is_covered(day, ["ann"])) == [:friday]
+  expect Weekday.all.filter(day => not team.is_covered(Shift { weekday: day }, ["ann"]))
+    == [:friday]
 }
 
 test "someone who has left gives no cover" {
   var db = depot()
   _ = db.people.update("ann", person => { person.has_left = true })
-  expect Team(db).cover(:friday, []) == :short(
+  expect Team(db).cover(Shift { weekday: :friday }, []) == :short(
     [Gap { posts: ["Banking"], people: [], away: [], not_working: [] }],
     [Placement { post: "Reception", person: "bo" }, Placement { post: "Dispatch", person: "cy" }],
   )

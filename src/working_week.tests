@@ -15,6 +15,7 @@ import ./main { play }
 import ./old_book { play_on_old_book }
 import ./people { PersonDetails, id_of }
 import ./review
+import ./workplace
 
 with scenarios
 
@@ -87,10 +88,56 @@ test "an absence that's recorded or moved later goes by the week that each day e
 }
 
 test "in a book from an earlier release, past days keep the week that was there" {
-  play_on_old_book([("Ann", "ann")], accepted_leave: march_days(1, 5), () => {
+  workdays = each(every_weekday, [:thursday, :friday])
+  play_on_old_book([("Ann", "ann")], accepted_leave: march_days(1, 5), workdays: workdays, () => {
     wait(24h * 7)
     manager = as_manager()
     set_workdays(manager, "ann", monday_to_wednesday)
-    expect manager.send(Server.review.in_year(none)).requests.map(it => it.working_days) == [5]
+    expect manager.send(Server.review.in_year(none)).requests.map(it => it.working_days)
+      == [workdays.size]
+  })
+}
+
+// A scene's days start at 09:00 in UTC, when it's still the day before in Honolulu.
+test "a change starts on the workplace's today, and not the server's" {
+  play(() => {
+    Depot { manager, ann, .. } = open_depot()
+    grant(manager, ann, ask_for(ann, 1, 5))
+    _ = manager.send(Server.workplace.set_time_zone(Edit.of("UTC", "Pacific/Honolulu")))
+    wait(24h * 4)
+    set_workdays(manager, "ann", [:monday])
+    expect days_listed(ann, "ann") == [1, 2, 3]
+  })
+}
+
+test "if the time zone puts today back, that day's cover goes by the week that it ended with" {
+  play(() => {
+    Depot { manager, ann, bo, cy } = open_depot()
+    set_workdays(manager, "cy", [:friday])
+    wait(24h)
+    set_workdays(manager, "cy", every_weekday)
+    _ = manager.send(Server.workplace.set_time_zone(Edit.of("UTC", "Pacific/Honolulu")))
+    expect ask_for(cy, 1, 1) fails e and e.message.contains("You don't work")
+    id = ask_for(ann, 1, 1)
+    expect grant(manager, ann, id) fails e and e.message.contains("March 1 wouldn't be covered")
+    grant(manager, bo, ask_for(bo, 2, 2))
+
+    // A new change starts on that day, and takes the place of the one for tomorrow.
+    set_workdays(manager, "cy", [:monday])
+    grant(manager, ann, id)
+    expect manager.send(Server.review.broken_dates()) == [march(2)]
+  })
+}
+
+test "a withdrawn invitation's absence has no working days, even in a week that has been changed" {
+  play(() => {
+    manager = as_manager()
+    manager.send(Server.people.invite("Di", "di@example.com", :employee))
+    id = manager.send(Server.absence_steps.record(id_of(manager, "di"), march_days(1, 9), ""))
+    wait(24h * 7)
+    set_workdays(manager, "di", [:monday])
+    expect manager.send(Server.absences.detail(id)).summary.working_days == 6
+    manager.send(Server.people.withdraw(id_of(manager, "di")))
+    expect manager.send(Server.absences.detail(id)).summary.working_days == 0
   })
 }

@@ -48,6 +48,9 @@ pub view PersonDialog(person: Account, on.close) {
       <h2>"Edit {person.details.name}"</h2>
       <Field label="Name" value={edit @draft.name} required autocomplete="off"/>
       <WeekdayBoxes label="Works on" days={edit @draft.workdays}/>
+      <small class="muted">
+        "A change of working days starts today. Past days stay as they were."
+      </small>
       <FormButtons submit="Save" on.cancel={on.close()}/>
     </form>
   </dialog.Dialog>

@@ -1,26 +1,20 @@
 // Facts about rotas that hold whatever found them.
-import ../../share/week { Weekday }
 import ../cover_spec {
   can_do_without, can_replace, can_spare, can_take, filled_posts, is_fullest, is_rota,
   is_rota_without, posts_on, replaces,
 }
+import ../shift { Shift }
 import ../state { State }
 
 // Each post that's unfilled is among the `stuck` ones, and everyone at work who could take one of
 // those is on one already.
-pub spec fn is_stuck(
-  db: State,
-  weekday: Weekday,
-  away: [Text],
-  rota: [Text?],
-  stuck: [Int],
-) -> Bool {
-  is_rota_without(db, weekday, away, rota) and every i, place in rota {
+pub spec fn is_stuck(db: State, shift: Shift, away: [Text], rota: [Text?], stuck: [Int]) -> Bool {
+  is_rota_without(db, shift, away, rota) and every i, place in rota {
     if not stuck.has(i) {
       place is not none
     } else {
       every id: Text {
-        if can_take(db, id, posts_on(db, weekday)[i].0, weekday) and not away.has(id) {
+        if can_take(db, id, posts_on(db, shift)[i].0, shift) and not away.has(id) {
           any j in 0..rota.size { stuck.has(j) and rota[j] == some(id) }
         }
       }
@@ -54,16 +48,16 @@ spec fn partner(rota: [Text?], stuck: [Int], other: [Text?], i: Int) -> Int {
 // No rota fills more posts than a stuck one, and one that fills as many is stuck on the same posts.
 proof fn compare_with_stuck(
   db: State,
-  weekday: Weekday,
+  shift: Shift,
   away: [Text],
   rota: [Text?],
   stuck: [Int],
   other: [Text?],
 ) {
-  require is_stuck(db, weekday, away, rota, stuck) and is_rota_without(db, weekday, away, other)
+  require is_stuck(db, shift, away, rota, stuck) and is_rota_without(db, shift, away, other)
   claim filled_posts(other).size <= filled_posts(rota).size
   claim if filled_posts(other).size == filled_posts(rota).size {
-    is_stuck(db, weekday, away, other, stuck)
+    is_stuck(db, shift, away, other, stuck)
   }
 
   filled_posts_are(rota)
@@ -97,22 +91,22 @@ proof fn compare_with_stuck(
 
 pub proof fn stuck_rota_is_fullest(
   db: State,
-  weekday: Weekday,
+  shift: Shift,
   away: [Text],
   rota: [Text?],
   stuck: [Int],
 ) {
-  require is_stuck(db, weekday, away, rota, stuck)
-  claim is_fullest(db, weekday, away, rota)
-  claim can_do_without(db, weekday, away) == not rota.has(none)
+  require is_stuck(db, shift, away, rota, stuck)
+  claim is_fullest(db, shift, away, rota)
+  claim can_do_without(db, shift, away) == not rota.has(none)
 
   prove every other: List<Text?> {
-    if is_rota_without(db, weekday, away, other) {
+    if is_rota_without(db, shift, away, other) {
       filled_posts(other).size <= filled_posts(rota).size
         and (other.has(none) or not rota.has(none))
     }
   } by {
-    compare_with_stuck(db, weekday, away, rota, stuck, other)
+    compare_with_stuck(db, shift, away, rota, stuck, other)
     if not other.has(none) {
       fills_as_many(rota, other)
       filled_posts_are(rota)
@@ -125,16 +119,16 @@ pub proof fn stuck_rota_is_fullest(
 // Any rota can keep its own people on the stuck posts, and take the rest from the stuck rota.
 proof fn mixing_replaces(
   db: State,
-  weekday: Weekday,
+  shift: Shift,
   away: [Text],
   person_id: Text,
   without: [Text?],
   stuck: [Int],
   rota: [Text?],
 ) {
-  require is_stuck(db, weekday, away, without, stuck) and is_rota(db, weekday, rota)
+  require is_stuck(db, shift, away, without, stuck) and is_rota(db, shift, rota)
   require not away.has(person_id) and not without.has(some(person_id))
-  claim any other: List<Text?> { replaces(db, weekday, away, person_id, rota, other) }
+  claim any other: List<Text?> { replaces(db, shift, away, person_id, rota, other) }
 
   mixed = range_list(0, rota.size)
     .map(i => (if stuck.has(i) { rota.get(i) } else { without.get(i) }) else none)
@@ -148,15 +142,15 @@ proof fn mixing_replaces(
     }
   }
 
-  prove is_rota(db, weekday, mixed)
-  prove replaces(db, weekday, away, person_id, rota, mixed)
+  prove is_rota(db, shift, mixed)
+  prove replaces(db, shift, away, person_id, rota, mixed)
 }
 
 // `without` is the fullest rota without the person, and `with_them` is the fullest that may have
 // them.
 pub proof fn counts_decide(
   db: State,
-  weekday: Weekday,
+  shift: Shift,
   away: [Text],
   person_id: Text,
   others: [Text],
@@ -165,50 +159,50 @@ pub proof fn counts_decide(
   stuck: [Int],
 ) {
   require every id: Text { others.has(id) == (away.has(id) and id != person_id) }
-  require is_fullest(db, weekday, away + [person_id], without)
-  require is_stuck(db, weekday, others, with_them, stuck)
+  require is_fullest(db, shift, away + [person_id], without)
+  require is_stuck(db, shift, others, with_them, stuck)
 
   spec is_as_full = filled_posts(without).size == filled_posts(with_them).size
-  claim can_spare(db, weekday, away, person_id) == is_as_full
-  claim if is_as_full { can_replace(db, weekday, away, person_id) }
+  claim can_spare(db, shift, away, person_id) == is_as_full
+  claim if is_as_full { can_replace(db, shift, away, person_id) }
 
-  compare_with_stuck(db, weekday, others, with_them, stuck, without)
-  stuck_rota_is_fullest(db, weekday, others, with_them, stuck)
-  prove is_rota_without(db, weekday, away, without) and not without.has(some(person_id))
+  compare_with_stuck(db, shift, others, with_them, stuck, without)
+  stuck_rota_is_fullest(db, shift, others, with_them, stuck)
+  prove is_rota_without(db, shift, away, without) and not without.has(some(person_id))
   if is_as_full {
     prove every rota: List<Text?> {
-      if is_rota(db, weekday, rota) {
-        any other: List<Text?> { replaces(db, weekday, others, person_id, rota, other) }
+      if is_rota(db, shift, rota) {
+        any other: List<Text?> { replaces(db, shift, others, person_id, rota, other) }
       }
     } by {
-      mixing_replaces(db, weekday, others, person_id, without, stuck, rota)
+      mixing_replaces(db, shift, others, person_id, without, stuck, rota)
     }
 
     prove every rota: List<Text?> {
       every other: List<Text?> {
-        if replaces(db, weekday, others, person_id, rota, other) {
-          replaces(db, weekday, away, person_id, rota, other)
+        if replaces(db, shift, others, person_id, rota, other) {
+          replaces(db, shift, away, person_id, rota, other)
         }
       }
     }
 
-    prove can_replace(db, weekday, away, person_id)
+    prove can_replace(db, shift, away, person_id)
     prove every rota: List<Text?> {
-      if is_rota(db, weekday, rota) and every place in rota {
+      if is_rota(db, shift, rota) and every place in rota {
         if place is some(id) { id == person_id or not away.has(id) }
       } {
         filled_posts(rota).size <= filled_posts(without).size
       }
     } by {
-      prove is_rota_without(db, weekday, others, rota)
+      prove is_rota_without(db, shift, others, rota)
     }
   } else {
     prove every other: List<Text?> {
-      if is_rota_without(db, weekday, away, other) and not other.has(some(person_id)) {
+      if is_rota_without(db, shift, away, other) and not other.has(some(person_id)) {
         filled_posts(other).size < filled_posts(with_them).size
       }
     } by {
-      prove is_rota_without(db, weekday, away + [person_id], other)
+      prove is_rota_without(db, shift, away + [person_id], other)
     }
 
     prove every place in with_them {
@@ -219,17 +213,17 @@ pub proof fn counts_decide(
 
 pub proof fn full_rota_spares(
   db: State,
-  weekday: Weekday,
+  shift: Shift,
   away: [Text],
   person_id: Text,
   without: [Text?],
 ) {
-  require is_fullest(db, weekday, away + [person_id], without) and not without.has(none)
-  claim can_spare(db, weekday, away, person_id) and can_replace(db, weekday, away, person_id)
+  require is_fullest(db, shift, away + [person_id], without) and not without.has(none)
+  claim can_spare(db, shift, away, person_id) and can_replace(db, shift, away, person_id)
 
   counts_decide(
     db,
-    weekday,
+    shift,
     away,
     person_id,
     away.filter(id => id != person_id),

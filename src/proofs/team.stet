@@ -1,37 +1,37 @@
 // The search works with positions in a team. These lemmas carry its answers over to the saved rows.
 part of team
 
-spec fn Team.can_place(self, at: Int, job: Job, weekday: Weekday, away: [Text]) -> Bool {
+spec fn Team.can_place(self, at: Int, job: Job, shift: Shift, away: [Text]) -> Bool {
   @workers.get(at) is some(worker)
     and worker.person.post_ids.has(job.id)
-    and worker.person.workdays.has(weekday)
+    and cover_spec.works(worker.person, shift)
     and not away.has(worker.id)
 }
 
-spec fn Team.is_arrangement(self, weekday: Weekday, away: [Text], chosen: [Int?]) -> Bool {
-  jobs = @jobs_on(weekday)
+spec fn Team.is_arrangement(self, shift: Shift, away: [Text], chosen: [Int?]) -> Bool {
+  jobs = @jobs_on(shift)
   chosen.size == jobs.size and every i, place in chosen {
     if place is some(at) {
-      @can_place(at, jobs[i], weekday, away) and every other in 0..i { chosen[other] != place }
+      @can_place(at, jobs[i], shift, away) and every other in 0..i { chosen[other] != place }
     }
   }
 }
 
-spec fn Team.is_shortage(self, weekday: Weekday, away: [Text], shortage: Shortage) -> Bool {
-  jobs = @jobs_on(weekday)
+spec fn Team.is_shortage(self, shift: Shift, away: [Text], shortage: Shortage) -> Bool {
+  jobs = @jobs_on(shift)
   shortage.people.size < shortage.posts.size
     and shortage.posts.all_distinct(post => post)
     and every post in shortage.posts {
       0 <= post < jobs.size and every at in 0..@workers.size {
-        if @can_place(at, jobs[post], weekday, away) { shortage.people.has(at) }
+        if @can_place(at, jobs[post], shift, away) { shortage.people.has(at) }
       }
     }
 }
 
-spec fn Team.is_answer(self, weekday: Weekday, away: [Text], outcome: Outcome) -> Bool {
-  @is_arrangement(weekday, away, outcome.arrangement)
+spec fn Team.is_answer(self, shift: Shift, away: [Text], outcome: Outcome) -> Bool {
+  @is_arrangement(shift, away, outcome.arrangement)
     and outcome.explains_unfilled_posts()
-    and every shortage in outcome.shortages { @is_shortage(weekday, away, shortage) }
+    and every shortage in outcome.shortages { @is_shortage(shift, away, shortage) }
 }
 
 spec fn Team.rota_of(self, chosen: [Int?]) -> List<Text?> {
@@ -41,16 +41,16 @@ spec fn Team.rota_of(self, chosen: [Int?]) -> List<Text?> {
 spec fn Team.holds_of_saved_rows(
   self,
   db: State,
-  weekday: Weekday,
+  shift: Shift,
   away: [Text],
   outcome: Outcome,
 ) -> Bool {
   rota = @rota_of(outcome.arrangement)
-  is_fullest(db, weekday, away, rota)
-    and rotas.is_stuck(db, weekday, away, rota, short_posts(outcome))
+  is_fullest(db, shift, away, rota)
+    and rotas.is_stuck(db, shift, away, rota, short_posts(outcome))
     and outcome.filled() == cover_spec.filled_posts(rota).size
     and outcome.is_covered() == not rota.has(none)
-    and outcome.is_covered() == can_do_without(db, weekday, away)
+    and outcome.is_covered() == can_do_without(db, shift, away)
 }
 
 spec fn short_posts(outcome: Outcome) -> List<Int> {
@@ -61,17 +61,17 @@ spec fn short_posts(outcome: Outcome) -> List<Int> {
 proof fn answer_holds_of_saved_rows(
   team: Team,
   db: State,
-  weekday: Weekday,
+  shift: Shift,
   away: [Text],
   outcome: Outcome,
 ) {
-  require team.is_from(db) and team.is_answer(weekday, away, outcome)
-  claim team.holds_of_saved_rows(db, weekday, away, outcome)
+  require team.is_from(db) and team.is_answer(shift, away, outcome)
+  claim team.holds_of_saved_rows(db, shift, away, outcome)
 
   rota = team.rota_of(outcome.arrangement)
-  arrangement_gives_rota(team, db, weekday, away, outcome.arrangement)
-  shortages_give_stuck_posts(team, db, weekday, away, outcome)
-  rotas.stuck_rota_is_fullest(db, weekday, away, rota, short_posts(outcome))
+  arrangement_gives_rota(team, db, shift, away, outcome.arrangement)
+  shortages_give_stuck_posts(team, db, shift, away, outcome)
+  rotas.stuck_rota_is_fullest(db, shift, away, rota, short_posts(outcome))
   counts_agree(outcome.arrangement, rota)
   prove outcome.is_covered() == not outcome.arrangement.has(none) by {
     if outcome.shortages.first() is some(shortage) {
@@ -87,36 +87,30 @@ proof fn counts_agree(chosen: [Int?], rota: [Text?]) {
   claim chosen.has(none) == rota.has(none)
 }
 
-proof fn jobs_are_the_posts(team: Team, db: State, weekday: Weekday) {
+proof fn jobs_are_the_posts(team: Team, db: State, shift: Shift) {
   require team.has_the_posts(db)
-  claim team.jobs_on(weekday).map(job => (job.id, job.post)) == posts_on(db, weekday)
+  claim team.jobs_on(shift).map(job => (job.id, job.post)) == posts_on(db, shift)
 }
 
-proof fn arrangement_gives_rota(
-  team: Team,
-  db: State,
-  weekday: Weekday,
-  away: [Text],
-  chosen: [Int?],
-) {
-  require team.is_from(db) and team.is_arrangement(weekday, away, chosen)
-  claim is_rota_without(db, weekday, away, team.rota_of(chosen))
+proof fn arrangement_gives_rota(team: Team, db: State, shift: Shift, away: [Text], chosen: [Int?]) {
+  require team.is_from(db) and team.is_arrangement(shift, away, chosen)
+  claim is_rota_without(db, shift, away, team.rota_of(chosen))
 
-  jobs_are_the_posts(team, db, weekday)
+  jobs_are_the_posts(team, db, shift)
 }
 
 proof fn shortages_give_stuck_posts(
   team: Team,
   db: State,
-  weekday: Weekday,
+  shift: Shift,
   away: [Text],
   outcome: Outcome,
 ) {
-  require team.is_from(db) and team.is_answer(weekday, away, outcome)
-  claim rotas.is_stuck(db, weekday, away, team.rota_of(outcome.arrangement), short_posts(outcome))
+  require team.is_from(db) and team.is_answer(shift, away, outcome)
+  claim rotas.is_stuck(db, shift, away, team.rota_of(outcome.arrangement), short_posts(outcome))
 
-  jobs_are_the_posts(team, db, weekday)
-  arrangement_gives_rota(team, db, weekday, away, outcome.arrangement)
+  jobs_are_the_posts(team, db, shift)
+  arrangement_gives_rota(team, db, shift, away, outcome.arrangement)
   (rota, stuck) = (team.rota_of(outcome.arrangement), short_posts(outcome))
   prove every i in 0..rota.size {
     stuck.has(i) == any shortage in outcome.shortages { shortage.posts.has(i) }
@@ -127,8 +121,7 @@ proof fn shortages_give_stuck_posts(
   prove every shortage in outcome.shortages {
     every post in shortage.posts {
       every id: Text {
-        if cover_spec.can_take(db, id, posts_on(db, weekday)[post].0, weekday)
-            and not away.has(id) {
+        if cover_spec.can_take(db, id, posts_on(db, shift)[post].0, shift) and not away.has(id) {
           any j in 0..rota.size { stuck.has(j) and rota[j] == some(id) }
         }
       }
@@ -136,7 +129,7 @@ proof fn shortages_give_stuck_posts(
   } by {
     at = team.workers.find_where(worker => worker.id == id) else -1
     prove 0 <= at < team.workers.size
-    prove team.can_place(at, team.jobs_on(weekday)[post], weekday, away)
+    prove team.can_place(at, team.jobs_on(shift)[post], shift, away)
     prove shortage.people.has(at)
     j = shortage.posts.first_where(it => outcome.arrangement.get(it) == some(some(at))) else -1
     prove 0 <= j < rota.size and stuck.has(j) and rota[j] == some(id)
@@ -157,21 +150,21 @@ spec fn Team.names_arrangement(self, shown: [Placement], jobs: [Job], chosen: [I
 proof fn placements_name_rota(
   team: Team,
   db: State,
-  weekday: Weekday,
+  shift: Shift,
   away: [Text],
   chosen: [Int?],
   shown: [Placement],
 ) {
-  require team.is_from(db) and team.is_arrangement(weekday, away, chosen)
-  require is_fullest(db, weekday, away, team.rota_of(chosen))
-  require team.names_arrangement(shown, team.jobs_on(weekday), chosen)
-  claim names_fullest_rota(shown, db, weekday, away)
+  require team.is_from(db) and team.is_arrangement(shift, away, chosen)
+  require is_fullest(db, shift, away, team.rota_of(chosen))
+  require team.names_arrangement(shown, team.jobs_on(shift), chosen)
+  claim names_fullest_rota(shown, db, shift, away)
 
-  jobs_are_the_posts(team, db, weekday)
+  jobs_are_the_posts(team, db, shift)
   rota = team.rota_of(chosen)
   filled = cover_spec.filled_posts(rota)
   prove filled == cover_spec.filled_posts(chosen)
-  prove every i, post in filled { shown[i].post == posts_on(db, weekday)[post].1.name }
+  prove every i, post in filled { shown[i].post == posts_on(db, shift)[post].1.name }
   prove every i, post in filled {
     rota[post] is some(person_id)
       and db.people.row(person_id) is some(person)
