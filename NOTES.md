@@ -24,7 +24,7 @@
 ### Absences
 12. Only the person or a manager records, moves or cancels an absence, and a move or a cancellation only as they saw it. Only a manager takes away a day that has passed.
 13. Nobody has two absences for one day. An absence is saved even if it breaks cover, and changes nobody's requests.
-14. An absence is never erased, and its history is never rewritten. Each step adds a line there. Its person, first day and reason never change, and a cancelled absence stays cancelled.
+14. An absence is never erased, and its history is never rewritten. Each step adds a line there. Its person and first day never change. Its reason, or a cancelled absence, changes only by rule 21.
 15. Only the person and the current managers can open an absence. Its reason is never mailed. Nothing sent to a colleague gives that reason, or marks a day away as absence rather than leave.
 
 ### The day that someone is back
@@ -38,11 +38,14 @@
 ### Mail
 20. For each reader, an older mail about a request or an absence is sent before a newer one, or is dropped.
 
+### Removing a reason
+21. Only a manager removes an absence's reason, and nobody is ever sent it again. The absence is never given another, and its person, days and status stay.
+
 | | Sees | Does |
 |-|-|-|
 | A visitor, or someone who has left | The sign-in form | Nothing |
 | An employee | The posts and ticks, each day's cover, who is away and when they're back, and their own requests and absences | Asks for leave, and changes, withdraws or ends their own. Reports, moves and cancels their own absences |
-| A manager | That, every request and absence, and people's email addresses | That, and everything in rules 4, 9 and 12 |
+| A manager | That, every request and absence, and people's email addresses | That, and everything in rules 4, 9, 12 and 21 |
 
 ## Other rules that a user would notice
 - People join only by a manager's invitation, and count toward cover from when they're invited.
@@ -54,7 +57,7 @@
 - A post takes one person for a whole day. For two people on reception, list two posts.
 - A post may be needed on just some weekdays, and a person may work just some. Weekends and closed days need no cover.
 - Leave is a run of whole days, at most 366, with at least one of the person's working days in it when it's asked for. It starts between today and two years from now. A reason is optional.
-- Each person can send 150 requests a day. That goes by the date in UTC, and counts those that are sent again, and each absence that they record or move, whoever it's for. Withdrawing, ending early, deciding and cancelling aren't limited.
+- Each person can send 150 requests a day. That goes by the date in UTC, and counts those that are sent again, and each absence that they record or move, whoever it's for. Withdrawing, ending early, deciding, cancelling and removing a reason aren't limited.
 - "Today" is the date in the workplace's time zone, which is UTC until a manager sets it.
 - A waiting request holds no place, and colleagues can't see it.
 - A short day that doesn't block a request is "short anyway". A refusal names the first day that does block it, which "would have another post unfilled" if it's short even with the requester, and otherwise "wouldn't be covered".
@@ -81,6 +84,7 @@
 - An absence starts from 30 days ago to tomorrow, runs for at most 366 days, and has one of the person's working days in it. A reason is optional. It may overlap their own requests. A manager can record one for anyone who hasn't left, even if they've only been invited.
 - Moving an absence's last day keeps to those limits, except that its first day may be over 30 days ago by then. A move to the day that it already ends on is refused. A day that has passed counts for rule 12 even if it wasn't a working day.
 - A manager can still move or cancel the absence of someone who has left. If an invitation is withdrawn, that person's absences stay under their name, with no working days, and the name is free again.
+- A manager can remove any absence's reason that isn't blank, even their own, or if it's cancelled or its person has gone. They confirm it, and have to press again if the absence has changed since they looked. It then shows as having no reason, its history says who removed it and when, and nobody is mailed.
 - The calendar lists a person once a day as "Away", for leave, absence or both.
 - Beside each person who is away, a day's panel says "Back on Monday, March 8". That's the first day that rule 16 allows, in any month or year, going by the book as it is now, and it's the same whoever is looking. A day that has passed shows none, and nor does a name that's listed as having asked.
-- Each step of an absence is mailed to the person and the managers, apart from whoever took it and anyone who hasn't joined yet. It gives the dates, and those of them from today on that were short once the step was taken, whether or not the person works on them. If it's held up, it's dropped once its reader can no longer open the absence.
+- Recording, moving or cancelling an absence is mailed to the person and the managers, apart from whoever took it and anyone who hasn't joined yet. It gives the dates, and those of them from today on that were short once the step was taken, whether or not the person works on them. If it's held up, it's dropped once its reader can no longer open the absence.

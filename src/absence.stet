@@ -16,7 +16,7 @@ pub AbsenceIndexes is store.Indexes<Text, Absence> {
   }
 }
 
-pub type AbsenceStep = recorded | moved | cancelled
+pub type AbsenceStep = recorded | moved | cancelled | reason_removed
 
 // `days` are the absence's after this step.
 pub data AbsenceEvent { step: AbsenceStep, by_id: Text, at: Moment, days: Period }

@@ -26,7 +26,7 @@ AbsenceNotices is jobs.Queue {
 // The mail is queued in the step's own transaction, so a crash can't lose it. `db` has the step in
 // it already.
 pub fn announce(db: State, edit tx: Tx, absence_id: Str, absence: Absence, step: AbsenceStep) {
-  news = describe(step, db.name_of(absence.person_id), absence)
+  news = describe(step, db.name_of(absence.person_id), absence) else return
   days_left = absence.days.left_on(db.today(tx.now))
   cover = describe_cover(days_left.map(days => book.short_dates(db, days.dates())))
   for member in tx.members.list().items {
@@ -44,12 +44,14 @@ pub fn announce(db: State, edit tx: Tx, absence_id: Str, absence: Absence, step:
   }
 }
 
-fn describe(step: AbsenceStep, name: Str, absence: Absence) -> Text {
+// Returns none for a step that nobody is mailed.
+fn describe(step: AbsenceStep, name: Str, absence: Absence) -> Text? {
   days = days_in_full(absence.days)
   match step {
     :recorded => "An absence has been recorded for {name}: {days}"
     :moved => "{name}'s absence has a new last day: {days}"
     :cancelled => "{name}'s absence has been cancelled: {days}"
+    :reason_removed => none
   }
 }
 

@@ -1,5 +1,6 @@
 // The tests behind those of `State.rules` that are about absences.
 import time { Date }
+import ./absence { Absence }
 import ./book
 import ./rules
 import ./state { State }
@@ -8,17 +9,38 @@ pub fn only_own(before: State, after: State, user_id: Str) -> Bool {
   after.absences.all_changes(before.absences, (_, _, saved) => saved?.person_id == user_id)
 }
 
-// An absence that stands can have another last day or be cancelled, and that's all.
+// An absence that stands can have another last day or be cancelled, and any can lose its reason.
 pub fn stay_on_record(before: State, after: State) -> Bool {
-  after.absences.all_changes(before.absences, (_, was, saved) => {
+  after.absences.all_changes(before.absences, (id, was, saved) => {
     earlier = was else return true
     absence = saved else return false
-    not earlier.is_cancelled
+    (not earlier.is_cancelled or only_loses_reason(before, after, id))
       and absence.person_id == earlier.person_id
       and absence.days.first == earlier.days.first
   })
-    and after.absence_reasons.all_old_rows(before.absence_reasons, _ => false)
+    and after.absence_reasons.all_changes(
+      before.absence_reasons,
+      (_, was, saved) => was is none or saved is none,
+    )
     and after.absence_history.all_old_rows(before.absence_history, _ => false)
+}
+
+// Its reason goes, in a new revision that's otherwise the same.
+fn only_loses_reason(before: State, after: State, id: Str) -> Bool {
+  before.absence_reasons.has(id)
+    and not after.absence_reasons.has(id)
+    and before.absences.get(id) is some(earlier)
+    and after.absences.get(id) == Absence { ..earlier, revision: earlier.revision + 1 }
+}
+
+pub fn reasons_only_go(before: State, after: State, is_manager: Bool) -> Bool {
+  after.absence_reasons.all_changes(before.absence_reasons, (id, _, saved) => {
+    if saved is none {
+      is_manager and only_loses_reason(before, after, id)
+    } else {
+      not before.absences.has(id)
+    }
+  })
 }
 
 pub fn past_days_stay(before: State, after: State, today: Date) -> Bool {
@@ -44,7 +66,7 @@ pub fn edits_are_revisions(before: State, after: State) -> Bool {
 pub fn secrets_are_the_persons(before: State, after: State) -> Bool {
   after.absence_reasons.all_changes(
     before.absence_reasons,
-    (id, _, saved) => saved?.owner == after.absences.get(id)?.person_id,
+    (id, _, saved) => saved is none or saved?.owner == after.absences.get(id)?.person_id,
   )
     and after.absence_history.all_changes(
       before.absence_history,
@@ -53,8 +75,10 @@ pub fn secrets_are_the_persons(before: State, after: State) -> Bool {
 }
 
 pub fn within_allowance(before: State, after: State, user_id: Str, now: Moment) -> Bool {
-  after.absences.all_changes(before.absences, (_, _, saved) => {
-    saved?.is_cancelled == true or rules.is_counted(before, after, user_id, now)
+  after.absences.all_changes(before.absences, (id, _, saved) => {
+    saved?.is_cancelled == true
+      or only_loses_reason(before, after, id)
+      or rules.is_counted(before, after, user_id, now)
   })
 }
 

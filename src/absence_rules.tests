@@ -1,6 +1,7 @@
 // These tests break each rule about absences on purpose, as rules.tests does for the rest.
 import server/private_rows { Private }
 import server/saved_state
+import ../share/period { Period }
 import ./absence { Absence, AbsenceEvent }
 import ./allowance { Tally }
 import ./depot { march, march_days }
@@ -9,7 +10,7 @@ import ./roles { Role }
 
 // Returns the name of the first rule that an edit breaks on March 10, or "". Mo is the only
 // manager. Ann is absent from March 8 to 12, and has cancelled March 1.
-fn broken_rule(user_id: Str, make_edit: fn(edit State)) -> Text {
+fn broken_rule(user_id: Str, with_reason: Str = "flu", make_edit: fn(edit State)) -> Text {
   var before = State {}
   before.absences.insert("flu", Absence { ..absence("ann", 8, 12), revision: 1 })
   before.absences.insert("slip", Absence {
@@ -18,7 +19,7 @@ fn broken_rule(user_id: Str, make_edit: fn(edit State)) -> Text {
     revision: 1,
   })
 
-  before.absence_reasons.insert("flu", Private<Reason>("ann", "Flu"))
+  before.absence_reasons.insert(with_reason, Private<Reason>("ann", "Flu"))
   before.absence_history.insert(("flu", 1), history_line("ann"))
 
   role: Role = if user_id == "mo" { :manager } else { :employee }
@@ -53,7 +54,7 @@ test "only the person or a manager records or changes an absence" {
   expect broken_by_saving("bo", id, saved).contains("only the person")
 }
 
-test "an absence stays on record as it was, apart from its last day and its cancelling" {
+test "an absence stays on record as it was, apart from the steps that it may take" {
   for rule in [
     broken_rule("mo", db => db.absences.remove("flu")),
     broken_rule("mo", db => db.absence_history.remove(("flu", 1))),
@@ -62,6 +63,7 @@ test "an absence stays on record as it was, apart from its last day and its canc
     broken_by_saving("mo", "flu", absence("ann", 9, 12)),
     broken_by_saving("mo", "flu", absence("bo", 8, 12)),
     broken_by_saving("mo", "slip", absence("ann", 1, 1)),
+    broken_by_saving("mo", "slip", Absence { ..absence("ann", 1, 1), is_cancelled: true }),
   ] {
     expect rule.contains("stays on record")
   }
@@ -108,4 +110,35 @@ test "nobody has two absences for the same day" {
   expect broken_by_saving("mo", "new", absence("ann", 1, 7)) == ""
   expect broken_by_saving("mo", "new", absence("bo", 8, 12)) == ""
   expect broken_by_saving("mo", "new", absence("ann", 1, 8)).contains("two absences")
+}
+
+fn broken_by_removing(user_id: Str, id: Str, revised: Absence?) -> Text {
+  broken_rule(user_id, with_reason: id, db => {
+    db.absence_reasons.remove(id)
+    db.tallies.remove(user_id)
+    if revised is some(saved) { revise(edit db, id, saved) }
+  })
+}
+
+test "only a manager removes a reason, in a step that changes nothing else and isn't counted" {
+  (id, saved, on_more_change) = each(
+    ("flu", absence("ann", 8, 12), "removes"),
+    ("slip", Absence { ..absence("ann", 1, 1), is_cancelled: true }, "stays on record"),
+  )
+
+  expect broken_by_removing("mo", id, saved) == ""
+  expect broken_by_removing("ann", id, saved).contains("only a manager")
+  expect broken_by_removing("mo", id, none).contains("removes")
+  for changed in [
+    Absence { ..saved, is_cancelled: not saved.is_cancelled },
+    Absence { ..saved, days: Period { ..saved.days, last: march(13) } },
+  ] {
+    expect broken_by_removing("mo", id, changed).contains(on_more_change)
+  }
+}
+
+test "an absence that has lost its reason is never given another" {
+  reason = Private<Reason>("ann", "Flu")
+  expect broken_rule(each("ann", "mo"), db => db.absence_reasons.insert("slip", reason))
+    .contains("never given another")
 }

@@ -79,6 +79,24 @@ export mutation cancel(user: User, edit db: State, edit tx: Tx, seen: Seen<Absen
   save(edit db, edit tx, seen.value.id, Absence { ..saved, is_cancelled: true }, :cancelled)
 }
 
+// A reason may have been typed for the wrong person, so even a cancelled absence can lose it.
+export mutation remove_reason(
+  manager: Staff,
+  edit db: State,
+  edit tx: Tx,
+  seen: Seen<AbsenceVersion>,
+) {
+  claim if succeeds { is_changed_as_seen(old db, db, seen.value) }
+  claim if succeeds { db.absence_reasons.row(seen.value.id) is none }
+
+  (user, id) = (User.of_staff(manager), seen.value.id)
+  saved = access.visible_absence(db, user, id)
+  seen.check_unchanged(AbsenceVersion { id, revision: saved.revision })
+  if reason_for(db, user, id).is_blank() { fail calls.invalid("This absence has no reason.") }
+  db.absence_reasons.remove(id)
+  save(edit db, edit tx, id, saved, :reason_removed)
+}
+
 // The absence was at the revision that was seen, and no request has changed with it.
 spec fn is_changed_as_seen(before: State, after: State, seen: AbsenceVersion) -> Bool {
   before.absences.row(seen.id)?.revision == seen.revision
@@ -86,6 +104,11 @@ spec fn is_changed_as_seen(before: State, after: State, seen: AbsenceVersion) ->
 }
 
 // ## What the steps share
+
+pub fn reason_for(db: State, user: User, id: Str) -> Reason {
+  stored = db.absence_reasons.get(id) else return ""
+  access.confidential(user, stored) else fail calls.not_found()
+}
 
 fn absence_as_seen(db: State, user: User, seen: Seen<AbsenceVersion>) -> Absence {
   saved = access.visible_absence(db, user, seen.value.id)

@@ -27,6 +27,7 @@ pub data AbsenceDetail {
   summary: AbsenceSummary,
   is_mine: Bool,
   may_cancel: Bool,
+  may_remove_reason: Bool,
   history: List<AbsenceLine>,
 }
 
@@ -37,22 +38,26 @@ export query mine(user: User, db: State) -> List<AbsenceSummary> {
 
 export query detail(user: User, db: State, now: Now, id: Text) -> AbsenceDetail {
   saved = access.visible_absence(db, user, id)
+  summary = summarize(db, user, id, saved)
   AbsenceDetail {
-    summary: summarize(db, user, id, saved),
+    summary,
     is_mine: saved.person_id == user.id,
     may_cancel: db.today(now) <= saved.days.first or access.may_take_past_days(user),
+    may_remove_reason: access.may_remove_reasons(user) and not summary.reason.is_blank(),
     history: history_of(db, user, id),
   }
 }
 
 pub fn summarize(db: State, user: User, id: Str, saved: Absence) -> AbsenceSummary {
-  stored = db.absence_reasons.get(id) else fail calls.not_found()
+  claim if succeeds and db.absence_reasons.row(id) is none { result.reason == "" }
+
+  if not access.may_open(user, saved.person_id) { fail calls.not_found() }
   AbsenceSummary {
     version: AbsenceVersion { id, revision: saved.revision },
     name: db.name_of(saved.person_id),
     days: saved.days,
     working_days: book.working_dates(db, saved.person_id, saved.days).size,
-    reason: access.confidential(user, stored) else fail calls.not_found(),
+    reason: absence_steps.reason_for(db, user, id),
     is_cancelled: saved.is_cancelled,
   }
 }

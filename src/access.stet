@@ -62,6 +62,8 @@ pub fn own_absences(db: State, user: User) -> List<(Text, Absence)> {
   db.absences.all_with_key(it => it.person, user.id).to_list()
 }
 
+pub fn may_remove_reasons(user: User) -> Bool { is_manager(user) }
+
 pub fn may_take_past_days(user: User) -> Bool { is_manager(user) }
 
 pub fn check_may_take_past_days(user: User) {

@@ -110,6 +110,7 @@ test "a colleague can't tell what the reason for an absence is, even if they rec
     for colleague in [bo, mo] {
       _ = colleague.post_call(Server.absence_steps.move_last_day(seen, march(2)))
       _ = colleague.post_call(Server.absence_steps.cancel(seen))
+      _ = colleague.post_call(Server.absence_steps.remove_reason(seen))
     }
   })
 }
@@ -205,6 +206,7 @@ fn set_up_users(name: Str) -> Customer {
     staff_only: [
       "/_calls/people/*", "/_calls/posts/*", "/_calls/review/*", "/_calls/workplace/*",
       "/_calls/leave/accept", "/_calls/leave/send_back", "/_calls/absence_steps/record",
+      "/_calls/absence_steps/remove_reason",
     ],
     refused: [(signed_out, "/_calls/account/me")],
     leavers: [(leaver, manager.new_call(Server.people.set_left(leaver_id, true)))],

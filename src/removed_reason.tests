@@ -1,11 +1,16 @@
 // A manager removes an absence's reason.
+import tasks
 import test_tabs { css }
-import server/scenarios { TestClient, checkpoint, kill, start, wait }
+import server/scenarios { TestClient, checkpoint, kill, set_peer, start, wait }
 import ./absence_steps { between }
 import ./absences { AbsenceSummary }
 import ./account { as_manager }
 import ./calendar
-import ./depot { Depot, cancel_absence, march, march_days, move_absence, open_depot }
+import ./depot {
+  Depot, cancel_absence, march, march_days, move_absence, open_depot, report_absence, seen_absence,
+}
+import ./leave { refusal_of }
+import ./leave_mail { mail_to }
 import ./main { play }
 import ./people { id_of }
 
@@ -19,11 +24,12 @@ fn remove_on_screen(manager: TestClient, id: Str) {
   tab.close()
 }
 
-// Whether any of the screens that show this absence is sent these words.
+// Whether any of the screens that show this absence is sent these words. Each gets a new browser,
+// since one remembers all that it has ever received.
 fn is_sent(reader: TestClient, id: Str, words: Str) -> Bool {
   addresses: List<Text> = ["/", "/leave", "/absences/{id}", "/review?show=absences"]
   addresses.any(address => {
-    tab = reader.open_tab(address)
+    tab = reader.open_tab(address, browser: "new {Random.below(1_000_000)}")
     received = tab.received_text()
     tab.close()
     received.contains(words)
@@ -99,5 +105,66 @@ test "any absence's reason can be removed, and nothing else about it changes" {
     }
 
     expect not is_sent(manager, id, "biopsy")
+  })
+}
+
+test "only a manager can remove a reason, once they've confirmed, and the absence then goes on" {
+  play(() => {
+    Depot { manager, bo, cy, .. } = open_depot()
+    id = report_absence(cy, 1, 1, "Migraine")
+    for employee in [cy, bo] {
+      expect employee.send(Server.absence_steps.remove_reason(seen_absence(cy, id))) fails e
+        and e.kind is :forbidden
+    }
+
+    (office, home) = (manager.open_tab("/absences/{id}"), cy.open_tab("/absences/{id}"))
+    office.click("Remove the reason")
+    office.click("Keep it")
+    wait(20s)
+    expect home.is_visible("Migraine") and not home.is_visible("Remove the reason")
+
+    remove_on_screen(manager, id)
+    wait(20s)
+    expect home.is_visible("No reason was given.") and not home.is_visible("Migraine")
+    expect bo.send(Server.calendar.month(none)).days[0].away.map(it => it.name) == ["cy"]
+    move_absence(cy, id, march(2))
+  })
+}
+
+test "an absence with no reason has none to remove" {
+  play(() => {
+    Depot { manager, cy, .. } = open_depot()
+    id = report_absence(cy, 1, 1, each("", " \n"))
+    expect not manager.open_tab("/absences/{id}").is_visible("Remove the reason")
+    expect refusal_of(manager, Server.absence_steps.remove_reason(seen_absence(cy, id)))
+      == "This absence has no reason."
+  })
+}
+
+test "when a reason is removed twice at once, its history gains one line" {
+  play(() => {
+    Depot { manager, cy, .. } = open_depot()
+    id = report_absence(cy, 1, 1, "Migraine")
+    removing = Server.absence_steps.remove_reason(seen_absence(cy, id))
+    simulate(only: [], () => {
+      replies = tasks.map_index(2, _ => manager.post_call(removing))
+      expect replies.count(reply => reply.status() == 200) == 1
+      expect cy.send(Server.absences.detail(id)).history.map(it => it.step)
+        == [:recorded, :reason_removed]
+    })
+  })
+}
+
+test "a mail that's held up still goes once the reason has been removed" {
+  play(() => {
+    Depot { manager, cy, .. } = open_depot()
+    set_peer("smtp", :down)
+    id = report_absence(cy, 1, 1, "Migraine")
+    wait(20s)
+    remove_on_screen(manager, id)
+    since = checkpoint()
+    set_peer("smtp", :ok)
+    wait(1h)
+    expect mail_to("manager", since).size == 1 and mail_to("cy", since).is_empty()
   })
 }

@@ -99,6 +99,7 @@ pub type State {
   pub history: store.Table<(Text, Int), Private<Event>> = store.Table(),  // by that and revision
 
   // An absence's reason and history are kept in the same way, and belong to whoever is absent.
+  // A reason that has been removed has no row.
   pub absences: store.Table<Text, Absence, store.InMemory, AbsenceIndexes> = store.Table(),
   pub absence_reasons: store.Table<Text, Private<Reason>> = store.Table(),
   pub absence_history: store.Table<(Text, Int), Private<AbsenceEvent>> = store.Table(),
@@ -267,6 +268,12 @@ pub State is saved_state.Stored {
       absence_rules.secrets_are_the_persons(before, after),
     )
     proved require kept_absence_secrets
+
+    kept_removals = tx.keeps_rule(
+      "only a manager removes an absence's reason, and it's never given another",
+      absence_rules.reasons_only_go(before, after, is_manager),
+    )
+    proved require kept_removals
 
     kept_absence_allowance = tx.keeps_rule(
       "recording or moving an absence counts toward its sender's daily allowance",

@@ -5,7 +5,7 @@ import locale
 import time { Date }
 import widgets/dialog
 import ../../src/absence { AbsenceStep }
-import ../../src/absence_steps
+import ../../src/absence_steps { AbsenceVersion }
 import ../../src/absences { AbsenceDetail }
 import ./dates { period_text, working_days_text }
 import ./form_parts { Field, FormButtons }
@@ -27,7 +27,10 @@ view AbsenceScreen(id: Text) at "/absences/{id}" in Shell {
       if not @summary.is_cancelled { <AbsenceActions detail={@detail}/> }
     </header>
     <div class="card stack">
-      <h2>"Reason"</h2>
+      <div class="row">
+        <h2>"Reason"</h2>
+        if @detail.may_remove_reason { <RemoveReasonButton version={@summary.version}/> }
+      </div>
       if @summary.reason.is_blank() {
         <p class="muted">"No reason was given."</p>
       } else {
@@ -37,7 +40,7 @@ view AbsenceScreen(id: Text) at "/absences/{id}" in Shell {
         for i, line in @detail.history key i {
           <li>
             <strong>"{line.by_name} {deed(line.step)}"</strong>
-            if line.step is not :cancelled { <span>{period_text(line.days)}</span> }
+            if line.step is :recorded | :moved { <span>{period_text(line.days)}</span> }
             <small class="muted">{locale.date_time(line.at)}</small>
           </li>
         }
@@ -54,6 +57,25 @@ table deed(step: AbsenceStep) -> Str {
   :recorded  => "recorded it"
   :moved     => "moved its last day"
   :cancelled => "cancelled it"
+  :reason_removed => "removed the reason"
+}
+
+view RemoveReasonButton(version: AbsenceVersion) {
+  live decision = calls.deciding_on(version)
+
+  fn remove() {
+    if await dialog.confirm(
+      "Remove this reason?",
+      "Nobody will see it again, and this absence can't be given another.",
+      accept: "Remove it for good",
+      decline: "Keep it",
+      is_destructive: true,
+    ) {
+      await Server.absence_steps.remove_reason(@decision.seen)
+    }
+  }
+
+  <button class="end" on.click={await remove()}>"Remove the reason"</button>
 }
 
 view AbsenceActions(detail: AbsenceDetail) {
