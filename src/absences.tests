@@ -124,6 +124,15 @@ test "a manager can tell apart two people who share a name" {
   })
 }
 
+test "a manager is offered both people whose names read alike, with their addresses" {
+  play_on_old_book([("Ann Lee", "ann"), ("Ann  Lee", "annie")], () => {
+    tab = as_manager().open_tab("/record")
+    tab.type("Who is absent", "Ann L")
+    expect tab.texts(css("[role=option]")).sorted()
+      == ["Ann Lee (ann@example.com)", "Ann Lee (annie@example.com)"]
+  })
+}
+
 test "managers see everyone's absences by year, each with its working days" {
   play(() => {
     Depot { manager, ann, bo, cy } = open_depot()

@@ -1,13 +1,15 @@
-// Two people can't be given one name.
+// Two people can't be given one name, and nor can two posts.
 import calls { Edit, ExportCall }
 import tasks
 import test_tabs { css }
 import server/scenarios { checkpoint, start, wait }
 import ./account { as_manager, signed_in }
+import ./depot { post_named }
 import ./leave_mail { mail_to }
 import ./main { play }
 import ./old_book { play_on_old_book }
 import ./people { PersonDetails, id_of, invited }
+import ./posts { PostDetails }
 import ./state { Name }
 
 with scenarios
@@ -42,6 +44,22 @@ fn everyones_names() -> List<Text> {
   as_manager().send(Server.people.list()).map(it => Text(it.details.name))
 }
 
+fn is_post_saved<T: Owned>(call: ExportCall<T>) -> Bool {
+  _ = as_manager().send(call) catch e {
+    expect e.field == "name" and e.message == "There's already a post with that name."
+    return false
+  }
+
+  true
+}
+
+fn adds_post(name: Name) -> Bool { is_post_saved(Server.posts.add(PostDetails { name })) }
+
+fn updates_post(name: Str, details: PostDetails) -> Bool {
+  post = post_named(as_manager(), name)
+  is_post_saved(Server.posts.update(post.id, Edit.of(post.details, details)))
+}
+
 test "a second Sam isn't invited, and gets no account and no mail" {
   play(() => {
     since = checkpoint()
@@ -69,6 +87,36 @@ test "an accent counts in a name, but not how it was typed" {
   play(() => {
     expect invites("zoe", "Zoë")
     expect not invites("other", "ZOE\u{308}") and invites("other", "Zoe")
+  })
+}
+
+test "a doubled, no-break or zero-width space doesn't make a new name, but a missing one does" {
+  play(() => {
+    _ = invited("bo")
+    expect invites("ann", "Ann Lee")
+    lookalikes: List<Name> = ["Ann  Lee", "Ann\u{a0}Lee", "Ann Lee\u{200b}"]
+    for name in lookalikes {
+      expect not invites("other", name) and not renames("bo", name)
+    }
+
+    expect invites("other", "AnnLee")
+    expect adds_post("Goods in") and not adds_post("Goods  in")
+  })
+}
+
+test "people and posts whose names already read alike can keep them, and be edited" {
+  (people, posts) = ([("Ann Lee", "ann"), ("Ann  Lee", "annie")], ["Goods in", "Goods  in"])
+  play_on_old_book(people, posts: posts, () => {
+    for (name, login) in people {
+      expect updates(login, details => { details.workdays = [:monday] }) and invites(login, name)
+    }
+
+    for name in posts {
+      expect updates_post(name, PostDetails { name, weekdays: [:monday] })
+    }
+
+    expect updates_post("Goods  in", PostDetails { name: "Goods out" })
+    expect not updates_post("Goods out", PostDetails { name: "Goods  in" })
   })
 }
 

@@ -15,12 +15,13 @@ import ./depot { march_days }
 import ./main { play_with }
 import ./request { Reason, Request, RequestIndexes }
 import ./review
-import ./state { Name, store_options }
+import ./state { Name, Post, store_options }
 
 data OldPerson { name: Name, workdays: Weekdays }
 
 type OldState {
   people: store.Table<Text, OldPerson> = store.Table(),
+  posts: store.Table<Text, Post> = store.Table(),
   requests: store.Table<Text, Request, store.InMemory, RequestIndexes> = store.Table(),
   reasons: store.Table<Text, Private<Reason>> = store.Table(),
 }
@@ -41,17 +42,19 @@ pub fn play_on_old_book(
   invitees: [(Str, Str)],
   accepted_leave: Period? = none,
   workdays: Weekdays = every_weekday,
+  posts: [Str] = [],
   scene: fn(),
 ) {
   play_with(() => {
-    save_old_book(invitees, accepted_leave, workdays)
+    save_old_book(invitees, accepted_leave, workdays, posts)
     main.main()
   }, scene)
 }
 
-fn save_old_book(invitees: [(Str, Str)], accepted_leave: Period?, workdays: Weekdays) {
+fn save_old_book(invitees: [(Str, Str)], accepted_leave: Period?, workdays: Weekdays, posts: [Str]) {
   with saved_state.Store = old_database.open(store_options) {
     old_database.change(rules.no_caller(), (db, tx) => {
+      for name in posts { db.posts.insert(name, Post { name }) }
       for (name, login) in invitees {
         member = password_reset.invite(
           edit tx,
@@ -71,7 +74,7 @@ fn save_old_book(invitees: [(Str, Str)], accepted_leave: Period?, workdays: Week
 test "a book from before absences opens, with its leave and no absences" with scenarios {
   play_with(
     () => {
-      save_old_book([("Ann", "ann")], march_days(8, 9), every_weekday)
+      save_old_book([("Ann", "ann")], march_days(8, 9), every_weekday, [])
       main.main()
     },
     () => {
