@@ -1,5 +1,6 @@
 // Two people can't be given one name, and nor can two posts.
 import calls { Edit, ExportCall }
+import random
 import tasks
 import test_tabs { css }
 import server/scenarios { checkpoint, start, wait }
@@ -169,5 +170,76 @@ test "both forms say beside the name that it's taken" with test_tabs {
     tab.type("Name", "sam")
     tab.click("Save")
     expect tab.has_text(name_field, "Name") and tab.has_text(name_field, refusal)
+  })
+}
+
+// ## Names that are spelled at random, from the words that a reader would see
+
+const readings: List<Text> = [
+  "Zoe\u{308} Lee",
+  "Zoe\u{308}Lee",
+  "Zoe Lee",
+  "Zoe L ee",
+  "Zoe Lee Li",
+]
+
+const spaces: List<Text> = [
+  " ",
+  "\t",
+  "\n",
+  "\u{a0}",
+  "\u{2003}",
+  "\u{2009}",
+  "\u{202f}",
+  "\u{2800}",
+  "\u{3000}",
+]
+
+const unseen: List<Text> = [
+  "\u{1}",
+  "\u{7f}",
+  "\u{ad}",
+  "\u{34f}",
+  "\u{200b}",
+  "\u{200d}",
+  "\u{200e}",
+  "\u{2060}",
+  "\u{fe0f}",
+  "\u{feff}",
+  "\u{fff9}",
+  "\u{e0041}",
+]
+
+fn spell(edit dice: random.Rng, reading: Str) -> Name {
+  var name = ""
+  for letter in " {reading} ".chars {
+    if letter == ' ' {
+      for _ in 0..=dice.below(2) { name.add(spaces[dice.below(spaces.size)]) }
+    } else {
+      name.push_char(letter)
+    }
+
+    if dice.below(3) == 0 { name.add(unseen[dice.below(unseen.size)]) }
+  }
+
+  name
+}
+
+test "a person or a post is refused a name just when it reads as another's" {
+  var dice = random.new(each(0..8))
+  play(() => {
+    taken = readings[dice.below(readings.size)]
+    expect invites("zoe", spell(edit dice, taken)) and adds_post(spell(edit dice, taken))
+    expect invites("zoe", spell(edit dice, taken))
+    for at, reading in readings {
+      (name, is_free) = (spell(edit dice, reading), reading != taken)
+      if dice.below(2) == 0 {
+        expect invites("other{at}", name) == is_free and adds_post(name) == is_free
+      } else {
+        expect invites("other{at}", "Other {at}") and adds_post("Other {at}")
+        expect renames("other{at}", name) == is_free
+        expect updates_post("Other {at}", PostDetails { name }) == is_free
+      }
+    }
   })
 }
