@@ -52,8 +52,8 @@
 - Someone whose invitation has ended keeps their ticks and working days, and still gives cover. The People screen says who sent it, and any manager can invite them again or withdraw it.
 - An address that has been invited is refused for a different name, even if that invitation has expired or ended, until it's withdrawn. That refusal comes before the one for a name that's taken.
 - An upgrade ends no invitations. One with no known sender, saved by an earlier release, ends when any manager is next marked as left or made an employee. Someone who has only been invited as a manager doesn't count as one.
-- Two people's names, or two posts', are the same if they differ only in case, in the spaces around them, or in how an accent was typed.
-- People who already share a name can be edited or invited again under it. A manager who is added from the server's settings is always called "Manager", even if someone else is.
+- Two people's names, or two posts', are the same if they differ only in case, in the spaces around them, in the number or kind of spaces between words, in characters that don't show, or in how an accent was typed. A space that's missing, or has no width, doesn't part two words.
+- People and posts that already share a name can be edited under it, and people invited again. "Record an absence" gives their addresses. A manager who is added from the server's settings is always called "Manager", even if someone else is.
 - A post takes one person for a whole day. For two people on reception, list two posts.
 - A post may be needed on just some weekdays, and a person may work just some. Weekends and closed days need no cover.
 - Leave is a run of whole days, at most 366, with at least one of the person's working days in it when it's asked for. It starts between today and two years from now. A reason is optional.

@@ -51,7 +51,12 @@ pub fn play_on_old_book(
   }, scene)
 }
 
-fn save_old_book(invitees: [(Str, Str)], accepted_leave: Period?, workdays: Weekdays, posts: [Str]) {
+fn save_old_book(
+  invitees: [(Str, Str)],
+  accepted_leave: Period?,
+  workdays: Weekdays,
+  posts: [Str],
+) {
   with saved_state.Store = old_database.open(store_options) {
     old_database.change(rules.no_caller(), (db, tx) => {
       for name in posts { db.posts.insert(name, Post { name }) }

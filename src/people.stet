@@ -5,10 +5,10 @@
 // read what's private to them. People choose their own passwords, by a link that's mailed to them.
 import calls { Edit }
 import fields
-import unicode { name_key }
 import server/backend { After, Staff, Tx }
 import server/members
 import server/password_reset
+import ../share/names { name_key }
 import ../share/week { Weekdays }
 import ./account_mail
 import ./roles { Role }

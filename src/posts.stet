@@ -1,7 +1,7 @@
 // The posts that have to be filled, and who is ticked for each. Only managers can call these.
 import calls { Edit, Seen }
-import unicode
 import server/backend { Staff, Tx }
+import ../share/names { name_key }
 import ../share/week { Weekdays, every_weekday }
 import ./people
 import ./state { Name, Post, State }
@@ -66,9 +66,12 @@ fn find(db: State, id: Str) -> Post {
   db.posts.get(id) else fail calls.not_found("That post has been removed.")
 }
 
+// A post may keep its own name, even if it shares it.
 fn check_name_is_free(db: State, id: Str, name: Str) {
+  wanted = name_key(name)
+  if db.posts.get(id) is some(post) and name_key(post.name) == wanted { return }
   for row in db.posts.all() {
-    if row.key() != id and unicode.name_key(row.value().name) == unicode.name_key(name) {
+    if name_key(row.value().name) == wanted {
       fail calls.invalid("There's already a post with that name.", field: "name")
     }
   }

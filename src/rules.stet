@@ -1,7 +1,7 @@
 // The tests behind `State.rules`. Each looks at what one change did. The mutations test the same
 // things first, so that they can say what's wrong.
 import time { Date }
-import unicode { name_key }
+import ../share/names { name_key }
 import ./allowance
 import ./book
 import ./request { Request }

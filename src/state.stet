@@ -2,11 +2,11 @@
 // the reply is sent.
 import time { Date }
 import tzdata
-import unicode { name_key }
 import server/members
 import server/private_rows { Private }
 import server/saved_state
 import server/store
+import ../share/names { name_key }
 import ../share/week { Weekdays, every_weekday }
 import ./absence { Absence, AbsenceEvent, AbsenceIndexes }
 import ./absence_rules

@@ -54,9 +54,9 @@ view AbsenceScreen(id: Text) at "/absences/{id}" in Shell {
 }
 
 table deed(step: AbsenceStep) -> Str {
-  :recorded  => "recorded it"
-  :moved     => "moved its last day"
-  :cancelled => "cancelled it"
+  :recorded       => "recorded it"
+  :moved          => "moved its last day"
+  :cancelled      => "cancelled it"
   :reason_removed => "removed the reason"
 }
 

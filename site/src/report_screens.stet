@@ -4,6 +4,7 @@ import router
 import text_search
 import time { Date }
 import widgets/combobox
+import ../../share/names { name_key }
 import ../../src/absence_steps
 import ../../src/calendar
 import ../../src/people { Account }
@@ -62,7 +63,8 @@ view RecordScreen() at "/record" in Shell {
           "Who is absent"
           <combobox.SearchableSelect
             name="person_id"
-            options={choices(@everyone).filter(it => text_search.contains(it.label, @typed))}
+            options={choices(@everyone)
+              .filter(it => text_search.contains(name_key(it.label), name_key(@typed)))}
             on.search={@typed = value}
             required
           />
@@ -77,9 +79,10 @@ view RecordScreen() at "/record" in Shell {
 // People who share a name are told apart by their addresses.
 fn choices(everyone: [Account]) -> List<combobox.Option> {
   staying = everyone.filter(person => not person.has_left).sorted_by(person => person.details.name)
+  keys = staying.map(person => name_key(person.details.name))
   staying.map(person => {
-    name = person.details.name
-    is_shared = staying.count(other => other.details.name == name) > 1
+    (name, key) = (person.details.name, name_key(person.details.name))
+    is_shared = keys.count(other => other == key) > 1
     combobox.Option {
       value: person.id,
       label: if is_shared { "{name} ({person.email})" } else { name },
