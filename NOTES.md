@@ -1,7 +1,7 @@
 # Notes
 
 ## Open questions
-- **Is "Back on" wanted beside someone who is absent?** The ticket names only leave. But colleagues would then know that a name with no day beside it is an absence, which rule 15 forbids. So everyone who is "Away" has one, and it skips absence as it does leave. It tells nobody more than paging through the calendar would, but an absence's last day is only expected, so someone who is ill could read it as a promise.
+- **Should a new person's first working week reach back before their invitation?** Everyone is invited as Monday to Friday, and a change starts today. So an absence that's recorded for an earlier day counts every weekday, even for a part-timer whose days were set at once.
 
 ## Rules that always hold
 ### Cover
@@ -80,11 +80,12 @@
 - The requester is mailed each decision, and the managers every other step. Nobody is mailed their own.
 - Mails about leave and absences always give the year. Refusals, a request's days of cover, the day that someone is back, and warnings of short days, clashes and broken cover give it for a date outside the workplace's current year.
 - A mail that's held up is dropped if its reader can no longer open the request, or if it's a decision and the request has taken another step since.
+- A mail that can't be sent for three days is given up.
 - For rule 20, a mail is dropped once a newer one to the same reader has been tried, even if that try failed. A step that isn't mailed to them, such as their own, doesn't count.
 - An absence starts from 30 days ago to tomorrow, runs for at most 366 days, and has one of the person's working days in it. A reason is optional. It may overlap their own requests. A manager can record one for anyone who hasn't left, even if they've only been invited.
 - Moving an absence's last day keeps to those limits, except that its first day may be over 30 days ago by then. A move to the day that it already ends on is refused. A day that has passed counts for rule 12 even if it wasn't a working day.
 - A manager can still move or cancel the absence of someone who has left. If an invitation is withdrawn, that person's absences stay under their name, with no working days, and the name is free again.
 - A manager can remove any absence's reason that isn't blank, even their own, or if it's cancelled or its person has gone. They confirm it, and have to press again if the absence has changed since they looked. It then shows as having no reason, its history says who removed it and when, and nobody is mailed.
 - The calendar lists a person once a day as "Away", for leave, absence or both.
-- Beside each person who is away, a day's panel says "Back on Monday, March 8". That's the first day that rule 16 allows, in any month or year, going by the book as it is now, and it's the same whoever is looking. A day that has passed shows none, and nor does a name that's listed as having asked.
+- Beside each person who is away, for leave or absence alike, a day's panel says "Back on Monday, March 8". That's the first day that rule 16 allows, in any month or year, going by the book as it is now, and it's the same whoever is looking. A day that has passed shows none, and nor does a name that's listed as having asked.
 - Recording, moving or cancelling an absence is mailed to the person and the managers, apart from whoever took it and anyone who hasn't joined yet. It gives the dates, and those of them from today on that were short once the step was taken, whether or not the person works on them. If it's held up, it's dropped once its reader can no longer open the absence.
