@@ -47,8 +47,10 @@ pub fn Person.works(self, shift: Shift) -> Bool {
   claim result == cover_spec.works(self, shift)
 
   date = shift.date else return @latest_workdays().has(shift.weekday)
-  in_force = @week_changes.last_where(change => change.first_day <= date)
-  (in_force?.workdays else @first_workdays).has(shift.weekday)
+  match @week_changes.find_last_where(change => change.first_day <= date) {
+    some(at) => @week_changes[at].workdays.has(shift.weekday)
+    none => @first_workdays.has(shift.weekday)
+  }
 }
 
 // This replaces any change that was made for today. One may even have been made for tomorrow, if
