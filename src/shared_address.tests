@@ -105,3 +105,19 @@ test "the form says beside the address who it was invited for" with test_tabs {
     expect tab.has_text(email_field, "Their email") and tab.has_text(email_field, taken_by_di)
   })
 }
+
+// src/access.tests can try this route for only one of its two employees, since an address is
+// invited for one name.
+test "an employee can't invite anyone, or learn who an address was invited for" {
+  play(() => {
+    Depot { manager, ann, bo, .. } = open_depot()
+    _ = invite_di(manager)
+    for employee in [ann, bo] {
+      for (name, login) in [("Di", "desk"), ("Ed", "desk"), ("Ed", "ed")] {
+        expect employee.send(Server.people.invite(name, "{login}@example.com", :manager)) fails e
+          and e.kind is :forbidden
+          and not e.message.contains("Di")
+      }
+    }
+  })
+}
