@@ -1,12 +1,11 @@
-import server/scenarios { checkpoint, kill, set_peer, start, wait }
-import ./absence_steps { between }
+import server/scenarios { checkpoint, set_peer, wait }
+import ./absence_steps
 import ./depot {
-  Depot, ask_for, cancel_absence, grant, march, march_days, move_absence, open_depot,
-  report_absence,
+  Depot, ask_for, between, cancel_absence, grant, id_of, invited, mail_to, march, march_days,
+  move_absence, open_depot, report_absence, restart,
 }
-import ./leave_mail { mail_to }
 import ./main { play }
-import ./people { id_of, invited }
+import ./people
 import ./roles { Role }
 
 with scenarios
@@ -101,8 +100,7 @@ test "held-up mail outlasts a crash, but is dropped if its reader can no longer 
     manager.send(Server.people.set_role(nat_id, :employee))
     manager.send(Server.people.set_left(ann_id, true))
     manager.send(Server.people.set_role(mo_id, :employee))
-    kill()
-    start([])
+    restart()
     since = checkpoint()
     set_peer("smtp", :ok)
     wait(1h)

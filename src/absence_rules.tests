@@ -1,16 +1,14 @@
 // These tests break each rule about absences on purpose, as rules.tests does for the rest.
 import server/private_rows { Private }
-import server/saved_state
 import ../share/period { Period }
 import ./absence { Absence, AbsenceEvent }
 import ./allowance { Tally }
-import ./depot { march, march_days }
+import ./depot { broken_rule, march, march_days }
 import ./request { Reason }
-import ./roles { Role }
 
-// Returns the name of the first rule that an edit breaks on March 10, or "". Mo is the only
-// manager. Ann is absent from March 8 to 12, and has cancelled March 1.
-fn broken_rule(user_id: Str, with_reason: Str = "flu", make_edit: fn(edit State)) -> Text {
+// The rule that an edit breaks on March 10. Ann is absent from March 8 to 12, and has cancelled
+// March 1.
+fn broken_by(user_id: Str, with_reason: Str = "flu", make_edit: fn(edit State)) -> Text {
   var before = State {}
   before.absences.insert("flu", Absence { ..absence("ann", 8, 12), revision: 1 })
   before.absences.insert("slip", Absence {
@@ -22,12 +20,10 @@ fn broken_rule(user_id: Str, with_reason: Str = "flu", make_edit: fn(edit State)
   before.absence_reasons.insert(with_reason, Private<Reason>("ann", "Flu"))
   before.absence_history.insert(("flu", 1), history_line("ann"))
 
-  role: Role = if user_id == "mo" { :manager } else { :employee }
-  var after = copy before, tx = saved_state.fake_tx(user_id, march(10).start_of_day(), role.rank)
-  after.tallies.put(user_id, Tally { date: march(10), count: 1 })
-  make_edit(edit after)
-  saved_state.run_rules(before, after, edit tx)
-  tx.broken_rule.map(rule => "{rule}") else ""
+  broken_rule(before, user_id, march(10).start_of_day(), db => {
+    db.tallies.put(user_id, Tally { date: march(10), count: 1 })
+    make_edit(edit db)
+  })
 }
 
 fn absence(person_id: Str, first: Int, last: Int) -> Absence {
@@ -45,7 +41,7 @@ fn revise(edit db: State, id: Str, saved: Absence) {
 }
 
 fn broken_by_saving(user_id: Str, id: Str, saved: Absence) -> Text {
-  broken_rule(user_id, db => revise(edit db, id, saved))
+  broken_by(user_id, db => revise(edit db, id, saved))
 }
 
 test "only the person or a manager records or changes an absence" {
@@ -56,10 +52,10 @@ test "only the person or a manager records or changes an absence" {
 
 test "an absence stays on record as it was, apart from the steps that it may take" {
   for rule in [
-    broken_rule("mo", db => db.absences.remove("flu")),
-    broken_rule("mo", db => db.absence_history.remove(("flu", 1))),
-    broken_rule("mo", db => db.absence_history.put(("flu", 1), history_line("ann", by_id: "mo"))),
-    broken_rule("mo", db => db.absence_reasons.put("flu", Private<Reason>("ann", "A cold"))),
+    broken_by("mo", db => db.absences.remove("flu")),
+    broken_by("mo", db => db.absence_history.remove(("flu", 1))),
+    broken_by("mo", db => db.absence_history.put(("flu", 1), history_line("ann", by_id: "mo"))),
+    broken_by("mo", db => db.absence_reasons.put("flu", Private<Reason>("ann", "A cold"))),
     broken_by_saving("mo", "flu", absence("ann", 9, 12)),
     broken_by_saving("mo", "flu", absence("bo", 8, 12)),
     broken_by_saving("mo", "slip", absence("ann", 1, 1)),
@@ -79,13 +75,13 @@ test "only a manager takes away a day that has passed" {
 
 test "each edit of an absence is a new revision, with a line in its history" {
   moved = Absence { ..absence("ann", 8, 15), revision: each(1, 2) }
-  expect broken_rule("ann", db => db.absences.put("flu", moved)).contains("new revision")
+  expect broken_by("ann", db => db.absences.put("flu", moved)).contains("new revision")
 }
 
 test "an absence's reason and history belong to whoever is absent" {
   for rule in [
-    broken_rule("mo", db => db.absence_history.insert(("flu", 2), history_line("mo"))),
-    broken_rule("mo", db => db.absence_reasons.insert("slip", Private<Reason>("mo", "Flu"))),
+    broken_by("mo", db => db.absence_history.insert(("flu", 2), history_line("mo"))),
+    broken_by("mo", db => db.absence_reasons.insert("slip", Private<Reason>("mo", "Flu"))),
   ] {
     expect rule.contains("belong")
   }
@@ -98,7 +94,7 @@ test "recording or moving an absence counts toward its sender's allowance, and c
     ("flu", Absence { ..absence("ann", 8, 12), is_cancelled: true }, false),
   )
 
-  rule = broken_rule("mo", db => {
+  rule = broken_by("mo", db => {
     revise(edit db, id, saved)
     db.tallies.remove("mo")
   })
@@ -113,7 +109,7 @@ test "nobody has two absences for the same day" {
 }
 
 fn broken_by_removing(user_id: Str, id: Str, revised: Absence?) -> Text {
-  broken_rule(user_id, with_reason: id, db => {
+  broken_by(user_id, with_reason: id, db => {
     db.absence_reasons.remove(id)
     db.tallies.remove(user_id)
     if revised is some(saved) { revise(edit db, id, saved) }
@@ -139,6 +135,6 @@ test "only a manager removes a reason, in a step that changes nothing else and i
 
 test "an absence that has lost its reason is never given another" {
   reason = Private<Reason>("ann", "Flu")
-  expect broken_rule(each("ann", "mo"), db => db.absence_reasons.insert("slip", reason))
+  expect broken_by(each("ann", "mo"), db => db.absence_reasons.insert("slip", reason))
     .contains("never given another")
 }

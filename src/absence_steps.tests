@@ -2,26 +2,19 @@
 import calls { Edit }
 import tasks
 import time { Date }
-import server/scenarios { kill, start, wait }
+import server/scenarios { wait }
 import ./absences
 import ./calendar
 import ./depot {
-  Depot, cancel_absence, march, march_days, move_absence, open_depot, report_absence, seen_absence,
+  Depot, between, cancel_absence, id_of, in_2027, invited, march, march_days, move_absence,
+  open_depot, refusal_of, report_absence, restart, seen_absence,
 }
-import ./leave { refusal_of }
 import ./main { play }
-import ./people { id_of, invited }
+import ./people
 import ./review
 import ./workplace
 
 with scenarios
-
-// From one month and day in 2027 to another.
-pub fn between(first: (Int, Int), last: (Int, Int)) -> Period {
-  Period { first: in_2027(first), last: in_2027(last) }
-}
-
-fn in_2027(date: (Int, Int)) -> Date { Date.of(2027, date.0, date.1) else panic("no such date") }
 
 test "an absence can start from 30 days ago to tomorrow, and run for 366 days" {
   (days, working_days) = each(
@@ -133,8 +126,7 @@ test "a step from an old screen is refused, and a cancelled absence stays as it 
       expect refusal_of(manager, call).contains("changed since you saw it")
     }
 
-    kill()
-    start([])
+    restart()
     shown = manager.send(Server.absences.detail(id))
     expect shown.summary.days == march_days(1, 5) and shown.history.size == 2
 

@@ -3,14 +3,14 @@ import test_tabs { css }
 import time { Date }
 import server/scenarios { wait }
 import ../share/period { Period }
-import ./absence_steps { between }
-import ./account { as_manager }
+import ./absence_steps
 import ./depot {
-  Depot, ask_for, cancel_absence, grant, march, move_absence, open_depot, report_absence,
+  Depot, as_manager, ask_for, between, cancel_absence, grant, id_of, march, move_absence,
+  open_depot, report_absence,
 }
 import ./main { play }
 import ./old_book { play_on_old_book }
-import ./people { id_of }
+import ./people
 import ./review
 
 with scenarios, test_tabs

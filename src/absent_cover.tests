@@ -1,13 +1,12 @@
 // What an absence does to cover, on the screens and in decisions.
 import test_tabs { css }
 import server/scenarios { wait }
-import ./absence_steps { between }
+import ./absence_steps
 import ./depot {
-  Depot, ask_for, cancel_absence, grant, march, move_absence, open_depot, own_request,
-  report_absence, tick_for,
+  Depot, ask_for, between, cancel_absence, grant, id_of, invited, march, move_absence, open_depot,
+  own_request, report_absence, tick_for,
 }
 import ./main { play }
-import ./people { id_of, invited }
 import ./posts
 import ./review
 

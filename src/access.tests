@@ -3,17 +3,13 @@ import json
 import server/access_test { Customer }
 import server/scenarios { TestClient, anonymous }
 import server/two_worlds
-import ./absence_steps { between }
+import ./absence_steps
 import ./absences
-import ./account { as_manager }
 import ./calendar
-import ./depot {
-  Depot, ask_for, grant, march, march_days, open_depot, own_request, report_absence, move_absence,
-  seen_absence, version_of,
-}
+import ./depot { Depot, as_manager, ask_for, between, grant, id_of, invited, march, march_days, move_absence, open_depot, own_request, report_absence, version_of }
 import ./leave { Asking, Version }
 import ./main { play }
-import ./people { id_of, invited }
+import ./people
 import ./posts { Tick }
 import ./requests
 import ./staffing

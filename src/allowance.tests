@@ -1,14 +1,13 @@
 import calls { Edit, Seen }
-import server/scenarios { TestClient, kill, start, wait }
+import server/scenarios { TestClient, wait }
 import ../share/period { Period }
 import ./absence_steps
 import ./depot {
-  Depot, ask_for, cancel_absence, march, march_days, move_absence, open_depot, report_absence,
-  version_of,
+  Depot, ask_for, cancel_absence, id_of, march, march_days, move_absence, open_depot,
+  report_absence, restart, version_of,
 }
 import ./leave { Asking, Version }
 import ./main { play }
-import ./people { id_of }
 import ./requests
 
 fn ask_and_withdraw(person: TestClient, times: Int) {
@@ -32,8 +31,7 @@ test "someone who has sent 150 requests can only withdraw until the next day" wi
     (id, asking) = (ask_for(ann, 8, 8), Asking { days: march_days(8, 8), reason: "" })
     sending_again = Server.leave.change(id, Edit.of(asking, asking))
     for _ in 1..150 { _ = ann.send(sending_again) }
-    kill()
-    start([])
+    restart()
     expect ann.send(sending_again) fails e and e.message.contains("too many requests")
     expect ask_for(ann, 9, 9) fails e and e.message.contains("too many requests")
 

@@ -4,15 +4,9 @@ import test_tabs { css }
 import time { Date }
 import server/scenarios { TestClient, wait }
 import ../share/period { Period }
-import ../share/week { every_weekday }
-import ./absence_steps { between }
-import ./depot {
-  Depot, ask_for, cancel_absence, grant, march, march_days, move_absence, open_depot,
-  report_absence, version_of,
-}
+import ./depot { Depot, ask_for, between, cancel_absence, grant, march, march_days, move_absence, open_depot, report_absence, set_workdays, version_of }
 import ./leave { Asking }
 import ./main { play }
-import ./people { PersonDetails, id_of }
 import ./workplace
 
 with scenarios, test_tabs
@@ -54,9 +48,7 @@ test "everyone sees when someone is back, and it moves when their leave is ended
 test "it skips weekdays that they don't work, and closed days until they're reopened" {
   play(() => {
     Depot { manager, ann, bo, .. } = open_depot()
-    full_time = PersonDetails { name: "ann", workdays: every_weekday }
-    three_days = PersonDetails { ..full_time, workdays: [:monday, :tuesday, :wednesday] }
-    _ = manager.send(Server.people.update(id_of(manager, "ann"), Edit.of(full_time, three_days)))
+    set_workdays(manager, "ann", [:monday, :tuesday, :wednesday])
     _ = take_leave(manager, ann, march_days(22, 24))
     manager.send(Server.workplace.close("Easter", march_days(26, 29)))
     expect panel(bo, march(22)) == ["Away", "ann", "Back on Tuesday, March 30"]

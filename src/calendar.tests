@@ -1,12 +1,12 @@
-import calls { Edit }
 import test_tabs { css }
 import server/backend
 import server/scenarios { wait }
-import ./account { as_manager }
-import ./depot { Depot, ask_for, grant, march, march_days, open_depot }
+import ./depot {
+  Depot, as_manager, ask_for, grant, id_of, march, march_days, open_depot, set_workdays,
+}
 import ./main { play }
 import ./office { busy_office }
-import ./people { PersonDetails, id_of }
+import ./people
 import ./state { Person }
 import ./workplace
 
@@ -66,9 +66,7 @@ test "closed and past days have no cover, and each day is under its weekday" {
 test "a part-timer is away only on their own days, and someone who has left isn't shown" {
   play(() => {
     Depot { manager, ann, .. } = open_depot()
-    full_time = PersonDetails { name: "ann", workdays: week.every_weekday }
-    change = Edit.of(full_time, PersonDetails { ..full_time, workdays: [:tuesday, :friday] })
-    _ = manager.send(Server.people.update(id_of(manager, "ann"), change))
+    set_workdays(manager, "ann", [:tuesday, :friday])
     grant(manager, ann, ask_for(ann, 8, 12))
     tab = manager.open_tab("/")
     expect tab.texts(css(".day:has(.name) .date")) == ["9", "12"]

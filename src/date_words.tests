@@ -3,11 +3,10 @@ import calls { Edit }
 import test_tabs { css }
 import server/scenarios { TestClient, checkpoint, wait }
 import ../share/period { Period }
-import ./depot { Depot, grant, march, open_depot }
+import ./depot { Depot, grant, id_of, mail_to, march, open_depot }
 import ./leave { Asking }
-import ./leave_mail { mail_to }
 import ./main { play }
-import ./people { id_of }
+import ./people
 import ./workplace
 
 with scenarios, test_tabs

@@ -2,13 +2,14 @@
 import random
 import tasks
 import test_tabs { css }
-import server/scenarios { TestClient, anonymous, checkpoint, kill, set_peer, start, wait }
-import ./account { as_manager, mailed_code, signed_in }
-import ./depot { Depot, ask_for, grant, open_depot, tick_for }
-import ./leave_mail { mail_to }
+import server/scenarios { TestClient, anonymous, checkpoint, set_peer, wait }
+import ./depot {
+  Depot, as_manager, ask_for, grant, id_of, invited, mail_to, mailed_code, open_depot, restart,
+  signed_in, tick_for,
+}
 import ./main { play }
 import ./old_book { play_on_old_book }
-import ./people { id_of, invited }
+import ./people
 import ./reset
 import ./roles { Role }
 import ./posts
@@ -24,11 +25,6 @@ fn set_gone(manager: TestClient, id: Str, how: Going, has_gone: Bool) {
     :leaves => Server.people.set_left(id, has_gone)
     :is_demoted => Server.people.set_role(id, if has_gone { :employee } else { :manager })
   })
-}
-
-fn restart() {
-  kill()
-  start([])
 }
 
 // Returns the code in their link.

@@ -2,9 +2,10 @@
 import calls { Edit }
 import test_tabs { css }
 import server/scenarios { checkpoint, wait }
-import ./depot { Depot, ask_for, grant, march, march_days, open_depot, own_request, version_of }
+import ./depot {
+  Depot, ask_for, grant, mail_to, march, march_days, open_depot, own_request, version_of,
+}
 import ./leave { Asking }
-import ./leave_mail { mail_to }
 import ./main { play }
 import ./review
 import ./workplace

@@ -2,19 +2,15 @@
 import calls { Edit }
 import random
 import time { Date }
-import server/scenarios {
-  Checkpoint, PeerResponse, TestClient, checkpoint, kill, set_peer, start, wait,
-}
-import ./account { as_manager, signed_in }
+import server/scenarios { Checkpoint, PeerResponse, TestClient, checkpoint, set_peer, wait }
 import ./date_words { in_full }
 import ./depot {
-  Depot, ask_for, grant, march, march_days, move_absence, open_depot, own_request, report_absence,
-  version_of,
+  Depot, as_manager, ask_for, grant, invited, mail_to, march, march_days, move_absence, open_depot,
+  own_request, report_absence, restart, signed_in, version_of,
 }
 import ./leave { Asking }
-import ./leave_mail { mail_to }
 import ./main { play }
-import ./people { invited }
+import ./people
 import ./requests
 import ./roles { Role }
 
@@ -168,10 +164,7 @@ test "whatever the relay does, no mail follows a newer one, and each reader gets
       }
 
       wait([1s, 20s, 5m][dice.below(3)])
-      if dice.below(6) == 0 {
-        kill()
-        start([])
-      }
+      if dice.below(6) == 0 { restart() }
 
       if relay is not :ok | :slow(_) { continue }
       for (id, name), _ in newest {

@@ -1,20 +1,17 @@
 // These call the server directly, as anyone could.
-import calls { ExportCall }
 import tasks
-import server/scenarios { TestClient, anonymous, kill, start, wait }
-import ./depot { Depot, ask_for, grant, march, march_days, open_depot, own_request, version_of }
+import server/scenarios { anonymous, wait }
+import ./depot {
+  Depot, ask_for, grant, id_of, invited, march, march_days, open_depot, own_request, refusal_of,
+  restart, version_of,
+}
 import ./main { play }
-import ./people { id_of, invited }
+import ./people
 import ./workplace
 import ./requests
 import ./review
 
 with scenarios
-
-pub fn refusal_of<T: Owned>(client: TestClient, call: ExportCall<T>) -> Text {
-  _ = client.send(call) catch e { return e.message }
-  "It wasn't refused."
-}
 
 fn asking(days: Period) -> Asking { Asking { days, reason: "" } }
 
@@ -23,8 +20,7 @@ test "two requests that are safe separately can't both be accepted, until one is
     Depot { manager, ann, bo, .. } = open_depot()
     (anns, bos) = (ask_for(ann, 8, 10), ask_for(bo, 10, 12))
     grant(manager, ann, anns)
-    kill()
-    start([])
+    restart()
     expect refusal_of(manager, Server.leave.accept(version_of(bo, bos)))
       == "This can't be accepted, since Wednesday, March 10 wouldn't be covered."
     expect own_request(bo, bos).standing is :waiting

@@ -1,14 +1,11 @@
 import calls { Edit }
-import server/scenarios { Checkpoint, checkpoint, set_peer, wait }
-import ./depot { Depot, ask_for, grant, march, march_days, open_depot, version_of }
+import server/scenarios { checkpoint, set_peer, wait }
+import ./depot {
+  Depot, ask_for, grant, invited, mail_to, march, march_days, open_depot, version_of,
+}
 import ./leave { Asking }
 import ./main { play }
-import ./people { invited }
-
-pub fn mail_to(name: Str, since: Checkpoint) -> List<List<Text>> {
-  sent = since.outgoing_calls("MAIL {name}@example.com")
-  sent.map(call => scenarios.last_as_reply([call]).body.trim().lines().map(line => Text(line)))
-}
+import ./people
 
 test "each side is mailed the other's step, without the reason or the note" with scenarios {
   play(() => {

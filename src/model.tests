@@ -1,24 +1,24 @@
 // Takes random steps on the server and on a plain model of NOTES.md, and compares their answers.
 // The proofs stop short of the queue, the calendar and the warning of short days, so this is
 // what checks those.
-import calls { Edit, Seen }
+import calls { Seen }
 import random
 import server/scenarios { TestClient, wait }
 import ../share/week { Weekday, Weekdays, every_weekday }
 import ./absence_steps
-import ./account { as_manager }
 import ./calendar
-import ./depot { add_post, march, march_days, post_named, seen_absence }
+import ./depot {
+  add_post, as_manager, id_of, invited, march, march_days, post_named, seen_absence, set_workdays,
+}
 import ./leave { Asking }
 import ./main { play }
 import ./outlook { DayCover }
-import ./people { PersonDetails, id_of, invited }
+import ./people
 import ./posts { Tick }
 import ./requests
 import ./review
 import ./staffing
 import ./team { Cover }
-import ./working_week { set_workdays }
 import ./workplace
 
 // ## The model, in which a person is a position in `names`, and a day is one of March's

@@ -4,12 +4,11 @@ import random
 import tasks
 import test_tabs { css }
 import server/scenarios { checkpoint, start, wait }
-import ./account { as_manager, signed_in }
-import ./depot { post_named }
-import ./leave_mail { mail_to }
+import ./account
+import ./depot { account_of, as_manager, invited, mail_to, post_named, signed_in }
 import ./main { play }
 import ./old_book { play_on_old_book }
-import ./people { PersonDetails, id_of, invited }
+import ./people { PersonDetails }
 import ./posts { PostDetails }
 import ./state { Name }
 
@@ -30,8 +29,7 @@ fn invites(login: Str, name: Name) -> Bool {
 }
 
 fn updates(login: Str, make_edit: fn(edit PersonDetails)) -> Bool {
-  everyone = as_manager().send(Server.people.list())
-  person = everyone.first_where(it => it.email == "{login}@example.com") else panic("not listed")
+  person = account_of(as_manager(), login)
   var details = copy person.details
   make_edit(edit details)
   is_saved(Server.people.update(person.id, Edit.of(person.details, details)))

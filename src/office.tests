@@ -3,9 +3,11 @@
 import calls { Edit }
 import server/scenarios { TestClient, wait }
 import ../share/week { Weekdays, every_weekday }
-import ./account { as_manager }
-import ./depot { add_post, ask_for, grant, march_days, report_absence, tick_for, version_of }
-import ./people { PersonDetails, id_of, invited }
+import ./depot {
+  add_post, as_manager, ask_for, grant, id_of, invited, march_days, report_absence, tick_for,
+  version_of,
+}
+import ./people { PersonDetails }
 import ./state { Name }
 import ./workplace
 import ./leave

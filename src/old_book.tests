@@ -9,9 +9,8 @@ import server/scenarios
 import server/store
 import ../share/period { Period }
 import ../share/week { Weekdays, every_weekday }
-import ./account { as_manager }
 import ./calendar
-import ./depot { march_days }
+import ./depot { as_manager, march_days }
 import ./main { play_with }
 import ./request { Reason, Request, RequestIndexes }
 import ./review
@@ -77,18 +76,12 @@ fn save_old_book(
 }
 
 test "a book from before absences opens, with its leave and no absences" with scenarios {
-  play_with(
-    () => {
-      save_old_book([("Ann", "ann")], march_days(8, 9), every_weekday, [])
-      main.main()
-    },
-    () => {
-      manager = as_manager()
-      expect manager.send(Server.review.in_year(none)).requests
-          .map(it => (it.name, it.days, Text(it.reason)))
-        == [("Ann", march_days(8, 9), "A wedding")]
-      expect manager.send(Server.calendar.month(none)).days.count(day => day.away.size == 1) == 2
-      expect manager.send(Server.review.absences_in_year(none)).absences.is_empty()
-    },
-  )
+  play_on_old_book([("Ann", "ann")], accepted_leave: march_days(8, 9), () => {
+    manager = as_manager()
+    expect manager.send(Server.review.in_year(none)).requests
+        .map(it => (it.name, it.days, Text(it.reason)))
+      == [("Ann", march_days(8, 9), "A wedding")]
+    expect manager.send(Server.calendar.month(none)).days.count(day => day.away.size == 1) == 2
+    expect manager.send(Server.review.absences_in_year(none)).absences.is_empty()
+  })
 }

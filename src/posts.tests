@@ -1,7 +1,6 @@
 import test_tabs { css }
 import server/scenarios
-import ./account { as_manager }
-import ./depot { Depot, open_depot, post_named, tick_for }
+import ./depot { Depot, as_manager, open_depot, post_named, tick_for }
 import ./main { play }
 
 with scenarios

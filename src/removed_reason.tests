@@ -1,18 +1,16 @@
 // A manager removes an absence's reason.
 import tasks
 import test_tabs { css }
-import server/scenarios { TestClient, checkpoint, kill, set_peer, start, wait }
-import ./absence_steps { between }
+import server/scenarios { TestClient, checkpoint, set_peer, wait }
+import ./absence_steps
 import ./absences { AbsenceSummary }
-import ./account { as_manager }
 import ./calendar
 import ./depot {
-  Depot, cancel_absence, march, march_days, move_absence, open_depot, report_absence, seen_absence,
+  Depot, as_manager, between, cancel_absence, id_of, mail_to, march, march_days, move_absence,
+  open_depot, refusal_of, report_absence, restart, seen_absence,
 }
-import ./leave { refusal_of }
-import ./leave_mail { mail_to }
 import ./main { play }
-import ./people { id_of }
+import ./people
 
 with scenarios, test_tabs
 
@@ -47,10 +45,7 @@ test "a reason that was recorded for the wrong person is removed for good, with 
     since = checkpoint()
     remove_on_screen(manager, id)
     for restarts in [false, true] {
-      if restarts {
-        kill()
-        start([])
-      }
+      if restarts { restart() }
 
       expect not is_sent(ann, id, "biopsy") and not is_sent(manager, id, "biopsy")
     }

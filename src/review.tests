@@ -1,10 +1,10 @@
 import test_tabs { css }
 import server/scenarios { becomes_true, wait }
 import ../share/period { Period }
-import ./depot { Depot, ask_for, grant, march, open_depot }
+import ./depot { Depot, ask_for, grant, id_of, march, open_depot }
 import ./leave { Asking }
 import ./main { play }
-import ./people { id_of }
+import ./people
 
 with scenarios, test_tabs
 

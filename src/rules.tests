@@ -2,30 +2,18 @@
 // would notice if a rule were weakened or removed.
 import time
 import server/private_rows { Private }
-import server/saved_state
 import ./delivery { Recency }
-import ./depot { march, march_days }
+import ./depot { broken_rule, march, march_days }
 import ./request { Event, Reason, Status }
-import ./roles { Role }
 import ./state { Person, Post }
 
-// Returns the name of the first rule that an edit breaks. Mo is a manager, and Ann and Bo aren't.
-fn broken_rule(user_id: Str, make_edit: fn(edit State)) -> Text? {
-  before = sample_state()
-  role: Role = if user_id == "mo" { :manager } else { :employee }
-  var after = copy before, tx = saved_state.fake_tx(user_id, Moment.epoch(), role.rank)
-  make_edit(edit after)
-  saved_state.run_rules(before, after, edit tx)
-  tx.broken_rule.map(rule => "{rule}")
-}
-
 fn is_allowed(user_id: Str, make_edit: fn(edit State)) -> Bool {
-  broken_rule(user_id, make_edit) is none
+  broken_rule(sample_state(), user_id, Moment.epoch(), make_edit) == ""
 }
 
 // An edit may break several rules, so this takes some words from the one that's being tested.
 fn breaks(words: Str, user_id: Str, make_edit: fn(edit State)) -> Bool {
-  broken_rule(user_id, make_edit) is some(rule) and rule.contains(words)
+  broken_rule(sample_state(), user_id, Moment.epoch(), make_edit).contains(words)
 }
 
 // Either Ann or Bo has to be on reception. Ann has March 8 to 10 off, and Bo is waiting to hear
@@ -105,10 +93,9 @@ test "leave is accepted only if it leaves no more posts unfilled" {
   (first, last) = each((10, 12), (3, 8), (9, 9))
   before.requests.put("bos", leave("bo", first, last, :waiting))
   if each(false, true) { before.posts.insert("stores", Post { name: "Stores" }) }
-  var after = copy before, tx = saved_state.fake_tx("mo", Moment.epoch(), Role.manager.rank)
-  after.requests.put("bos", leave("bo", first, last, :accepted))
-  saved_state.run_rules(before, after, edit tx)
-  expect tx.broken_rule is some(rule) and "{rule}".contains("posts unfilled")
+  accepted = leave("bo", first, last, :accepted)
+  expect broken_rule(before, "mo", Moment.epoch(), db => db.requests.put("bos", accepted))
+    .contains("posts unfilled")
 }
 
 test "accepted leave that's handed to someone else needs cover again" {
@@ -160,15 +147,12 @@ test "no request is erased, and no history is rewritten" {
   expect breaks("rewritten", user_id, db => db.history.put(("anns", 1), history_line("ann", "No.")))
 }
 
-// `was` is Ann's request before the change, which is made on this day in March.
+// `was` is Ann's request before the change, which a manager makes on this day in March.
 fn rule_broken_on(day: Int, user_id: Str, was: Request, saved: Request) -> Text {
   var before = sample_state()
   before.requests.put("anns", was)
-  var after = copy before
-  var tx = saved_state.fake_tx(user_id, march(day).start_of_day(), Role.manager.rank)
-  revise(edit after, "anns", saved)
-  saved_state.run_rules(before, after, edit tx)
-  tx.broken_rule.map(rule => "{rule}") else ""
+  now = march(day).start_of_day()
+  broken_rule(before, user_id, now, managers: [user_id], db => revise(edit db, "anns", saved))
 }
 
 test "a withdrawn request stays withdrawn" {

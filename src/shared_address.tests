@@ -3,11 +3,13 @@ import test_tabs { css }
 import server/scenarios { TestClient, anonymous, checkpoint, wait }
 import ./absence_steps
 import ./absences
-import ./account { mailed_code, signed_in }
-import ./depot { Depot, ask_for, grant, march_days, open_depot, tick_for }
-import ./leave { refusal_of }
+import ./account
+import ./depot {
+  Depot, ask_for, grant, id_of, invited, mailed_code, march_days, open_depot, refusal_of, signed_in,
+  tick_for,
+}
 import ./main { play }
-import ./people { id_of, invited }
+import ./people
 import ./posts
 import ./reset
 import ./staffing

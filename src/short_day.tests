@@ -1,11 +1,8 @@
 // Leave on a day that's short already.
-import calls { Edit }
 import test_tabs { css }
 import server/scenarios
-import ../share/week { every_weekday }
-import ./depot { Depot, add_post, ask_for, grant, open_depot, own_request, tick_for }
+import ./depot { Depot, add_post, ask_for, grant, open_depot, own_request, set_workdays, tick_for }
 import ./main { play }
-import ./people { PersonDetails, id_of }
 import ./posts
 
 with scenarios, test_tabs
@@ -56,9 +53,7 @@ test "the Posts screen says who can't be spared on a weekday that's always short
   play(() => {
     manager = open_depot().manager
     add_post(manager, "Stores", [])
-    full_time = PersonDetails { name: "bo", workdays: every_weekday }
-    four_days = PersonDetails { ..full_time, workdays: [:monday, :tuesday, :wednesday, :thursday] }
-    _ = manager.send(Server.people.update(id_of(manager, "bo"), Edit.of(full_time, four_days)))
+    set_workdays(manager, "bo", [:monday, :tuesday, :wednesday, :thursday])
     expect manager.open_tab("/posts").texts(css("tbody :is(strong, .needed .badge)"))
       == ["ann", "Fri", "bo", "cy", "Fri", "Manager"]
   })

@@ -1,32 +1,24 @@
 // Changing someone's working days, which applies from today on.
 import calls { Edit }
 import time { Date }
-import server/scenarios { TestClient, kill, start, wait }
+import server/scenarios { TestClient, wait }
 import ../share/week { Weekdays, every_weekday }
 import ./absence_steps
 import ./absences
-import ./account { as_manager }
 import ./calendar
 import ./depot {
-  Depot, ask_for, cancel_absence, grant, march, march_days, move_absence, open_depot, own_request,
+  Depot, as_manager, ask_for, cancel_absence, grant, id_of, march, march_days, move_absence,
+  open_depot, own_request, refusal_of, restart, set_workdays,
 }
-import ./leave { refusal_of }
 import ./main { play }
 import ./old_book { play_on_old_book }
-import ./people { PersonDetails, id_of }
+import ./people
 import ./review
 import ./workplace
 
 with scenarios
 
 const monday_to_wednesday: Weekdays = [:monday, :tuesday, :wednesday]
-
-pub fn set_workdays(manager: TestClient, login: Str, workdays: Weekdays) {
-  everyone = manager.send(Server.people.list())
-  person = everyone.first_where(it => it.email == "{login}@example.com") else panic("not listed")
-  change = Edit.of(person.details, PersonDetails { ..person.details, workdays })
-  _ = manager.send(Server.people.update(person.id, change))
-}
 
 // The days of March on which the calendar lists someone as away.
 fn days_listed(client: TestClient, name: Str) -> List<Int> {
@@ -55,10 +47,7 @@ test "leave keeps the working days that have passed, through two changes and a r
     wait(24h * 4)
     set_workdays(manager, "ann", every_weekday)
     for restarts in [false, true] {
-      if restarts {
-        kill()
-        start([])
-      }
+      if restarts { restart() }
 
       expect own_request(ann, id).working_days == 9
       expect days_listed(bo, "ann") == [1, 2, 3, 4, 5, 8, 9, 10, 12]

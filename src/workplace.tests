@@ -1,9 +1,7 @@
 import test_tabs { css }
 import server/scenarios
-import ./account { as_manager }
-import ./depot { march, march_days }
+import ./depot { as_manager, invited, march, march_days }
 import ./main { play }
-import ./people { invited }
 
 with scenarios
 
