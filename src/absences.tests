@@ -166,3 +166,20 @@ test "the calendar leads to an absence only for the person and the managers" {
     }
   })
 }
+
+test "a request's screen and an absence's each say who sees the reason" {
+  play(() => {
+    Depot { manager, ann, bo, .. } = open_depot()
+    (request, absence) =
+      ("/requests/{ask_for(ann, 8, 9)}", "/absences/{report_absence(bo, 1, 2, "Flu")}")
+    for (reader, address, who) in [
+      (ann, request, "you"),
+      (bo, absence, "you"),
+      (manager, request, "ann"),
+      (manager, absence, "bo"),
+    ] {
+      expect reader.open_tab(address).texts(css(".private"))
+        == ["Only {who} and the managers see this."]
+    }
+  })
+}

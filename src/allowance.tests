@@ -4,7 +4,7 @@ import ../share/period { Period }
 import ./absence_steps
 import ./depot {
   Depot, ask_for, cancel_absence, id_of, march, march_days, move_absence, open_depot,
-  report_absence, restart, version_of,
+  report_absence, restart, seen_absence, version_of,
 }
 import ./leave { Asking, Version }
 import ./main { play }
@@ -74,5 +74,17 @@ test "recording or moving an absence counts toward its sender's 150, and not the
     }
 
     cancel_absence(ann, id)
+  })
+}
+
+test "a manager who has used up their 150 can still remove a reason" with scenarios {
+  set_time_limit(2m)
+  play(() => {
+    manager = open_depot().manager
+    id = manager.send(Server.absence_steps.record(id_of(manager, "ann"), march_days(1, 1), "Flu"))
+    for count in 0..149 { move_absence(manager, id, march(2 + count % 2)) }
+    expect move_absence(manager, id, march(4)) fails e
+      and e.message == "You've sent too many requests in one day. Try again in 24 hours."
+    manager.send(Server.absence_steps.remove_reason(seen_absence(manager, id)))
   })
 }

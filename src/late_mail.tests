@@ -180,3 +180,66 @@ test "whatever the relay does, no mail follows a newer one, and each reader gets
     }
   })
 }
+
+test "mail outlasts two days without a relay, but not four" with scenarios {
+  set_time_limit(2m)
+  (days_down, mails) = each((2, 2), (4, 0))
+  play(() => {
+    Depot { ann, bo, .. } = open_depot()
+    set_peer("smtp", :down)
+    _ = (report_absence(ann, 1, 1), ask_for(bo, 15, 15))
+    wait(24h * days_down)
+    since = checkpoint()
+    set_peer("smtp", :ok)
+    wait(12h)
+    expect mail_to("manager", since).size == mails
+  })
+}
+
+test "a held-up mail still goes if the only newer step is its reader's own" with scenarios {
+  play(() => {
+    Depot { manager, ann, .. } = open_depot()
+    set_peer("smtp", :down)
+    id = report_absence(ann, 1, 1)
+    wait(20s)
+    move_absence(manager, id, march(3))
+    wait(20s)
+    since = checkpoint()
+    set_peer("smtp", :ok)
+    wait(1h)
+    expect mail_to("manager", since).map(lines => lines[0])
+      == ["An absence has been recorded for ann: Monday, March 1, 2027"]
+    expect mail_to("ann", since).map(lines => lines[0])
+      == ["ann's absence has a new last day: Monday, March 1, 2027 to Wednesday, March 3, 2027"]
+  })
+}
+
+test "a held-up decision is dropped even if the newer step is its reader's own" with scenarios {
+  play(() => {
+    Depot { manager, ann, .. } = open_depot()
+    set_peer("smtp", :down)
+    id = ask_for(ann, 8, 8)
+    grant(manager, ann, id)
+    ann.send(Server.leave.withdraw(version_of(ann, id)))
+    wait(20s)
+    since = checkpoint()
+    set_peer("smtp", :ok)
+    wait(1h)
+    expect mail_to("ann", since).is_empty()
+  })
+}
+
+test "a manager who is restored before a mail's turn gets it, though they had left at its step"
+    with scenarios {
+  play(() => {
+    (Depot { manager, ann, .. }, (_, mo_id)) = (open_depot(), invited("mo", :manager))
+    set_peer("smtp", :slow(20s))
+    _ = ask_for(ann, 8, 8)
+    wait(1s)
+    manager.send(Server.people.set_left(mo_id, true))
+    (id, since) = (ask_for(ann, 9, 9), checkpoint())
+    manager.send(Server.people.set_left(mo_id, false))
+    wait(1h)
+    expect mail_about(id, "mo", since).size == 1
+  })
+}

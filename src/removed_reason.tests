@@ -136,6 +136,22 @@ test "an absence with no reason has none to remove" {
   })
 }
 
+test "a reason isn't removed from an absence that has changed since the manager looked" {
+  play(() => {
+    Depot { manager, cy, .. } = open_depot()
+    id = report_absence(cy, 1, 1, "Migraine")
+    seen = seen_absence(manager, id)
+    move_absence(cy, id, march(2))
+    expect refusal_of(manager, Server.absence_steps.remove_reason(seen))
+      .contains("changed since you saw it")
+    expect cy.send(Server.absences.detail(id)).summary.reason == "Migraine"
+
+    manager.send(Server.absence_steps.remove_reason(seen_absence(manager, id)))
+    expect cy.send(Server.absences.detail(id)).history.map(it => it.step)
+      == [:recorded, :moved, :reason_removed]
+  })
+}
+
 test "when a reason is removed twice at once, its history gains one line" {
   play(() => {
     Depot { manager, cy, .. } = open_depot()

@@ -7,8 +7,8 @@ import ./absence_steps
 import ./absences
 import ./calendar
 import ./depot {
-  Depot, as_manager, ask_for, cancel_absence, grant, id_of, march, march_days, move_absence,
-  open_depot, own_request, refusal_of, restart, set_workdays,
+  Depot, as_manager, ask_for, between, cancel_absence, grant, id_of, march, march_days,
+  move_absence, open_depot, own_request, refusal_of, restart, set_workdays,
 }
 import ./main { play }
 import ./old_book { play_on_old_book }
@@ -128,5 +128,31 @@ test "a withdrawn invitation's absence has no working days, even in a week that 
     expect manager.send(Server.absences.detail(id)).summary.working_days == 6
     manager.send(Server.people.withdraw(id_of(manager, "di")))
     expect manager.send(Server.absences.detail(id)).summary.working_days == 0
+  })
+}
+
+test "days before someone's invitation count as Monday to Friday" {
+  play(() => {
+    manager = as_manager()
+    manager.send(Server.people.invite("Di", "di@example.com", :employee))
+    set_workdays(manager, "di", [:monday])
+    days = between((2, 22), (3, 5))
+    id = manager.send(Server.absence_steps.record(id_of(manager, "di"), days, ""))
+    expect manager.send(Server.absences.detail(id)).summary.working_days == 6
+  })
+}
+
+test "accepted leave stands through a new week, and its count and the warning follow that week" {
+  play(() => {
+    Depot { manager, ann, .. } = open_depot()
+    set_workdays(manager, "ann", monday_to_wednesday)
+    id = ask_for(ann, 8, 12)
+    grant(manager, ann, id)
+    expect own_request(ann, id).working_days == 3
+
+    set_workdays(manager, "ann", [:thursday, :friday])
+    set_workdays(manager, "cy", monday_to_wednesday)
+    expect own_request(ann, id).standing is :accepted and own_request(ann, id).working_days == 2
+    expect manager.send(Server.review.broken_dates()) == [march(11), march(12)]
   })
 }
