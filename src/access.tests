@@ -6,7 +6,10 @@ import server/two_worlds
 import ./absence_steps
 import ./absences
 import ./calendar
-import ./depot { Depot, as_manager, ask_for, between, grant, id_of, invited, march, march_days, move_absence, open_depot, own_request, report_absence, version_of }
+import ./depot {
+  Depot, as_manager, ask_for, between, grant, id_of, invited, march, march_days, move_absence,
+  open_depot, own_request, report_absence, version_of,
+}
 import ./leave { Asking, Version }
 import ./main { play }
 import ./people

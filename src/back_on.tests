@@ -4,7 +4,10 @@ import test_tabs { css }
 import time { Date }
 import server/scenarios { TestClient, wait }
 import ../share/period { Period }
-import ./depot { Depot, ask_for, between, cancel_absence, grant, march, march_days, move_absence, open_depot, report_absence, set_workdays, version_of }
+import ./depot {
+  Depot, ask_for, between, cancel_absence, grant, march, march_days, move_absence, open_depot,
+  report_absence, set_workdays, version_of,
+}
 import ./leave { Asking }
 import ./main { play }
 import ./workplace

@@ -7,7 +7,7 @@ import ./depot {
 import ./main { play }
 import ./office { busy_office }
 import ./people
-import ./state { Person }
+import ./person { Person }
 import ./workplace
 
 with scenarios, test_tabs

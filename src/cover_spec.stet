@@ -3,8 +3,9 @@
 // both.
 import time { Date }
 import ../share/period { Period }
+import ./person { Person }
 import ./shift { Shift }
-import ./state { Person, Post, State }
+import ./state { Post, State }
 
 pub spec fn posts_on(db: State, shift: Shift) -> List<(Text, Post)> {
   db.posts.entries().filter(((_, post)) => post.weekdays.has(shift.weekday))

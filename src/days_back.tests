@@ -1,6 +1,6 @@
 // The day that someone is back, at the edges of what a book can hold.
 import ./depot { march, march_days }
-import ./state { Person }
+import ./person { Person }
 
 fn with_ann() -> State {
   var db = State {}

@@ -11,8 +11,9 @@ import server/password_reset
 import ../share/names { name_key }
 import ../share/week { Weekdays }
 import ./account_mail
+import ./person { Person }
 import ./roles { Role }
-import ./state { database, Name, Person, State }
+import ./state { database, Name, State }
 
 // If the role went to whoever joined first, a stranger could take over a new server. If no manager
 // can sign in, a new ADMIN_EMAIL adds another, who can then disable the old ones.

@@ -4,8 +4,9 @@ import time
 import server/private_rows { Private }
 import ./delivery { Recency }
 import ./depot { broken_rule, march, march_days }
+import ./person { Person }
 import ./request { Event, Reason, Status }
-import ./state { Person, Post }
+import ./state { Post }
 
 fn is_allowed(user_id: Str, make_edit: fn(edit State)) -> Bool {
   broken_rule(sample_state(), user_id, Moment.epoch(), make_edit) == ""

@@ -3,9 +3,10 @@ import fields
 import server/backend { User }
 import ../share/week { Weekday, Weekdays }
 import ./cover_spec { can_spare }
+import ./person { Person }
 import ./posts { ListedPost }
 import ./shift { Shift }
-import ./state { Person, State }
+import ./state { State }
 import ./team { Cover, Team }
 
 // On the weekdays that they're `needed_on`, fewer posts could be filled if they alone were away.

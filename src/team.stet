@@ -5,9 +5,10 @@ import ./cover_spec {
   can_do_without, can_replace, can_spare, is_fullest, is_rota_without, posts_on,
 }
 import ./matching { Outcome, Shortage }
+import ./person { Person }
 import ./proofs/rotas
 import ./shift { Shift }
-import ./state { Person, Post, State }
+import ./state { Post, State }
 
 pub data Placement { post: Text, person: Text }
 
