@@ -4,7 +4,7 @@ import ../share/period { Period }
 import ./absence { Absence, AbsenceEvent }
 import ./allowance { Tally }
 import ./depot { broken_rule, march, march_days }
-import ./request { Reason }
+import ./reason { Reason }
 
 // The rule that an edit breaks on March 10. Ann is absent from March 8 to 12, and has cancelled
 // March 1.

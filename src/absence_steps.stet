@@ -10,7 +10,7 @@ import ./access
 import ./allowance
 import ./book
 import ./people
-import ./request { Reason }
+import ./reason { Reason }
 import ./state { State }
 
 // An absence as someone saw it. If it has taken a step since, what they chose is refused.
@@ -54,18 +54,13 @@ export mutation move_last_day(
     fail calls.invalid("That's already its last day.", field: "last")
   }
 
-  if not (0 <= time.days_between(saved.days.first, last) < period.max_days) {
-    fail calls.invalid(
-      "The last day has to be on or after the first, and within a year of it.",
-      field: "last",
-    )
-  }
-
+  days = Period.between(saved.days.first, last)
+    else fail calls.invalid(period.bad_last_day, field: "last")
   if last < saved.days.last and time.days_between(last, db.today(tx.now)) > 1 {
     access.check_may_take_past_days(user)
   }
 
-  moved = Absence { ..saved, days: Period { first: saved.days.first, last } }
+  moved = Absence { ..saved, days }
   check_days(db, seen.value.id, moved)
   allowance.spend(edit db, tx.user_id, tx.now)
   save(edit db, edit tx, seen.value.id, moved, :moved)
@@ -90,8 +85,7 @@ export mutation remove_reason(
   claim if succeeds { db.absence_reasons.row(seen.value.id) is none }
 
   (user, id) = (User.of_staff(manager), seen.value.id)
-  saved = access.visible_absence(db, user, id)
-  seen.check_unchanged(AbsenceVersion { id, revision: saved.revision })
+  saved = absence_as_seen(db, user, seen, even_if_cancelled: true)
   if reason_for(db, user, id).is_blank() { fail calls.invalid("This absence has no reason.") }
   db.absence_reasons.remove(id)
   save(edit db, edit tx, id, saved, :reason_removed)
@@ -110,9 +104,17 @@ pub fn reason_for(db: State, user: User, id: Str) -> Reason {
   access.confidential(user, stored) else fail calls.not_found()
 }
 
-fn absence_as_seen(db: State, user: User, seen: Seen<AbsenceVersion>) -> Absence {
+fn absence_as_seen(
+  db: State,
+  user: User,
+  seen: Seen<AbsenceVersion>,
+  even_if_cancelled: Bool = false,
+) -> Absence {
   saved = access.visible_absence(db, user, seen.value.id)
-  if saved.is_cancelled { fail calls.invalid("This absence has been cancelled.") }
+  if saved.is_cancelled and not even_if_cancelled {
+    fail calls.invalid("This absence has been cancelled.")
+  }
+
   seen.check_unchanged(AbsenceVersion { ..seen.value, revision: saved.revision })
   saved
 }

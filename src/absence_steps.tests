@@ -45,7 +45,7 @@ test "an absence that can't be recorded is refused, with the reason" {
     }
 
     too_long = `{"days": {"first": "2027-03-01", "last": "2028-03-01"}, "reason": ""}`
-    expect ann.post("/_calls/absence_steps/report", too_long).contains("within a year of it")
+    expect ann.post("/_calls/absence_steps/report", too_long).contains(period.bad_last_day)
     expect ann.send(Server.absences.mine()).is_empty()
 
     later = report_absence(ann, 2, 3)
@@ -148,7 +148,7 @@ test "a last day moves within an absence's limits, however long ago it began" {
     wait(48h)
     for (last, why) in [
       (in_2027((1, 29)), "on or after the first"),
-      (Date { year: 2028, month: 1, day: 31 }, "within a year"),
+      (Date { year: 2028, month: 1, day: 31 }, "within a year of it"),
       (in_2027((1, 31)), "working days"),
       (march(31), "already its last day"),
     ] {

@@ -7,7 +7,7 @@ import ./absence { Absence, AbsenceEvent, AbsenceStep }
 import ./absence_steps { AbsenceVersion }
 import ./access
 import ./book
-import ./request { Reason }
+import ./reason { Reason }
 import ./state { State }
 
 pub data AbsenceSummary {

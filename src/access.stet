@@ -47,7 +47,8 @@ pub fn own_requests(db: State, user: User) -> List<(Text, Request)> {
   db.requests.all_with_key(it => it.person, user.id).to_list()
 }
 
-// Whoever can open an absence can also move or cancel it.
+// Whoever can open an absence can also move or cancel it, but only a manager can take away a day
+// that has passed or remove its reason. A colleague is told what they'd be if it didn't exist.
 pub fn visible_absence(db: State, user: User, id: Str) -> Absence {
   claim if succeeds {
     result.person_id == user.id or user.role >= Role.manager.rank

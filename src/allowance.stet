@@ -8,7 +8,8 @@ import ./state { State }
 // That's enough to book a day off each week for two years, in one sitting.
 pub const per_day = 150
 
-// How many requests someone sent, or sent again, on the last date in UTC that they sent any.
+// How many of the steps that count someone took, on the last date in UTC that they took any. Those
+// are sending a request or sending it again, and recording or moving anyone's absence.
 pub data Tally { date: Date, count: Int }
 
 pub fn used(db: State, person_id: Str, now: Moment) -> Int {

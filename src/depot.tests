@@ -15,7 +15,7 @@ import ./account
 import ./leave { Asking, Version }
 import ./people { Account, PersonDetails }
 import ./posts { ListedPost, PostDetails, Tick }
-import ./request { Reason }
+import ./reason { Reason }
 import ./requests { Summary }
 import ./reset
 import ./roles { Role }

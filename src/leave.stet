@@ -10,7 +10,8 @@ import ./book
 import ./cover_spec
 import ./date_words { in_words }
 import ./leave_mail
-import ./request { Event, Reason, Request, Status, Step }
+import ./reason { Reason }
+import ./request { Event, Request, Status, Step }
 import ./roles { Role }
 import ./standing { Action, days_to_decide, standing_of }
 import ./state { State }

@@ -12,7 +12,8 @@ import ../share/week { Weekdays, every_weekday }
 import ./calendar
 import ./depot { as_manager, march_days }
 import ./main { play_with }
-import ./request { Reason, Request, RequestIndexes }
+import ./reason { Reason }
+import ./request { Request, RequestIndexes }
 import ./review
 import ./state { Name, Post, store_options }
 

@@ -12,7 +12,8 @@ import ./absences
 import ./account
 import ./calendar
 import ./leave { Asking, Note, Version }
-import ./request { Event, Reason, Request }
+import ./reason { Reason }
+import ./request { Event, Request }
 import ./requests
 import ./roles { Role }
 import ./staffing

@@ -26,8 +26,6 @@ pub RequestIndexes is store.Indexes<Text, Request> {
   }
 }
 
-pub type Reason = Text where it.char_count() <= 1_000, "Keep the reason to 1,000 characters."
-
 pub type Step = asked | changed | accepted | returned | shortened | withdrawn
 
 pub fn Step.is_decision(self) -> Bool { self is :accepted | :returned }

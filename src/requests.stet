@@ -7,7 +7,8 @@ import ./access
 import ./book
 import ./leave { Version }
 import ./outlook { DayCover, Outlook }
-import ./request { Reason, Request, Step }
+import ./reason { Reason }
+import ./request { Request, Step }
 import ./standing { Action, Standing, standing_of }
 import ./state { State }
 import ./team { Team }

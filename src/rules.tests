@@ -5,7 +5,8 @@ import server/private_rows { Private }
 import ./delivery { Recency }
 import ./depot { broken_rule, march, march_days }
 import ./person { Person }
-import ./request { Event, Reason, Status }
+import ./reason { Reason }
+import ./request { Event, Status }
 import ./state { Post }
 
 fn is_allowed(user_id: Str, make_edit: fn(edit State)) -> Bool {

@@ -14,7 +14,8 @@ import ./allowance { Tally }
 import ./cover_spec
 import ./delivery { Recency }
 import ./person { Person }
-import ./request { Event, Reason, Request, RequestIndexes }
+import ./reason { Reason }
+import ./request { Event, Request, RequestIndexes }
 import ./roles { Role }
 import ./rules
 import ./shift { Shift }
