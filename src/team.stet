@@ -197,30 +197,8 @@ fn Team.jobs_on(self, shift: Shift) -> List<Job> {
 }
 
 fn Team.fill(self, shift: Shift, away: [Text]) -> Outcome {
-  // Nobody is counted on for a post that they can't do, or on a day when they aren't there.
-  claim result.arrangement.size == @jobs_on(shift).size and every i, job in @jobs_on(shift) {
-    if result.arrangement[i] is some(at) {
-      @workers.get(at) is some(worker)
-        and worker.person.post_ids.has(job.id)
-        and worker.person.works(shift)
-        and not worker.person.has_left
-        and not away.has(worker.id)
-    }
-  }
-
-  // Nobody who is at work and could take one of the short posts is overlooked.
-  claim every shortage in result.shortages {
-    every post in shortage.posts {
-      every at, worker in @workers {
-        shortage.people.has(at)
-          or not worker.person.post_ids.has(@jobs_on(shift)[post].id)
-          or not worker.person.works(shift)
-          or away.has(worker.id)
-      }
-    }
-  }
-
-  // Besides that, nobody does two jobs, and a shortage really has fewer people than posts.
+  // Each post that's filled has a different person, who can do it and is at work. Each shortage has
+  // fewer people than posts, and overlooks nobody who could take one of them.
   claim @is_answer(shift, away, result)
   claim every db: State {
     if @is_from(db) { @holds_of_saved_rows(db, shift, away, result) }
