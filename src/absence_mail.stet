@@ -8,9 +8,8 @@ import ./absence { Absence, AbsenceStep }
 import ./access
 import ./book
 import ./date_words { days_in_full, in_full }
-import ./delivery { Letter }
-import ./mail_settings { Mailer }
-import ./state { database, State }
+import ./delivery { Letter, Mailable }
+import ./state { State }
 
 data AbsenceNotice { to_id: Text, absence_id: Text, news: Text, cover: Text, revision: Int = 0 }
 
@@ -61,32 +60,20 @@ fn describe_cover(short_dates: List<Date>?) -> Text {
   "From today on, cover is short on:\n{dates.map(in_full).join("\n")}"
 }
 
-// Sends the queued mail until the server stops. account_mail logs what's wrong with the settings.
-pub fn send_notices() {
-  (mailer, site_url) = (mail_settings.mailer(), mail_settings.site_url()) catch _ { return }
-  AbsenceNotices {}.run_calls(
-    database,
-    :one_peer,
-    job => send(mailer, site_url, job),
-    options: delivery.one_at_a_time,
-  )
-}
-
-// A mail can be held up for days, so each try checks that it should still go.
-fn send(mailer: Mailer, site_url: Href, job: jobs.Job<AbsenceNotice>) {
-  notice = job.value
-  member = database.members().get(notice.to_id) else return
-  absence = database.state().absences.get(notice.absence_id) else panic("no absence is erased")
-  if not access.may_be_mailed(member, absence.person_id) { return }
-
-  link: Href = "{site_url}/absences/{notice.absence_id}"
-  text = "{notice.news}\n\n{notice.cover}\n\n{link}\n"
-  letter = Letter {
-    about_id: notice.absence_id,
-    revision: notice.revision,
-    subject: notice.news,
-    text,
+AbsenceNotice is Mailable {
+  fn letter(self, db: State, site_url: Href) -> Letter {
+    absence = db.absences.get(@absence_id) else panic("no absence is erased")
+    link: Href = "{site_url}/absences/{@absence_id}"
+    Letter {
+      reader_id: @to_id,
+      about_id: @absence_id,
+      person_id: absence.person_id,
+      revision: @revision,
+      latest_revision: absence.revision,
+      subject: @news,
+      text: "{@news}\n\n{@cover}\n\n{link}\n",
+    }
   }
-
-  delivery.send(mailer, member, letter, job)
 }
+
+pub fn send_notices() { delivery.send_queued(AbsenceNotices {}) }

@@ -27,9 +27,12 @@ pub fn may_open(user: User, person_id: Str) -> Bool { person_id == user.id or is
 
 // A mail names a person and their days, so it's only for someone who could open what it's about.
 pub fn may_be_mailed(member: Member, person_id: Str) -> Bool {
-  not member.disabled
-    and not member.invited
-    and (person_id == member.id or member.role >= Role.manager.rank)
+  not member.disabled and is_in_audience(member, person_id)
+}
+
+// The person and the managers, once they've joined, whether or not they've left since.
+pub fn is_in_audience(member: Member, person_id: Str) -> Bool {
+  not member.invited and (person_id == member.id or member.role >= Role.manager.rank)
 }
 
 // A colleague gets the same answer as for a request that doesn't exist.

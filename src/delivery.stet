@@ -1,27 +1,54 @@
-// Sends a mail about leave or an absence, from the job that was queued for it.
+// Sends the queued mail about leave and absences, and drops what has gone stale.
 import error
 import smtp
 import server/jobs
 import server/mail
-import server/members { Member }
 import server/rules
+import ./access
 import ./mail_settings { Mailer }
-import ./state { database }
+import ./state { State, database }
 
-// Each person's mails go one at a time, so that a slow one isn't overtaken by later news.
-pub const one_at_a_time: jobs.Options = jobs.Options { max_concurrent_per_owner: 1 }
+// A queued mail, with what the book now says of the request or the absence that it's about.
+pub data Letter {
+  reader_id: Text,
+  about_id: Text,
+  person_id: Text,  // whose request or absence that is
+  revision: Int,    // the one that this mail's step gave it
+  latest_revision: Int,
+  is_decision: Bool = false,
+  subject: Text,
+  text: Text,
+}
 
-// `revision` is the one that its step gave the request or the absence that it's about.
-pub data Letter { about_id: Text, revision: Int, subject: Text, text: Text }
+// What a queue of mail holds.
+pub trait Mailable { letter(self, db: State, site_url: Href) -> Letter }
 
 // How new a mail is. One that an earlier release queued has revision 0, so only its time tells.
 pub data Recency { revision: Int, queued_at: Moment }
 
 pub Recency is Ordered
 
-// A mail that has failed waits while newer ones go ahead, so it's dropped once one of those has
-// been tried.
-pub fn send<T>(mailer: Mailer, reader: Member, letter: Letter, job: jobs.Job<T>) {
+// Sends a queue's mail until the server stops. account_mail logs what's wrong with the settings.
+pub fn send_queued<Q: jobs.Queue of Mailable>(queue: Q) {
+  (mailer, site_url) = (mail_settings.mailer(), mail_settings.site_url()) catch _ { return }
+
+  // Each person's mails go one at a time, so that a slow one isn't overtaken by later news.
+  options = jobs.Options { max_concurrent_per_owner: 1 }
+  queue.run_calls(database, :one_peer, job => send(mailer, site_url, job), options: options)
+}
+
+// A mail can be held up for days, so each try checks that it should still go.
+fn send<T: Mailable>(mailer: Mailer, site_url: Href, job: jobs.Job<T>) {
+  letter = job.value.letter(database.state(), site_url)
+  reader = database.members().get(letter.reader_id) else return
+  if not access.may_be_mailed(reader, letter.person_id) { return }
+
+  // Someone may act on a decision, as by staying away, so any later step makes it stale. The next
+  // check would miss a step that's their own, or whose mail hasn't been tried yet.
+  if letter.is_decision and letter.revision < letter.latest_revision { return }
+
+  // Other news is worth having late, and a later step may not be mailed to this reader at all. So
+  // it's dropped only if it would follow a newer mail, which can go ahead while this one waits.
   recency = Recency { revision: letter.revision, queued_at: job.added_at }
   if not takes_its_turn(reader.id, letter.about_id, recency) { return }
 

@@ -6,50 +6,62 @@ import server/members { Member }
 import server/saved_state { Tx }
 import ./access
 import ./date_words { days_in_full }
-import ./delivery { Letter }
-import ./mail_settings { Mailer }
+import ./delivery { Letter, Mailable }
 import ./request { Request, Step }
-import ./roles { Role }
-import ./state { database, State }
+import ./state { State }
 
-// Only a decision has a `decided_revision`, which is the one that it made.
+// `revision` is the one that its step gave the request.
 data Notice {
   to_id: Text,
   request_id: Text,
   news: Text,
-  decided_revision: Int? = none,
   revision: Int = 0,
+  is_decision: Bool = false,
 }
 
-Notice is Json { is_saved = true }
+Notice is Json {
+  is_saved = true
+  removed = ["decided_revision"]
+}
+
+// Earlier releases marked a decision with this field, and some of them saved no other revision.
+data EarlierNotice { decided_revision: Int? = none }
+
+EarlierNotice is Json
 
 data Notices {}
 
 Notices is jobs.Queue {
   name = "leave_notices"
   Value = Notice
+
+  fn read(saved: jobs.SavedJson) -> Notice {
+    notice = saved.read<Notice>()
+    revision = json.decode<EarlierNotice>(saved.text()).decided_revision else return notice
+    Notice { ..notice, revision, is_decision: true }
+  }
 }
 
 // The mail is queued in the step's own transaction, so a crash can't lose it.
 pub fn announce(db: State, edit tx: Tx, request_id: Str, request: Request, step: Step) {
   news = describe(step, db.name_of(request.person_id), request)
-  decided_revision = if step.is_decision() { some(request.revision) } else { none }
   for member in tx.members.list().items {
     if member.id != tx.user_id and should_hear(member, request, step) {
       Notices {}.add(edit tx, member.id, Notice {
         to_id: member.id,
         request_id,
         news,
-        decided_revision,
         revision: request.revision,
+        is_decision: step.is_decision(),
       })
     }
   }
 }
 
+// The requester hears each decision, and the rest of the audience every other step.
 fn should_hear(member: Member, request: Request, step: Step) -> Bool {
-  if step.is_decision() { return member.id == request.person_id }
-  member.role >= Role.manager.rank and not member.invited
+  is_requester = member.id == request.person_id
+  access.is_in_audience(member, request.person_id) and is_requester == step.is_decision()
 }
 
 fn describe(step: Step, name: Str, request: Request) -> Text {
@@ -64,35 +76,21 @@ fn describe(step: Step, name: Str, request: Request) -> Text {
   }
 }
 
-// Sends the queued mail until the server stops. account_mail logs what's wrong with the settings.
-pub fn send_notices() {
-  (mailer, site_url) = (mail_settings.mailer(), mail_settings.site_url()) catch _ { return }
-  Notices {}.run_calls(
-    database,
-    :one_peer,
-    job => send(mailer, site_url, job),
-    options: delivery.one_at_a_time,
-  )
-}
-
-// A mail can be held up for days, so each try checks that it should still go.
-fn send(mailer: Mailer, site_url: Href, job: jobs.Job<Notice>) {
-  notice = job.value
-  member = database.members().get(notice.to_id) else return
-  request = database.state().requests.get(notice.request_id) else panic("no request is erased")
-  if not access.may_be_mailed(member, request.person_id) { return }
-
-  // If "accepted" came after "returned", the requester would stay away when they're needed.
-  if notice.decided_revision is some(revision) and revision < request.revision { return }
-
-  link: Href = "{site_url}/requests/{notice.request_id}"
-  text = "{notice.news}\n\n{link}\n"
-  letter = Letter {
-    about_id: notice.request_id,
-    revision: notice.revision,
-    subject: notice.news,
-    text,
+Notice is Mailable {
+  fn letter(self, db: State, site_url: Href) -> Letter {
+    request = db.requests.get(@request_id) else panic("no request is erased")
+    link: Href = "{site_url}/requests/{@request_id}"
+    Letter {
+      reader_id: @to_id,
+      about_id: @request_id,
+      person_id: request.person_id,
+      revision: @revision,
+      latest_revision: request.revision,
+      is_decision: @is_decision,
+      subject: @news,
+      text: "{@news}\n\n{link}\n",
+    }
   }
-
-  delivery.send(mailer, member, letter, job)
 }
+
+pub fn send_notices() { delivery.send_queued(Notices {}) }
