@@ -1,49 +1,80 @@
-// The tests behind those of `State.rules` that are about absences.
+// The rules about absences, which are part of `State.rules`.
 import time { Date }
-import ./absence { Absence }
+import server/saved_state { Tx }
+import ./absence { Absence, AbsenceStep }
 import ./book
-import ./rules
 import ./state { State }
 
-pub fn only_own(before: State, after: State, user_id: Str) -> Bool {
+pub fn keep(before: State, after: State, edit tx: Tx, is_manager: Bool, today: Date) {
+  kept_own = tx.keeps_rule(
+    "only the person or a manager records or changes an absence",
+    is_manager or only_own(before, after, tx.user_id),
+  )
+  proved require kept_own
+
+  kept_records = tx.keeps_rule(
+    "an absence stays on record, and only loses its reason, or is moved or cancelled while it stands",
+    stay_on_record(before, after),
+  )
+  proved require kept_records
+
+  kept_past_days = tx.keeps_rule(
+    "only a manager takes away a day of absence that has passed",
+    is_manager or past_days_stay(before, after, today),
+  )
+  proved require kept_past_days
+
+  kept_revisions = tx.keeps_rule(
+    "each edit of an absence is a new revision, with a line in its history",
+    edits_are_revisions(before, after),
+  )
+  proved require kept_revisions
+
+  kept_secrets = tx.keeps_rule(
+    "an absence's reason and history belong to whoever is absent",
+    secrets_are_the_persons(before, after),
+  )
+  proved require kept_secrets
+
+  kept_reasons = tx.keeps_rule(
+    "only a manager removes an absence's reason, and it's never given another",
+    reasons_only_go(before, after, is_manager),
+  )
+  proved require kept_reasons
+
+  // No mutation can break what `State.invariants` guards.
+  if not tx.skips_proof {
+    proved require if has_no_day_twice(before) { has_no_day_twice(after) }
+  }
+}
+
+// The step that a change to an absence amounts to, or none if there's no such step. This goes by
+// the rows, and not by what its history says.
+pub fn step_taken(before: State, after: State, id: Str) -> AbsenceStep? {
+  absence = try after.absences.get(id)
+  earlier = before.absences.get(id) else return :recorded
+  loses_reason = before.absence_reasons.has(id) and not after.absence_reasons.has(id)
+  if loses_reason and absence == Absence { ..earlier, revision: earlier.revision + 1 } {
+    return :reason_removed
+  }
+
+  is_the_same = absence.person_id == earlier.person_id and absence.days.first == earlier.days.first
+  if earlier.is_cancelled or not is_the_same { return none }
+  if absence.is_cancelled { :cancelled } else { :moved }
+}
+
+fn only_own(before: State, after: State, user_id: Str) -> Bool {
   after.absences.all_changes(before.absences, (_, _, saved) => saved?.person_id == user_id)
 }
 
-// An absence that stands can have another last day or be cancelled, and any can lose its reason.
-pub fn stay_on_record(before: State, after: State) -> Bool {
-  after.absences.all_changes(before.absences, (id, was, saved) => {
-    earlier = was else return true
-    absence = saved else return false
-    (not earlier.is_cancelled or only_loses_reason(before, after, id))
-      and absence.person_id == earlier.person_id
-      and absence.days.first == earlier.days.first
-  })
-    and after.absence_reasons.all_changes(
-      before.absence_reasons,
-      (_, was, saved) => was is none or saved is none,
-    )
-    and after.absence_history.all_old_rows(before.absence_history, _ => false)
+fn stay_on_record(before: State, after: State) -> Bool {
+  after.absences.all_changes(
+    before.absences,
+    (id, _, _) => step_taken(before, after, id) is not none,
+  ) and after.absence_history.all_old_rows(before.absence_history, _ => false)
 }
 
-// Its reason goes, in a new revision that's otherwise the same.
-fn only_loses_reason(before: State, after: State, id: Str) -> Bool {
-  before.absence_reasons.has(id)
-    and not after.absence_reasons.has(id)
-    and before.absences.get(id) is some(earlier)
-    and after.absences.get(id) == Absence { ..earlier, revision: earlier.revision + 1 }
-}
-
-pub fn reasons_only_go(before: State, after: State, is_manager: Bool) -> Bool {
-  after.absence_reasons.all_changes(before.absence_reasons, (id, _, saved) => {
-    if saved is none {
-      is_manager and only_loses_reason(before, after, id)
-    } else {
-      not before.absences.has(id)
-    }
-  })
-}
-
-pub fn past_days_stay(before: State, after: State, today: Date) -> Bool {
+fn past_days_stay(before: State, after: State, today: Date) -> Bool {
   after.absences.all_changes(before.absences, (_, was, saved) => {
     earlier = was else return true
     if today <= earlier.days.first { return true }
@@ -54,7 +85,7 @@ pub fn past_days_stay(before: State, after: State, today: Date) -> Bool {
 }
 
 // A step names the revision that was seen, which only helps if every edit makes a new one.
-pub fn edits_are_revisions(before: State, after: State) -> Bool {
+fn edits_are_revisions(before: State, after: State) -> Bool {
   after.absences.all_changes(before.absences, (id, was, saved) => {
     absence = saved else return false
     absence.revision > (was?.revision else 0) and after.absence_history.has((id, absence.revision))
@@ -63,7 +94,7 @@ pub fn edits_are_revisions(before: State, after: State) -> Bool {
 
 // If a reason belonged to the manager who wrote it, they could still read it once they were
 // demoted.
-pub fn secrets_are_the_persons(before: State, after: State) -> Bool {
+fn secrets_are_the_persons(before: State, after: State) -> Bool {
   after.absence_reasons.all_changes(
     before.absence_reasons,
     (id, _, saved) => saved is none or saved?.owner == after.absences.get(id)?.person_id,
@@ -74,13 +105,18 @@ pub fn secrets_are_the_persons(before: State, after: State) -> Bool {
     )
 }
 
-pub fn within_allowance(before: State, after: State, user_id: Str, now: Moment) -> Bool {
-  after.absences.all_changes(before.absences, (id, _, saved) => {
-    saved?.is_cancelled == true
-      or only_loses_reason(before, after, id)
-      or rules.is_counted(before, after, user_id, now)
+fn reasons_only_go(before: State, after: State, is_manager: Bool) -> Bool {
+  after.absence_reasons.all_changes(before.absence_reasons, (id, was, saved) => {
+    step = step_taken(before, after, id)
+    if saved is none {
+      is_manager and step == :reason_removed
+    } else {
+      was is none and step == :recorded
+    }
   })
 }
+
+// ## No day twice
 
 pub fn no_day_recorded_twice(before: State, after: State) -> Bool {
   after.absences.all_changes(before.absences, (id, _, saved) => {

@@ -1,4 +1,4 @@
-// These tests break each rule about absences on purpose, as rules.tests does for the rest.
+// These tests break each rule about absences on purpose, including their allowance.
 import server/private_rows { Private }
 import ../share/period { Period }
 import ./absence { Absence, AbsenceEvent }
@@ -55,7 +55,6 @@ test "an absence stays on record as it was, apart from the steps that it may tak
     broken_by("mo", db => db.absences.remove("flu")),
     broken_by("mo", db => db.absence_history.remove(("flu", 1))),
     broken_by("mo", db => db.absence_history.put(("flu", 1), history_line("ann", by_id: "mo"))),
-    broken_by("mo", db => db.absence_reasons.put("flu", Private<Reason>("ann", "A cold"))),
     broken_by_saving("mo", "flu", absence("ann", 9, 12)),
     broken_by_saving("mo", "flu", absence("bo", 8, 12)),
     broken_by_saving("mo", "slip", absence("ann", 1, 1)),
@@ -133,8 +132,8 @@ test "only a manager removes a reason, in a step that changes nothing else and i
   }
 }
 
-test "an absence that has lost its reason is never given another" {
-  reason = Private<Reason>("ann", "Flu")
-  expect broken_by(each("ann", "mo"), db => db.absence_reasons.insert("slip", reason))
+test "an absence is never given another reason, whether or not it has lost its first" {
+  (id, reason) = (each("slip", "flu"), Private<Reason>("ann", "A cold"))
+  expect broken_by(each("ann", "mo"), db => db.absence_reasons.put(id, reason))
     .contains("never given another")
 }

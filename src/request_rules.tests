@@ -1,8 +1,8 @@
-// These tests break each rule on purpose. The mutations never do, so nothing else
-// would notice if a rule were weakened or removed.
+// These tests break each rule about requests on purpose, including their allowance. The mutations
+// never do, so nothing else would notice if a rule were weakened or removed.
 import time
 import server/private_rows { Private }
-import ./delivery { Recency }
+import ./allowance { Tally }
 import ./depot { broken_rule, march, march_days }
 import ./person { Person }
 import ./reason { Reason }
@@ -30,7 +30,6 @@ fn sample_state() -> State {
   db.reasons.insert("anns", Private<Reason>("ann", "A wedding"))
   db.history.insert(("anns", 1), history_line("ann"))
   set_tally(edit db, "bo", 1)
-  note_mail(edit db, 2)
   db
 }
 
@@ -44,11 +43,7 @@ fn leave(person_id: Str, first: Int, last: Int, status: Status) -> Request {
 }
 
 fn set_tally(edit db: State, person_id: Str, count: Int) {
-  db.tallies.put(person_id, allowance.Tally { date: time.date(Moment.epoch()), count })
-}
-
-fn note_mail(edit db: State, revision: Int) {
-  db.newest_mails.put(("mo", "anns"), Recency { revision, queued_at: Moment.epoch() })
+  db.tallies.put(person_id, Tally { date: time.date(Moment.epoch()), count })
 }
 
 // Saves a request as its next revision.
@@ -60,32 +55,6 @@ fn revise(edit db: State, id: Str, request: Request) {
 
 fn may_save(user_id: Str, id: Str, request: Request) -> Bool {
   is_allowed(user_id, db => revise(edit db, id, request))
-}
-
-fn is_only_for_managers(make_edit: fn(edit State)) -> Bool {
-  is_allowed("mo", make_edit) and not is_allowed("ann", make_edit)
-}
-
-test "only a manager changes how the workplace is set up" {
-  expect is_only_for_managers(db => db.posts.put("dispatch", Post { name: "Dispatch" }))
-  expect is_only_for_managers(db => db.posts.remove("reception"))
-  expect is_only_for_managers(db => db.people.put("ann", Person { name: "Ann" }))
-  expect is_only_for_managers(db => db.people.put("cy", Person { name: "Cy" }))
-  expect is_only_for_managers(db => db.closed_days.put(march(8), "Fair"))
-  expect is_only_for_managers(db => db.withdrawn_names.put("cy", "Cy"))
-  expect is_only_for_managers(db => { db.time_zone = "Asia/Tokyo" })
-}
-
-test "nobody is given a name that someone else has" {
-  expect breaks("a name", "mo", db => db.people.put(each("bo", "cy"), Person { name: " ANN " }))
-  expect breaks("a name", "mo", db => {
-    for id in ["cy", "di"] { db.people.put(id, Person { name: "Sam" }) }
-  })
-
-  // Ann may keep her name, and the server may add Mo under any.
-  for id in ["ann", "mo"] {
-    expect is_allowed("mo", db => db.people.put(id, Person { name: "ANN" }))
-  }
 }
 
 test "leave is accepted only if it leaves no more posts unfilled" {
@@ -249,10 +218,4 @@ test "each request that's sent counts toward its requester's daily allowance" {
 
   expect breaks("allowance", "bo", db => set_tally(edit db, "bo", 0))
   expect breaks("allowance", "bo", db => db.tallies.remove("bo"))
-}
-
-test "no mail takes its turn after a newer one" {
-  expect is_allowed("", db => note_mail(edit db, 3))
-  expect breaks("a newer one", "", db => note_mail(edit db, 1))
-  expect breaks("a newer one", "", db => db.newest_mails.remove(("mo", "anns")))
 }
