@@ -2,12 +2,9 @@
 // asking.
 import time { Date }
 import ../share/period { Period }
-import ./absence { Absence }
-import ./cover_spec {
-  falls_on, is_absent, is_away, is_on_leave, is_open, is_spare, is_spare_throughout, is_working_day,
-}
-import ./request { Request }
+import ./cover_spec { falls_on, is_away, is_open, is_spare, is_spare_throughout, is_working_day }
 import ./shift { Shift }
+import ./spells
 import ./state { State }
 import ./team { Effect, Team }
 
@@ -20,76 +17,6 @@ pub spec fn OpenDay.is_from(self, db: State) -> Bool {
   falls_on(@date, @shift) and every id: Text { @away.has(id) == is_away(db, id, @date) }
 }
 
-// These are accepted requests, and include each one that isn't over before this date.
-pub spec fn is_accepted_from(requests: [(Text, Request)], db: State, date: Date) -> Bool {
-  (every (id, request) in requests {
-    db.requests.row(id) == request and request.status is :accepted
-  })
-    and every id: Text {
-      if db.requests.row(id) is some(request) and request.status is :accepted {
-        request.days.last < date or requests.has((id, request))
-      }
-    }
-}
-
-pub fn accepted_from(db: State, date: Date) -> List<(Text, Request)> {
-  claim is_accepted_from(result, db, date)
-
-  found = db.requests.all_by(it => it.accepted_until).from(Int(date.day_number())).to_list()
-
-  // The store says which keys a walk gives, and that each comes with its own row.
-  prove every id: Text {
-    if db.requests.row(id) is some(request) and request.status is :accepted {
-      request.days.last < date or found.map(row => row.0).has(id)
-    }
-  }
-
-  found
-}
-
-fn on_leave_on(accepted: [(Text, Request)], date: Date) -> List<Text> {
-  claim every db: State {
-    if is_accepted_from(accepted, db, date) {
-      every id: Text { result.has(id) == is_on_leave(db, id, date) }
-    }
-  }
-
-  accepted.filter(((_, it)) => it.days.has(date)).map(((_, it)) => it.person_id)
-}
-
-// These are absences that stand, and include each one that isn't over before this date.
-pub spec fn is_absences_from(absences: [(Text, Absence)], db: State, date: Date) -> Bool {
-  (every (id, absence) in absences { db.absences.row(id) == absence and not absence.is_cancelled })
-    and every id: Text {
-      if db.absences.row(id) is some(absence) and not absence.is_cancelled {
-        absence.days.last < date or absences.has((id, absence))
-      }
-    }
-}
-
-pub fn absences_from(db: State, date: Date) -> List<(Text, Absence)> {
-  claim is_absences_from(result, db, date)
-
-  found = db.absences.all_by(it => it.until).from(Int(date.day_number())).to_list()
-  prove every id: Text {
-    if db.absences.row(id) is some(absence) and not absence.is_cancelled {
-      absence.days.last < date or found.map(row => row.0).has(id)
-    }
-  }
-
-  found
-}
-
-fn absent_on(absences: [(Text, Absence)], date: Date) -> List<Text> {
-  claim every db: State {
-    if is_absences_from(absences, db, date) {
-      every id: Text { result.has(id) == is_absent(db, id, date) }
-    }
-  }
-
-  absences.filter(((_, it)) => it.days.has(date)).map(((_, it)) => it.person_id)
-}
-
 pub fn open_days(db: State, dates: [Date]) -> List<OpenDay> {
   claim every day in result { day.is_from(db) }
   claim every day in result { dates.has(day.date) and is_open(db, day.date) }
@@ -100,12 +27,11 @@ pub fn open_days(db: State, dates: [Date]) -> List<OpenDay> {
   }
 
   earliest = dates.min() else return []
-  (accepted, absences) = (accepted_from(db, earliest), absences_from(db, earliest))
-  prove every date in dates { is_accepted_from(accepted, db, date) }
+  away = spells.away_from(db, earliest)
   dates.filter_map(date => OpenDay {
     date,
     shift: try db.open_shift(date),
-    away: on_leave_on(accepted, date) + absent_on(absences, date),
+    away: spells.people_on(away, date),
   })
 }
 

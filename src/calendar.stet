@@ -3,13 +3,12 @@ import time { Date, YearMonth }
 import server/backend { Now, User }
 import ../share/period { Period }
 import ../share/week
-import ./absence { Absence }
 import ./access
 import ./book
 import ./cover_spec { is_away, is_day_back }
 import ./days_back { DaysBack }
-import ./request { Request }
 import ./roles { Role }
+import ./spells { Source, Spell, are_spells_from, has_spell }
 import ./state { State }
 import ./team { Cover, Team }
 
@@ -54,32 +53,15 @@ export query month(user: User, db: State, now: Now, chosen: YearMonth?) -> Month
 
   (today, team) = (db.today(now), Team(db))
   shown = chosen else today.year_month()
-  accepted = book.accepted_from(db, shown.first_day())
-  absences = book.absences_from(db, shown.first_day())
-  waiting = access.waiting_requests(db, user, today)
   whole_month = Period { first: shown.first_day(), last: shown.last_day() }
-  days_back = DaysBack(db, accepted, absences, whole_month)
-  dates = whole_month.dates().filter(it => week.weekday_of(it) is not none)
-  days = dates.map(date => {
-    (on_leave, absent) = (request_ids_on(accepted, date), absence_ids_on(absences, date))
-    prove book.is_accepted_from(accepted, db, date) and book.is_absences_from(absences, db, date)
-    prove every id: Text {
-      (on_leave.has(id) or absent.has(id)) == is_away(db, id, date)
-    }
-
-    away = entries(db, user, date, on_leave, absent, id => days_back.after(id, date, today))
-    prove every entry in away {
-      if date < today { entry.back_on is none } else { says_when_back(entry, db, date) }
-    }
-
-    state = state_of(db, team, user, date, today, on_leave.keys() + absent.keys())
-    prove if state is :open(_, true) { not is_away(db, user.id, date) }
-    Day {
-      date,
-      state,
-      away,
-      waiting: entries(db, user, date, request_ids_on(waiting, date), Map(), _ => none),
-    }
+  away = spells.away_from(db, whole_month.first)
+  asked = access.waiting_requests(db, user, today).map(((id, it)) => spells.of_request(id, it))
+  days_back = DaysBack(db, away, whole_month)
+  days = whole_month.dates().filter(it => week.weekday_of(it) is not none).map(date => Day {
+    date,
+    state: state_of(db, team, user, date, today, spells.people_on(away, date)),
+    away: away_entries(db, user, away, days_back, date, today),
+    waiting: entries(db, user, asked, date).map(((_, entry)) => entry),
   })
 
   Month { month: shown, today, has_posts: db.posts.size() > 0, days }
@@ -96,27 +78,6 @@ spec fn says_when_back(entry: Entry, db: State, date: Date) -> Bool {
   }
 }
 
-// These two go by the person's id, since nobody has two of either for one day.
-fn request_ids_on(requests: [(Text, Request)], date: Date) -> Map<Text, Text> {
-  claim every db: State {
-    if book.is_accepted_from(requests, db, date) {
-      every id: Text { result.has(id) == cover_spec.is_on_leave(db, id, date) }
-    }
-  }
-
-  Map.of(requests.filter(((_, it)) => it.days.has(date)), ((id, it)) => (it.person_id, id))
-}
-
-fn absence_ids_on(absences: [(Text, Absence)], date: Date) -> Map<Text, Text> {
-  claim every db: State {
-    if book.is_absences_from(absences, db, date) {
-      every id: Text { result.has(id) == cover_spec.is_absent(db, id, date) }
-    }
-  }
-
-  Map.of(absences.filter(((_, it)) => it.days.has(date)), ((id, it)) => (it.person_id, id))
-}
-
 fn state_of(db: State, team: Team, user: User, date: Date, today: Date, away: [Text]) -> DayState {
   claim if result is :open(_, true) { not away.has(user.id) }
 
@@ -126,39 +87,68 @@ fn state_of(db: State, team: Team, user: User, date: Date, today: Date, away: [T
   :open(team.cover(shift, away), needs_me)
 }
 
-// This leaves out anyone who has left, or who wouldn't have been at work that day anyway.
-fn entries(
+fn away_entries(
   db: State,
   user: User,
+  away: [Spell],
+  days_back: DaysBack,
   date: Date,
-  request_ids: Map<Text, Text>,
-  absence_ids: Map<Text, Text>,
-  back_on: fn(Text) -> Date?,
+  today: Date,
 ) -> List<Entry> {
+  claim every shown: Period {
+    if are_spells_from(away, db, shown.first) and days_back.is_from(db, shown) and shown.has(date) {
+      every entry in result {
+        if date < today { entry.back_on is none } else { says_when_back(entry, db, date) }
+      }
+    }
+  }
+
+  entries(db, user, away, date)
+    .map(((id, entry)) => Entry { ..entry, back_on: days_back.after(id, date, today) })
+}
+
+// The people who have one of these spells on a date, each with their id. This leaves out anyone who
+// has left, or who wouldn't have been at work that day anyway.
+fn entries(db: State, user: User, listed: [Spell], date: Date) -> List<(Text, Entry)> {
   claim if user.role < Role.manager.rank {
-    every entry in result {
+    every (_, entry) in result {
       entry.is_me or (entry.request_id is none and entry.absence_id is none)
     }
   }
 
-  claim every entry in result {
-    any id: Text {
-      (request_ids.has(id) or absence_ids.has(id))
-        and db.people.row(id) is some(person)
-        and entry.name == person.name
-        and entry.back_on == back_on(id)
-    }
+  claim every (id, entry) in result {
+    has_spell(listed, id, date)
+      and db.people.row(id) is some(person)
+      and entry.name == person.name
+      and entry.back_on is none
   }
 
-  everyone = Set.of(request_ids.keys() + absence_ids.keys()).keys()
+  everyone = Set.of(spells.people_on(listed, date)).keys()
   missed = everyone.filter(id => book.works_on(db, id, date) and not db.has_left(id))
+  (request_ids, absence_ids) = (ids_on(listed, :request, date), ids_on(listed, :absence, date))
 
   // Namesakes go by id, or else their order would show which of them is on leave.
-  missed.map(id => (db.name_of(id), id)).sorted().map(((name, id)) => Entry {
-    name,
-    is_me: id == user.id,
-    request_id: if access.may_open(user, id) { request_ids.get(id) } else { none },
-    absence_id: if access.may_open(user, id) { absence_ids.get(id) } else { none },
-    back_on: back_on(id),
-  })
+  missed
+    .map(id => (db.name_of(id), id))
+    .sorted()
+    .map(
+      ((name, id)) => (
+        id,
+        Entry {
+          name,
+          is_me: id == user.id,
+          request_id: if access.may_open(user, id) { request_ids.get(id) } else { none },
+          absence_id: if access.may_open(user, id) { absence_ids.get(id) } else { none },
+          back_on: none,
+        },
+      )
+    )
+}
+
+// This goes by the person's id, since nobody has two requests for one day, or two absences.
+fn ids_on(listed: [Spell], source: Source, date: Date) -> Map<Text, Text> {
+  Map.of(
+    listed.filter(it => it.source == source and it.days.has(date)),
+    it => (it.person_id, it.id),
+  )
 }

@@ -101,10 +101,12 @@ test "on a phone, a long name wraps and isn't cut off" {
 test "the order of two people who share a name doesn't show which of them is on leave" {
   var db = State {}
   for id in ["a", "b"] { db.people.insert(id, Person { name: "Sam" }) }
-  (a, b) = (Map<Text, Text>.of(["a"], id => (id, "x")), Map<Text, Text>.of(["b"], id => (id, "x")))
   user = backend.fake_user("a")
-  for (on_leave, absent) in [(a, b), (b, a)] {
-    expect entries(db, user, march(1), on_leave, absent, _ => none).map(it => it.is_me)
-      == [true, false]
+  for (on_leave, absent) in [("a", "b"), ("b", "a")] {
+    listed = [
+      Spell { source: :request, id: "x", person_id: on_leave, days: march_days(1, 1) },
+      Spell { source: :absence, id: "x", person_id: absent, days: march_days(1, 1) },
+    ]
+    expect entries(db, user, listed, march(1)).map(((_, it)) => it.is_me) == [true, false]
   }
 }

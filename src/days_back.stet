@@ -2,10 +2,9 @@
 // would tell a colleague which is which.
 import time { Date }
 import ../share/period { Period }
-import ./absence { Absence }
 import ./book
 import ./cover_spec { is_at_work, is_away, is_day_back }
-import ./request { Request }
+import ./spells { Spell, are_spells_from }
 import ./state { State }
 
 // The days at work of each person who is away during a period. They're found once, so that a long
@@ -32,34 +31,11 @@ spec fn are_days_at_work(days: [Date], db: State, person_id: Text, shown: Period
   }
 }
 
-// A spell is a person's id, and the days of one accepted request or absence of theirs.
-spec fn has_spell(spells: [(Text, Period)], person_id: Text, date: Date) -> Bool {
-  any (id, days) in spells { id == person_id and days.first <= date <= days.last }
-}
-
-// These are just the days that each person is away, from this date on.
-spec fn are_spells_from(spells: [(Text, Period)], db: State, first: Date) -> Bool {
-  every person_id: Text {
-    every date: Date {
-      if first <= date {
-        is_away(db, person_id, date) == has_spell(spells, person_id, date)
-      }
-    }
-  }
-}
-
-pub fn DaysBack.new(
-  db: State,
-  accepted: [(Text, Request)],
-  absences: [(Text, Absence)],
-  shown: Period,
-) -> DaysBack {
-  proved require book.is_accepted_from(accepted, db, shown.first)
-  proved require book.is_absences_from(absences, db, shown.first)
+pub fn DaysBack.new(db: State, spells: [Spell], shown: Period) -> DaysBack {
+  proved require are_spells_from(spells, db, shown.first)
   claim result.is_from(db, shown)
 
-  spells = spells_from(db, accepted, absences, shown.first)
-  people = Set.of(spells.filter(((_, days)) => days.overlaps(shown)).map(((id, _)) => id)).keys()
+  people = Set.of(spells.filter(it => it.days.overlaps(shown)).map(it => it.person_id)).keys()
   prove every id: Text {
     every date: Date {
       if shown.first <= date <= shown.last and is_away(db, id, date) { people.has(id) }
@@ -76,45 +52,6 @@ pub fn DaysBack.new(
   }
 
   DaysBack { at_work }
-}
-
-fn spells_from(
-  db: State,
-  accepted: [(Text, Request)],
-  absences: [(Text, Absence)],
-  first: Date,
-) -> List<(Text, Period)> {
-  proved require book.is_accepted_from(accepted, db, first)
-  proved require book.is_absences_from(absences, db, first)
-  claim are_spells_from(result, db, first)
-
-  spells = accepted.map(((_, it)) => (it.person_id, it.days))
-    + absences.map(((_, it)) => (it.person_id, it.days))
-  prove every (_, it) in accepted { spells.has((it.person_id, it.days)) }
-  prove every (_, it) in absences { spells.has((it.person_id, it.days)) }
-  prove every person_id: Text {
-    every date: Date {
-      if cover_spec.is_on_leave(db, person_id, date) and first <= date {
-        has_spell(spells, person_id, date)
-      }
-    }
-  }
-
-  prove every person_id: Text {
-    every date: Date {
-      if cover_spec.is_absent(db, person_id, date) and first <= date {
-        has_spell(spells, person_id, date)
-      }
-    }
-  }
-
-  prove every (id, days) in spells {
-    every date: Date {
-      if days.first <= date <= days.last { is_away(db, id, date) }
-    }
-  }
-
-  spells
 }
 
 // The first day after this one on which the person is at work. A day that has passed has none.
@@ -136,13 +73,13 @@ pub fn DaysBack.after(self, person_id: Text, date: Date, today: Date) -> Date? {
 }
 
 // The person's days at work after the period's first day, as far as the first that's beyond it.
-fn days_at_work(db: State, person_id: Text, spells: [(Text, Period)], shown: Period) -> List<Date> {
+fn days_at_work(db: State, person_id: Text, spells: [Spell], shown: Period) -> List<Date> {
   proved require are_spells_from(spells, db, shown.first)
   claim are_days_at_work(result, db, person_id, shown)
 
   // Someone whose invitation was withdrawn keeps their absences, but has no working day to find.
   if not db.people.has(person_id) { return [] }
-  away = spells.filter(((id, _)) => id == person_id).map(((_, days)) => days)
+  away = spells.filter(it => it.person_id == person_id).map(it => it.days)
   var found = List<Date>(), date = shown.first
   loop {
     invariant shown.first <= date and every day: Date {

@@ -1,6 +1,8 @@
 // The day that someone is back, at the edges of what a book can hold.
+import ./absence { Absence }
 import ./depot { march, march_days }
 import ./person { Person }
+import ./request { Request }
 
 fn with_ann() -> State {
   var db = State {}
@@ -9,8 +11,8 @@ fn with_ann() -> State {
 }
 
 fn back_after(db: State, date: Date) -> Date? {
-  (accepted, absences) = (book.accepted_from(db, date), book.absences_from(db, date))
-  DaysBack(db, accepted, absences, Period { first: date, last: date }).after("ann", date, march(1))
+  shown = Period { first: date, last: date }
+  DaysBack(db, spells.away_from(db, date), shown).after("ann", date, march(1))
 }
 
 test "a closure of several years is skipped" {

@@ -6,6 +6,7 @@ import ./access
 import ./book
 import ./outlook { Outlook }
 import ./requests { Clash, Summary, clashes_with, summarize }
+import ./spells
 import ./standing { days_to_decide }
 import ./state { State }
 import ./team { Team }
@@ -42,11 +43,10 @@ export query queue(manager: Staff, db: State, now: Now) -> List<Queued> {
 // The short days, from today on, on which someone who would be working is on leave or absent.
 export query broken_dates(_: Staff, db: State, now: Now) -> List<Date> {
   today = db.today(now)
-  on_leave = book.accepted_from(db, today).map(((_, it)) => (it.person_id, it.days))
-  absent = book.absences_from(db, today).map(((_, it)) => (it.person_id, it.days))
   var dates = Set<Date>()
-  for (person_id, days) in on_leave + absent {
-    if not db.has_left(person_id) { dates.extend(book.working_dates(db, person_id, days)) }
+  for spell in spells.away_from(db, today) {
+    if db.has_left(spell.person_id) { continue }
+    dates.extend(book.working_dates(db, spell.person_id, spell.days))
   }
 
   book.short_dates(db, dates.keys().filter(date => date >= today).sorted())
