@@ -1,15 +1,15 @@
 // One absence and its history, as the person or a manager sees it.
 import calls
 import icons { Icon }
-import locale
 import time { Date }
 import widgets/dialog
 import ../../src/absence { AbsenceStep }
 import ../../src/absence_steps { AbsenceVersion }
 import ../../src/absences { AbsenceDetail }
 import ./dates { period_text, working_days_text }
-import ./form_parts { Field, FormButtons }
+import ./last_day_dialog { LastDayDialog }
 import ./layout { Shell }
+import ./reason_card { HistoryItem, ReasonCard }
 import ./standing_badge { AbsenceBadge }
 
 view AbsenceScreen(id: Text) at "/absences/{id}" in Shell {
@@ -26,30 +26,19 @@ view AbsenceScreen(id: Text) at "/absences/{id}" in Shell {
       </hgroup>
       if not @summary.is_cancelled { <AbsenceActions detail={@detail}/> }
     </header>
-    <div class="card stack">
-      <div class="row">
-        <h2>"Reason"</h2>
+    <ReasonCard reason={@summary.reason} name={@summary.name} is_mine={@detail.is_mine}>
+      view buttons() {
         if @detail.may_remove_reason { <RemoveReasonButton version={@summary.version}/> }
-      </div>
-      if @summary.reason.is_blank() {
-        <p class="muted">"No reason was given."</p>
-      } else {
-        <p class="reason">{@summary.reason}</p>
       }
-      <ol class="history">
-        for i, line in @detail.history key i {
-          <li>
-            <strong>"{line.by_name} {deed(line.step)}"</strong>
-            if line.step is :recorded | :moved { <span>{period_text(line.days)}</span> }
-            <small class="muted">{locale.date_time(line.at)}</small>
-          </li>
-        }
-      </ol>
-      <small class="private">
-        <Icon name={icons.lock}/>
-        "Only {if @detail.is_mine { "you" } else { @summary.name }} and the managers see this."
-      </small>
-    </div>
+      for i, line in @detail.history key i {
+        <HistoryItem
+          by_name={line.by_name}
+          deed={deed(line.step)}
+          at={line.at}
+          days={if line.step is :recorded | :moved { line.days } else { none }}
+        />
+      }
+    </ReasonCard>
   </main>
 }
 
@@ -106,24 +95,13 @@ view AbsenceActions(detail: AbsenceDetail) {
     <button on.click={@is_moving = true}><Icon name={icons.pencil}/>"Move last day"</button>
   </div>
   if @is_moving {
-    <MoveDialog
+    <LastDayDialog
+      title="Move the last day"
+      hint="Only a manager can take away a day that has passed."
       last_day={detail.summary.days.last}
+      data-never-store=""
       on.send={await move(value)}
       on.close={@is_moving = false}
     />
   }
-}
-
-view MoveDialog(last_day: Date, on.send: Date, on.close) {
-  fn send(last: Date) { await on.send(last) }
-
-  <dialog.Dialog aria-label="Move the last day" on.close={on.close()}>
-    // allow(unchecked-edit): the date is only a place to start, and the call sends what was seen.
-    <form data-never-store="" on.submit={await send(form)}>
-      <h2>"Move the last day"</h2>
-      <p class="muted">"Only a manager can take away a day that has passed."</p>
-      <Field label="New last day" name="last" type="date" value="{last_day}" required/>
-      <FormButtons submit="Save" on.cancel={on.close()}/>
-    </form>
-  </dialog.Dialog>
 }

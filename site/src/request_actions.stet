@@ -4,10 +4,10 @@ import icons { Icon }
 import time { Date }
 import widgets/dialog
 import widgets/toasts
-import ../../share/period { Period }
 import ../../src/leave { Note }
 import ../../src/requests { Detail }
-import ./form_parts { Field, FormButtons }
+import ./form_parts { FormButtons }
+import ./last_day_dialog { LastDayDialog }
 
 pub view RequestActions(detail: Detail) {
   live decision = calls.deciding_on(detail.summary.version)
@@ -70,7 +70,13 @@ pub view RequestActions(detail: Detail) {
     />
   }
   if @is_shortening {
-    <ShortenDialog days={@days} on.send={await shorten(value)} on.close={@is_shortening = false}/>
+    <LastDayDialog
+      title="End this leave early"
+      hint="You'll count toward cover again from the day after."
+      last_day={@days.last}
+      on.send={await shorten(value)}
+      on.close={@is_shortening = false}
+    />
   }
 }
 
@@ -85,20 +91,6 @@ view ReturnDialog(name: Str, on.send: Note, on.close) {
       </p>
       <label>"Note" <textarea name="note" rows="3" data-never-store="" required></textarea></label>
       <FormButtons submit="Return it" on.cancel={on.close()}/>
-    </form>
-  </dialog.Dialog>
-}
-
-view ShortenDialog(days: Period, on.send: Date, on.close) {
-  fn send(last: Date) { await on.send(last) }
-
-  <dialog.Dialog aria-label="End this leave early" on.close={on.close()}>
-    // allow(unchecked-edit): the date is only a place to start, and the call sends what was seen.
-    <form on.submit={await send(form)}>
-      <h2>"End this leave early"</h2>
-      <p class="muted">"You'll count toward cover again from the day after."</p>
-      <Field label="New last day" name="last" type="date" value="{days.last}" required/>
-      <FormButtons submit="Save" on.cancel={on.close()}/>
     </form>
   </dialog.Dialog>
 }

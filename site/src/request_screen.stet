@@ -1,11 +1,10 @@
 // One request, with its cover and its history, as its requester or a manager sees it.
-import icons { Icon }
-import locale
 import ../../src/request { Step }
-import ../../src/requests { Detail, HistoryLine }
+import ../../src/requests { Detail }
 import ./cover_view { CoverByDay }
 import ./dates { period_text, some_dates_text, working_days_text }
 import ./layout { Shell }
+import ./reason_card { HistoryItem, ReasonCard }
 import ./request_actions { RequestActions }
 import ./standing_badge { StandingBadge }
 import ../../src/calendar
@@ -31,21 +30,19 @@ view RequestScreen(id: Text) at "/requests/{id}" in Shell {
       </p>
     }
     <div class="beside">
-      <div class="card stack">
-        <h2>"Reason"</h2>
-        if @summary.reason.is_blank() {
-          <p class="muted">"No reason was given."</p>
-        } else {
-          <p class="reason">{@summary.reason}</p>
+      <ReasonCard reason={@summary.reason} name={@summary.name} is_mine={@detail.is_mine}>
+        for i, line in @detail.history key i {
+          <HistoryItem
+            by_name={line.by_name}
+            deed={deed(line.step)}
+            at={line.at}
+            days={
+              if line.step is :asked | :changed | :accepted | :shortened { line.days } else { none }
+            }
+            note={line.note}
+          />
         }
-        <ol class="history">
-          for i, line in @detail.history key i { <HistoryItem line={line}/> }
-        </ol>
-        <small class="private">
-          <Icon name={icons.lock}/>
-          "Only {if @detail.is_mine { "you" } else { @summary.name }} and the managers see this."
-        </small>
-      </div>
+      </ReasonCard>
       if not @detail.cover.is_empty() { <RequestCover detail={@detail} this_year={@this_year}/> }
     </div>
   </main>
@@ -80,15 +77,4 @@ table deed(step: Step) -> Str {
   :returned  => "returned it"
   :shortened => "ended it early"
   :withdrawn => "withdrew it"
-}
-
-view HistoryItem(line: HistoryLine) {
-  <li>
-    <strong>"{line.by_name} {deed(line.step)}"</strong>
-    if line.step is :asked | :changed | :accepted | :shortened {
-      <span>{period_text(line.days)}</span>
-    }
-    if not line.note.is_empty() { <q>{line.note}</q> }
-    <small class="muted">{locale.date_time(line.at)}</small>
-  </li>
 }
