@@ -41,11 +41,6 @@ pub fn keep(before: State, after: State, edit tx: Tx, is_manager: Bool, today: D
     reasons_only_go(before, after, is_manager),
   )
   proved require kept_reasons
-
-  // No mutation can break what `State.invariants` guards.
-  if not tx.skips_proof {
-    proved require if has_no_day_twice(before) { has_no_day_twice(after) }
-  }
 }
 
 // The step that a change to an absence amounts to, or none if there's no such step. This goes by

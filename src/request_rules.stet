@@ -69,11 +69,6 @@ pub fn keep(before: State, after: State, edit tx: Tx, is_manager: Bool, today: D
     secrets_are_requesters(before, after),
   )
   proved require kept_secrets
-
-  // No mutation can break what `State.invariants` guards.
-  if not tx.skips_proof {
-    proved require if has_no_day_twice(before) { has_no_day_twice(after) }
-  }
 }
 
 // ## Who may do what

@@ -16,7 +16,9 @@ pub fn of_request(id: Str, request: Request) -> Spell {
 }
 
 pub spec fn has_spell(spells: [Spell], person_id: Text, date: Date) -> Bool {
-  any spell in spells { spell.person_id == person_id and spell.days.first <= date <= spell.days.last }
+  any spell in spells {
+    spell.person_id == person_id and spell.days.first <= date <= spell.days.last
+  }
 }
 
 // These are just the days that each person is away, from this date on.
@@ -47,7 +49,9 @@ pub fn people_on(spells: [Spell], date: Date) -> List<Text> {
 fn leave_from(db: State, first: Date) -> List<Spell> {
   claim every person_id: Text {
     every date: Date {
-      if first <= date { is_on_leave(db, person_id, date) == has_spell(result, person_id, date) }
+      if first <= date {
+        is_on_leave(db, person_id, date) == has_spell(result, person_id, date)
+      }
     }
   }
 
@@ -66,7 +70,9 @@ fn leave_from(db: State, first: Date) -> List<Spell> {
 fn absences_from(db: State, first: Date) -> List<Spell> {
   claim every person_id: Text {
     every date: Date {
-      if first <= date { is_absent(db, person_id, date) == has_spell(result, person_id, date) }
+      if first <= date {
+        is_absent(db, person_id, date) == has_spell(result, person_id, date)
+      }
     }
   }
 

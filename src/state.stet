@@ -101,6 +101,18 @@ pub State is saved_state.Stored {
     absence_rules.keep(before, after, edit tx, is_manager, today)
     allowance_rules.keep(before, after, edit tx)
     mail_rules.keep(before, after, edit tx)
+
+    // No mutation can break what `invariants` guards. It's because this function has lines of its
+    // own that those in the five above are passed on, to be proved of each mutation.
+    if not tx.skips_proof {
+      proved require if request_rules.has_no_day_twice(before) {
+        request_rules.has_no_day_twice(after)
+      }
+
+      proved require if absence_rules.has_no_day_twice(before) {
+        absence_rules.has_no_day_twice(after)
+      }
+    }
   }
 
   // This runs after every change too. A new release also runs it on the rows that it starts with,
