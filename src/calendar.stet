@@ -67,6 +67,10 @@ export query month(user: User, db: State, now: Now, chosen: YearMonth?) -> Month
   Month { month: shown, today, has_posts: db.posts.size() > 0, days }
 }
 
+spec fn links_only_to_own(entry: Entry) -> Bool {
+  entry.is_me or (entry.request_id is none and entry.absence_id is none)
+}
+
 // It has the name of someone who is away on that date, and the day that they're back.
 spec fn says_when_back(entry: Entry, db: State, date: Date) -> Bool {
   opaque
@@ -95,6 +99,10 @@ fn away_entries(
   date: Date,
   today: Date,
 ) -> List<Entry> {
+  claim if user.role < Role.manager.rank {
+    every entry in result { links_only_to_own(entry) }
+  }
+
   claim every shown: Period {
     if are_spells_from(away, db, shown.first) and days_back.is_from(db, shown) and shown.has(date) {
       every entry in result {
@@ -111,9 +119,7 @@ fn away_entries(
 // has left, or who wouldn't have been at work that day anyway.
 fn entries(db: State, user: User, listed: [Spell], date: Date) -> List<(Text, Entry)> {
   claim if user.role < Role.manager.rank {
-    every (_, entry) in result {
-      entry.is_me or (entry.request_id is none and entry.absence_id is none)
-    }
+    every (_, entry) in result { links_only_to_own(entry) }
   }
 
   claim every (id, entry) in result {
@@ -128,27 +134,21 @@ fn entries(db: State, user: User, listed: [Spell], date: Date) -> List<(Text, En
   (request_ids, absence_ids) = (ids_on(listed, :request, date), ids_on(listed, :absence, date))
 
   // Namesakes go by id, or else their order would show which of them is on leave.
-  missed
-    .map(id => (db.name_of(id), id))
-    .sorted()
-    .map(
-      ((name, id)) => (
-        id,
-        Entry {
-          name,
-          is_me: id == user.id,
-          request_id: if access.may_open(user, id) { request_ids.get(id) } else { none },
-          absence_id: if access.may_open(user, id) { absence_ids.get(id) } else { none },
-          back_on: none,
-        },
-      )
-    )
+  missed.map(id => (db.name_of(id), id)).sorted().map(((name, id)) => {
+    entry = Entry {
+      name,
+      is_me: id == user.id,
+      request_id: if access.may_open(user, id) { request_ids.get(id) } else { none },
+      absence_id: if access.may_open(user, id) { absence_ids.get(id) } else { none },
+      back_on: none,
+    }
+
+    (id, entry)
+  })
 }
 
 // This goes by the person's id, since nobody has two requests for one day, or two absences.
 fn ids_on(listed: [Spell], source: Source, date: Date) -> Map<Text, Text> {
-  Map.of(
-    listed.filter(it => it.source == source and it.days.has(date)),
-    it => (it.person_id, it.id),
-  )
+  found = listed.filter(it => it.source == source and it.days.has(date))
+  Map.of(found, it => (it.person_id, it.id))
 }

@@ -102,8 +102,8 @@ pub State is saved_state.Stored {
     allowance_rules.keep(before, after, edit tx)
     mail_rules.keep(before, after, edit tx)
 
-    // No mutation can break what `invariants` guards. It's because this function has lines of its
-    // own that those in the five above are passed on, to be proved of each mutation.
+    // No mutation can break what `invariants` guards. Keep these lines here: the five functions'
+    // proofs are passed on to each mutation only if this one has a `proved require` of its own.
     if not tx.skips_proof {
       proved require if request_rules.has_no_day_twice(before) {
         request_rules.has_no_day_twice(after)
